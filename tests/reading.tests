@@ -1,0 +1,65 @@
+import upgrader { OutOfOrder, Reader, Stored, Stuck, Upgrades }
+import ./shop { Event, drain, is_current, lines, reader_of, shop_upgrades, to_cents }
+
+test "events are rewritten, split, dropped or left alone" {
+  var reader = reader_of([
+    ("ann", :paid_dollars(3)),
+    ("bob", :ping),
+    ("bob", :basket(["tea", "jam"])),
+    ("ann", :paid(7)),
+    ("ann", :basket([])),
+  ])
+
+  expect lines(edit reader)
+    == ["ann [1] paid(300)", `bob [3] added("tea")`, `bob [3] added("jam")`, "ann [4] paid(7)"]
+  expect reader.position() == 5
+}
+
+test "the pieces of a split share a position, but not a number" {
+  var reader = reader_of([("ann", :ping), ("ann", :basket(["tea", "jam"])), ("bob", :paid(1))])
+  expect drain(edit reader).map(each => (each.number, each.sources[0])) == [(0, 2), (1, 2), (2, 3)]
+}
+
+fn in_two_payments(event: Event) -> List<Event>? {
+  :paid_dollars(dollars) = event else return none
+  [:paid_dollars(1), :paid_dollars(dollars - 1)]
+}
+
+test "an upgrade sees what earlier ones made, but not what it made itself" {
+  var upgrades = Upgrades<Event>.new(is_current)
+  upgrades.split("deposits", in_two_payments)
+  upgrades.rewrite("cents", to_cents)
+  var reader = reader_of([("ann", :paid_dollars(3))], upgrades)
+  expect lines(edit reader) == ["ann [1] paid(100)", "ann [1] paid(200)"]
+}
+
+test "positions may start anywhere and have gaps, but have to rise" {
+  var reader = Reader.new(shop_upgrades())
+  expect reader.position() is none and reader.next() is none
+  reader.push(Stored { position: Int.min_value(), entity: "ann", event: :paid(1) })
+  reader.push(Stored { position: 9, entity: "ann", event: :paid(2) })
+  position = each(9, 8)
+  expect reader.push(Stored { position, entity: "bob", event: :paid(3) }) fails OutOfOrder {
+    previous: 9,
+    ..,
+  }
+
+  reader.push(Stored { position: Int.max_value(), entity: "ann", event: :paid(4) })
+  expect drain(edit reader).map(each => each.event) == [:paid(1), :paid(2), :paid(4)]
+}
+
+test "an event that no upgrade brings up to date stops the read" {
+  var reader = reader_of([("ann", :ping), ("ann", :paid(1))], Upgrades<Event>.new(is_current))
+  for _ in 0..2 {
+    expect reader.next() fails Stuck { entity: "ann", sources: [1], cause: :not_current }
+  }
+}
+
+test "a refusal names the upgrade and the event, after the events before it are out" {
+  var reader = reader_of([("ann", :paid(1)), ("bob", :paid_dollars(Int.max_value()))])
+  expect reader.next()?.event == :paid(1)
+  for _ in 0..2 {
+    message = "{reader.next()?.number else 0}" catch stuck { "{stuck}" }
+    expect message == `the upgrade "cents" refused the event of bob from [2]: too many dollars`
+  }
+}

@@ -1,0 +1,55 @@
+// The history of a small shop's orders, which the other tests share.
+import upgrader { Reader, Refusal, Stored, Upgraded, Upgrades }
+
+pub type Event = paid_dollars(Int) | basket(List<Text>) | ping | paid(cents: Int) | added(Text)
+
+pub fn is_current(event: Event) -> Bool { event is :paid(_) | :added(_) }
+
+pub fn to_cents(event: Event) -> Event? {
+  :paid_dollars(dollars) = event else return none
+  :paid(dollars.checked_mul(100) else fail Refusal { reason: "too many dollars" })
+}
+
+pub fn unpack(event: Event) -> List<Event>? {
+  :basket(items) = event else return none
+  items.map(item => Event.added(item))
+}
+
+pub fn is_ping(event: Event) -> Bool { event is :ping }
+
+pub fn shop_upgrades() -> Upgrades<Event> {
+  var upgrades = Upgrades<Event>.new(is_current)
+  upgrades.drop("pings", is_ping)
+  upgrades.split("baskets", unpack)
+  upgrades.rewrite("cents", to_cents)
+  upgrades
+}
+
+// Gives the events the positions 1, 2, 3 and so on.
+pub fn stream(events: [(Str, Event)]) -> List<Stored<Event>> {
+  List.filled_by(events.size, i => Stored {
+    position: i + 1,
+    entity: events[i].0,
+    event: events[i].1,
+  })
+}
+
+pub fn reader_of(
+  events: [(Str, Event)],
+  upgrades: Upgrades<Event> = shop_upgrades(),
+) -> Reader<Event> {
+  var reader = Reader.new(upgrades)
+  for stored in stream(events) { reader.push(stored) }
+  reader
+}
+
+pub fn drain(edit reader: Reader<Event>) -> List<Upgraded<Event>> {
+  var events = List<Upgraded<Event>>()
+  while reader.next() is some(event) { events.push(event) }
+  events
+}
+
+// Takes the events that are ready, each as a line such as "ann [1] paid(5)".
+pub fn lines(edit reader: Reader<Event>) -> List<Text> {
+  drain(edit reader).map(each => "{each.entity} {each.sources} {each.event}")
+}
