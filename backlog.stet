@@ -1,6 +1,9 @@
 // Keeps the events that have been read and not yet emitted, in the order that they have to leave.
 // It knows nothing of what the upgrades do.
 
+import bytes { Bytes }
+import json { Json }
+
 // The positions of the stored events that an event was made from, in ascending order.
 pub type Sources = List<Int> where it.size > 0
 
@@ -13,7 +16,15 @@ pub type Backlog<Event: Owned> {
   pub readonly queue: Deque<Pending<Event>>,
 }
 
+pub Backlog<Event: Json + Copy> is Json { carries = Event.unlined }
+pub Backlog<Event: Bytes<For> + Copy> is Bytes { carries = Event.unlined }
+
 pub fn Backlog.new() -> Backlog<Event> { Backlog { position: none, queue: Deque() } }
+
+// Whether a backlog that was loaded could have come from a list of this many upgrades.
+pub fn Backlog.fits(self, upgrade_count: Int) -> Bool {
+  @queue.all(pending => pending.stage <= upgrade_count)
+}
 
 pub fn Backlog.add(edit self, position: Int, take entity: Text, take event: Event) {
   require if @position is some(last) { last < position } else { true }

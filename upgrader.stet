@@ -5,6 +5,8 @@
 
 pub module
 
+import bytes { Bytes }
+import json { Json }
 import ./backlog { Backlog, Pending }
 import ./upgrades as declared
 
@@ -45,6 +47,25 @@ Stuck is Shown {
   }
 }
 
+// All that a Reader needs in order to carry on, including the events that it has taken in and not
+// yet emitted. It can be saved as JSON or as bytes if an Event can.
+pub type Checkpoint<Event: Owned> { upgrades: List<Text>, backlog: Backlog<Event>, emitted: Size }
+
+pub Checkpoint<Event: Json + Copy> is Json { carries = Event.unlined }
+pub Checkpoint<Event: Bytes<For> + Copy> is Bytes { carries = Event.unlined }
+
+// A checkpoint can't be resumed.
+pub type BadCheckpoint = other_upgrades(saved: List<Text>, declared: List<Text>) | damaged
+
+BadCheckpoint is Shown {
+  fn text(self) -> Text {
+    match self {
+      :other_upgrades(saved, given) => "the checkpoint is for the upgrades {saved}, not {given}"
+      :damaged => "the checkpoint is damaged"
+    }
+  }
+}
+
 // One read of one stream.
 pub type Reader<Event: Owned + Copy> {
   upgrades: Upgrades<Event>,
@@ -55,6 +76,23 @@ pub type Reader<Event: Owned + Copy> {
 // Starts at the beginning of a stream.
 pub fn Reader.new(take upgrades: Upgrades<Event>) -> Reader<Event> {
   Reader { upgrades, backlog: Backlog.new(), emitted: 0 }
+}
+
+// Carries on from a checkpoint. Push it the stored events that come after its `position()`.
+pub fn Reader.resume(
+  take upgrades: Upgrades<Event>,
+  take checkpoint: Checkpoint<Event>,
+) -> Reader<Event> fails BadCheckpoint {
+  labels = upgrades.labels()
+  if checkpoint.upgrades != labels { fail :other_upgrades(checkpoint.upgrades, labels) }
+  if not checkpoint.backlog.fits(upgrades.list.size) { fail :damaged }
+  Reader { upgrades, backlog: checkpoint.backlog, emitted: checkpoint.emitted }
+}
+
+// Returns a checkpoint for the point just after the last event that was emitted. It can be taken at
+// any time, and copies everything that the reader holds.
+pub fn Reader.checkpoint(self) -> Checkpoint<Event> {
+  Checkpoint { upgrades: @upgrades.labels(), backlog: @backlog, emitted: @emitted }
 }
 
 // Returns the position of the last event that was pushed. The next one has to come after it.

@@ -36,3 +36,16 @@ pub fn Upgrades.split(edit self, name: Str, take split: fn(Event) -> List<Event>
 pub fn Upgrades.drop(edit self, name: Str, take is_obsolete: fn(Event) -> Bool fails Refusal) {
   @list.push(Upgrade { name, action: :drop(is_obsolete) })
 }
+
+// Describes each upgrade by its kind and its name, which is how a checkpoint recognizes the list.
+internal fn Upgrades.labels(self) -> List<Text> {
+  @list.map(upgrade => "{upgrade.action.kind()} {upgrade.name}")
+}
+
+fn Action.kind(self) -> Str {
+  match self {
+    :rewrite(_) => "rewrite"
+    :split(_) => "split"
+    :drop(_) => "drop"
+  }
+}

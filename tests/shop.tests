@@ -1,7 +1,11 @@
 // The history of a small shop's orders, which the other tests share.
-import upgrader { Reader, Refusal, Stored, Upgraded, Upgrades }
+import bytes { Bytes }
+import json { Json }
+import upgrader { Checkpoint, Reader, Refusal, Stored, Upgraded, Upgrades }
 
 pub type Event = paid_dollars(Int) | basket(List<Text>) | ping | paid(cents: Int) | added(Text)
+
+pub Event is Json, Bytes
 
 pub fn is_current(event: Event) -> Bool { event is :paid(_) | :added(_) }
 
@@ -52,4 +56,15 @@ pub fn drain(edit reader: Reader<Event>) -> List<Upgraded<Event>> {
 // Takes the events that are ready, each as a line such as "ann [1] paid(5)".
 pub fn lines(edit reader: Reader<Event>) -> List<Text> {
   drain(edit reader).map(each => "{each.entity} {each.sources} {each.event}")
+}
+
+pub type Format = json | bytes
+
+// Saves a checkpoint and loads it again, as a program that restarts would.
+pub fn reloaded(reader: Reader<Event>, format: Format = :json) -> Checkpoint<Event> {
+  match format {
+    :json => json.decode<Checkpoint<Event>>(json.encode(reader.checkpoint()))
+    :bytes => bytes.try_decode<Checkpoint<Event>>(bytes.encode(reader.checkpoint()))
+      else panic("it reads back")
+  }
 }
