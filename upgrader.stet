@@ -117,6 +117,13 @@ pub fn Reader.next(edit self) -> Upgraded<Event>? fails Stuck {
   Upgraded { number: @emitted - 1, entity, sources, event }
 }
 
+// Gives up on the event that `next` fails on, and returns it as the upgrades have left it. Returns
+// none, and removes nothing, if `next` wouldn't fail.
+pub fn Reader.skip(edit self) -> Event? {
+  _ = @prepare_front() catch _ { return @backlog.remove_front().event }
+  none
+}
+
 // Runs upgrades until the front event is ready to be emitted. Returns false if the queue runs out.
 fn Reader.prepare_front(edit self) -> Bool fails Stuck {
   while @backlog.queue.size > 0 {

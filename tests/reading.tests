@@ -63,3 +63,12 @@ test "a refusal names the upgrade and the event, after the events before it are 
     expect message == `the upgrade "cents" refused the event of bob from [2]: too many dollars`
   }
 }
+
+test "an event that's stuck can be skipped, and no other can" {
+  var reader = reader_of([("ann", :paid_dollars(Int.max_value())), ("ann", :paid_dollars(2))])
+  expect reader.next() fails Stuck { .. }
+  expect reader.skip() == :paid_dollars(Int.max_value())
+  expect reader.skip() is none
+  expect lines(edit reader) == ["ann [2] paid(200)"]
+  expect reader.skip() is none
+}
