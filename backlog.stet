@@ -10,20 +10,45 @@ pub type Sources = List<Int> where it.size > 0
 // An event on its way through the upgrades. `stage` is the index of the next one that it meets.
 pub data Pending<Event: Owned> { entity: Text, sources: Sources, event: Event, stage: Size }
 
-// Only the event at the front of the queue is worked on, so nothing overtakes it.
+// The parts that the upgrade at `stage` has gathered for one entity, and that entity's other events
+// that have reached the upgrade since.
+pub data Combination<Event: Owned> {
+  stage: Size,
+  parts: List<Event>,
+  sources: Sources,
+  waiting: List<Waiting<Event>>,
+}
+
+pub data Waiting<Event: Owned> { sources: Sources, event: Event }
+
+// Only the event at the front of the queue is worked on, so nothing overtakes it. Nor does any
+// event get past a combination that its entity has open. So each entity's combinations form a
+// stack: a newer one is at an earlier stage, and only the newest can be reached.
 pub type Backlog<Event: Owned> {
   pub readonly position: Int?,  // The position of the last stored event that was added.
   pub readonly queue: Deque<Pending<Event>>,
+  pub readonly open: Map<Text, List<Combination<Event>>>,
 }
 
 pub Backlog<Event: Json + Copy> is Json { carries = Event.unlined }
 pub Backlog<Event: Bytes<For> + Copy> is Bytes { carries = Event.unlined }
 
-pub fn Backlog.new() -> Backlog<Event> { Backlog { position: none, queue: Deque() } }
+pub fn Backlog.new() -> Backlog<Event> { Backlog { position: none, queue: Deque(), open: Map() } }
 
 // Whether a backlog that was loaded could have come from a list of this many upgrades.
-pub fn Backlog.fits(self, upgrade_count: Int) -> Bool {
-  @queue.all(pending => pending.stage <= upgrade_count)
+pub fn Backlog.fits(self, upgrade_count: Int, combines_at: fn(Int) -> Bool) -> Bool {
+  @queue.all(pending => pending.stage <= upgrade_count) and @open.all((_, stack) => {
+    stack.size > 0 and stack.all(each => each.parts.size > 0 and combines_at(each.stage))
+  })
+}
+
+// Returns the combination that the front event has come up against, if any.
+pub fn Backlog.reached(self) -> read Combination<Event>? {
+  require @queue.size > 0
+
+  front = @queue[0]
+  newest = try @open.get(front.entity)?.last()
+  if newest.stage == front.stage { newest } else { none }
 }
 
 pub fn Backlog.add(edit self, position: Int, take entity: Text, take event: Event) {
@@ -56,4 +81,60 @@ pub fn Backlog.split(edit self, take pieces: List<Event>) {
   while pieces.pop() is some(event) {
     @queue.push_front(Pending { entity, sources, event, stage: stage + 1 })
   }
+}
+
+// Opens a combination, with the front event as its first part.
+pub fn Backlog.begin(edit self) {
+  require @queue.size > 0
+
+  Pending { entity, sources, event, stage } = @remove_front()
+  @open.get_or_insert(entity, []).push(Combination { stage, parts: [event], sources, waiting: [] })
+}
+
+// Makes the front event a part of the combination that it has reached.
+pub fn Backlog.add_part(edit self) {
+  require @queue.size > 0
+
+  Pending { entity, sources, event, .. } = @remove_front()
+  edit combination = @newest(entity)
+  combination.parts.push(event)
+  for source in sources { add_source(edit combination.sources, source) }
+}
+
+// Has the front event wait behind the combination that it has reached.
+pub fn Backlog.hold(edit self) {
+  require @queue.size > 0
+
+  Pending { entity, sources, event, .. } = @remove_front()
+  @newest(entity).waiting.push(Waiting { sources, event })
+}
+
+// Replaces an entity's newest combination with the combined event, at the front of the queue. The
+// events that waited follow it, and meet the same upgrade again, since they may combine too.
+pub fn Backlog.complete(edit self, take entity: Text, take event: Event) {
+  require @open.has(entity)
+
+  edit stack = @open[entity]
+  Combination { stage, sources, waiting, .. } = stack.remove(stack.size - 1)
+  if stack.is_empty() { _ = @open.swap_remove(entity) }
+  @release(entity, stage, waiting)
+  @queue.push_front(Pending { entity, sources, event, stage: stage + 1 })
+}
+
+// Puts events back at the front of the queue, in their order.
+fn Backlog.release(edit self, entity: Str, stage: Size, take waiting: List<Waiting<Event>>) {
+  while waiting.pop() is some(Waiting { sources, event }) {
+    @queue.push_front(Pending { entity, sources, event, stage })
+  }
+}
+
+fn Backlog.newest(self, entity: Str) -> edit Combination<Event> {
+  edit stack = @open[entity]
+  stack[stack.size - 1]
+}
+
+// The pieces of a split share their sources, and those of two combined events can interleave.
+fn add_source(edit sources: Sources, source: Int) {
+  at = sources.partition_point(each => each < source)
+  if sources.get(at) != source { sources.insert(at, source) }
 }

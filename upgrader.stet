@@ -12,6 +12,8 @@ import ./upgrades as declared
 
 pub type Upgrades<Event: Owned> = declared.Upgrades<Event>
 pub type Refusal = declared.Refusal
+pub type Memory = declared.Memory
+pub type Join<Event: Owned> = declared.Join<Event>
 
 // An event as the store has it. Positions rise through the whole stream, and may have gaps.
 pub data Stored<Event: Owned> { position: Int, entity: Text, event: Event }
@@ -47,9 +49,17 @@ Stuck is Shown {
   }
 }
 
+// For each upgrade in the list, the event that it's carrying forward for each entity.
+type Carried<Event: Owned> = List<Map<Text, Event>>
+
 // All that a Reader needs in order to carry on, including the events that it has taken in and not
 // yet emitted. It can be saved as JSON or as bytes if an Event can.
-pub type Checkpoint<Event: Owned> { upgrades: List<Text>, backlog: Backlog<Event>, emitted: Size }
+pub type Checkpoint<Event: Owned> {
+  upgrades: List<Text>,
+  backlog: Backlog<Event>,
+  carried: Carried<Event>,
+  emitted: Size,
+}
 
 pub Checkpoint<Event: Json + Copy> is Json { carries = Event.unlined }
 pub Checkpoint<Event: Bytes<For> + Copy> is Bytes { carries = Event.unlined }
@@ -70,12 +80,14 @@ BadCheckpoint is Shown {
 pub type Reader<Event: Owned + Copy> {
   upgrades: Upgrades<Event>,
   backlog: Backlog<Event>,
+  carried: Carried<Event>,
   emitted: Size,
 }
 
 // Starts at the beginning of a stream.
 pub fn Reader.new(take upgrades: Upgrades<Event>) -> Reader<Event> {
-  Reader { upgrades, backlog: Backlog.new(), emitted: 0 }
+  carried = List.filled(upgrades.list.size, Map<Text, Event>())
+  Reader { upgrades, backlog: Backlog.new(), carried, emitted: 0 }
 }
 
 // Carries on from a checkpoint. Push it the stored events that come after its `position()`.
@@ -83,16 +95,23 @@ pub fn Reader.resume(
   take upgrades: Upgrades<Event>,
   take checkpoint: Checkpoint<Event>,
 ) -> Reader<Event> fails BadCheckpoint {
+  Checkpoint { upgrades: saved, backlog, carried, emitted } = take checkpoint
   labels = upgrades.labels()
-  if checkpoint.upgrades != labels { fail :other_upgrades(checkpoint.upgrades, labels) }
-  if not checkpoint.backlog.fits(upgrades.list.size) { fail :damaged }
-  Reader { upgrades, backlog: checkpoint.backlog, emitted: checkpoint.emitted }
+  if saved != labels { fail :other_upgrades(saved, labels) }
+  if carried.size != labels.size { fail :damaged }
+  if not backlog.fits(labels.size, stage => upgrades.combines_at(stage)) { fail :damaged }
+  Reader { upgrades, backlog, carried, emitted }
 }
 
 // Returns a checkpoint for the point just after the last event that was emitted. It can be taken at
 // any time, and copies everything that the reader holds.
 pub fn Reader.checkpoint(self) -> Checkpoint<Event> {
-  Checkpoint { upgrades: @upgrades.labels(), backlog: @backlog, emitted: @emitted }
+  Checkpoint {
+    upgrades: @upgrades.labels(),
+    backlog: @backlog,
+    carried: @carried,
+    emitted: @emitted,
+  }
 }
 
 // Returns the position of the last event that was pushed. The next one has to come after it.
@@ -155,6 +174,35 @@ fn Reader.upgrade_front(edit self) fails Refusal {
     }
     :drop(is_obsolete) => {
       if is_obsolete(front.event) { _ = @backlog.remove_front() } else { @backlog.advance(none) }
+    }
+    :carry(memory, fill) => {
+      edit carried = @carried[front.stage]
+      filled = fill(carried.get(front.entity), front.event)
+      outcome = filled else front.event
+      match memory(outcome) {
+        :keep => {}
+        :remember => carried[front.entity] = outcome
+        :forget => _ = carried.swap_remove(front.entity)
+      }
+
+      @backlog.advance(filled)
+    }
+    :combine(starts, join) => {
+      combination = @backlog.reached() else {
+        if starts(front.event) { @backlog.begin() } else { @backlog.advance(none) }
+        return
+      }
+
+      match join(combination.parts, front.event) {
+        :unrelated => @backlog.hold()
+        :part => @backlog.add_part()
+        :complete(event) => {
+          entity = copy front.entity
+          @backlog.add_part()
+          @backlog.complete(entity, event)
+        }
+        :ended(event) => @backlog.complete(front.entity, event)
+      }
     }
   }
 }

@@ -3,10 +3,24 @@
 // An upgrade's function fails with this if it can't make sense of an event.
 pub data Refusal { reason: Text }
 
+// What a carry does with an event that has been through it. `remember` carries this event forward
+// in place of any earlier one, `keep` goes on carrying the earlier one, and `forget` carries
+// nothing.
+pub type Memory = keep | remember | forget
+
+// What an event means to the combination that its entity has open.
+pub type Join<Event: Owned> =
+  | unrelated  // It waits, and comes out after the combined event.
+  | part  // It's a part, and more are needed.
+  | complete(Event)  // It's the last part, and this is the combined event.
+  | ended(Event)  // It isn't a part, but shows that there are no more. This is the combined event.
+
 internal type Action<Event: Owned> =
   | rewrite(fn(Event) -> Event? fails Refusal)
   | split(fn(Event) -> List<Event>? fails Refusal)
   | drop(fn(Event) -> Bool fails Refusal)
+  | carry(memory: fn(Event) -> Memory, fill: fn(Event?, Event) -> Event? fails Refusal)
+  | combine(starts: fn(Event) -> Bool, join: fn([Event], Event) -> Join<Event> fails Refusal)
 
 internal data Upgrade<Event: Owned> { name: Text, action: Action<Event> }
 
@@ -37,6 +51,36 @@ pub fn Upgrades.drop(edit self, name: Str, take is_obsolete: fn(Event) -> Bool f
   @list.push(Upgrade { name, action: :drop(is_obsolete) })
 }
 
+// Rewrites events with the help of an earlier one of the same entity. `fill` is given the event
+// that's being carried, if any, and the event to rewrite, which it leaves alone by returning none.
+// Then `memory` is shown the outcome, so a value that `fill` works out, such as a total, can be
+// carried too.
+pub fn Upgrades.carry(
+  edit self,
+  name: Str,
+  take memory: fn(Event) -> Memory,
+  take fill: fn(Event?, Event) -> Event? fails Refusal,
+) {
+  @list.push(Upgrade { name, action: :carry(memory, fill) })
+}
+
+// Combines several events of one entity into one, which takes the place of the first. An event for
+// which `starts` is true opens a combination. `join` is then given the parts so far and each later
+// event of that entity, until it returns the combined event.
+pub fn Upgrades.combine(
+  edit self,
+  name: Str,
+  take starts: fn(Event) -> Bool,
+  take join: fn([Event], Event) -> Join<Event> fails Refusal,
+) {
+  @list.push(Upgrade { name, action: :combine(starts, join) })
+}
+
+// Whether the upgrade at this index is one that holds combinations.
+internal fn Upgrades.combines_at(self, stage: Int) -> Bool {
+  @list.get(stage)?.action is some(:combine(_, _))
+}
+
 // Describes each upgrade by its kind and its name, which is how a checkpoint recognizes the list.
 internal fn Upgrades.labels(self) -> List<Text> {
   @list.map(upgrade => "{upgrade.action.kind()} {upgrade.name}")
@@ -47,5 +91,7 @@ fn Action.kind(self) -> Str {
     :rewrite(_) => "rewrite"
     :split(_) => "split"
     :drop(_) => "drop"
+    :carry(_, _) => "carry"
+    :combine(_, _) => "combine"
   }
 }

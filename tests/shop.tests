@@ -1,13 +1,21 @@
 // The history of a small shop's orders, which the other tests share.
 import bytes { Bytes }
 import json { Json }
-import upgrader { Checkpoint, Reader, Refusal, Stored, Upgraded, Upgrades }
+import upgrader { Checkpoint, Join, Reader, Refusal, Stored, Upgraded, Upgrades }
 
-pub type Event = paid_dollars(Int) | basket(List<Text>) | ping | paid(cents: Int) | added(Text)
+pub type Event =
+  | paid_dollars(Int)
+  | basket(List<Text>)
+  | ping
+  | street(Text)
+  | town(Text)
+  | paid(cents: Int)
+  | added(Text)
+  | addressed(Text)
 
 pub Event is Json, Bytes
 
-pub fn is_current(event: Event) -> Bool { event is :paid(_) | :added(_) }
+pub fn is_current(event: Event) -> Bool { event is :paid(_) | :added(_) | :addressed(_) }
 
 pub fn to_cents(event: Event) -> Event? {
   :paid_dollars(dollars) = event else return none
@@ -20,6 +28,24 @@ pub fn unpack(event: Event) -> List<Event>? {
 }
 
 pub fn is_ping(event: Event) -> Bool { event is :ping }
+
+pub fn is_street(event: Event) -> Bool { event is :street(_) }
+
+// An address used to be stored as a street, and later a town.
+pub fn join_address(parts: [Event], next: Event) -> Join<Event> {
+  :street(street) = parts[0] else panic("an address starts with its street")
+  match next {
+    :town("") => fail Refusal { reason: "the town is blank" }
+    :town(town) => :complete(:addressed("{street}, {town}"))
+    else => :unrelated
+  }
+}
+
+pub fn address_upgrades() -> Upgrades<Event> {
+  var upgrades = shop_upgrades()
+  upgrades.combine("addresses", is_street, join_address)
+  upgrades
+}
 
 pub fn shop_upgrades() -> Upgrades<Event> {
   var upgrades = Upgrades<Event>.new(is_current)
