@@ -19,6 +19,7 @@ pub data Combination<Event: Owned> {
   waiting: List<Waiting<Event>>,
 }
 
+// An event that's held up by a combination, as the upgrades before that one have left it.
 pub data Waiting<Event: Owned> { sources: Sources, event: Event }
 
 // Only the event at the front of the queue is worked on, so nothing overtakes it. Nor does any

@@ -7,13 +7,16 @@ pub module
 
 import bytes { Bytes }
 import json { Json }
-import ./backlog { Backlog, Pending }
+import ./backlog as held { Backlog, Combination, Pending }
 import ./upgrades as declared
+
+pub type Sources = held.Sources
 
 pub type Upgrades<Event: Owned> = declared.Upgrades<Event>
 pub type Refusal = declared.Refusal
 pub type Memory = declared.Memory
 pub type Join<Event: Owned> = declared.Join<Event>
+pub type Waiting<Event: Owned> = held.Waiting<Event>
 
 // An event as the store has it. Positions rise through the whole stream, and may have gaps.
 pub data Stored<Event: Owned> { position: Int, entity: Text, event: Event }
@@ -46,6 +49,26 @@ Stuck is Shown {
       :refused(upgrade, reason) => "the upgrade \"{upgrade}\" refused {subject}: {reason}"
       :not_current => "{subject} is still in an old format after the last upgrade"
     }
+  }
+}
+
+// A combination that still lacks a part.
+pub data Unfinished<Event: Owned> {
+  upgrade: Text,
+  entity: Text,
+  sources: List<Int>,  // The positions of the stored events that its parts were made from.
+  parts: List<Event>,
+  waiting: List<Waiting<Event>>,  // The entity's other events that it's holding up.
+}
+
+// A read can't end here: either `next` hasn't yet returned none, or combinations are still open.
+pub type Incomplete<Event: Owned> = unread | unfinished(List<Unfinished<Event>>)
+
+Incomplete<Event> is Shown {
+  fn text(self) -> Text {
+    :unfinished(all) = self else return "some events were pushed and never read"
+    each = all.map(one => "\"{one.upgrade}\" of {one.entity} from {one.sources}")
+    "the stream ended in the middle of {each.join(", ")}"
   }
 }
 
@@ -141,6 +164,34 @@ pub fn Reader.next(edit self) -> Upgraded<Event>? fails Stuck {
 pub fn Reader.skip(edit self) -> Event? {
   _ = @prepare_front() catch _ { return @backlog.remove_front().event }
   none
+}
+
+// Call this at the end of the stream. It fails unless every event has been dealt with. It changes
+// nothing, so the read can go on if the stream grows.
+pub fn Reader.finish(self) fails Incomplete<Event> {
+  if @backlog.queue.size > 0 { fail :unread }
+  if @backlog.open.size > 0 { fail :unfinished(@unfinished()) }
+}
+
+// Returns the combinations that are open, oldest first.
+pub fn Reader.unfinished(self) -> List<Unfinished<Event>> {
+  var all = List<Unfinished<Event>>()
+  for entity, stack in @backlog.open {
+    for combination in stack { all.push(@report(entity, combination)) }
+  }
+
+  all.sort_by_int(each => each.sources[0])
+  all
+}
+
+fn Reader.report(self, entity: Str, combination: Combination<Event>) -> Unfinished<Event> {
+  Unfinished {
+    upgrade: @upgrades.list[combination.stage].name,
+    entity,
+    sources: combination.sources,
+    parts: combination.parts,
+    waiting: combination.waiting,
+  }
 }
 
 // Runs upgrades until the front event is ready to be emitted. Returns false if the queue runs out.

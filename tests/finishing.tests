@@ -1,0 +1,61 @@
+import upgrader { Reader, Stored, Unfinished, Waiting }
+import ./shop { Event, address_upgrades, drain, lines, reader_of, reloaded }
+
+test "a read finishes once every event is out, and not before" {
+  var reader = reader_of([("ann", :street("Elm")), ("ann", :town("York"))], address_upgrades())
+  expect reader.finish() fails :unread
+  _ = drain(edit reader)
+  reader.finish()
+}
+
+fn without_towns() -> Reader<Event> {
+  events: List<(Str, Event)> = [
+    ("cy", :street("Ash")),
+    ("bob", :street("Oak")),
+    ("ann", :street("Elm")),
+    ("cy", :town("Hull")),
+    ("ann", :paid_dollars(1)),
+  ]
+  var reader = reader_of(events, address_upgrades())
+  expect drain(edit reader).size == 1
+  reader
+}
+
+test "unfinished combinations are reported, oldest first, with the events that they hold up" {
+  reader = each(without_towns(), Reader.resume(address_upgrades(), reloaded(without_towns())))
+  bob = Unfinished<Event> {
+    upgrade: "addresses",
+    entity: "bob",
+    sources: [2],
+    parts: [:street("Oak")],
+    waiting: [],
+  }
+
+  ann = Unfinished<Event> {
+    upgrade: "addresses",
+    entity: "ann",
+    sources: [3],
+    parts: [:street("Elm")],
+    waiting: [Waiting { sources: [5], event: :paid(100) }],
+  }
+
+  expect reader.unfinished() == [bob, ann]
+
+  reader.finish() catch incomplete {
+    expect incomplete == :unfinished([bob, ann])
+    expect "{incomplete}"
+      == `the stream ended in the middle of "addresses" of bob from [2], "addresses" of ann from [3]`
+    return
+  }
+
+  panic("it finished")
+}
+
+test "a read that couldn't finish goes on when the stream grows" {
+  var reader = without_towns()
+  expect reader.finish() fails :unfinished(_)
+  reader.push(Stored { position: 6, entity: "ann", event: :town("York") })
+  reader.push(Stored { position: 7, entity: "bob", event: :town("Bath") })
+  expect lines(edit reader).size == 3
+  reader.finish()
+}
