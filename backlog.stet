@@ -110,16 +110,19 @@ pub fn Backlog.hold(edit self) {
   @newest(entity).waiting.push(Waiting { sources, event })
 }
 
-// Replaces an entity's newest combination with the combined event, at the front of the queue. The
-// events that waited follow it, and meet the same upgrade again, since they may combine too.
-pub fn Backlog.complete(edit self, take entity: Text, take event: Event) {
+// Removes an entity's newest combination, and puts the combined event, if there is one, at the
+// front of the queue. The events that waited follow it, and meet the same upgrade again, since they
+// may combine too.
+pub fn Backlog.close(edit self, take entity: Text, take combined: Event?) {
   require @open.has(entity)
 
   edit stack = @open[entity]
   Combination { stage, sources, waiting, .. } = stack.remove(stack.size - 1)
   if stack.is_empty() { _ = @open.swap_remove(entity) }
   @release(entity, stage, waiting)
-  @queue.push_front(Pending { entity, sources, event, stage: stage + 1 })
+  if take combined is some(event) {
+    @queue.push_front(Pending { entity, sources, event, stage: stage + 1 })
+  }
 }
 
 // Puts events back at the front of the queue, in their order.

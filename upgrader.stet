@@ -184,6 +184,14 @@ pub fn Reader.unfinished(self) -> List<Unfinished<Event>> {
   all
 }
 
+// Gives up on an entity's newest combination, and returns it, or none if it has none. Its parts are
+// never emitted, but the events that it held up are, and they may open another.
+pub fn Reader.abandon(edit self, entity: Str) -> Unfinished<Event>? {
+  abandoned = @report(entity, try @backlog.open.get(entity)?.last())
+  @backlog.close(entity, none)
+  abandoned
+}
+
 fn Reader.report(self, entity: Str, combination: Combination<Event>) -> Unfinished<Event> {
   Unfinished {
     upgrade: @upgrades.list[combination.stage].name,
@@ -250,9 +258,9 @@ fn Reader.upgrade_front(edit self) fails Refusal {
         :complete(event) => {
           entity = copy front.entity
           @backlog.add_part()
-          @backlog.complete(entity, event)
+          @backlog.close(entity, event)
         }
-        :ended(event) => @backlog.complete(front.entity, event)
+        :ended(event) => @backlog.close(front.entity, event)
       }
     }
   }

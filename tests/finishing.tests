@@ -59,3 +59,21 @@ test "a read that couldn't finish goes on when the stream grows" {
   expect lines(edit reader).size == 3
   reader.finish()
 }
+
+test "abandoning a combination returns its parts, and lets the events behind it out" {
+  var reader = without_towns()
+  expect reader.abandon("cy") is none
+  expect reader.abandon("ann")?.parts == [:street("Elm")]
+  expect lines(edit reader) == ["ann [5] paid(100)"]
+  expect reader.unfinished().map(each => each.entity) == ["bob"]
+}
+
+test "an event that an abandoned combination held up can open another" {
+  var reader = reader_of([("ann", :street("Elm")), ("ann", :street("Oak"))], address_upgrades())
+  expect reader.next() is none
+  expect reader.abandon("ann")?.sources == [1]
+  expect reader.finish() fails :unread
+  expect reader.next() is none
+  expect reader.abandon("ann")?.sources == [2]
+  reader.finish()
+}
