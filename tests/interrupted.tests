@@ -1,0 +1,128 @@
+// Tries generated reads that are restarted, get stuck and give up, in any order.
+import bytes
+import json
+import random
+import upgrader { Checkpoint, Reader, Unfinished, Upgraded }
+import ./generated {
+  Entity, Event, History, Kind, Rule, Rules, always_current, busy_history, busy_rules, is_of,
+  stored_at, stream, upgrades_of,
+}
+
+fn restarted(
+  reader: Reader<Event>,
+  rules: [Rule],
+  as_json: Bool,
+  take is_current: fn(Event) -> Bool,
+) -> Reader<Event> {
+  checkpoint = if as_json {
+    json.decode<Checkpoint<Event>>(json.encode(reader.checkpoint()))
+  } else {
+    bytes.try_decode<Checkpoint<Event>>(bytes.encode(reader.checkpoint()))
+      else panic("it reads back")
+  }
+
+  Reader.resume(upgrades_of(rules, is_current), checkpoint)
+}
+
+// Reads the part of the stream that the reader hasn't had yet.
+fn read_on(
+  take reader: Reader<Event>,
+  history: History,
+) -> (List<Upgraded<Event>>, List<Unfinished<Event>>) {
+  for stored in stream(history) {
+    if stored.position > (reader.position() else -1) { reader.push(stored) }
+  }
+
+  var emitted = List<Upgraded<Event>>()
+  while reader.next() is some(event) { emitted.push(event) }
+  (emitted, reader.unfinished())
+}
+
+test "a checkpoint from any point gives the rest of an uninterrupted read" (
+  seed: u64,
+  as_json: Bool,
+) {
+  var rng = random.new(seed)
+  rules = busy_rules(edit rng)
+  history = busy_history(edit rng)
+  var reader = Reader.new(upgrades_of(rules, always_current)), seen = 0
+  (all, unfinished) = read_on(reader, history)
+  for stored in stream(history) {
+    reader.push(stored)
+    loop {
+      resumed = restarted(reader, rules, as_json, always_current)
+      expect read_on(resumed, history) == (copy all[seen..], unfinished)
+      if reader.next() is none { break }
+      seen += 1
+    }
+  }
+}
+
+type Step = push(Entity, Kind) | next | skip | abandon(Entity) | restart(as_json: Bool)
+
+fn is_not_c(event: Event) -> Bool { not is_of(event, :c) }
+
+// What a step told the user.
+type Answer =
+  | nothing
+  | emitted(Upgraded<Event>)
+  | stuck(List<Int>)
+  | skipped(Event)
+  | abandoned(Unfinished<Event>)
+
+fn take_step(edit reader: Reader<Event>, step: Step) -> Answer {
+  match step {
+    :push(entity, kind) => {
+      reader.push(stored_at((reader.position() else -1) + 1, entity, kind))
+      :nothing
+    }
+    :next => {
+      event = reader.next() catch stuck { return :stuck(stuck.sources) }
+      :emitted(event else return :nothing)
+    }
+    :skip => :skipped(reader.skip() else return :nothing)
+    :abandon(entity) => :abandoned(reader.abandon(entity.name) else return :nothing)
+    :restart(_) => :nothing
+  }
+}
+
+test "restarts make no difference to any answer" (rules: Rules, steps: List<Step>) {
+  var steady = Reader.new(upgrades_of(rules, is_not_c)), shaky = copy steady
+  for step in steps {
+    if step is :restart(as_json) { shaky = restarted(shaky, rules, as_json, is_not_c) }
+    expect take_step(edit shaky, step) == take_step(edit steady, step)
+    expect shaky.unfinished() == steady.unfinished()
+  }
+}
+
+test "events keep their order and none is lost, whenever a combination is abandoned" (seed: u64) {
+  var rng = random.new(seed)
+  rules = busy_rules(edit rng).filter(rule => rule is not :drop(_))
+  history = busy_history(edit rng)
+  var reader = Reader.new(upgrades_of(rules, always_current)), answers = List<Answer>()
+  for (entity, kind) in history {
+    _ = take_step(edit reader, :push(entity, kind))
+    for _ in 0..rng.below(4) { answers.push(take_step(edit reader, :next)) }
+    if rng.below(6) == 0 { answers.push(take_step(edit reader, :abandon(entity))) }
+  }
+
+  loop {
+    while reader.next() is some(event) { answers.push(:emitted(event)) }
+    oldest = reader.unfinished().first() else break
+    answers.push(:abandoned(reader.abandon(oldest.entity) else panic("it was reported")))
+  }
+
+  reader.finish()
+
+  var accounted = Set<Int>(), latest = Map<Text, Int>()
+  for answer in answers {
+    if answer is :abandoned(combination) { accounted.extend(combination.sources) }
+    :emitted(event) = answer else continue
+    expect event.sources.all(source => history[source].0.name == event.entity)
+    expect event.sources[0] >= (latest.get(event.entity) else 0)
+    latest[event.entity] = event.sources[0]
+    accounted.extend(event.sources)
+  }
+
+  expect accounted.size == history.size
+}
