@@ -1,0 +1,97 @@
+// Reads large streams of awkward shapes, and prints how long each takes. A number on the command
+// line sets their size.
+
+import json { Json }
+import upgrader { Checkpoint, Join, Memory, Reader, Stored, Upgrades }
+
+type Event = noise | pair | old(Int) | first | part | last | new(Int)
+
+Event is Json
+
+fn is_new(event: Event) -> Bool { event is :new(_) }
+fn is_noise(event: Event) -> Bool { event is :noise }
+fn is_first(event: Event) -> Bool { event is :first }
+
+fn to_parts(event: Event) -> List<Event>? {
+  if event is :pair { [:part, :part] } else { none }
+}
+
+fn renewed(event: Event) -> Event? {
+  if event is :old(n) { :new(n) } else { none }
+}
+
+fn remember(_event: Event) -> Memory { :remember }
+
+fn join(parts: [Event], next: Event) -> Join<Event> {
+  match next {
+    :part => :part
+    :last => :complete(:old(parts.size + 1))
+    else => :unrelated
+  }
+}
+
+fn add_earlier(earlier: Event?, event: Event) -> Event? {
+  (some(:new(total)), :new(n)) = (earlier, event) else return none
+  :new(total + n)
+}
+
+fn every_kind() -> Upgrades<Event> {
+  var upgrades = Upgrades<Event>.new(is_new)
+  upgrades.drop("noise", is_noise)
+  upgrades.split("pairs", to_parts)
+  upgrades.combine("runs", is_first, join)
+  upgrades.rewrite("renewal", renewed)
+  upgrades.carry("totals", remember, add_earlier)
+  upgrades
+}
+
+// Reads `size` events, and restarts halfway. `event_at` gives each one's entity and contents.
+fn read(name: Str, size: Int, expected: Int, event_at: fn(Int) -> (Int, Event)) {
+  start = Clock.monotonic()
+  var reader = Reader.new(every_kind()), emitted = 0
+  for position in 0..size {
+    (entity, event) = event_at(position)
+    reader.push(Stored { position, entity: "entity-{entity}", event })
+    while reader.next() is not none { emitted += 1 }
+    if position == size / 2 {
+      saved = json.encode(reader.checkpoint())
+      reader = Reader.resume(every_kind(), json.decode<Checkpoint<Event>>(saved))
+    }
+  }
+
+  reader.finish()
+  if emitted != expected {
+    panic("{name}: {emitted} events came out, and not {expected}")
+  }
+
+  Console.print("{name}: {size} events in {(Clock.monotonic() - start).ms()} ms")
+}
+
+fn main() {
+  n = if Env.args() is [size] { size.to_int() else panic("give a number") } else { 200_000 }
+  if n <= 0 or n % 5_000 != 0 { panic("give a multiple of 5000") }
+
+  cycle: List<Event> = [:first, :noise, :old(1), :pair, :last]
+  read("a thousand entities in turn", n, n / 5 * 2, at => (at % 1_000, cycle[at / 1_000 % 5]))
+  read(
+    "every entity unfinished at once",
+    n,
+    n / 2,
+    at => (at % (n / 2), if at < n / 2 { :first } else { :last }),
+  )
+  read("one entity held up throughout", n, n - 1, at => (0, between(at, n, :old(1))))
+  read("one combination of everything", n, 1, at => (0, between(at, n, :pair)))
+
+  // This is the slow shape, since an event waits behind each of the combinations in turn.
+  depth = n.isqrt() * 4
+  read(
+    "overlapping combinations",
+    depth * 2,
+    depth,
+    at => (0, if at < depth { :first } else { :last }),
+  )
+}
+
+fn between(at: Int, size: Int, middle: Event) -> Event {
+  if at == 0 { :first } else if at == size - 1 { :last } else { middle }
+}
