@@ -36,10 +36,13 @@ pub Backlog<Event: Bytes<For> + Copy> is Bytes { carries = Event.unlined }
 
 pub fn Backlog.new() -> Backlog<Event> { Backlog { position: none, queue: Deque(), open: Map() } }
 
-// Whether a backlog that was loaded could have come from a list of this many upgrades.
-pub fn Backlog.fits(self, upgrade_count: Int, combines_at: fn(Int) -> Bool) -> Bool {
-  @queue.all(pending => pending.stage <= upgrade_count) and @open.all((_, stack) => {
-    stack.size > 0 and stack.all(each => each.parts.size > 0 and combines_at(each.stage))
+// Whether the backlog could have come from a list of upgrades. `combines` says of each whether it's
+// a combine.
+pub fn Backlog.fits(self, combines: [Bool]) -> Bool {
+  claim result == @is_within(combines)
+
+  @queue.all(pending => pending.stage <= combines.size) and @open.all((_, stack) => {
+    stack.size > 0 and stack.all(each => each.parts.size > 0 and combines.get(each.stage) == true)
   })
 }
 
@@ -77,6 +80,11 @@ pub fn Backlog.advance(edit self, take replacement: Event?) {
 // Puts pieces in the place of the front event, and moves them on to its next upgrade.
 pub fn Backlog.split(edit self, take pieces: List<Event>) {
   require @queue.size > 0
+  claim every combines: [Bool] {
+    if (old self).is_within(combines) and old @queue[0].stage < combines.size {
+      @is_within(combines)
+    }
+  }
 
   Pending { entity, sources, stage, .. } = @remove_front()
   while pieces.pop() is some(event) {
@@ -95,6 +103,9 @@ pub fn Backlog.begin(edit self) {
 // Makes the front event a part of the combination that it has reached.
 pub fn Backlog.add_part(edit self) {
   require @queue.size > 0
+  claim every combines: [Bool] {
+    if (old self).is_within(combines) { @is_within(combines) }
+  }
 
   Pending { entity, sources, event, .. } = @remove_front()
   edit combination = @newest(entity)
@@ -115,6 +126,9 @@ pub fn Backlog.hold(edit self) {
 // may combine too.
 pub fn Backlog.close(edit self, take entity: Text, take combined: Event?) {
   require @open.has(entity)
+  claim every combines: [Bool] {
+    if (old self).is_within(combines) { @is_within(combines) }
+  }
 
   edit stack = @open[entity]
   Combination { stage, sources, waiting, .. } = stack.remove(stack.size - 1)
@@ -127,7 +141,13 @@ pub fn Backlog.close(edit self, take entity: Text, take combined: Event?) {
 
 // Puts events back at the front of the queue, in their order.
 fn Backlog.release(edit self, entity: Str, stage: Size, take waiting: List<Waiting<Event>>) {
+  claim is_led_by(@queue, old waiting, entity, stage, old @queue)
+
   while waiting.pop() is some(Waiting { sources, event }) {
+    invariant waiting.size <= (old waiting).size
+      and identical(waiting, (old waiting)[..waiting.size])
+    invariant is_led_by(@queue, (old waiting)[waiting.size..], entity, stage, old @queue)
+
     @queue.push_front(Pending { entity, sources, event, stage })
   }
 }
@@ -141,4 +161,29 @@ fn Backlog.newest(self, entity: Str) -> edit Combination<Event> {
 fn add_source(edit sources: Sources, source: Int) {
   at = sources.partition_point(each => each < source)
   if sources.get(at) != source { sources.insert(at, source) }
+}
+
+pub spec fn Backlog.is_within(self, combines: [Bool]) -> Bool {
+  (every pending in @queue { pending.stage <= combines.size }) and every _, stack in @open {
+    stack.size > 0 and every each in stack {
+      each.parts.size > 0 and each.stage < combines.size and combines[each.stage]
+    }
+  }
+}
+
+// The queue has the events that waited, and then the rest.
+spec fn is_led_by<Event: Owned>(
+  queue: Deque<Pending<Event>>,
+  waiting: [Waiting<Event>],
+  entity: Str,
+  stage: Int,
+  rest: Deque<Pending<Event>>,
+) -> Bool {
+  queue.size == waiting.size + rest.size and every i, pending in queue {
+    if i < waiting.size {
+      pending.entity == entity and pending.stage == stage and pending.sources == waiting[i].sources
+    } else {
+      identical(pending, rest[i - waiting.size])
+    }
+  }
 }

@@ -106,9 +106,14 @@ pub type Reader<Event: Owned + Copy> {
   carried: Carried<Event>,
   emitted: Size,
 }
+  claim every method {
+    identical(@upgrades, old @upgrades) and if (old self).is_sound() { @is_sound() }
+  }
 
 // Starts at the beginning of a stream.
 pub fn Reader.new(take upgrades: Upgrades<Event>) -> Reader<Event> {
+  claim result.is_sound() and identical(result.upgrades, old upgrades)
+
   carried = List.filled(upgrades.list.size, Map<Text, Event>())
   Reader { upgrades, backlog: Backlog.new(), carried, emitted: 0 }
 }
@@ -122,7 +127,7 @@ pub fn Reader.resume(
   labels = upgrades.labels()
   if saved != labels { fail :other_upgrades(saved, labels) }
   if carried.size != labels.size { fail :damaged }
-  if not backlog.fits(labels.size, stage => upgrades.combines_at(stage)) { fail :damaged }
+  if not backlog.fits(upgrades.combines()) { fail :damaged }
   Reader { upgrades, backlog, carried, emitted }
 }
 
@@ -142,6 +147,9 @@ pub fn Reader.position(self) -> Int? { @backlog.position }
 
 // Adds the stream's next event. If it's refused, nothing changes.
 pub fn Reader.push(edit self, take stored: Stored<Event>) fails OutOfOrder {
+  claim fails == (old @position() is some(last) and (old stored).position <= last)
+  claim if fails { identical(self, old self) } else { @position() == (old stored).position }
+
   Stored { position, entity, event } = take stored
   if @position() is some(previous) and position <= previous {
     fail OutOfOrder { position, previous }
@@ -153,6 +161,16 @@ pub fn Reader.push(edit self, take stored: Stored<Event>) fails OutOfOrder {
 // Returns the next upgraded event, or none if that takes more of the stream. An event that can't be
 // upgraded stays where it is, so the next call fails in the same way.
 pub fn Reader.next(edit self) -> Upgraded<Event>? fails Stuck {
+  claim if succeeds and result is some(upgraded) {
+    @upgrades.is_current(upgraded.event)
+      and upgraded.number == old @emitted
+      and @emitted == upgraded.number + 1
+  } else {
+    @emitted == old @emitted
+  }
+
+  claim (succeeds and result is none) == (@backlog.queue.size == 0 and @emitted == old @emitted)
+
   if not @prepare_front() { return none }
   Pending { entity, sources, event, .. } = @backlog.remove_front()
   @emitted += 1
@@ -169,12 +187,28 @@ pub fn Reader.skip(edit self) -> Event? {
 // Call this at the end of the stream. It fails unless every event has been dealt with. It changes
 // nothing, so the read can go on if the stream grows.
 pub fn Reader.finish(self) fails Incomplete<Event> {
+  claim succeeds == (@backlog.queue.size == 0 and @backlog.open.size == 0)
+  claim if fails and @backlog.queue.size == 0 {
+    fails :unfinished(all) and identical(all, @unfinished())
+  }
+
   if @backlog.queue.size > 0 { fail :unread }
   if @backlog.open.size > 0 { fail :unfinished(@unfinished()) }
 }
 
 // Returns the combinations that are open, oldest first.
 pub fn Reader.unfinished(self) -> List<Unfinished<Event>> {
+  claim every entity, stack in @backlog.open {
+    every combination in stack {
+      any each in result {
+        each.entity == entity
+          and each.sources == combination.sources
+          and identical(each.parts, combination.parts)
+          and identical(each.waiting, combination.waiting)
+      }
+    }
+  }
+
   var all = List<Unfinished<Event>>()
   for entity, stack in @backlog.open {
     for combination in stack { all.push(@report(entity, combination)) }
@@ -205,6 +239,8 @@ fn Reader.report(self, entity: Str, combination: Combination<Event>) -> Unfinish
 // Runs upgrades until the front event is ready to be emitted. Returns false if the queue runs out.
 fn Reader.prepare_front(edit self) -> Bool fails Stuck {
   while @backlog.queue.size > 0 {
+    invariant if (old self).is_sound() { @is_sound() }
+
     stage = @backlog.queue[0].stage
     if stage == @upgrades.list.size {
       if not @upgrades.is_current(@backlog.queue[0].event) { fail @stuck(:not_current) }
@@ -271,4 +307,11 @@ fn Reader.stuck(self, take cause: Cause) -> Stuck {
 
   front = @backlog.queue[0]
   Stuck { entity: front.entity, sources: front.sources, cause }
+}
+
+internal spec fn Reader.declared(self) -> Upgrades<Event> { @upgrades }
+
+// What the reader holds fits its upgrades.
+internal spec fn Reader.is_sound(self) -> Bool {
+  @carried.size == @upgrades.list.size and @backlog.is_within(@upgrades.combines())
 }

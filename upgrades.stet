@@ -76,9 +76,9 @@ pub fn Upgrades.combine(
   @list.push(Upgrade { name, action: :combine(starts, join) })
 }
 
-// Whether the upgrade at this index is one that holds combinations.
-internal fn Upgrades.combines_at(self, stage: Int) -> Bool {
-  @list.get(stage)?.action is some(:combine(_, _))
+// Says of each upgrade whether it's one that holds combinations.
+internal fn Upgrades.combines(self) -> List<Bool> {
+  @list.map(upgrade => upgrade.action is :combine(_, _))
 }
 
 // Describes each upgrade by its kind and its name, which is how a checkpoint recognizes the list.
