@@ -1,6 +1,8 @@
 // Keeps the events that have been read and not yet emitted, in the order that they have to leave.
 // It knows nothing of what the upgrades do.
 
+part order
+
 import bytes { Bytes }
 import json { Json }
 
@@ -57,6 +59,7 @@ pub fn Backlog.reached(self) -> read Combination<Event>? {
 
 pub fn Backlog.add(edit self, position: Int, take entity: Text, take event: Event) {
   require if @position is some(last) { last < position } else { true }
+  claim keeps_order(old self, self)
 
   @position = position
   @queue.push_back(Pending { entity, sources: [position], event, stage: 0 })
@@ -64,6 +67,7 @@ pub fn Backlog.add(edit self, position: Int, take entity: Text, take event: Even
 
 pub fn Backlog.remove_front(edit self) -> Pending<Event> {
   require @queue.size > 0
+  claim keeps_order(old self, self)
 
   @queue.remove(0)
 }
@@ -71,6 +75,7 @@ pub fn Backlog.remove_front(edit self) -> Pending<Event> {
 // Moves the front event on to its next upgrade, as `replacement` if there is one.
 pub fn Backlog.advance(edit self, take replacement: Event?) {
   require @queue.size > 0
+  claim if (old self).reached() is none { keeps_order(old self, self) }
 
   edit front = @queue[0]
   front.stage += 1
@@ -80,6 +85,7 @@ pub fn Backlog.advance(edit self, take replacement: Event?) {
 // Puts pieces in the place of the front event, and moves them on to its next upgrade.
 pub fn Backlog.split(edit self, take pieces: List<Event>) {
   require @queue.size > 0
+  claim if (old self).reached() is none { keeps_order(old self, self) }
   claim every combines: [Bool] {
     if (old self).is_within(combines) and old @queue[0].stage < combines.size {
       @is_within(combines)
@@ -87,7 +93,16 @@ pub fn Backlog.split(edit self, take pieces: List<Event>) {
   }
 
   Pending { entity, sources, stage, .. } = @remove_front()
+  spec rest = @queue
   while pieces.pop() is some(event) {
+    invariant @queue.size >= rest.size and every i, pending in @queue {
+      if i < @queue.size - rest.size {
+        pending.entity == entity and pending.stage == stage + 1 and pending.sources == sources
+      } else {
+        identical(pending, rest[i - (@queue.size - rest.size)])
+      }
+    }
+
     @queue.push_front(Pending { entity, sources, event, stage: stage + 1 })
   }
 }
@@ -95,6 +110,7 @@ pub fn Backlog.split(edit self, take pieces: List<Event>) {
 // Opens a combination, with the front event as its first part.
 pub fn Backlog.begin(edit self) {
   require @queue.size > 0
+  claim if (old self).reached() is none { keeps_order(old self, self) }
 
   Pending { entity, sources, event, stage } = @remove_front()
   @open.get_or_insert(entity, []).push(Combination { stage, parts: [event], sources, waiting: [] })
@@ -103,6 +119,7 @@ pub fn Backlog.begin(edit self) {
 // Makes the front event a part of the combination that it has reached.
 pub fn Backlog.add_part(edit self) {
   require @queue.size > 0
+  claim keeps_order(old self, self)
   claim every combines: [Bool] {
     if (old self).is_within(combines) { @is_within(combines) }
   }
@@ -110,12 +127,13 @@ pub fn Backlog.add_part(edit self) {
   Pending { entity, sources, event, .. } = @remove_front()
   edit combination = @newest(entity)
   combination.parts.push(event)
-  for source in sources { add_source(edit combination.sources, source) }
+  merge(edit combination.sources, sources)
 }
 
 // Has the front event wait behind the combination that it has reached.
 pub fn Backlog.hold(edit self) {
   require @queue.size > 0
+  claim if (old self).reached() is not none { keeps_order(old self, self) }
 
   Pending { entity, sources, event, .. } = @remove_front()
   @newest(entity).waiting.push(Waiting { sources, event })
@@ -126,6 +144,7 @@ pub fn Backlog.hold(edit self) {
 // may combine too.
 pub fn Backlog.close(edit self, take entity: Text, take combined: Event?) {
   require @open.has(entity)
+  claim keeps_order(old self, self)
   claim every combines: [Bool] {
     if (old self).is_within(combines) { @is_within(combines) }
   }
@@ -158,9 +177,19 @@ fn Backlog.newest(self, entity: Str) -> edit Combination<Event> {
 }
 
 // The pieces of a split share their sources, and those of two combined events can interleave.
-fn add_source(edit sources: Sources, source: Int) {
-  at = sources.partition_point(each => each < source)
-  if sources.get(at) != source { sources.insert(at, source) }
+fn merge(edit sources: Sources, more: Sources) {
+  claim if is_ascending(old sources) and is_ascending(more) and (old sources)[0] <= more[0] {
+    is_ascending(sources) and sources[0] == (old sources)[0]
+  }
+
+  for source in more {
+    invariant if is_ascending(old sources) and is_ascending(more) and (old sources)[0] <= more[0] {
+      is_ascending(sources) and sources[0] == (old sources)[0]
+    }
+
+    at = sources.partition_point(each => each < source)
+    if sources.get(at) != source { sources.insert(at, source) }
+  }
 }
 
 pub spec fn Backlog.is_within(self, combines: [Bool]) -> Bool {

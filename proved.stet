@@ -7,7 +7,12 @@ pub type Step = push(Stored<Int>) | next | skip | abandon(entity: Text)
 
 fn take_steps(edit reader: Reader<Int>, steps: [Step]) {
   for step in steps {
-    invariant if (old reader).is_sound() { reader.is_sound() }
+    invariant if (old reader).is_sound() {
+      reader.is_sound() and every entity: Text, place: Int {
+        if (old reader).has_passed(entity, place) { reader.has_passed(entity, place) }
+      }
+    }
+
     invariant identical(reader.declared(), (old reader).declared())
 
     match step {
@@ -27,4 +32,16 @@ pub fn resuming_changes_nothing(upgrades: Upgrades<Int>, steps: [Step]) -> Proof
   take_steps(edit reader, steps)
   resumed = Reader.resume(upgrades, reader.checkpoint())
   proof_only(identical(resumed, reader))
+}
+
+// Of any two events of one entity, the one that's emitted later didn't start earlier in the stream.
+pub fn entities_keep_their_order(upgrades: Upgrades<Int>, before: [Step], between: [Step]) -> Bool {
+  claim if succeeds { result }
+
+  var reader = Reader.new(upgrades)
+  take_steps(edit reader, before)
+  earlier = reader.next() else return true
+  take_steps(edit reader, between)
+  later = reader.next() else return true
+  earlier.entity != later.entity or earlier.sources[0] <= later.sources[0]
 }

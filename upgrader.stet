@@ -7,7 +7,7 @@ pub module
 
 import bytes { Bytes }
 import json { Json }
-import ./backlog as held { Backlog, Combination, Pending }
+import ./backlog as held { Backlog, Combination, Pending, is_ascending, keeps_order }
 import ./upgrades as declared
 
 pub type Sources = held.Sources
@@ -107,7 +107,8 @@ pub type Reader<Event: Owned + Copy> {
   emitted: Size,
 }
   claim every method {
-    identical(@upgrades, old @upgrades) and if (old self).is_sound() { @is_sound() }
+    identical(@upgrades, old @upgrades)
+      and if (old self).is_sound() { @is_sound() and keeps_order(old @backlog, @backlog) }
   }
 
 // Starts at the beginning of a stream.
@@ -170,6 +171,13 @@ pub fn Reader.next(edit self) -> Upgraded<Event>? fails Stuck {
   }
 
   claim (succeeds and result is none) == (@backlog.queue.size == 0 and @emitted == old @emitted)
+  claim if (old self).is_sound() and succeeds and result is some(upgraded) {
+    is_ascending(upgraded.sources)
+      and @has_passed(upgraded.entity, upgraded.sources[0])
+      and every place: Int {
+        if (old self).has_passed(upgraded.entity, place) { place <= upgraded.sources[0] }
+      }
+  }
 
   if not @prepare_front() { return none }
   Pending { entity, sources, event, .. } = @backlog.remove_front()
@@ -239,7 +247,7 @@ fn Reader.report(self, entity: Str, combination: Combination<Event>) -> Unfinish
 // Runs upgrades until the front event is ready to be emitted. Returns false if the queue runs out.
 fn Reader.prepare_front(edit self) -> Bool fails Stuck {
   while @backlog.queue.size > 0 {
-    invariant if (old self).is_sound() { @is_sound() }
+    invariant if (old self).is_sound() { @is_sound() and keeps_order(old @backlog, @backlog) }
 
     stage = @backlog.queue[0].stage
     if stage == @upgrades.list.size {
@@ -311,7 +319,13 @@ fn Reader.stuck(self, take cause: Cause) -> Stuck {
 
 internal spec fn Reader.declared(self) -> Upgrades<Event> { @upgrades }
 
-// What the reader holds fits its upgrades.
+internal spec fn Reader.has_passed(self, entity: Str, place: Int) -> Bool {
+  @backlog.has_passed(entity, place)
+}
+
+// What the reader holds is in order, and fits its upgrades.
 internal spec fn Reader.is_sound(self) -> Bool {
-  @carried.size == @upgrades.list.size and @backlog.is_within(@upgrades.combines())
+  @carried.size == @upgrades.list.size
+    and @backlog.is_within(@upgrades.combines())
+    and @backlog.is_in_order()
 }
