@@ -1,7 +1,7 @@
 // Keeps the events that have been read and not yet emitted, in the order that they have to leave.
 // It knows nothing of what the upgrades do.
 
-part order
+part holdings, order
 
 import bytes { Bytes }
 import json { Json }
@@ -60,6 +60,10 @@ pub fn Backlog.reached(self) -> read Combination<Event>? {
 pub fn Backlog.add(edit self, position: Int, take entity: Text, take event: Event) {
   require if @position is some(last) { last < position } else { true }
   claim keeps_order(old self, self)
+  claim every owner: Text, source: Int {
+    @holds(owner, source)
+      == ((old self).holds(owner, source) or (owner == old entity and source == position))
+  }
 
   @position = position
   @queue.push_back(Pending { entity, sources: [position], event, stage: 0 })
@@ -67,6 +71,7 @@ pub fn Backlog.add(edit self, position: Int, take entity: Text, take event: Even
 
 pub fn Backlog.remove_front(edit self) -> Pending<Event> {
   require @queue.size > 0
+  claim holds_all_but(old self, self, result.entity, result.sources)
   claim keeps_order(old self, self)
 
   @queue.remove(0)
@@ -75,6 +80,7 @@ pub fn Backlog.remove_front(edit self) -> Pending<Event> {
 // Moves the front event on to its next upgrade, as `replacement` if there is one.
 pub fn Backlog.advance(edit self, take replacement: Event?) {
   require @queue.size > 0
+  claim holds_the_same(old self, self)
   claim if (old self).reached() is none { keeps_order(old self, self) }
 
   edit front = @queue[0]
@@ -85,6 +91,12 @@ pub fn Backlog.advance(edit self, take replacement: Event?) {
 // Puts pieces in the place of the front event, and moves them on to its next upgrade.
 pub fn Backlog.split(edit self, take pieces: List<Event>) {
   require @queue.size > 0
+  claim if (old pieces).size > 0 {
+    holds_the_same(old self, self)
+  } else {
+    holds_all_but(old self, self, old @queue[0].entity, old @queue[0].sources)
+  }
+
   claim if (old self).reached() is none { keeps_order(old self, self) }
   claim every combines: [Bool] {
     if (old self).is_within(combines) and old @queue[0].stage < combines.size {
@@ -95,6 +107,7 @@ pub fn Backlog.split(edit self, take pieces: List<Event>) {
   Pending { entity, sources, stage, .. } = @remove_front()
   spec rest = @queue
   while pieces.pop() is some(event) {
+    invariant @queue.size == rest.size + (old pieces).size - pieces.size
     invariant @queue.size >= rest.size and every i, pending in @queue {
       if i < @queue.size - rest.size {
         pending.entity == entity and pending.stage == stage + 1 and pending.sources == sources
@@ -110,6 +123,7 @@ pub fn Backlog.split(edit self, take pieces: List<Event>) {
 // Opens a combination, with the front event as its first part.
 pub fn Backlog.begin(edit self) {
   require @queue.size > 0
+  claim holds_the_same(old self, self)
   claim if (old self).reached() is none { keeps_order(old self, self) }
 
   Pending { entity, sources, event, stage } = @remove_front()
@@ -119,6 +133,7 @@ pub fn Backlog.begin(edit self) {
 // Makes the front event a part of the combination that it has reached.
 pub fn Backlog.add_part(edit self) {
   require @queue.size > 0
+  claim holds_the_same(old self, self)
   claim keeps_order(old self, self)
   claim every combines: [Bool] {
     if (old self).is_within(combines) { @is_within(combines) }
@@ -133,6 +148,7 @@ pub fn Backlog.add_part(edit self) {
 // Has the front event wait behind the combination that it has reached.
 pub fn Backlog.hold(edit self) {
   require @queue.size > 0
+  claim holds_the_same(old self, self)
   claim if (old self).reached() is not none { keeps_order(old self, self) }
 
   Pending { entity, sources, event, .. } = @remove_front()
@@ -144,6 +160,13 @@ pub fn Backlog.hold(edit self) {
 // may combine too.
 pub fn Backlog.close(edit self, take entity: Text, take combined: Event?) {
   require @open.has(entity)
+  claim if old combined is not none {
+    holds_the_same(old self, self)
+  } else {
+    (old @open).get(old entity)?.last() is some(closed)
+      and holds_all_but(old self, self, old entity, closed.sources)
+  }
+
   claim keeps_order(old self, self)
   claim every combines: [Bool] {
     if (old self).is_within(combines) { @is_within(combines) }
@@ -152,7 +175,13 @@ pub fn Backlog.close(edit self, take entity: Text, take combined: Event?) {
   edit stack = @open[entity]
   Combination { stage, sources, waiting, .. } = stack.remove(stack.size - 1)
   if stack.is_empty() { _ = @open.swap_remove(entity) }
+  spec waited = waiting
   @release(entity, stage, waiting)
+  prove every i, each in waited {
+    @queue[i].entity == entity and @queue[i].sources == each.sources
+  }
+
+  prove every i, pending in old @queue { identical(@queue[waited.size + i], pending) }
   if take combined is some(event) {
     @queue.push_front(Pending { entity, sources, event, stage: stage + 1 })
   }
@@ -178,11 +207,19 @@ fn Backlog.newest(self, entity: Str) -> edit Combination<Event> {
 
 // The pieces of a split share their sources, and those of two combined events can interleave.
 fn merge(edit sources: Sources, more: Sources) {
+  claim every each: Int {
+    sources.has(each) == ((old sources).has(each) or more.has(each))
+  }
+
   claim if is_ascending(old sources) and is_ascending(more) and (old sources)[0] <= more[0] {
     is_ascending(sources) and sources[0] == (old sources)[0]
   }
 
-  for source in more {
+  for done, source in more {
+    invariant every each: Int {
+      sources.has(each) == ((old sources).has(each) or more[..done].has(each))
+    }
+
     invariant if is_ascending(old sources) and is_ascending(more) and (old sources)[0] <= more[0] {
       is_ascending(sources) and sources[0] == (old sources)[0]
     }

@@ -7,7 +7,9 @@ pub module
 
 import bytes { Bytes }
 import json { Json }
-import ./backlog as held { Backlog, Combination, Pending, is_ascending, keeps_order }
+import ./backlog as held {
+  Backlog, Combination, Pending, holds_all_but, holds_the_same, is_ascending, keeps_order,
+}
 import ./upgrades as declared
 
 pub type Sources = held.Sources
@@ -171,6 +173,14 @@ pub fn Reader.next(edit self) -> Upgraded<Event>? fails Stuck {
   }
 
   claim (succeeds and result is none) == (@backlog.queue.size == 0 and @emitted == old @emitted)
+  claim if @upgrades.discards_nothing() {
+    if succeeds and result is some(upgraded) {
+      holds_all_but(old @backlog, @backlog, upgraded.entity, upgraded.sources)
+    } else {
+      holds_the_same(old @backlog, @backlog)
+    }
+  }
+
   claim if (old self).is_sound() and succeeds and result is some(upgraded) {
     is_ascending(upgraded.sources)
       and @has_passed(upgraded.entity, upgraded.sources[0])
@@ -229,6 +239,12 @@ pub fn Reader.unfinished(self) -> List<Unfinished<Event>> {
 // Gives up on an entity's newest combination, and returns it, or none if it has none. Its parts are
 // never emitted, but the events that it held up are, and they may open another.
 pub fn Reader.abandon(edit self, entity: Str) -> Unfinished<Event>? {
+  claim if result is some(given_up) {
+    holds_all_but(old @backlog, @backlog, entity, given_up.sources)
+  } else {
+    identical(self, old self)
+  }
+
   abandoned = @report(entity, try @backlog.open.get(entity)?.last())
   @backlog.close(entity, none)
   abandoned
@@ -246,7 +262,10 @@ fn Reader.report(self, entity: Str, combination: Combination<Event>) -> Unfinish
 
 // Runs upgrades until the front event is ready to be emitted. Returns false if the queue runs out.
 fn Reader.prepare_front(edit self) -> Bool fails Stuck {
+  claim if @upgrades.discards_nothing() { holds_the_same(old @backlog, @backlog) }
+
   while @backlog.queue.size > 0 {
+    invariant if @upgrades.discards_nothing() { holds_the_same(old @backlog, @backlog) }
     invariant if (old self).is_sound() { @is_sound() and keeps_order(old @backlog, @backlog) }
 
     stage = @backlog.queue[0].stage
@@ -267,6 +286,11 @@ fn Reader.prepare_front(edit self) -> Bool fails Stuck {
 // changed, so a refusal leaves the reader as it was.
 fn Reader.upgrade_front(edit self) fails Refusal {
   require @backlog.queue.size > 0
+
+  spec first = (old @backlog).queue[0]
+  claim holds_the_same(old @backlog, @backlog)
+    or (@upgrades.list[first.stage].action.discards(first.event)
+      and holds_all_but(old @backlog, @backlog, first.entity, first.sources))
 
   front = @backlog.queue[0]
   match @upgrades.list[front.stage].action {

@@ -95,3 +95,18 @@ fn Action.kind(self) -> Str {
     :combine(_, _) => "combine"
   }
 }
+
+// The upgrade drops this event, or splits it into nothing.
+internal spec fn Action.discards(self, event: Event) -> Bool {
+  match self {
+    :drop(is_obsolete) => is_obsolete(event) returns true
+    :split(split) => split(event) returns some([])
+    else => false
+  }
+}
+
+internal spec fn Upgrades.discards_nothing(self) -> Bool {
+  every upgrade in @list {
+    every event: Event { not upgrade.action.discards(event) }
+  }
+}
