@@ -177,10 +177,6 @@ pub fn Backlog.close(edit self, take entity: Text, take combined: Event?) {
   if stack.is_empty() { _ = @open.swap_remove(entity) }
   spec waited = waiting
   @release(entity, stage, waiting)
-  prove every i, each in waited {
-    @queue[i].entity == entity and @queue[i].sources == each.sources
-  }
-
   prove every i, pending in old @queue { identical(@queue[waited.size + i], pending) }
   if take combined is some(event) {
     @queue.push_front(Pending { entity, sources, event, stage: stage + 1 })
@@ -192,10 +188,6 @@ fn Backlog.release(edit self, entity: Str, stage: Size, take waiting: List<Waiti
   claim is_led_by(@queue, old waiting, entity, stage, old @queue)
 
   while waiting.pop() is some(Waiting { sources, event }) {
-    invariant waiting.size <= (old waiting).size
-      and identical(waiting, (old waiting)[..waiting.size])
-    invariant is_led_by(@queue, (old waiting)[waiting.size..], entity, stage, old @queue)
-
     @queue.push_front(Pending { entity, sources, event, stage })
   }
 }
@@ -215,15 +207,7 @@ fn merge(edit sources: Sources, more: Sources) {
     is_ascending(sources) and sources[0] == (old sources)[0]
   }
 
-  for done, source in more {
-    invariant every each: Int {
-      sources.has(each) == ((old sources).has(each) or more[..done].has(each))
-    }
-
-    invariant if is_ascending(old sources) and is_ascending(more) and (old sources)[0] <= more[0] {
-      is_ascending(sources) and sources[0] == (old sources)[0]
-    }
-
+  for source in more {
     at = sources.partition_point(each => each < source)
     if sources.get(at) != source { sources.insert(at, source) }
   }

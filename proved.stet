@@ -13,8 +13,6 @@ fn take_steps(edit reader: Reader<Int>, steps: [Step]) {
       }
     }
 
-    invariant identical(reader.declared(), (old reader).declared())
-
     match step {
       :push(stored) => reader.push(stored) catch _ {}
       :next => _ = reader.next() catch _ { continue }

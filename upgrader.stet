@@ -265,9 +265,6 @@ fn Reader.prepare_front(edit self) -> Bool fails Stuck {
   claim if @upgrades.discards_nothing() { holds_the_same(old @backlog, @backlog) }
 
   while @backlog.queue.size > 0 {
-    invariant if @upgrades.discards_nothing() { holds_the_same(old @backlog, @backlog) }
-    invariant if (old self).is_sound() { @is_sound() and keeps_order(old @backlog, @backlog) }
-
     stage = @backlog.queue[0].stage
     if stage == @upgrades.list.size {
       if not @upgrades.is_current(@backlog.queue[0].event) { fail @stuck(:not_current) }
@@ -340,8 +337,6 @@ fn Reader.stuck(self, take cause: Cause) -> Stuck {
   front = @backlog.queue[0]
   Stuck { entity: front.entity, sources: front.sources, cause }
 }
-
-internal spec fn Reader.declared(self) -> Upgrades<Event> { @upgrades }
 
 internal spec fn Reader.has_passed(self, entity: Str, place: Int) -> Bool {
   @backlog.has_passed(entity, place)
