@@ -12,12 +12,12 @@ import ./backlog as held {
 }
 import ./upgrades as declared
 
-pub type Sources = held.Sources
-
+// upgrades.stet and backlog.stet describe these.
 pub type Upgrades<Event: Owned> = declared.Upgrades<Event>
 pub type Refusal = declared.Refusal
 pub type Memory = declared.Memory
 pub type Join<Event: Owned> = declared.Join<Event>
+pub type Sources = held.Sources
 pub type Waiting<Event: Owned> = held.Waiting<Event>
 
 // An event as the store has it. Positions rise through the whole stream, and may have gaps.
@@ -152,6 +152,9 @@ pub fn Reader.position(self) -> Int? { @backlog.position }
 pub fn Reader.push(edit self, take stored: Stored<Event>) fails OutOfOrder {
   claim fails == (old @position() is some(last) and (old stored).position <= last)
   claim if fails { identical(self, old self) } else { @position() == (old stored).position }
+  claim if succeeds {
+    holds_all_but(@backlog, old @backlog, (old stored).entity, [(old stored).position])
+  }
 
   Stored { position, entity, event } = take stored
   if @position() is some(previous) and position <= previous {
