@@ -4,6 +4,7 @@
 - **Where does a combined event go, if its entity has other events between its parts?** With parts A and B and another event X, stored as A X B, X can't stay both after A and before B. The combined event takes the place of its first part, so X waits and comes out after it. An upgrade for which that's wrong can end the combination at X, or refuse X.
 - **May a value be carried from one entity to another?** The spec doesn't say. It may not, so that one customer's data can't end up in another's events.
 - **Should a checkpoint outlive a change to the list of upgrades?** It's refused, since what it holds was worked out by the old list. The stream then has to be read from its start.
+- **Should an event that can't be upgraded stop every entity, or only its own?** It stops the whole read until it's skipped, so that it can't be overlooked.
 
 ## Rules that must always hold
 1. Resuming from a checkpoint gives me the same remaining events as an uninterrupted read, even from the middle of a split or a combination.
@@ -11,4 +12,14 @@
 3. An unfinished combination at the end of the stream is reported, along with the events that wait behind it.
 4. No event disappears unless I said so, and each event tells me which stored events it came from.
 5. I'm never handed an event in an old format.
-6. One entity's events never change, join or hold up another's.
+6. One entity's combinations and carried values never change, join or hold up another's events.
+
+## Other rules
+- Positions are shared by the whole stream, and may be any Ints, with gaps. A resumed reader refuses one that it had already taken.
+- An upgrade can't move an event to another entity, so the pieces of a split keep theirs.
+- An event that was carried forward isn't listed in the sources of the events that it helped to fill in.
+- An entity has one combination open in each upgrade at a time. A second first part waits, and opens its own once the first is done, so the older one gets first choice of the later events.
+- The end of the stream never completes a combination, even one that only waits for `:ended`. It's reported.
+- If an entity has combinations open in several upgrades, `abandon` takes the newest, since the events that it releases may finish the others.
+- A checkpoint knows its upgrades only by their kinds, names and order. So a function can be mended before resuming, and renaming an upgrade makes old checkpoints invalid.
+- A mended function is tried on the event that it had refused. An event that was stuck in an old format is already past every upgrade, so it takes an earlier checkpoint.
