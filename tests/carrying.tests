@@ -1,5 +1,5 @@
 import json { Json }
-import upgrader { Memory, Reader, Refusal, Stored, Stuck, Upgrades }
+import upgrader { Join, Memory, Reader, Refusal, Stored, Stuck, Upgrades }
 
 // A deposit used to be in the currency that its account was opened with.
 type Event = opened(Text) | closed | old_deposit(Int) | deposit(Int, currency: Text) | balance(Int)
@@ -81,4 +81,36 @@ test "a running total can be carried, apart from what another upgrade carries" {
   _ = feed(edit reader, [("ann", :opened("GBP"))])
   expect feed(edit reader, [("ann", :old_deposit(1)), ("ann", :old_deposit(2))])
     == [:balance(1), :balance(3)]
+}
+
+fn is_closed(event: Event) -> Bool { event is :closed }
+
+fn never_joins(_parts: [Event], _next: Event) -> Join<Event> { :unrelated }
+
+test "abandoning a combination leaves every entity's carried value alone" {
+  var upgrades = Upgrades<Event>.new(is_current)
+  upgrades.combine("closures", is_closed, never_joins)
+  upgrades.carry("currency", while_open, with_currency)
+  var reader = Reader.new(upgrades)
+  _ = feed(edit reader, [("ann", :opened("GBP")), ("bob", :opened("JPY")), ("ann", :closed)])
+  expect reader.abandon("ann")?.parts == [:closed]
+  expect feed(edit reader, [("ann", :old_deposit(1)), ("bob", :old_deposit(2))])
+    == [:deposit(1, "GBP"), :deposit(2, "JPY")]
+}
+
+fn is_withdrawal(event: Event) -> Bool {
+  if event is :old_deposit(0) { fail Refusal { reason: "nothing was paid in" } }
+  event is :old_deposit(amount) and amount < 0
+}
+
+test "skipping an event leaves every entity's carried value alone" {
+  var upgrades = Upgrades<Event>.new(is_current)
+  upgrades.drop("withdrawals", is_withdrawal)
+  upgrades.carry("currency", while_open, with_currency)
+  var reader = Reader.new(upgrades)
+  _ = feed(edit reader, [("ann", :opened("GBP")), ("bob", :opened("JPY"))])
+  expect feed(edit reader, [("ann", :old_deposit(0))]) fails Stuck { .. }
+  expect reader.skip() == :old_deposit(0)
+  expect feed(edit reader, [("ann", :old_deposit(1)), ("bob", :old_deposit(2))])
+    == [:deposit(1, "GBP"), :deposit(2, "JPY")]
 }
