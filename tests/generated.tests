@@ -15,9 +15,12 @@ pub Event is Json, Bytes
 pub type Entity = ann | bob
 pub type History = List<(Entity, Kind)>
 
-pub type Rule =
+// A picky upgrade refuses some of the events that it's given.
+pub data Rule { action: Action, is_picky: Bool }
+
+pub type Action =
   | rewrite(from: Kind, to: Kind)
-  | split(from: Kind, first: Kind, second: Kind)
+  | split(from: Kind, into: Kinds)
   | drop(Kind)
   | carry(remembered: Kind, forgotten: Kind)
   | combine(Recipe)
@@ -25,7 +28,8 @@ pub type Rule =
 // A combination starts at `first` and takes in each `middle`, until it comes to `last`.
 pub data Recipe { first: Kind, middle: Kind?, last: Kind, is_last_a_part: Bool, into: Kind }
 
-// Each split can double the stream.
+// Each split can triple the stream.
+pub type Kinds = List<Kind> where it.size <= 3
 pub type Rules = List<Rule> where it.size <= 5
 
 fn made_of(kind: Kind, events: [Event]) -> Event {
@@ -38,9 +42,9 @@ pub fn rewritten(event: Event, from: Kind, to: Kind) -> Event? {
   if event.kind == from { made_of(to, [event]) } else { none }
 }
 
-pub fn pieces(event: Event, from: Kind, first: Kind, second: Kind) -> List<Event>? {
+pub fn pieces(event: Event, from: Kind, into: [Kind]) -> List<Event>? {
   if event.kind != from { return none }
-  [made_of(first, [event]), made_of(second, [event, event])]
+  List.filled_by(into.size, i => made_of(into[i], List.filled(i + 1, event)))
 }
 
 pub fn is_of(event: Event, kind: Kind) -> Bool { event.kind == kind }
@@ -68,18 +72,52 @@ pub fn joined(parts: [Event], next: Event, recipe: Recipe) -> Join<Event> {
 
 pub fn always_current(_event: Event) -> Bool { true }
 
+pub fn is_mostly_current(event: Event) -> Bool { event.digest % 5 != 4 }
+
+pub fn Rule.refuses(self, event: Event) -> Bool { @is_picky and event.digest % 7 == 3 }
+
+fn Rule.inspect(self, event: Event) {
+  if @refuses(event) { fail Refusal { reason: "{event.digest}" } }
+}
+
+fn rewrite_by(event: Event, rule: Rule, from: Kind, to: Kind) -> Event? {
+  rule.inspect(event)
+  rewritten(event, from, to)
+}
+
+fn split_by(event: Event, rule: Rule, from: Kind, into: [Kind]) -> List<Event>? {
+  rule.inspect(event)
+  pieces(event, from, into)
+}
+
+fn drop_by(event: Event, rule: Rule, kind: Kind) -> Bool {
+  rule.inspect(event)
+  is_of(event, kind)
+}
+
+fn fill_by(earlier: Event?, event: Event, rule: Rule) -> Event? {
+  rule.inspect(event)
+  filled(earlier, event)
+}
+
+fn join_by(parts: [Event], next: Event, rule: Rule, recipe: Recipe) -> Join<Event> {
+  rule.inspect(next)
+  joined(parts, next, recipe)
+}
+
 // Each upgrade is named by its index.
 pub fn upgrades_of(rules: [Rule], take is_current: fn(Event) -> Bool) -> Upgrades<Event> {
   var upgrades = Upgrades<Event>.new(is_current)
   for index, rule in rules {
     name = "{index}"
-    match rule {
-      :rewrite(from, to) => upgrades.rewrite(name, rewritten(_, from, to))
-      :split(from, first, second) => upgrades.split(name, pieces(_, from, first, second))
-      :drop(kind) => upgrades.drop(name, is_of(_, kind))
+    match rule.action {
+      :rewrite(from, to) => upgrades.rewrite(name, rewrite_by(_, rule, from, to))
+      :split(from, into) => upgrades.split(name, split_by(_, rule, from, into))
+      :drop(kind) => upgrades.drop(name, drop_by(_, rule, kind))
       :carry(remembered, forgotten) =>
-        upgrades.carry(name, memory(_, remembered, forgotten), filled)
-      :combine(recipe) => upgrades.combine(name, is_of(_, recipe.first), joined(_, _, recipe))
+        upgrades.carry(name, memory(_, remembered, forgotten), fill_by(_, _, rule))
+      :combine(recipe) =>
+        upgrades.combine(name, is_of(_, recipe.first), join_by(_, _, rule, recipe))
     }
   }
 
@@ -100,14 +138,16 @@ pub fn busy_rules(edit rng: Rng) -> List<Rule> {
     [first, second, third, into] =
       List.filled_by(4, _ => any_kind(edit rng)) else panic("there are four")
     middle: Kind? = if rng.below(2) == 0 { second } else { none }
-    match rng.below(8) {
-      0 => Rule.rewrite(first, into)
-      1 => Rule.split(first, second, third)
-      2 => Rule.drop(first)
-      3 => Rule.carry(first, second)
+    action: Action = match rng.below(8) {
+      0 => :rewrite(first, into)
+      1 => :split(first, List.filled_by(rng.below(4), _ => any_kind(edit rng)))
+      2 => :drop(first)
+      3 => :carry(first, second)
       else =>
-        Rule.combine(Recipe { first, middle, last: third, is_last_a_part: rng.below(3) > 0, into })
+        :combine(Recipe { first, middle, last: third, is_last_a_part: rng.below(3) > 0, into })
     }
+
+    Rule { action, is_picky: rng.below(3) == 0 }
   })
 }
 

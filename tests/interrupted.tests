@@ -24,18 +24,27 @@ fn restarted(
   Reader.resume(upgrades_of(rules, is_current), checkpoint)
 }
 
+// Takes the next event, or skips the one that's stuck.
+fn next_or_skip(edit reader: Reader<Event>) -> Answer {
+  answer = take_step(edit reader, :next)
+  if answer is :stuck(_) { take_step(edit reader, :skip) } else { answer }
+}
+
 // Reads the part of the stream that the reader hasn't had yet.
 fn read_on(
   take reader: Reader<Event>,
   history: History,
-) -> (List<Upgraded<Event>>, List<Unfinished<Event>>) {
+) -> (List<Answer>, List<Unfinished<Event>>) {
   for stored in stream(history) {
     if stored.position > (reader.position() else -1) { reader.push(stored) }
   }
 
-  var emitted = List<Upgraded<Event>>()
-  while reader.next() is some(event) { emitted.push(event) }
-  (emitted, reader.unfinished())
+  var answers = List<Answer>()
+  loop {
+    answer = next_or_skip(edit reader)
+    if answer is :nothing { return (answers, reader.unfinished()) }
+    answers.push(answer)
+  }
 }
 
 test "a checkpoint from any point gives the rest of an uninterrupted read" (
@@ -52,7 +61,7 @@ test "a checkpoint from any point gives the rest of an uninterrupted read" (
     loop {
       resumed = restarted(reader, rules, as_json, always_current)
       expect read_on(resumed, history) == (copy all[seen..], unfinished)
-      if reader.next() is none { break }
+      if next_or_skip(edit reader) is :nothing { break }
       seen += 1
     }
   }
@@ -97,7 +106,9 @@ test "restarts make no difference to any answer" (rules: Rules, steps: List<Step
 
 test "events keep their order and none is lost, whenever a combination is abandoned" (seed: u64) {
   var rng = random.new(seed)
-  rules = busy_rules(edit rng).filter(rule => rule is not :drop(_))
+  rules = busy_rules(edit rng)
+    .filter(rule => rule.action is not :drop(_) | :split(_, []))
+    .map(rule => Rule { ..rule, is_picky: false })
   history = busy_history(edit rng)
   var reader = Reader.new(upgrades_of(rules, always_current)), answers = List<Answer>()
   for (entity, kind) in history {

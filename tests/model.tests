@@ -1,46 +1,70 @@
 // Compares a Reader with a slow model, which has the whole stream at hand. The model takes one
 // entity at a time, and runs each upgrade over all of its events before it starts on the next.
 import random
-import upgrader { Reader, Stored, Upgraded }
+import upgrader { Cause, Reader, Stored, Unfinished }
 import ./generated {
-  Entity, Event, History, Kind, Recipe, Rule, Rules, always_current, busy_history, busy_rules,
-  filled, joined, memory, pieces, rewritten, stream, upgrades_of,
+  Entity, Event, History, Kind, Recipe, Rule, Rules, busy_history, busy_rules, filled,
+  is_mostly_current, joined, memory, pieces, rewritten, stream, upgrades_of,
 }
 
 data Item { sources: List<Int>, event: Event }
 data Leftover { upgrade: Text, sources: List<Int>, parts: List<Event>, waiting: List<Item> }
-data Outcome { items: List<Item>, leftovers: List<Leftover> = [] }
 
-fn model(rules: [Rule], stored: [Stored<Event>]) -> Outcome {
-  var items = stored.map(each => Item { sources: [each.position], event: each.event })
+// One line of an entity's story. Upgrades only act on events, and let the other lines pass.
+type Line = event(Item) | skipped(Item, Cause)
+
+data Outcome { lines: List<Line>, leftovers: List<Leftover> }
+
+fn model(rules: [Rule], take lines: List<Line>) -> Outcome {
   var leftovers = List<Leftover>()
   for index, rule in rules {
-    items = match rule {
-      :rewrite(from, to) =>
-        items.map(item => Item { ..item, event: rewritten(item.event, from, to) else item.event })
-      :split(from, first, second) => items.flat_map(item => {
-        (pieces(item.event, from, first, second) else [item.event]).map(event => Item {
-          ..item,
-          event,
-        })
-      })
-      :drop(kind) => items.filter(item => item.event.kind != kind)
-      :carry(remembered, forgotten) => carry_all(items, remembered, forgotten)
-      :combine(recipe) => combine_all(items, recipe, "{index}", edit leftovers)
+    name = "{index}"
+    if rule.action is not :combine(_) { lines = lines.map(line => screened(line, rule, name)) }
+    lines = match rule.action {
+      :rewrite(from, to) => replace_all(lines, event => [rewritten(event, from, to) else event])
+      :split(from, into) => replace_all(lines, event => pieces(event, from, into) else [event])
+      :drop(kind) => replace_all(lines, event => if event.kind == kind { [] } else { [event] })
+      :carry(remembered, forgotten) => carry_all(lines, remembered, forgotten)
+      :combine(recipe) => combine_all(lines, rule, recipe, name, edit leftovers)
     }
   }
 
-  Outcome { items, leftovers }
+  for edit line in lines {
+    if line is :event(item) and not is_mostly_current(item.event) {
+      line = :skipped(item, :not_current)
+    }
+  }
+
+  Outcome { lines, leftovers }
+}
+
+fn screened(line: Line, rule: Rule, upgrade: Str) -> Line {
+  if line is :event(item) and rule.refuses(item.event) {
+    return :skipped(item, :refused(upgrade, "{item.event.digest}"))
+  }
+
+  line
+}
+
+fn replace_all(lines: [Line], replacements: fn(Event) -> List<Event>) -> List<Line> {
+  lines.flat_map(line => {
+    :event(item) = line else return [line]
+    replacements(item.event).map(event => Line.event(Item { ..item, event }))
+  })
+}
+
+fn items_of(lines: [Line]) -> List<Item> {
+  lines.filter_map(line => if line is :event(item) { some(item) } else { none })
 }
 
 // Looks back from each event for the last one that was remembered or forgotten.
-fn carry_all(items: [Item], remembered: Kind, forgotten: Kind) -> List<Item> {
-  var done = List<Item>()
-  for item in items {
-    last =
-      done.map(each => each.event).last_where(each => memory(each, remembered, forgotten) != :keep)
+fn carry_all(lines: [Line], remembered: Kind, forgotten: Kind) -> List<Line> {
+  var done = List<Line>()
+  for line in lines {
+    events = items_of(done).map(each => each.event)
+    last = events.last_where(each => memory(each, remembered, forgotten) != :keep)
     earlier: Event? = if last?.kind == remembered { last } else { none }
-    done.push(Item { ..item, event: filled(earlier, item.event) else item.event })
+    done += replace_all([line], event => [filled(earlier, event) else event])
   }
 
   done
@@ -48,71 +72,110 @@ fn carry_all(items: [Item], remembered: Kind, forgotten: Kind) -> List<Item> {
 
 // Looks ahead from each first part for the others, and takes them out of the stream.
 fn combine_all(
-  take rest: List<Item>,
+  take rest: List<Line>,
+  rule: Rule,
   recipe: Recipe,
   upgrade: Str,
   edit leftovers: List<Leftover>,
-) -> List<Item> {
-  var done = List<Item>()
+) -> List<Line> {
+  var done = List<Line>()
   while not rest.is_empty() {
-    first = rest.remove(0)
-    if first.event.kind != recipe.first {
-      done.push(first)
+    start = rest.remove(0)
+    if not (start is :event(first) and first.event.kind == recipe.first) {
+      done.push(start)
       continue
     }
 
-    var parts: List<Item> = [first], combined: Event? = none, at = 0
+    var parts = items_of([start]), combined: Event? = none, at = 0
     while combined is none and at < rest.size {
-      answer = joined(parts.map(part => part.event), rest[at].event, recipe)
-      if answer is :part | :complete(_) { parts.push(rest.remove(at)) } else { at += 1 }
+      line = screened(rest[at], rule, upgrade)
+      :event(item) = line else {
+        rest.remove(at)
+        done.push(line)
+        continue
+      }
+
+      answer = joined(parts.map(part => part.event), item.event, recipe)
       if answer is :complete(event) | :ended(event) { combined = event }
+      if answer is :part | :complete(_) {
+        rest.remove(at)
+        parts.push(item)
+      } else {
+        at += 1
+      }
     }
 
     sources = Set.of(parts.flat_map(part => part.sources)).keys().sorted()
     event = combined else {
-      leftovers.push(Leftover {
-        upgrade,
-        sources,
-        parts: parts.map(part => part.event),
-        waiting: rest,
-      })
-
+      events = parts.map(part => part.event)
+      leftovers.push(Leftover { upgrade, sources, parts: events, waiting: items_of(rest) })
       break
     }
 
-    done.push(Item { sources, event })
+    done.push(:event(Item { sources, event }))
   }
 
   done
 }
 
-fn outcome_of(entity: Str, emitted: [Upgraded<Event>], reader: Reader<Event>) -> Outcome {
-  items = emitted
-    .filter(each => each.entity == entity)
-    .map(each => Item { sources: each.sources, event: each.event })
-  leftovers = reader.unfinished().filter(each => each.entity == entity).map(each => Leftover {
-    upgrade: each.upgrade,
-    sources: each.sources,
-    parts: each.parts,
-    waiting: each.waiting.map(held => Item { sources: held.sources, event: held.event }),
-  })
+fn leftover_of(unfinished: Unfinished<Event>) -> Leftover {
+  Leftover {
+    upgrade: unfinished.upgrade,
+    sources: unfinished.sources,
+    parts: unfinished.parts,
+    waiting: unfinished.waiting.map(held => Item { sources: held.sources, event: held.event }),
+  }
+}
 
-  Outcome { items, leftovers: leftovers.sorted_by(each => each.upgrade[..]) }
+// A real reader, with what each entity has been given and has got back.
+type Trial {
+  reader: Reader<Event>,
+  given: List<(Text, Line)> = [],
+  got: List<(Text, Line)> = [],
+  emitted: Int = 0,
+}
+
+fn Trial.push(edit self, stored: Stored<Event>) {
+  @reader.push(stored)
+  @given.push((stored.entity, :event(Item { sources: [stored.position], event: stored.event })))
+}
+
+// Takes the next event, or skips the one that's stuck. Returns false if there's neither.
+fn Trial.read(edit self) -> Bool {
+  answer = @reader.next() catch stuck {
+    event = @reader.skip() else panic("it was stuck")
+    @got.push((stuck.entity, :skipped(Item { sources: stuck.sources, event }, stuck.cause)))
+    return true
+  }
+
+  upgraded = answer else return false
+  expect upgraded.number == @emitted
+  @emitted += 1
+  @got.push((upgraded.entity, :event(Item { sources: upgraded.sources, event: upgraded.event })))
+  true
+}
+
+fn Trial.drain(edit self) {
+  while @read() {}
+}
+
+fn lines_of(entity: Entity, all: [(Text, Line)]) -> List<Line> {
+  all.filter(each => each.0 == entity.name).map(each => each.1)
 }
 
 fn compare(rules: [Rule], history: History) {
-  var reader = Reader.new(upgrades_of(rules, always_current)), emitted = List<Upgraded<Event>>()
+  var trial = Trial { reader: Reader.new(upgrades_of(rules, is_mostly_current)) }
   for stored in stream(history) {
-    reader.push(stored)
-    while reader.next() is some(event) { emitted.push(event) }
+    trial.push(stored)
+    trial.drain()
   }
 
   for entity in Entity.all {
-    own = stream(history).filter(each => each.entity == entity.name)
-    expect outcome_of(entity.name, emitted, reader) == model(rules, own)
+    unfinished = trial.reader.unfinished().filter(each => each.entity == entity.name)
+    leftovers = unfinished.map(leftover_of).sorted_by(each => each.upgrade[..])
+    expect Outcome { lines: lines_of(entity, trial.got), leftovers }
+      == model(rules, lines_of(entity, trial.given))
   }
-
-  for index, each in emitted { expect each.number == index }
 }
 
 test "each entity gets what the model gives it alone" (rules: Rules, history: History) {
