@@ -4,14 +4,15 @@ import random
 import upgrader { Cause, Reader, Stored, Unfinished }
 import ./generated {
   Entity, Event, History, Kind, Recipe, Rule, Rules, busy_history, busy_rules, filled,
-  is_mostly_current, joined, memory, pieces, rewritten, stream, upgrades_of,
+  is_mostly_current, joined, memory, pieces, rewritten, stored_at, upgrades_of,
 }
 
 data Item { sources: List<Int>, event: Event }
 data Leftover { upgrade: Text, sources: List<Int>, parts: List<Event>, waiting: List<Item> }
 
-// One line of an entity's story. Upgrades only act on events, and let the other lines pass.
-type Line = event(Item) | skipped(Item, Cause)
+// One line of an entity's story. Upgrades only act on events, and let the other lines pass, except
+// that the first one with an open combination answers an `abandon`.
+type Line = event(Item) | skipped(Item, Cause) | abandon | abandoned(Leftover)
 
 data Outcome { lines: List<Line>, leftovers: List<Leftover> }
 
@@ -87,7 +88,7 @@ fn combine_all(
     }
 
     var parts = items_of([start]), combined: Event? = none, at = 0
-    while combined is none and at < rest.size {
+    while combined is none and at < rest.size and rest[at] is not :abandon {
       line = screened(rest[at], rule, upgrade)
       :event(item) = line else {
         rest.remove(at)
@@ -108,8 +109,15 @@ fn combine_all(
     sources = Set.of(parts.flat_map(part => part.sources)).keys().sorted()
     event = combined else {
       events = parts.map(part => part.event)
-      leftovers.push(Leftover { upgrade, sources, parts: events, waiting: items_of(rest) })
-      break
+      leftover = Leftover { upgrade, sources, parts: events, waiting: items_of(rest[..at]) }
+      if at == rest.size {
+        leftovers.push(leftover)
+        break
+      }
+
+      rest.remove(at)
+      done.push(:abandoned(leftover))
+      continue
     }
 
     done.push(:event(Item { sources, event }))
@@ -159,17 +167,51 @@ fn Trial.drain(edit self) {
   while @read() {}
 }
 
+// The model doesn't know how far a lazy read has got, so this entity's events are read first. The
+// other entity's may still be on their way.
+fn Trial.abandon(edit self, entity: Str) {
+  while @has_more_for(entity) { _ = @read() }
+  @given.push((entity, :abandon))
+  @got.push(
+    (
+      entity,
+      if @reader.abandon(entity) is some(given_up) {
+        :abandoned(leftover_of(given_up))
+      } else {
+        :abandon
+      },
+    )
+  )
+}
+
+fn Trial.has_more_for(self, entity: Str) -> Bool {
+  var ahead = Trial { reader: @reader, emitted: @emitted }
+  ahead.drain()
+  ahead.got.any(each => each.0 == entity)
+    or ahead.reader.unfinished().filter(each => each.entity == entity)
+      != @reader.unfinished().filter(each => each.entity == entity)
+}
+
 fn lines_of(entity: Entity, all: [(Text, Line)]) -> List<Line> {
   all.filter(each => each.0 == entity.name).map(each => each.1)
 }
 
-fn compare(rules: [Rule], history: History) {
-  var trial = Trial { reader: Reader.new(upgrades_of(rules, is_mostly_current)) }
-  for stored in stream(history) {
-    trial.push(stored)
-    trial.drain()
+type Step = push(Entity, Kind) | read | drain | abandon(Entity) | restart
+
+fn compare(rules: [Rule], steps: [Step]) {
+  upgrades = upgrades_of(rules, is_mostly_current)
+  var trial = Trial { reader: Reader.new(upgrades) }
+  for position, step in steps {
+    match step {
+      :push(entity, kind) => trial.push(stored_at(position, entity, kind))
+      :read => _ = trial.read()
+      :drain => trial.drain()
+      :abandon(entity) => trial.abandon(entity.name)
+      :restart => trial.reader = Reader.resume(upgrades, trial.reader.checkpoint())
+    }
   }
 
+  trial.drain()
   for entity in Entity.all {
     unfinished = trial.reader.unfinished().filter(each => each.entity == entity.name)
     leftovers = unfinished.map(leftover_of).sorted_by(each => each.upgrade[..])
@@ -178,11 +220,36 @@ fn compare(rules: [Rule], history: History) {
   }
 }
 
+fn eager_steps(history: History) -> List<Step> {
+  history.flat_map(((entity, kind)) => [Step.push(entity, kind), :drain])
+}
+
 test "each entity gets what the model gives it alone" (rules: Rules, history: History) {
-  compare(rules, history)
+  compare(rules, eager_steps(history))
 }
 
 test "so it does when combinations overlap and feed each other" (seed: u64) {
   var rng = random.new(seed)
-  for _ in 0..20 { compare(busy_rules(edit rng), busy_history(edit rng)) }
+  for _ in 0..20 {
+    compare(busy_rules(edit rng), eager_steps(busy_history(edit rng)))
+  }
+}
+
+test "so it does whenever the user reads, abandons or restarts" (rules: Rules, steps: List<Step>) {
+  compare(rules, steps)
+}
+
+test "so it does when a busy read lags, abandons and restarts" (seed: u64) {
+  var rng = random.new(seed)
+  for _ in 0..10 {
+    var steps = List<Step>()
+    for (entity, kind) in busy_history(edit rng) {
+      steps.push(:push(entity, kind))
+      for _ in 0..rng.below(2) { steps.push(:read) }
+      if rng.below(5) == 0 { steps.push(:abandon(Entity.all[rng.below(Entity.all.size)])) }
+      if rng.below(5) == 0 { steps.push(:restart) }
+    }
+
+    compare(busy_rules(edit rng), steps)
+  }
 }
