@@ -1,7 +1,7 @@
 // Keeps the events that have been read and not yet emitted, in the order that they have to leave.
 // It knows nothing of what the upgrades do.
 
-part holdings, order
+part checks, holdings, order
 
 import bytes { Bytes }
 import json { Json }
@@ -37,16 +37,6 @@ pub Backlog<Event: Json + Copy> is Json { carries = Event.unlined }
 pub Backlog<Event: Bytes<For> + Copy> is Bytes { carries = Event.unlined }
 
 pub fn Backlog.new() -> Backlog<Event> { Backlog { position: none, queue: Deque(), open: Map() } }
-
-// Whether the backlog could have come from a list of upgrades. `combines` says of each whether it's
-// a combine.
-pub fn Backlog.fits(self, combines: [Bool]) -> Bool {
-  claim result == @is_within(combines)
-
-  @queue.all(pending => pending.stage <= combines.size) and @open.all((_, stack) => {
-    stack.size > 0 and stack.all(each => each.parts.size > 0 and combines.get(each.stage) == true)
-  })
-}
 
 // Returns the combination that the front event has come up against, if any.
 pub fn Backlog.reached(self) -> read Combination<Event>? {

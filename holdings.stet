@@ -13,6 +13,13 @@ spec fn Combination.holds(self, source: Int) -> Bool {
   @sources.has(source) or any each in @waiting { each.sources.has(source) }
 }
 
+// Nothing that's held comes from after the backlog's position.
+pub spec fn Backlog.has_read_all(self) -> Bool {
+  every entity: Text, source: Int {
+    if @holds(entity, source) { @has_read(source) }
+  }
+}
+
 pub spec fn holds_the_same<Event: Owned>(before: Backlog<Event>, after: Backlog<Event>) -> Bool {
   every entity: Text, source: Int { before.holds(entity, source) == after.holds(entity, source) }
 }

@@ -7,10 +7,8 @@ pub type Step = push(Stored<Int>) | next | skip | abandon(entity: Text)
 
 fn take_steps(edit reader: Reader<Int>, steps: [Step]) {
   for step in steps {
-    invariant if (old reader).is_sound() {
-      reader.is_sound() and every entity: Text, place: Int {
-        if (old reader).has_passed(entity, place) { reader.has_passed(entity, place) }
-      }
+    invariant every entity: Text, place: Int {
+      if (old reader).has_passed(entity, place) { reader.has_passed(entity, place) }
     }
 
     match step {

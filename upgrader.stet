@@ -108,14 +108,14 @@ pub type Reader<Event: Owned + Copy> {
   carried: Carried<Event>,
   emitted: Size,
 }
+  claim is_sound(@upgrades, @backlog, @carried, @emitted)
   claim every method {
-    identical(@upgrades, old @upgrades)
-      and if (old self).is_sound() { @is_sound() and keeps_order(old @backlog, @backlog) }
+    identical(@upgrades, old @upgrades) and keeps_order(old @backlog, @backlog)
   }
 
 // Starts at the beginning of a stream.
 pub fn Reader.new(take upgrades: Upgrades<Event>) -> Reader<Event> {
-  claim result.is_sound() and identical(result.upgrades, old upgrades)
+  claim identical(result.upgrades, old upgrades)
 
   carried = List.filled(upgrades.list.size, Map<Text, Event>())
   Reader { upgrades, backlog: Backlog.new(), carried, emitted: 0 }
@@ -126,11 +126,20 @@ pub fn Reader.resume(
   take upgrades: Upgrades<Event>,
   take checkpoint: Checkpoint<Event>,
 ) -> Reader<Event> fails BadCheckpoint {
+  spec given = old checkpoint
+  claim succeeds
+    == (given.upgrades == (old upgrades).labels()
+      and is_sound(old upgrades, given.backlog, given.carried, given.emitted))
+
   Checkpoint { upgrades: saved, backlog, carried, emitted } = take checkpoint
   labels = upgrades.labels()
   if saved != labels { fail :other_upgrades(saved, labels) }
-  if carried.size != labels.size { fail :damaged }
-  if not backlog.fits(upgrades.combines()) { fail :damaged }
+  if not backlog.fits(upgrades.combines()) or not backlog.is_orderly() { fail :damaged }
+  if not upgrades.could_carry(carried) { fail :damaged }
+
+  // Without a position, the user would push the whole stream again.
+  has_begun = emitted > 0 or carried.any(values => values.size > 0)
+  if has_begun and backlog.position is none { fail :damaged }
   Reader { upgrades, backlog, carried, emitted }
 }
 
@@ -184,7 +193,7 @@ pub fn Reader.next(edit self) -> Upgraded<Event>? fails Stuck {
     }
   }
 
-  claim if (old self).is_sound() and succeeds and result is some(upgraded) {
+  claim if succeeds and result is some(upgraded) {
     is_ascending(upgraded.sources)
       and @has_passed(upgraded.entity, upgraded.sources[0])
       and every place: Int {
@@ -345,9 +354,18 @@ internal spec fn Reader.has_passed(self, entity: Str, place: Int) -> Bool {
   @backlog.has_passed(entity, place)
 }
 
-// What the reader holds is in order, and fits its upgrades.
-internal spec fn Reader.is_sound(self) -> Bool {
-  @carried.size == @upgrades.list.size
-    and @backlog.is_within(@upgrades.combines())
-    and @backlog.is_in_order()
+// What a reader holds is in order, fits its upgrades, and won't be pushed again.
+spec fn is_sound<Event: Owned>(
+  upgrades: Upgrades<Event>,
+  backlog: Backlog<Event>,
+  carried: Carried<Event>,
+  emitted: Int,
+) -> Bool {
+  upgrades.could_carry(carried)
+    and backlog.is_within(upgrades.combines())
+    and backlog.is_in_order()
+    and backlog.has_read_all()
+    and if backlog.position is none {
+      emitted == 0 and every values in carried { values.size == 0 }
+    }
 }
