@@ -1,8 +1,10 @@
+import bytes
+import codec
 import json
-import upgrader { BadCheckpoint, Checkpoint, OutOfOrder, Reader, Stored, Stuck, Upgrades }
+import upgrader { BadCheckpoint, Checkpoint, Memory, OutOfOrder, Reader, Stored, Stuck, Upgrades }
 import ./shop {
-  Event, Format, drain, is_current, is_ping, lines, reader_of, reloaded, shop_upgrades, to_cents,
-  unpack,
+  Event, Format, drain, is_current, is_ping, is_street, join_address, lines, reader_of, reloaded,
+  shop_upgrades, to_cents, unpack,
 }
 
 test "a read resumes after any event, even between the pieces of a split" {
@@ -39,6 +41,64 @@ test "a checkpoint is refused if upgrades were added, removed, renamed or reorde
   }
 
   expect Reader.resume(upgrades, reloaded(reader_of([]))) fails :other_upgrades(_, _)
+}
+
+fn remember(_event: Event) -> Memory { :remember }
+fn fill_nothing(_earlier: Event?, _event: Event) -> Event? { none }
+
+type Kind = rewrite | split | drop | carry | combine
+
+fn upgrades_of(kinds: [Kind]) -> Upgrades<Event> {
+  var upgrades = Upgrades<Event>.new(is_current)
+  for kind in kinds {
+    match kind {
+      :rewrite => upgrades.rewrite("x", to_cents)
+      :split => upgrades.split("x", unpack)
+      :drop => upgrades.drop("x", is_ping)
+      :carry => upgrades.carry("x", remember, fill_nothing)
+      :combine => upgrades.combine("x", is_street, join_address)
+    }
+  }
+
+  upgrades
+}
+
+test "a checkpoint is refused if an upgrade keeps its name and changes its kind" {
+  (before, after) = (each(Kind.all), each(Kind.all))
+  checkpoint = Reader.new(upgrades_of([before])).checkpoint()
+  if before == after {
+    expect Reader.resume(upgrades_of([after]), checkpoint) succeeds
+  } else {
+    expect Reader.resume(upgrades_of([after]), checkpoint) fails :other_upgrades(saved, declared)
+      and saved == ["{before} x"]
+      and declared == ["{after} x"]
+  }
+}
+
+// Users keep checkpoints from one version of this package to the next.
+test "a checkpoint that an earlier version saved is resumed, from JSON or from bytes" {
+  as_json = [
+    `{"upgrades":["carry x","combine x"],"backlog":{"position":4,`,
+    `"queue":[{"entity":"bob","sources":[4],"event":{"paid":3},"stage":0}],`,
+    `"open":{"ann":[{"stage":1,"parts":[{"street":"Elm"}],"sources":[1],`,
+    `"waiting":[{"sources":[2],"event":{"paid":1}}]}]}},`,
+    `"carried":[{"ann":{"paid":1},"bob":{"paid":2}},{}],"emitted":1}`,
+  ].join("")
+  as_hex = [
+    "84ba6c41a6a9c825d662476361727279207849636f6d62696e65207801839717674c45dd6243616e6ea1047712",
+    "72e82fea18fc01a102af2e2feac143f9014102410161c15b7243456c6da1047712e526af2e2fea0043626f62c1",
+    "43f903410404626443616e6ec143f90143626f62c143f90260",
+  ].join("")
+  checkpoint = each(
+    json.decode<Checkpoint<Event>>(as_json),
+    try bytes.try_decode<Checkpoint<Event>>(try codec.from_hex(as_hex)),
+  )
+
+  var resumed = Reader.resume(upgrades_of([:carry, :combine]), checkpoint)
+  expect json.encode(resumed.checkpoint()) == as_json
+  resumed.push(Stored { position: 5, entity: "ann", event: :town("York") })
+  expect lines(edit resumed)
+    == ["bob [4] paid(3)", `ann [1, 5] addressed("Elm, York")`, "ann [2] paid(1)"]
 }
 
 fn too_much_is_nothing(event: Event) -> Event? {
