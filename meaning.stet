@@ -1,0 +1,177 @@
+// What a list of upgrades means, for one entity alone. Only claims use this, and it shares no code
+// with the reader that's proved to follow it.
+
+part proofs/meaning
+
+import ./backlog { is_ascending }
+import ./upgrades { Action, Refusal, Upgrade, Upgrades }
+
+pub spec data Item<Event: Owned> { sources: List<Int>, event: Event }
+
+// An open combination, with the events that wait behind it.
+pub spec data Gathered<Event: Owned> {
+  parts: List<Event>,
+  sources: List<Int>,
+  waiting: List<Item<Event>>,
+}
+
+// One line of an entity's story, which is all that a read tells the user about that entity.
+pub spec type Line<Event: Owned> =
+  | event(Item<Event>)
+  | refused(Item<Event>, upgrade: Text, reason: Text)
+  | outdated(Item<Event>)
+  | unfinished(upgrade: Text, Gathered<Event>)
+
+// What one upgrade keeps for the entity from one event to the next.
+pub spec data Kept<Event: Owned> { carried: Event? = none, open: Gathered<Event>? = none }
+
+// An upgrade's answer to one event: what it passes on, what it keeps, and what it looks at again.
+pub spec data Turn<Event: Owned> {
+  out: List<Item<Event>> = [],
+  kept: Kept<Event>,
+  again: List<Item<Event>> = [],
+}
+
+// Asks the user's functions what an upgrade does with one event.
+pub spec fn turn<Event: Owned + Copy>(
+  action: Action<Event>,
+  kept: Kept<Event>,
+  item: Item<Event>,
+) -> Turn<Event> fails Refusal {
+  Item { sources, event } = item
+  match action {
+    :rewrite(rewrite) => Turn { out: [Item { sources, event: rewrite(event) else event }], kept }
+    :split(split) => {
+      pieces = split(event) else return Turn { out: [item], kept }
+      Turn { out: pieces.map(piece => Item { sources, event: piece }), kept }
+    }
+    :drop(is_obsolete) => if is_obsolete(event) {
+      Turn { kept }
+    } else {
+      Turn { out: [item], kept }
+    }
+    :carry(memory, fill) => {
+      outcome = fill(kept.carried, event) else event
+      carried: Event? = match memory(outcome) {
+        :keep => kept.carried
+        :remember => outcome
+        :forget => none
+      }
+
+      Turn { out: [Item { sources, event: outcome }], kept: Kept { ..kept, carried } }
+    }
+    :combine(starts, join) => {
+      open = kept.open else {
+        if not starts(event) { return Turn { out: [item], kept } }
+        return Turn {
+          kept: Kept { ..kept, open: Gathered { parts: [event], sources, waiting: [] } },
+        }
+      }
+
+      // No list in a program is this long.
+      if open.parts.size > 1 << 48 { return Turn { kept } }
+      both = union(open.sources, sources)
+      match join(open.parts, event) {
+        :unrelated => Turn {
+          kept: Kept { ..kept, open: Gathered { ..open, waiting: open.waiting + [item] } },
+        }
+        :part => Turn {
+          kept: Kept {
+            ..kept,
+            open: Gathered { ..open, parts: open.parts + [event], sources: both },
+          },
+        }
+        :complete(combined) => Turn {
+          out: [Item { sources: both, event: combined }],
+          kept: Kept { ..kept, open: none },
+          again: open.waiting,
+        }
+        :ended(combined) => Turn {
+          out: [Item { sources: open.sources, event: combined }],
+          kept: Kept { ..kept, open: none },
+          again: open.waiting + [item],
+        }
+      }
+    }
+  }
+}
+
+// Merges two ascending lists, and lists a source that's in both only once.
+pub spec fn union(a: [Int], b: [Int]) -> [Int] {
+  claim every source: Int { result.has(source) == (a.has(source) or b.has(source)) }
+  claim if is_ascending(a) and is_ascending(b) { is_ascending(result) }
+  decreases a.size + b.size
+
+  if a.size == 0 or b.size == 0 { return a + b }
+  if a[0] < b[0] { return [a[0]] + union(a[1..], b) }
+  [b[0]] + union(if a[0] == b[0] { a[1..] } else { a }, b[1..])
+}
+
+pub spec fn events<Event: Owned + Copy>(items: [Item<Event>]) -> [Line<Event>] {
+  items.map(item => Line<Event>.event(item))
+}
+
+// Runs one upgrade over the rest of a story. A refused event is reported and left out, as it is
+// once the user has skipped it.
+pub spec fn through<Event: Owned + Copy>(
+  upgrade: Upgrade<Event>,
+  kept: Kept<Event>,
+  lines: [Line<Event>],
+) -> [Line<Event>] {
+  decreases (
+    lines.size + if kept.open is some(open) { open.waiting.size + 1 } else { 0 },
+    lines.size,
+  )
+
+  if lines.size == 0 {
+    return if kept.open is some(open) { [:unfinished(upgrade.name, open)] } else { [] }
+  }
+
+  :event(item) = lines[0] else return [lines[0]] + through(upgrade, kept, lines[1..])
+  answer = turn(upgrade.action, kept, item) catch refusal {
+    return [Line<Event>.refused(item, upgrade.name, refusal.reason)]
+      + through(upgrade, kept, lines[1..])
+  }
+
+  events(answer.out) + through(upgrade, answer.kept, events(answer.again) + lines[1..])
+}
+
+// Where the entity stands at one upgrade: what that keeps, and the events that meet it next.
+pub spec data Station<Event: Owned> { kept: Kept<Event>, queued: List<Item<Event>> }
+
+// All that reaches the upgrade at `stage`, if `later` is the rest of the entity's stored events.
+// There's a station for each upgrade, and one more after the last.
+pub spec fn reaching<Event: Owned + Copy>(
+  upgrades: Upgrades<Event>,
+  stations: [Station<Event>],
+  later: [Item<Event>],
+  stage: Int,
+) -> [Line<Event>] {
+  if not (0 <= stage <= upgrades.list.size and stage < stations.size) { return [] }
+  events(stations[stage].queued)
+    + if stage == 0 {
+      events(later)
+    } else {
+      through(
+        upgrades.list[stage - 1],
+        stations[stage - 1].kept,
+        reaching(upgrades, stations, later, stage - 1),
+      )
+    }
+}
+
+// The rest of an entity's story, if the user skips each event that gets stuck and abandons nothing.
+pub spec fn story_from<Event: Owned + Copy>(
+  upgrades: Upgrades<Event>,
+  stations: [Station<Event>],
+  later: [Item<Event>],
+) -> [Line<Event>] {
+  reaching(upgrades, stations, later, upgrades.list.size).map(line => judged(upgrades, line))
+}
+
+pub spec fn judged<Event: Owned + Copy>(
+  upgrades: Upgrades<Event>,
+  line: Line<Event>,
+) -> Line<Event> {
+  if line is :event(item) and not upgrades.is_current(item.event) { :outdated(item) } else { line }
+}
