@@ -1,10 +1,11 @@
 // Keeps the events that have been read and not yet emitted, in the order that they have to leave.
 // It knows nothing of what the upgrades do.
 
-part checks, holdings, order
+part checks, holdings, order, stages, proofs/backlog
 
 import bytes { Bytes }
 import json { Json }
+import ./meaning { Gathered, Item, union }
 
 // The positions of the stored events that an event was made from, in ascending order.
 pub type Sources = List<Int> where it.size > 0
@@ -41,6 +42,10 @@ pub fn Backlog.new() -> Backlog<Event> { Backlog { position: none, queue: Deque(
 // Returns the combination that the front event has come up against, if any.
 pub fn Backlog.reached(self) -> read Combination<Event>? {
   require @queue.size > 0
+  claim if @is_in_order() {
+    open = @gathered(@queue[0].entity, @queue[0].stage)
+    if result is some(combination) { identical(open, combination.gathered()) } else { open is none }
+  }
 
   front = @queue[0]
   newest = try @open.get(front.entity)?.last()
@@ -49,6 +54,15 @@ pub fn Backlog.reached(self) -> read Combination<Event>? {
 
 pub fn Backlog.add(edit self, position: Int, take entity: Text, take event: Event) {
   require if @position is some(last) { last < position } else { true }
+  claim identical(@open, old @open) and every owner: Text, stage: Int {
+    was = (old self).queued(owner, stage)
+    if owner == old entity and stage == 0 {
+      identical(@queued(owner, stage), was + [Item { sources: [position], event: old event }])
+    } else {
+      identical(@queued(owner, stage), was)
+    }
+  }
+
   claim keeps_order(old self, self)
   claim every owner: Text, source: Int {
     @holds(owner, source)
@@ -61,6 +75,7 @@ pub fn Backlog.add(edit self, position: Int, take entity: Text, take event: Even
 
 pub fn Backlog.remove_front(edit self) -> Pending<Event> {
   require @queue.size > 0
+  claim identical(result, old @queue[0]) and replaces_front(old self, self, [])
   claim holds_all_but(old self, self, result.entity, result.sources)
   claim keeps_order(old self, self)
 
@@ -70,17 +85,32 @@ pub fn Backlog.remove_front(edit self) -> Pending<Event> {
 // Moves the front event on to its next upgrade, as `replacement` if there is one.
 pub fn Backlog.advance(edit self, take replacement: Event?) {
   require @queue.size > 0
+  spec first = old @queue[0]
+  claim replaces_front(old self, self, [
+    Item { ..first.item(), event: (old replacement) else first.event },
+  ])
   claim holds_the_same(old self, self)
   claim if (old self).reached() is none { keeps_order(old self, self) }
 
   edit front = @queue[0]
   front.stage += 1
   if take replacement is some(event) { front.event = event }
+  proof {
+    rest = (old @queue).items()[1..]
+    leading_items((old @queue).items(), first.entity, first.stage, [first.item()], rest)
+    leading_items(@queue.items(), first.entity, first.stage + 1, [@queue[0].item()], rest)
+  }
 }
 
 // Puts pieces in the place of the front event, and moves them on to its next upgrade.
 pub fn Backlog.split(edit self, take pieces: List<Event>) {
   require @queue.size > 0
+  spec first = old @queue[0]
+  claim replaces_front(old self, self, (old pieces).map(piece => Item {
+    ..first.item(),
+    event: piece,
+  }))
+
   claim if (old pieces).size > 0 {
     holds_the_same(old self, self)
   } else {
@@ -97,10 +127,14 @@ pub fn Backlog.split(edit self, take pieces: List<Event>) {
   Pending { entity, sources, stage, .. } = @remove_front()
   spec rest = @queue
   while pieces.pop() is some(event) {
+    invariant pieces.is_prefix_of(old pieces)
     invariant @queue.size == rest.size + (old pieces).size - pieces.size
     invariant @queue.size >= rest.size and every i, pending in @queue {
       if i < @queue.size - rest.size {
-        pending.entity == entity and pending.stage == stage + 1 and pending.sources == sources
+        pending.entity == entity
+          and pending.stage == stage + 1
+          and pending.sources == sources
+          and identical(pending.event, (old pieces)[pieces.size + i])
       } else {
         identical(pending, rest[i - (@queue.size - rest.size)])
       }
@@ -108,11 +142,27 @@ pub fn Backlog.split(edit self, take pieces: List<Event>) {
 
     @queue.push_front(Pending { entity, sources, event, stage: stage + 1 })
   }
+
+  proof leading_items(
+    @queue.items(),
+    entity,
+    stage + 1,
+    (old pieces).map(piece => Item { ..first.item(), event: piece }),
+    rest.items(),
+  )
 }
 
 // Opens a combination, with the front event as its first part.
 pub fn Backlog.begin(edit self) {
   require @queue.size > 0
+  spec first = old @queue[0]
+  claim replaces_front(old self, self, [])
+  claim regathers(old self, self, first.entity, first.stage, Gathered {
+    parts: [first.event],
+    sources: first.sources,
+    waiting: [],
+  })
+
   claim holds_the_same(old self, self)
   claim if (old self).reached() is none { keeps_order(old self, self) }
 
@@ -123,6 +173,16 @@ pub fn Backlog.begin(edit self) {
 // Makes the front event a part of the combination that it has reached.
 pub fn Backlog.add_part(edit self) {
   require @queue.size > 0
+  spec first = old @queue[0]
+  claim replaces_front(old self, self, [])
+  claim if (old self).is_in_order() and (old self).reached() is some(was) {
+    regathers(old self, self, first.entity, first.stage, Gathered {
+      ..was.gathered(),
+      parts: was.parts + [first.event],
+      sources: union(was.sources, first.sources),
+    })
+  }
+
   claim holds_the_same(old self, self)
   claim keeps_order(old self, self)
   claim every combines: [Bool] {
@@ -138,6 +198,15 @@ pub fn Backlog.add_part(edit self) {
 // Has the front event wait behind the combination that it has reached.
 pub fn Backlog.hold(edit self) {
   require @queue.size > 0
+  spec first = old @queue[0]
+  claim replaces_front(old self, self, [])
+  claim if (old self).reached() is some(was) {
+    regathers(old self, self, first.entity, first.stage, Gathered {
+      ..was.gathered(),
+      waiting: was.gathered().waiting + [first.item()],
+    })
+  }
+
   claim holds_the_same(old self, self)
   claim if (old self).reached() is not none { keeps_order(old self, self) }
 
@@ -150,6 +219,17 @@ pub fn Backlog.hold(edit self) {
 // may combine too.
 pub fn Backlog.close(edit self, take entity: Text, take combined: Event?) {
   require @open.has(entity)
+  claim if (old self).is_in_order() and (old @open).get(old entity)?.last() is some(closed) {
+    out: [Item<Event>] = if old combined is some(event) {
+      [Item { sources: closed.sources, event }]
+    } else {
+      []
+    }
+
+    puts_back(old self, self, old entity, closed.stage, closed.gathered().waiting, out)
+      and regathers(old self, self, old entity, closed.stage, none)
+  }
+
   claim if old combined is not none {
     holds_the_same(old self, self)
   } else {
@@ -165,11 +245,25 @@ pub fn Backlog.close(edit self, take entity: Text, take combined: Event?) {
   edit stack = @open[entity]
   Combination { stage, sources, waiting, .. } = stack.remove(stack.size - 1)
   if stack.is_empty() { _ = @open.swap_remove(entity) }
+  prove if (old self).is_in_order() { regathers(old self, self, entity, stage, none) } by {
+    stacked = (old @open)[entity]
+    nothing_gathered(stacked[..stacked.size - 1], stage)
+  }
+
   spec waited = waiting
   @release(entity, stage, waiting)
   prove every i, pending in old @queue { identical(@queue[waited.size + i], pending) }
+  spec released = @queue.items()
+  proof leading_items(
+    released,
+    entity,
+    stage,
+    waited.map(each => Item { sources: each.sources, event: each.event }),
+    (old @queue).items(),
+  )
   if take combined is some(event) {
     @queue.push_front(Pending { entity, sources, event, stage: stage + 1 })
+    proof leading_items(@queue.items(), old entity, stage + 1, [@queue[0].item()], released)
   }
 }
 
@@ -193,8 +287,15 @@ fn merge(edit sources: Sources, more: Sources) {
     sources.has(each) == ((old sources).has(each) or more.has(each))
   }
 
+  claim if is_ascending(old sources) { is_ascending(sources) }
   claim if is_ascending(old sources) and is_ascending(more) and (old sources)[0] <= more[0] {
-    is_ascending(sources) and sources[0] == (old sources)[0]
+    sources[0] == (old sources)[0]
+  }
+
+  claim if is_ascending(old sources) and is_ascending(more) {
+    sources == union(old sources, more)
+  } by {
+    one_ascending_order(sources, union(old sources, more))
   }
 
   for source in more {
@@ -221,7 +322,10 @@ spec fn is_led_by<Event: Owned>(
 ) -> Bool {
   queue.size == waiting.size + rest.size and every i, pending in queue {
     if i < waiting.size {
-      pending.entity == entity and pending.stage == stage and pending.sources == waiting[i].sources
+      pending.entity == entity
+        and pending.stage == stage
+        and pending.sources == waiting[i].sources
+        and identical(pending.event, waiting[i].event)
     } else {
       identical(pending, rest[i - waiting.size])
     }

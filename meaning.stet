@@ -33,7 +33,7 @@ pub spec data Turn<Event: Owned> {
 }
 
 // Asks the user's functions what an upgrade does with one event.
-pub spec fn turn<Event: Owned + Copy>(
+pub spec fn turn<Event: Owned>(
   action: Action<Event>,
   kept: Kept<Event>,
   item: Item<Event>,
@@ -107,13 +107,13 @@ pub spec fn union(a: [Int], b: [Int]) -> [Int] {
   [b[0]] + union(if a[0] == b[0] { a[1..] } else { a }, b[1..])
 }
 
-pub spec fn events<Event: Owned + Copy>(items: [Item<Event>]) -> [Line<Event>] {
+pub spec fn events<Event: Owned>(items: [Item<Event>]) -> [Line<Event>] {
   items.map(item => Line<Event>.event(item))
 }
 
 // Runs one upgrade over the rest of a story. A refused event is reported and left out, as it is
 // once the user has skipped it.
-pub spec fn through<Event: Owned + Copy>(
+pub spec fn through<Event: Owned>(
   upgrade: Upgrade<Event>,
   kept: Kept<Event>,
   lines: [Line<Event>],
@@ -141,7 +141,7 @@ pub spec data Station<Event: Owned> { kept: Kept<Event>, queued: List<Item<Event
 
 // All that reaches the upgrade at `stage`, if `later` is the rest of the entity's stored events.
 // There's a station for each upgrade, and one more after the last.
-pub spec fn reaching<Event: Owned + Copy>(
+pub spec fn reaching<Event: Owned>(
   upgrades: Upgrades<Event>,
   stations: [Station<Event>],
   later: [Item<Event>],
@@ -161,7 +161,7 @@ pub spec fn reaching<Event: Owned + Copy>(
 }
 
 // The rest of an entity's story, if the user skips each event that gets stuck and abandons nothing.
-pub spec fn story_from<Event: Owned + Copy>(
+pub spec fn story_from<Event: Owned>(
   upgrades: Upgrades<Event>,
   stations: [Station<Event>],
   later: [Item<Event>],
@@ -169,9 +169,6 @@ pub spec fn story_from<Event: Owned + Copy>(
   reaching(upgrades, stations, later, upgrades.list.size).map(line => judged(upgrades, line))
 }
 
-pub spec fn judged<Event: Owned + Copy>(
-  upgrades: Upgrades<Event>,
-  line: Line<Event>,
-) -> Line<Event> {
+pub spec fn judged<Event: Owned>(upgrades: Upgrades<Event>, line: Line<Event>) -> Line<Event> {
   if line is :event(item) and not upgrades.is_current(item.event) { :outdated(item) } else { line }
 }

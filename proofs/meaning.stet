@@ -4,7 +4,7 @@ part of meaning
 
 // An upgrade has had its turn with the first event that was queued for it. The later upgrades had
 // nothing queued.
-pub proof fn turn_keeps_story<Event: Owned + Copy>(
+pub proof fn turn_keeps_story<Event: Owned>(
   upgrades: Upgrades<Event>,
   before: [Station<Event>],
   after: [Station<Event>],
@@ -36,7 +36,7 @@ pub proof fn turn_keeps_story<Event: Owned + Copy>(
 }
 
 // The first event that was queued for an upgrade is one that it refuses.
-pub proof fn refusal_leads_story<Event: Owned + Copy>(
+pub proof fn refusal_leads_story<Event: Owned>(
   upgrades: Upgrades<Event>,
   before: [Station<Event>],
   after: [Station<Event>],
@@ -69,7 +69,7 @@ pub proof fn refusal_leads_story<Event: Owned + Copy>(
 }
 
 // An event that's past the last upgrade has been removed.
-pub proof fn last_station_leads_story<Event: Owned + Copy>(
+pub proof fn last_station_leads_story<Event: Owned>(
   upgrades: Upgrades<Event>,
   before: [Station<Event>],
   after: [Station<Event>],
@@ -94,7 +94,7 @@ pub proof fn last_station_leads_story<Event: Owned + Copy>(
 }
 
 // The first of the later events has joined the first upgrade's queue.
-pub proof fn arrival_keeps_story<Event: Owned + Copy>(
+pub proof fn arrival_keeps_story<Event: Owned>(
   upgrades: Upgrades<Event>,
   before: [Station<Event>],
   after: [Station<Event>],
@@ -111,7 +111,7 @@ pub proof fn arrival_keeps_story<Event: Owned + Copy>(
 }
 
 // Something is queued at `stage`, and nothing is queued after it.
-pub spec fn is_at_front<Event: Owned + Copy>(
+pub spec fn is_at_front<Event: Owned>(
   upgrades: Upgrades<Event>,
   stations: [Station<Event>],
   stage: Int,
@@ -124,7 +124,7 @@ pub spec fn is_at_front<Event: Owned + Copy>(
 
 // The stations are as they were, except for one answer to the first event that was queued at
 // `stage`.
-pub spec fn is_after<Event: Owned + Copy>(
+pub spec fn is_after<Event: Owned>(
   before: [Station<Event>],
   after: [Station<Event>],
   stage: Int,
@@ -144,7 +144,7 @@ pub spec fn is_after<Event: Owned + Copy>(
   }
 }
 
-proof fn same_so_far<Event: Owned + Copy>(
+proof fn same_so_far<Event: Owned>(
   upgrades: Upgrades<Event>,
   a: [Station<Event>],
   b: [Station<Event>],
@@ -159,7 +159,7 @@ proof fn same_so_far<Event: Owned + Copy>(
 }
 
 // Two stories that only differ at `from` by a leading report still do so at each later stage.
-proof fn same_from_here<Event: Owned + Copy>(
+proof fn same_from_here<Event: Owned>(
   upgrades: Upgrades<Event>,
   a: [Station<Event>],
   a_later: [Item<Event>],
