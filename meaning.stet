@@ -4,7 +4,7 @@
 part proofs/meaning
 
 import ./backlog { is_ascending }
-import ./upgrades { Action, Refusal, Upgrade, Upgrades }
+import ./upgrades { Action, Join, Memory, Refusal, Upgrade, Upgrades }
 
 pub spec data Item<Event: Owned> { sources: List<Int>, event: Event }
 
@@ -40,58 +40,86 @@ pub spec fn turn<Event: Owned>(
 ) -> Turn<Event> fails Refusal {
   Item { sources, event } = item
   match action {
-    :rewrite(rewrite) => Turn { out: [Item { sources, event: rewrite(event) else event }], kept }
-    :split(split) => {
-      pieces = split(event) else return Turn { out: [item], kept }
-      Turn { out: pieces.map(piece => Item { sources, event: piece }), kept }
+    :rewrite(rewrite) => {
+      if rewrite(event) fails refusal { fail refusal }
+      if rewrite(event) returns rewritten {
+        return Turn { out: [Item { sources, event: rewritten else event }], kept }
+      }
     }
-    :drop(is_obsolete) => if is_obsolete(event) {
-      Turn { kept }
-    } else {
-      Turn { out: [item], kept }
+    :split(split) => {
+      if split(event) fails refusal { fail refusal }
+      if split(event) returns none { return Turn { out: [item], kept } }
+      if split(event) returns some(pieces) {
+        return Turn { out: pieces.map(piece => Item { sources, event: piece }), kept }
+      }
+    }
+    :drop(is_obsolete) => {
+      if is_obsolete(event) fails refusal { fail refusal }
+      if is_obsolete(event) returns true { return Turn { kept } }
+      if is_obsolete(event) returns false { return Turn { out: [item], kept } }
     }
     :carry(memory, fill) => {
-      outcome = fill(kept.carried, event) else event
-      carried: Event? = match memory(outcome) {
-        :keep => kept.carried
-        :remember => outcome
-        :forget => none
+      if fill(kept.carried, event) fails refusal { fail refusal }
+      if fill(kept.carried, event) returns filled and memory(filled else event) returns choice {
+        return carry_turn(kept, Item { sources, event: filled else event }, choice)
       }
-
-      Turn { out: [Item { sources, event: outcome }], kept: Kept { ..kept, carried } }
     }
-    :combine(starts, join) => {
-      open = kept.open else {
-        if not starts(event) { return Turn { out: [item], kept } }
-        return Turn {
-          kept: Kept { ..kept, open: Gathered { parts: [event], sources, waiting: [] } },
-        }
+    :combine(starts, join) => if kept.open is some(open) {
+      if open.parts.size <= 1 << 48 {  // No list in a program is longer.
+        if join(open.parts, event) fails refusal { fail refusal }
+        if join(open.parts, event) returns choice { return join_turn(kept, open, item, choice) }
       }
+    } else {
+      opened = Gathered { parts: [event], sources, waiting: [] }
+      if starts(event) returns true { return Turn { kept: Kept { ..kept, open: opened } } }
+      if starts(event) returns false { return Turn { out: [item], kept } }
+    }
+  }
 
-      // No list in a program is this long.
-      if open.parts.size > 1 << 48 { return Turn { kept } }
-      both = union(open.sources, sources)
-      match join(open.parts, event) {
-        :unrelated => Turn {
-          kept: Kept { ..kept, open: Gathered { ..open, waiting: open.waiting + [item] } },
-        }
-        :part => Turn {
-          kept: Kept {
-            ..kept,
-            open: Gathered { ..open, parts: open.parts + [event], sources: both },
-          },
-        }
-        :complete(combined) => Turn {
-          out: [Item { sources: both, event: combined }],
-          kept: Kept { ..kept, open: none },
-          again: open.waiting,
-        }
-        :ended(combined) => Turn {
-          out: [Item { sources: open.sources, event: combined }],
-          kept: Kept { ..kept, open: none },
-          again: open.waiting + [item],
-        }
-      }
+  // The function panics or runs forever. So does the reader, and its story goes no further.
+  Turn { kept }
+}
+
+spec fn carry_turn<Event: Owned>(
+  kept: Kept<Event>,
+  outcome: Item<Event>,
+  choice: Memory,
+) -> Turn<Event> {
+  carried: Event? = match choice {
+    :keep => kept.carried
+    :remember => outcome.event
+    :forget => none
+  }
+
+  Turn { out: [outcome], kept: Kept { ..kept, carried } }
+}
+
+spec fn join_turn<Event: Owned>(
+  kept: Kept<Event>,
+  open: Gathered<Event>,
+  item: Item<Event>,
+  choice: Join<Event>,
+) -> Turn<Event> {
+  held = Gathered { ..open, waiting: open.waiting + [item] }
+  grown = Gathered {
+    ..open,
+    parts: open.parts + [item.event],
+    sources: union(open.sources, item.sources),
+  }
+
+  closed = Kept { ..kept, open: none }
+  match choice {
+    :unrelated => Turn { kept: Kept { ..kept, open: held } }
+    :part => Turn { kept: Kept { ..kept, open: grown } }
+    :complete(event) => Turn {
+      out: [Item { sources: grown.sources, event }],
+      kept: closed,
+      again: open.waiting,
+    }
+    :ended(event) => Turn {
+      out: [Item { sources: open.sources, event }],
+      kept: closed,
+      again: held.waiting,
     }
   }
 }
@@ -170,5 +198,9 @@ pub spec fn story_from<Event: Owned>(
 }
 
 pub spec fn judged<Event: Owned>(upgrades: Upgrades<Event>, line: Line<Event>) -> Line<Event> {
-  if line is :event(item) and not upgrades.is_current(item.event) { :outdated(item) } else { line }
+  if line is :event(item) and upgrades.is_current(item.event) returns false {
+    return :outdated(item)
+  }
+
+  line
 }

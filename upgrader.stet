@@ -5,10 +5,17 @@
 
 pub module
 
+part stories, proofs/upgrader
+
 import bytes { Bytes }
 import json { Json }
 import ./backlog as held {
   Backlog, Combination, Pending, holds_all_but, holds_the_same, is_ascending, keeps_order,
+  replaces_front,
+}
+import ./meaning {
+  arrival_keeps_story, Item, Kept, Line, Station, Turn, is_after, is_at_front, judged,
+  last_station_leads_story, refusal_leads_story, story_from, turn, turn_keeps_story,
 }
 import ./upgrades as declared
 
@@ -161,6 +168,11 @@ pub fn Reader.position(self) -> Int? { @backlog.position }
 pub fn Reader.push(edit self, take stored: Stored<Event>) fails OutOfOrder {
   claim fails == (old @position() is some(last) and (old stored).position <= last)
   claim if fails { identical(self, old self) } else { @position() == (old stored).position }
+  spec item = Item { sources: [(old stored).position], event: (old stored).event }
+  claim if succeeds { takes_in(old self, self, (old stored).entity, item) } by {
+    arrival_is_taken_in(old self, self, (old stored).entity, item)
+  }
+
   claim if succeeds {
     holds_all_but(@backlog, old @backlog, (old stored).entity, [(old stored).position])
   }
@@ -184,6 +196,16 @@ pub fn Reader.next(edit self) -> Upgraded<Event>? fails Stuck {
     @emitted == old @emitted
   }
 
+  claim if succeeds and result is some(upgraded) {
+    tells(old self, self, upgraded.entity, :event(Item {
+      sources: upgraded.sources,
+      event: upgraded.event,
+    }))
+  } else {
+    same_stories(old self, self)
+  }
+
+  claim if fails stuck { @is_stuck(stuck) }
   claim (succeeds and result is none) == (@backlog.queue.size == 0 and @emitted == old @emitted)
   claim if @upgrades.discards_nothing() {
     if succeeds and result is some(upgraded) {
@@ -202,15 +224,35 @@ pub fn Reader.next(edit self) -> Upgraded<Event>? fails Stuck {
   }
 
   if not @prepare_front() { return none }
+  spec ready = self
   Pending { entity, sources, event, .. } = @backlog.remove_front()
   @emitted += 1
+  proof removal_tells(ready, self, :event(Item { sources, event }))
   Upgraded { number: @emitted - 1, entity, sources, event }
 }
 
 // Gives up on the event that `next` fails on, and returns it as the upgrades have left it. Returns
 // none, and removes nothing, if `next` wouldn't fail.
 pub fn Reader.skip(edit self) -> Event? {
-  _ = @prepare_front() catch _ { return @backlog.remove_front().event }
+  claim if result is some(event) {
+    any stuck: Stuck { tells(old self, self, stuck.entity, stuck.line(event)) }
+  } else {
+    same_stories(old self, self)
+  }
+
+  claim every stuck: Stuck {
+    if (old self).is_stuck(stuck) {
+      result is some(event) and tells(old self, self, stuck.entity, stuck.line(event))
+    }
+  }
+
+  _ = @prepare_front() catch stuck {
+    spec ready = self
+    event = @backlog.remove_front().event
+    proof removal_tells(ready, self, stuck.line(event))
+    return event
+  }
+
   none
 }
 
@@ -274,9 +316,19 @@ fn Reader.report(self, entity: Str, combination: Combination<Event>) -> Unfinish
 
 // Runs upgrades until the front event is ready to be emitted. Returns false if the queue runs out.
 fn Reader.prepare_front(edit self) -> Bool fails Stuck {
+  claim same_stories(old self, self)
+  claim if fails stuck { @is_stuck(stuck) }
+  claim if succeeds {
+    if result { @front_line() is some(:event(_)) } else { @backlog.queue.size == 0 }
+  }
+
+  claim keeps_front_line(old self, self)
   claim if @upgrades.discards_nothing() { holds_the_same(old @backlog, @backlog) }
 
   while @backlog.queue.size > 0 {
+    invariant same_stories(old self, self)
+    invariant keeps_front_line(old self, self)
+
     stage = @backlog.queue[0].stage
     if stage == @upgrades.list.size {
       if not @upgrades.is_current(@backlog.queue[0].event) { fail @stuck(:not_current) }
@@ -297,6 +349,21 @@ fn Reader.upgrade_front(edit self) fails Refusal {
   require @backlog.queue.size > 0
 
   spec first = (old @backlog).queue[0]
+  spec answer = (old self).front_turn() catch _ { Turn<Event> { kept: Kept<Event> {} } }
+  claim if succeeds { same_stories(old self, self) } by {
+    answer_keeps_stories(old self, self, answer)
+  }
+
+  claim if fails refusal {
+    identical(self, old self)
+      and identical(
+        @front_line(),
+        Line<Event>.refused(first.item(), @upgrades.list[first.stage].name, refusal.reason),
+      )
+  } else {
+    (old self).front_line() is none
+  }
+
   claim holds_the_same(old @backlog, @backlog)
     or (@upgrades.list[first.stage].action.discards(first.event)
       and holds_all_but(old @backlog, @backlog, first.entity, first.sources))
@@ -329,15 +396,29 @@ fn Reader.upgrade_front(edit self) fails Refusal {
         return
       }
 
+      proof @backlog.front_is_foremost()
       match join(combination.parts, front.event) {
-        :unrelated => @backlog.hold()
-        :part => @backlog.add_part()
+        :unrelated => {
+          @backlog.hold()
+          prove is_answered(old self, self, answer)
+        }
+        :part => {
+          @backlog.add_part()
+          prove is_answered(old self, self, answer)
+        }
         :complete(event) => {
           entity = copy front.entity
           @backlog.add_part()
+          prove @backlog.open.get(entity)?.last() is some(last)
+            and last.stage == first.stage
+            and identical(@backlog.gathered(entity, first.stage), last.gathered())
           @backlog.close(entity, event)
+          prove is_answered(old self, self, answer)
         }
-        :ended(event) => @backlog.close(front.entity, event)
+        :ended(event) => {
+          @backlog.close(front.entity, event)
+          prove is_answered(old self, self, answer)
+        }
       }
     }
   }

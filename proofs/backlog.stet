@@ -49,3 +49,21 @@ proof fn one_ascending_order(a: [Int], b: [Int]) {
 
   same_members_sorted(a, b, (x, y) => x < y)
 }
+
+// The front event is the first of its entity's at its upgrade, and none is queued for a later one.
+pub proof fn Backlog.front_is_foremost(self) {
+  require @queue.size > 0, @is_in_order()
+
+  spec front = @queue[0]
+  claim @queued(front.entity, front.stage).size > 0
+    and identical(@queued(front.entity, front.stage)[0], front.item())
+  claim every stage: Int {
+    stage <= front.stage or @queued(front.entity, stage).size == 0
+  } by {
+    if stage > front.stage {
+      filter_none(@queue.items(), each => each.entity == front.entity and each.stage == stage)
+    }
+  }
+
+  leading_items(@queue.items(), front.entity, front.stage, [front.item()], @queue.items()[1..])
+}

@@ -1,0 +1,100 @@
+// What a reader has yet to tell about each entity, in the terms of meaning.stet.
+
+part of upgrader
+
+// The rest of the entity's story, if `later` is the rest of its stored events. No other entity's
+// events or carried values go into it.
+internal spec fn Reader.story(self, entity: Str, later: [Item<Event>]) -> [Line<Event>] {
+  opaque
+
+  story_from(@upgrades, @stations(entity), later)
+}
+
+spec fn Reader.stations(self, entity: Str) -> [Station<Event>] {
+  opaque
+
+  claim result.size == @upgrades.list.size + 1 and every stage, station in result {
+    identical(station.kept, @kept(entity, stage))
+      and identical(station.queued, @backlog.queued(entity, stage))
+  }
+
+  range_list(0, @upgrades.list.size + 1)
+    .map(stage => Station { kept: @kept(entity, stage), queued: @backlog.queued(entity, stage) })
+}
+
+spec fn Reader.kept(self, entity: Str, stage: Int) -> Kept<Event> {
+  Kept { carried: @carried.get(stage)?.get(entity), open: @backlog.gathered(entity, stage) }
+}
+
+// Nobody's story has changed, whatever the rest of the stream holds.
+internal spec fn same_stories<Event: Owned + Copy>(
+  before: Reader<Event>,
+  after: Reader<Event>,
+) -> Bool {
+  every entity: Text, later: List<Item<Event>> {
+    identical(before.story(entity, later), after.story(entity, later))
+  }
+}
+
+// The reader has taken in its owner's next stored event, and nobody's story has changed.
+internal spec fn takes_in<Event: Owned + Copy>(
+  before: Reader<Event>,
+  after: Reader<Event>,
+  owner: Str,
+  item: Item<Event>,
+) -> Bool {
+  every entity: Text, later: List<Item<Event>> {
+    identical(
+      before.story(entity, if entity == owner { [item] + later } else { later }),
+      after.story(entity, later),
+    )
+  }
+}
+
+// The line was next in its owner's story, and is all that has gone from anyone's.
+internal spec fn tells<Event: Owned + Copy>(
+  before: Reader<Event>,
+  after: Reader<Event>,
+  owner: Str,
+  line: Line<Event>,
+) -> Bool {
+  every entity: Text, later: List<Item<Event>> {
+    rest = after.story(entity, later)
+    identical(before.story(entity, later), if entity == owner { [line] + rest } else { rest })
+  }
+}
+
+// What the front event's next upgrade does with it.
+spec fn Reader.front_turn(self) -> Turn<Event> fails Refusal {
+  front = @backlog.queue.first() else return Turn { kept: Kept {} }
+  kept = @kept(front.entity, front.stage)
+  upgrade = @upgrades.list.get(front.stage) else return Turn { kept }
+  turn(upgrade.action, kept, front.item())
+}
+
+// The line for the front event, if it has nothing left to go through or its upgrade refuses it.
+internal spec fn Reader.front_line(self) -> Line<Event>? {
+  front = try @backlog.queue.first()
+  upgrade = @upgrades.list.get(front.stage) else return judged(@upgrades, :event(front.item()))
+  _ = @front_turn() catch refusal {
+    return Line<Event>.refused(front.item(), upgrade.name, refusal.reason)
+  }
+
+  none
+}
+
+// The line for an event that's stuck.
+internal spec fn Stuck.line<Event: Owned>(self, event: Event) -> Line<Event> {
+  item = Item { sources: @sources, event }
+  match @cause {
+    :refused(upgrade, reason) => :refused(item, upgrade, reason)
+    :not_current => :outdated(item)
+  }
+}
+
+// The front event is the one that's described, and can't be upgraded for the reason that's given.
+spec fn Reader.is_stuck(self, stuck: Stuck) -> Bool {
+  @backlog.queue.first() is some(front)
+    and front.entity == stuck.entity
+    and identical(@front_line(), stuck.line(front.event))
+}
