@@ -164,6 +164,23 @@ pub spec fn through<Event: Owned>(
   events(answer.out) + through(upgrade, answer.kept, events(answer.again) + lines[1..])
 }
 
+// An entity's whole story, given all of its stored events: each upgrade is run over them in turn.
+pub spec fn story_of<Event: Owned>(
+  upgrades: Upgrades<Event>,
+  stored: [Item<Event>],
+) -> [Line<Event>] {
+  after_first(upgrades, stored, upgrades.list.size).map(line => judged(upgrades, line))
+}
+
+spec fn after_first<Event: Owned>(
+  upgrades: Upgrades<Event>,
+  stored: [Item<Event>],
+  count: Int,
+) -> [Line<Event>] {
+  if not (0 < count <= upgrades.list.size) { return events(stored) }
+  through(upgrades.list[count - 1], Kept<Event> {}, after_first(upgrades, stored, count - 1))
+}
+
 // Where the entity stands at one upgrade: what that keeps, and the events that meet it next.
 pub spec data Station<Event: Owned> { kept: Kept<Event>, queued: List<Item<Event>> }
 

@@ -86,6 +86,10 @@ spec fn items_at<Event: Owned>(queue: [Pending<Event>], entity: Str, stage: Int)
 }
 
 spec fn gathered_at<Event: Owned>(stack: [Combination<Event>], stage: Int) -> Gathered<Event>? {
+  claim if result is some(found) {
+    any each in stack { each.stage == stage and identical(each.gathered(), found) }
+  }
+
   newest = try stack.last()
   if newest.stage == stage {
     newest.gathered()

@@ -64,6 +64,16 @@ internal spec fn tells<Event: Owned + Copy>(
   }
 }
 
+// The report gives this line of the entity's story in full.
+internal spec fn Unfinished.is_line(self, entity: Str, line: Line<Event>) -> Bool {
+  waiting = @waiting.map(each => Item { sources: each.sources, event: each.event })
+  @entity == entity and identical(line, Line<Event>.unfinished(@upgrade, Gathered {
+    parts: @parts,
+    sources: @sources,
+    waiting,
+  }))
+}
+
 // What the front event's next upgrade does with it.
 spec fn Reader.front_turn(self) -> Turn<Event> fails Refusal {
   front = @backlog.queue.first() else return Turn { kept: Kept {} }

@@ -11,11 +11,12 @@ import bytes { Bytes }
 import json { Json }
 import ./backlog as held {
   Backlog, Combination, Pending, holds_all_but, holds_the_same, is_ascending, keeps_order,
-  replaces_front,
+  puts_back, regathers, replaces_front,
 }
 import ./meaning {
-  arrival_keeps_story, Item, Kept, Line, Station, Turn, is_after, is_at_front, judged,
-  last_station_leads_story, refusal_leads_story, story_from, turn, turn_keeps_story,
+  arrival_keeps_story, Gathered, empty_stations_begin_story, idle_stations_end_story, story_of,
+  Item, Kept, Line, Station, Turn, is_after, is_at_front, judged, last_station_leads_story,
+  refusal_leads_story, story_from, turn, turn_keeps_story,
 }
 import ./upgrades as declared
 
@@ -123,6 +124,16 @@ pub type Reader<Event: Owned + Copy> {
 // Starts at the beginning of a stream.
 pub fn Reader.new(take upgrades: Upgrades<Event>) -> Reader<Event> {
   claim identical(result.upgrades, old upgrades)
+  claim every entity: Text, stored: List<Item<Event>> {
+    identical(result.story(entity, stored), story_of(result.upgrades, stored))
+  } by {
+    empty_stations_begin_story(
+      result.upgrades,
+      result.stations(entity),
+      stored,
+      result.upgrades.list.size,
+    )
+  }
 
   carried = List.filled(upgrades.list.size, Map<Text, Event>())
   Reader { upgrades, backlog: Backlog.new(), carried, emitted: 0 }
@@ -264,6 +275,16 @@ pub fn Reader.finish(self) fails Incomplete<Event> {
     fails :unfinished(all) and identical(all, @unfinished())
   }
 
+  claim if @backlog.queue.size == 0 {
+    every entity: Text {
+      every line in @story(entity, []) {
+        fails :unfinished(all) and any each in all { each.is_line(entity, line) }
+      }
+    }
+  } by {
+    open_combinations_end_stories(self)
+  }
+
   if @backlog.queue.size > 0 { fail :unread }
   if @backlog.open.size > 0 { fail :unfinished(@unfinished()) }
 }
@@ -272,14 +293,16 @@ pub fn Reader.finish(self) fails Incomplete<Event> {
 pub fn Reader.unfinished(self) -> List<Unfinished<Event>> {
   claim every entity, stack in @backlog.open {
     every combination in stack {
-      any each in result {
-        each.entity == entity
-          and each.sources == combination.sources
-          and identical(each.parts, combination.parts)
-          and identical(each.waiting, combination.waiting)
-      }
+      any each in result { @is_report(each, entity, combination) }
     }
   }
+
+  claim every each in result {
+    @backlog.open.get(each.entity) is some(stack)
+      and any combination in stack { @is_report(each, each.entity, combination) }
+  }
+
+  claim every i in 1..result.size { result[i - 1].sources[0] <= result[i].sources[0] }
 
   var all = List<Unfinished<Event>>()
   for entity, stack in @backlog.open {
@@ -293,10 +316,21 @@ pub fn Reader.unfinished(self) -> List<Unfinished<Event>> {
 // Gives up on an entity's newest combination, and returns it, or none if it has none. Its parts are
 // never emitted, but the events that it held up are, and they may open another.
 pub fn Reader.abandon(edit self, entity: Str) -> Unfinished<Event>? {
-  claim if result is some(given_up) {
-    holds_all_but(old @backlog, @backlog, entity, given_up.sources)
+  claim identical(@carried, old @carried)
+  claim if (old @backlog.open).get(entity)?.last() is some(newest) {
+    result is some(given_up)
+      and @is_report(given_up, entity, newest)
+      and holds_all_but(old @backlog, @backlog, entity, given_up.sources)
+      and regathers(old @backlog, @backlog, entity, newest.stage, none)
+      and puts_back(old @backlog, @backlog, entity, newest.stage, newest.gathered().waiting, [])
   } else {
-    identical(self, old self)
+    result is none and identical(self, old self)
+  }
+
+  claim every other: Text, later: List<Item<Event>> {
+    other == entity or identical(@story(other, later), (old self).story(other, later))
+  } by {
+    prove other == entity or identical(@stations(other), (old self).stations(other))
   }
 
   abandoned = @report(entity, try @backlog.open.get(entity)?.last())
@@ -429,6 +463,19 @@ fn Reader.stuck(self, take cause: Cause) -> Stuck {
 
   front = @backlog.queue[0]
   Stuck { entity: front.entity, sources: front.sources, cause }
+}
+
+spec fn Reader.is_report(
+  self,
+  report: Unfinished<Event>,
+  entity: Str,
+  combination: Combination<Event>,
+) -> Bool {
+  report.upgrade == @upgrades.list.get(combination.stage)?.name
+    and report.entity == entity
+    and report.sources == combination.sources
+    and identical(report.parts, combination.parts)
+    and identical(report.waiting, combination.waiting)
 }
 
 internal spec fn Reader.has_passed(self, entity: Str, place: Int) -> Bool {

@@ -110,6 +110,61 @@ pub proof fn arrival_keeps_story<Event: Owned>(
   same_from_here(upgrades, before, [item] + later, after, later, [], 0, upgrades.list.size)
 }
 
+// With nothing kept or queued, the whole story is still to come.
+pub proof fn empty_stations_begin_story<Event: Owned>(
+  upgrades: Upgrades<Event>,
+  stations: [Station<Event>],
+  stored: [Item<Event>],
+  stage: Int,
+) {
+  require 0 <= stage <= upgrades.list.size, stations.size == upgrades.list.size + 1
+  require every station in stations {
+    station.queued.size == 0 and station.kept.carried is none and station.kept.open is none
+  }
+
+  claim identical(reaching(upgrades, stations, stored, stage), after_first(upgrades, stored, stage))
+
+  if stage > 0 {
+    empty_stations_begin_story(upgrades, stations, stored, stage - 1)
+  }
+}
+
+// With nothing queued or still to come, all that's left to tell is which combinations are open.
+pub proof fn idle_stations_end_story<Event: Owned>(
+  upgrades: Upgrades<Event>,
+  stations: [Station<Event>],
+  stage: Int,
+) {
+  require 0 <= stage <= upgrades.list.size, stations.size == upgrades.list.size + 1
+  require every station in stations { station.queued.size == 0 }
+  claim every line in reaching(upgrades, stations, [], stage) {
+    line is :unfinished(name, open) and any i in 0..stage {
+      name == upgrades.list[i].name and identical(stations[i].kept.open, open)
+    }
+  }
+
+  if stage > 0 {
+    idle_stations_end_story(upgrades, stations, stage - 1)
+    reports_pass(
+      upgrades.list[stage - 1],
+      stations[stage - 1].kept,
+      reaching(upgrades, stations, [], stage - 1),
+    )
+  }
+}
+
+proof fn reports_pass<Event: Owned>(
+  upgrade: Upgrade<Event>,
+  kept: Kept<Event>,
+  lines: [Line<Event>],
+) {
+  require every line in lines { line is not :event(_) }
+  claim identical(through(upgrade, kept, lines), lines + through(upgrade, kept, []))
+  decreases lines.size
+
+  if lines.size > 0 { reports_pass(upgrade, kept, lines[1..]) }
+}
+
 // Something is queued at `stage`, and nothing is queued after it.
 pub spec fn is_at_front<Event: Owned>(
   upgrades: Upgrades<Event>,

@@ -152,3 +152,24 @@ spec fn keeps_front_line<Event: Owned + Copy>(before: Reader<Event>, after: Read
       and after.backlog.queue.first()?.entity == before.backlog.queue.first()?.entity
   }
 }
+
+// Once the queue is empty, each line that's left in a story is one of that entity's combinations.
+proof fn open_combinations_end_stories<Event: Owned + Copy>(reader: Reader<Event>) {
+  require reader.backlog.queue.size == 0
+  claim every entity: Text {
+    every line in reader.story(entity, []) {
+      reader.backlog.open.get(entity) is some(stack) and any combination in stack {
+        combination.stage < reader.upgrades.list.size
+          and identical(
+            line,
+            Line<Event>.unfinished(
+              reader.upgrades.list[combination.stage].name,
+              combination.gathered(),
+            ),
+          )
+      }
+    }
+  } by {
+    idle_stations_end_story(reader.upgrades, reader.stations(entity), reader.upgrades.list.size)
+  }
+}
