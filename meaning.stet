@@ -8,6 +8,9 @@ import ./upgrades { Action, Join, Memory, Refusal, Upgrade, Upgrades }
 
 pub spec data Item<Event: Owned> { sources: List<Int>, event: Event }
 
+// Any number of one entity's stored events. A claim about every List would stop at 2^48 of them.
+pub spec data Stream<Event: Owned> { items: List<Item<Event>> }
+
 // An open combination, with the events that wait behind it.
 pub spec data Gathered<Event: Owned> {
   parts: List<Event>,

@@ -1,6 +1,7 @@
 // Laws about several calls. This file is only here for its proofs, and users can't import it.
 
-import ./upgrader { Reader, Stored, Upgrades }
+import ./meaning { Item, Line, Stream, story_of }
+import ./upgrader { Reader, Stored, Unfinished, Upgrades }
 
 // Anything that a user can do to a reader.
 pub type Step = push(Stored<Int>) | next | skip | abandon(entity: Text)
@@ -40,4 +41,91 @@ pub fn entities_keep_their_order(upgrades: Upgrades<Int>, before: [Step], betwee
   take_steps(edit reader, between)
   later = reader.next() else return true
   earlier.entity != later.entity or earlier.sources[0] <= later.sources[0]
+}
+
+// What a user does in a read that skips each event that's stuck.
+pub type Move = push(Stored<Int>) | next | abandon(entity: Text) | restart
+
+// Whatever happens to the other entities, and whenever the read restarts, what the user is told
+// about an entity is the start of the story of its own stored events. Once `next` has returned
+// none, the rest of that story is just combinations that `finish` reports.
+pub fn each_entity_gets_its_own_story(
+  upgrades: Upgrades<Int>,
+  moves: [Move],
+  entity: Str,
+) -> ProofOnly<Bool> {
+  claim succeeds and result
+
+  var reader = Reader.new(upgrades), is_drained = false
+  spec var stored: [Item<Int>] = []
+  spec var told: [Line<Int>] = []
+  for move in moves {
+    invariant reader.runs(upgrades)
+    invariant if is_drained { reader.is_drained() }
+    invariant every later: Stream<Int> {
+      identical(story_of(upgrades, stored + later.items), told + reader.story(entity, later.items))
+    }
+
+    is_drained = false
+    match move {
+      :push(each) => {
+        spec before = reader
+        reader.push(each) catch _ { continue }
+        spec item = Item { sources: [each.position], event: each.event }
+        prove every later: Stream<Int> {
+          if each.entity == entity {
+            identical(
+              story_of(upgrades, (stored + [item]) + later.items),
+              told + reader.story(entity, later.items),
+            )
+          }
+        } by {
+          longer = Stream { items: [item] + later.items }
+          prove identical((stored + [item]) + later.items, stored + longer.items)
+          prove identical(
+            story_of(upgrades, stored + longer.items),
+            told + before.story(entity, longer.items),
+          )
+        }
+
+        spec stored += if each.entity == entity { [item] } else { [] }
+      }
+      :next => {
+        answer = reader.next() catch stuck {
+          event = reader.skip() else return proof_only(false)
+          spec told += if stuck.entity == entity { [stuck.line(event)] } else { [] }
+          continue
+        }
+
+        is_drained = answer is none
+        upgraded = answer else continue
+        spec told += if upgraded.entity == entity {
+          [Line<Int>.event(Item { sources: upgraded.sources, event: upgraded.event })]
+        } else {
+          []
+        }
+      }
+      :abandon(other) => if other != entity { _ = reader.abandon(other) }
+      :restart => {
+        saved = reader.checkpoint()
+        reader = Reader.resume(upgrades, saved)
+      }
+    }
+  }
+
+  var reported = List<Unfinished<Int>>()
+  reader.finish() catch incomplete {
+    if incomplete is :unfinished(all) { reported = all }
+  }
+
+  spec end = Stream<Int> { items: [] }
+  spec rest = reader.story(entity, end.items)
+  proof_only(
+    identical(story_of(upgrades, stored), told + rest)
+      and if is_drained {
+        every line in rest {
+          any each in reported { each.is_line(entity, line) }
+        }
+      }
+  )
 }

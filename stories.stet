@@ -31,8 +31,8 @@ internal spec fn same_stories<Event: Owned + Copy>(
   before: Reader<Event>,
   after: Reader<Event>,
 ) -> Bool {
-  every entity: Text, later: List<Item<Event>> {
-    identical(before.story(entity, later), after.story(entity, later))
+  every entity: Text, later: Stream<Event> {
+    identical(before.story(entity, later.items), after.story(entity, later.items))
   }
 }
 
@@ -43,10 +43,10 @@ internal spec fn takes_in<Event: Owned + Copy>(
   owner: Str,
   item: Item<Event>,
 ) -> Bool {
-  every entity: Text, later: List<Item<Event>> {
+  every entity: Text, later: Stream<Event> {
     identical(
-      before.story(entity, if entity == owner { [item] + later } else { later }),
-      after.story(entity, later),
+      before.story(entity, if entity == owner { [item] + later.items } else { later.items }),
+      after.story(entity, later.items),
     )
   }
 }
@@ -58,9 +58,9 @@ internal spec fn tells<Event: Owned + Copy>(
   owner: Str,
   line: Line<Event>,
 ) -> Bool {
-  every entity: Text, later: List<Item<Event>> {
-    rest = after.story(entity, later)
-    identical(before.story(entity, later), if entity == owner { [line] + rest } else { rest })
+  every entity: Text, later: Stream<Event> {
+    rest = after.story(entity, later.items)
+    identical(before.story(entity, later.items), if entity == owner { [line] + rest } else { rest })
   }
 }
 

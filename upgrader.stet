@@ -14,9 +14,9 @@ import ./backlog as held {
   puts_back, regathers, replaces_front,
 }
 import ./meaning {
-  arrival_keeps_story, Gathered, empty_stations_begin_story, idle_stations_end_story, story_of,
-  Item, Kept, Line, Station, Turn, is_after, is_at_front, judged, last_station_leads_story,
-  refusal_leads_story, story_from, turn, turn_keeps_story,
+  arrival_keeps_story, Gathered, Stream, empty_stations_begin_story, idle_stations_end_story,
+  story_of, Item, Kept, Line, Station, Turn, is_after, is_at_front, judged,
+  last_station_leads_story, refusal_leads_story, story_from, turn, turn_keeps_story,
 }
 import ./upgrades as declared
 
@@ -124,13 +124,13 @@ pub type Reader<Event: Owned + Copy> {
 // Starts at the beginning of a stream.
 pub fn Reader.new(take upgrades: Upgrades<Event>) -> Reader<Event> {
   claim identical(result.upgrades, old upgrades)
-  claim every entity: Text, stored: List<Item<Event>> {
-    identical(result.story(entity, stored), story_of(result.upgrades, stored))
+  claim every entity: Text, stored: Stream<Event> {
+    identical(result.story(entity, stored.items), story_of(result.upgrades, stored.items))
   } by {
     empty_stations_begin_story(
       result.upgrades,
       result.stations(entity),
-      stored,
+      stored.items,
       result.upgrades.list.size,
     )
   }
@@ -327,8 +327,8 @@ pub fn Reader.abandon(edit self, entity: Str) -> Unfinished<Event>? {
     result is none and identical(self, old self)
   }
 
-  claim every other: Text, later: List<Item<Event>> {
-    other == entity or identical(@story(other, later), (old self).story(other, later))
+  claim every other: Text, later: Stream<Event> {
+    other == entity or identical(@story(other, later.items), (old self).story(other, later.items))
   } by {
     prove other == entity or identical(@stations(other), (old self).stations(other))
   }
@@ -477,6 +477,12 @@ spec fn Reader.is_report(
     and identical(report.parts, combination.parts)
     and identical(report.waiting, combination.waiting)
 }
+
+internal spec fn Reader.runs(self, upgrades: Upgrades<Event>) -> Bool {
+  identical(@upgrades, upgrades)
+}
+
+internal spec fn Reader.is_drained(self) -> Bool { @backlog.queue.size == 0 }
 
 internal spec fn Reader.has_passed(self, entity: Str, place: Int) -> Bool {
   @backlog.has_passed(entity, place)

@@ -62,14 +62,14 @@ proof fn answer_keeps_stories<Event: Owned + Copy>(
   claim same_stories(before, after)
 
   stations_follow(before, after, answer)
-  prove every later: List<Item<Event>> {
-    identical(before.story(front.entity, later), after.story(front.entity, later))
+  prove every later: Stream<Event> {
+    identical(before.story(front.entity, later.items), after.story(front.entity, later.items))
   } by {
     turn_keeps_story(
       before.upgrades,
       before.stations(front.entity),
       after.stations(front.entity),
-      later,
+      later.items,
       front.stage,
       answer,
     )
@@ -90,22 +90,25 @@ proof fn removal_tells<Event: Owned + Copy>(
   claim tells(before, after, front.entity, line)
 
   stations_follow(before, after, Turn { kept: before.kept(front.entity, front.stage) })
-  prove every later: List<Item<Event>> {
-    identical(before.story(front.entity, later), [line] + after.story(front.entity, later))
+  prove every later: Stream<Event> {
+    identical(
+      before.story(front.entity, later.items),
+      [line] + after.story(front.entity, later.items),
+    )
   } by {
     if front.stage == before.upgrades.list.size {
       last_station_leads_story(
         before.upgrades,
         before.stations(front.entity),
         after.stations(front.entity),
-        later,
+        later.items,
       )
     } else if line is :refused(_, _, reason) {
       refusal_leads_story(
         before.upgrades,
         before.stations(front.entity),
         after.stations(front.entity),
-        later,
+        later.items,
         front.stage,
         reason,
       )
@@ -138,10 +141,16 @@ proof fn arrival_is_taken_in<Event: Owned + Copy>(
     entity == owner or identical(before.stations(entity), after.stations(entity))
   }
 
-  prove every later: List<Item<Event>> {
-    identical(before.story(owner, [item] + later), after.story(owner, later))
+  prove every later: Stream<Event> {
+    identical(before.story(owner, [item] + later.items), after.story(owner, later.items))
   } by {
-    arrival_keeps_story(before.upgrades, before.stations(owner), after.stations(owner), item, later)
+    arrival_keeps_story(
+      before.upgrades,
+      before.stations(owner),
+      after.stations(owner),
+      item,
+      later.items,
+    )
   }
 }
 
