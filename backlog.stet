@@ -79,7 +79,11 @@ pub fn Backlog.remove_front(edit self) -> Pending<Event> {
   claim holds_all_but(old self, self, result.entity, result.sources)
   claim keeps_order(old self, self)
 
-  @queue.remove(0)
+  front = @queue.remove(0)
+
+  // This step keeps the proof of the order quick.
+  prove every i, pending in @queue { identical(pending, (old @queue)[i + 1]) }
+  front
 }
 
 // Moves the front event on to its next upgrade, as `replacement` if there is one.
@@ -245,14 +249,10 @@ pub fn Backlog.close(edit self, take entity: Text, take combined: Event?) {
   edit stack = @open[entity]
   Combination { stage, sources, waiting, .. } = stack.remove(stack.size - 1)
   if stack.is_empty() { _ = @open.swap_remove(entity) }
-  prove if (old self).is_in_order() { regathers(old self, self, entity, stage, none) } by {
-    stacked = (old @open)[entity]
-    nothing_gathered(stacked[..stacked.size - 1], stage)
-  }
+  prove if (old self).is_in_order() { regathers(old self, self, entity, stage, none) }
 
   spec waited = waiting
   @release(entity, stage, waiting)
-  prove every i, pending in old @queue { identical(@queue[waited.size + i], pending) }
   spec released = @queue.items()
   proof leading_items(
     released,

@@ -67,12 +67,6 @@ fn is_orderly_stack<Event: Owned>(stack: [Combination<Event>], last: Int) -> Boo
   claim result == (is_stack_in_order(stack) and every each in stack { each.is_up_to(last) })
 
   for at, newer in stack {
-    invariant every j in 0..at {
-      stack[j].is_in_order() and stack[j].is_up_to(last) and every i in 0..j {
-        stack[j].stage < stack[i].stage and stack[i].last_place() <= stack[j].sources[0]
-      }
-    }
-
     if not newer.is_orderly(last) { return false }
     if at == 0 { continue }
     older = stack[at - 1]
@@ -88,11 +82,6 @@ fn Combination.is_orderly(self, last: Int) -> Bool {
   var place = @sources[0]
   for at, each in @waiting {
     invariant place == if at == 0 { @sources[0] } else { @waiting[at - 1].sources[0] }
-    invariant every j in 0..at {
-      is_ascending_up_to(@waiting[j].sources, last)
-        and @sources[0] <= @waiting[j].sources[0]
-        and every i in 0..j { @waiting[i].sources[0] <= @waiting[j].sources[0] }
-    }
 
     if not rises_up_to(each.sources, last) or each.sources[0] < place { return false }
     place = each.sources[0]
@@ -107,8 +96,6 @@ fn rises_up_to(sources: Sources, last: Int) -> Bool {
   claim result == is_ascending_up_to(sources, last)
 
   for at in 1..sources.size {
-    invariant is_ascending(sources[..at])
-
     if sources[at - 1] >= sources[at] { return false }
   }
 

@@ -81,7 +81,6 @@ pub fn each_entity_gets_its_own_story(
           }
         } by {
           longer = Stream { items: [item] + later.items }
-          prove identical((stored + [item]) + later.items, stored + longer.items)
           prove identical(
             story_of(upgrades, stored + longer.items),
             told + before.story(entity, longer.items),

@@ -14,9 +14,7 @@ import ./backlog as held {
   puts_back, regathers, replaces_front,
 }
 import ./meaning {
-  arrival_keeps_story, Gathered, Stream, empty_stations_begin_story, idle_stations_end_story,
-  story_of, Item, Kept, Line, Station, Turn, is_after, is_at_front, judged,
-  last_station_leads_story, refusal_leads_story, story_from, turn, turn_keeps_story,
+  Gathered, Item, Kept, Line, Station, Stream, Turn, judged, story_from, story_of, turn,
 }
 import ./upgrades as declared
 
@@ -127,7 +125,7 @@ pub fn Reader.new(take upgrades: Upgrades<Event>) -> Reader<Event> {
   claim every entity: Text, stored: Stream<Event> {
     identical(result.story(entity, stored.items), story_of(result.upgrades, stored.items))
   } by {
-    empty_stations_begin_story(
+    meaning.empty_stations_begin_story(
       result.upgrades,
       result.stations(entity),
       stored.items,
@@ -360,8 +358,8 @@ fn Reader.prepare_front(edit self) -> Bool fails Stuck {
   claim if @upgrades.discards_nothing() { holds_the_same(old @backlog, @backlog) }
 
   while @backlog.queue.size > 0 {
+    // Running an upgrade only works out what was already in the stories.
     invariant same_stories(old self, self)
-    invariant keeps_front_line(old self, self)
 
     stage = @backlog.queue[0].stage
     if stage == @upgrades.list.size {

@@ -28,26 +28,13 @@ proof fn leading_items<Event: Owned>(
 
   decreases items.size
 
-  if items.size == 0 {
-    prove identical(queue, rest)
-  } else {
-    leading_items(queue[1..], owner, at, items[1..], rest)
-    prove identical(queue, [queue[0]] + queue[1..])
-    prove identical(items, [items[0]] + items[1..])
-  }
-}
-
-proof fn nothing_gathered<Event: Owned>(stack: [Combination<Event>], stage: Int) {
-  require every each in stack { each.stage != stage }
-  claim gathered_at(stack, stage) is none
+  if items.size > 0 { leading_items(queue[1..], owner, at, items[1..], rest) }
 }
 
 proof fn one_ascending_order(a: [Int], b: [Int]) {
   require is_ascending(a), is_ascending(b)
   require (every source in a { b.has(source) }), every source in b { a.has(source) }
   claim a == b
-
-  same_members_sorted(a, b, (x, y) => x < y)
 }
 
 // The front event is the first of its entity's at its upgrade, and none is queued for a later one.
@@ -59,11 +46,5 @@ pub proof fn Backlog.front_is_foremost(self) {
     and identical(@queued(front.entity, front.stage)[0], front.item())
   claim every stage: Int {
     stage <= front.stage or @queued(front.entity, stage).size == 0
-  } by {
-    if stage > front.stage {
-      filter_none(@queue.items(), each => each.entity == front.entity and each.stage == stage)
-    }
   }
-
-  leading_items(@queue.items(), front.entity, front.stage, [front.item()], @queue.items()[1..])
 }

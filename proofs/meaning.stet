@@ -55,15 +55,10 @@ pub proof fn refusal_leads_story<Event: Owned>(
   spec line = Line<Event>.refused(before[stage].queued[0], upgrades.list[stage].name, reason)
   claim identical(story_from(upgrades, before, later), [line] + story_from(upgrades, after, later))
 
-  if stage > 0 { same_so_far(upgrades, before, after, later, stage - 1) }
   spec rest = reaching(upgrades, after, later, stage)
   prove identical(
     reaching(upgrades, before, later, stage),
     [Line<Event>.event(before[stage].queued[0])] + rest,
-  )
-  prove identical(
-    reaching(upgrades, before, later, stage + 1),
-    [line] + reaching(upgrades, after, later, stage + 1),
   )
   same_from_here(upgrades, before, later, after, later, [line], stage + 1, upgrades.list.size)
 }
@@ -84,12 +79,6 @@ pub proof fn last_station_leads_story<Event: Owned>(
   claim identical(
     story_from(upgrades, before, later),
     [judged(upgrades, line)] + story_from(upgrades, after, later),
-  )
-
-  if stage > 0 { same_so_far(upgrades, before, after, later, stage - 1) }
-  prove identical(
-    reaching(upgrades, before, later, stage),
-    [line] + reaching(upgrades, after, later, stage),
   )
 }
 

@@ -36,10 +36,10 @@ proof fn stations_follow<Event: Owned + Copy>(
 
   spec front = before.backlog.queue[0]
   spec stations = before.stations(front.entity)
-  claim is_at_front(before.upgrades, stations, front.stage)
+  claim meaning.is_at_front(before.upgrades, stations, front.stage)
   claim identical(stations[front.stage].queued[0], front.item())
   claim identical(stations[front.stage].kept, before.kept(front.entity, front.stage))
-  claim is_after(stations, after.stations(front.entity), front.stage, answer)
+  claim meaning.is_after(stations, after.stations(front.entity), front.stage, answer)
   claim every entity: Text {
     entity == front.entity or identical(before.stations(entity), after.stations(entity))
   }
@@ -65,7 +65,7 @@ proof fn answer_keeps_stories<Event: Owned + Copy>(
   prove every later: Stream<Event> {
     identical(before.story(front.entity, later.items), after.story(front.entity, later.items))
   } by {
-    turn_keeps_story(
+    meaning.turn_keeps_story(
       before.upgrades,
       before.stations(front.entity),
       after.stations(front.entity),
@@ -97,14 +97,14 @@ proof fn removal_tells<Event: Owned + Copy>(
     )
   } by {
     if front.stage == before.upgrades.list.size {
-      last_station_leads_story(
+      meaning.last_station_leads_story(
         before.upgrades,
         before.stations(front.entity),
         after.stations(front.entity),
         later.items,
       )
     } else if line is :refused(_, _, reason) {
-      refusal_leads_story(
+      meaning.refusal_leads_story(
         before.upgrades,
         before.stations(front.entity),
         after.stations(front.entity),
@@ -133,10 +133,6 @@ proof fn arrival_is_taken_in<Event: Owned + Copy>(
 
   claim takes_in(before, after, owner, item)
 
-  spec was = before.stations(owner)
-  spec now = after.stations(owner)
-  prove identical(now[0].queued, was[0].queued + [item]) and identical(now[0].kept, was[0].kept)
-  prove every i in 1..was.size { identical(now[i], was[i]) }
   prove every entity: Text {
     entity == owner or identical(before.stations(entity), after.stations(entity))
   }
@@ -144,7 +140,7 @@ proof fn arrival_is_taken_in<Event: Owned + Copy>(
   prove every later: Stream<Event> {
     identical(before.story(owner, [item] + later.items), after.story(owner, later.items))
   } by {
-    arrival_keeps_story(
+    meaning.arrival_keeps_story(
       before.upgrades,
       before.stations(owner),
       after.stations(owner),
@@ -179,6 +175,10 @@ proof fn open_combinations_end_stories<Event: Owned + Copy>(reader: Reader<Event
       }
     }
   } by {
-    idle_stations_end_story(reader.upgrades, reader.stations(entity), reader.upgrades.list.size)
+    meaning.idle_stations_end_story(
+      reader.upgrades,
+      reader.stations(entity),
+      reader.upgrades.list.size,
+    )
   }
 }
