@@ -1,10 +1,16 @@
 // Laws about several calls. This file is only here for its proofs, and users can't import it.
 
 import ./meaning { Item, Line, Stream, story_of }
-import ./upgrader { Reader, Stored, Unfinished, Upgrades }
+import ./upgrader { Checkpoint, Reader, Stored, Unfinished, Upgrades }
 
 // Anything that a user can do to a reader.
 pub type Step = push(Stored<Int>) | next | skip | abandon(entity: Text)
+
+// Begins a read, or resumes it from any checkpoint that's accepted, whoever made that.
+fn start(upgrades: Upgrades<Int>, checkpoint: Checkpoint<Int>?) -> Reader<Int>? {
+  saved = checkpoint else return Reader.new(upgrades)
+  Reader.resume(upgrades, saved) catch _ { return none }
+}
 
 fn take_steps(edit reader: Reader<Int>, steps: [Step]) {
   for step in steps {
@@ -22,23 +28,35 @@ fn take_steps(edit reader: Reader<Int>, steps: [Step]) {
 }
 
 // Whatever a reader has been through, its checkpoint is accepted, and gives back that very reader.
-pub fn resuming_changes_nothing(upgrades: Upgrades<Int>, steps: [Step]) -> ProofOnly<Bool> {
+pub fn resuming_changes_nothing(
+  upgrades: Upgrades<Int>,
+  from: Checkpoint<Int>?,
+  steps: [Step],
+) -> ProofOnly<Bool> {
   claim succeeds and result
 
-  var reader = Reader.new(upgrades)
+  var reader = start(upgrades, from) else return proof_only(true)
   take_steps(edit reader, steps)
   resumed = Reader.resume(upgrades, reader.checkpoint())
   proof_only(identical(resumed, reader))
 }
 
 // Of any two events of one entity, the one that's emitted later didn't start earlier in the stream.
-pub fn entities_keep_their_order(upgrades: Upgrades<Int>, before: [Step], between: [Step]) -> Bool {
+pub fn entities_keep_their_order(
+  upgrades: Upgrades<Int>,
+  from: Checkpoint<Int>?,
+  before: [Step],
+  between: [Step],
+) -> Bool {
   claim if succeeds { result }
 
-  var reader = Reader.new(upgrades)
+  var reader = start(upgrades, from) else return true
   take_steps(edit reader, before)
   earlier = reader.next() else return true
   take_steps(edit reader, between)
+
+  // This step keeps the proof quick.
+  prove reader.has_passed(earlier.entity, earlier.sources[0])
   later = reader.next() else return true
   earlier.entity != later.entity or earlier.sources[0] <= later.sources[0]
 }

@@ -118,6 +118,8 @@ pub type Reader<Event: Owned + Copy> {
   claim every method {
     identical(@upgrades, old @upgrades) and keeps_order(old @backlog, @backlog)
   }
+  claim every method except [push] { @backlog.position == old @backlog.position }
+  claim every method except [next] { @emitted == old @emitted }
 
 // Starts at the beginning of a stream.
 pub fn Reader.new(take upgrades: Upgrades<Event>) -> Reader<Event> {

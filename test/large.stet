@@ -45,14 +45,21 @@ fn every_kind() -> Upgrades<Event> {
   upgrades
 }
 
-// Reads `size` events, and restarts halfway. `event_at` gives each one's entity and contents.
-fn read(name: Str, size: Int, expected: Int, event_at: fn(Int) -> (Int, Event)) {
+// Reads `size` events, and restarts halfway. `event_at` gives each one's entity and contents. No
+// event is taken until the one at `first_read` has been pushed.
+fn read(
+  name: Str,
+  size: Int,
+  expected: Int,
+  event_at: fn(Int) -> (Int, Event),
+  first_read: Int = 0,
+) {
   start = Clock.monotonic()
   var reader = Reader.new(every_kind()), emitted = 0
   for position in 0..size {
     (entity, event) = event_at(position)
     reader.push(Stored { position, entity: "entity-{entity}", event })
-    while reader.next() is not none { emitted += 1 }
+    while position >= first_read and reader.next() is not none { emitted += 1 }
     if position == size / 2 {
       saved = json.encode(reader.checkpoint())
       reader = Reader.resume(every_kind(), json.decode<Checkpoint<Event>>(saved))
@@ -79,6 +86,7 @@ fn main() {
     n / 2,
     at => (at % (n / 2), if at < n / 2 { :first } else { :last }),
   )
+  read("everything queued at once", n, n, at => (at % 1_000, :old(1)), first_read: n - 1)
   read("one entity held up throughout", n, n - 1, at => (0, between(at, n, :old(1))))
   read("one combination of everything", n, 1, at => (0, between(at, n, :pair)))
 
