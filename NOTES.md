@@ -5,6 +5,7 @@
 - **May a value be carried from one entity to another?** The spec doesn't say. It may not, so that one customer's data can't end up in another's events.
 - **Should a checkpoint outlive a change to the list of upgrades?** It's refused, since what it holds was worked out by the old list. The stream then has to be read from its start.
 - **Should an event that can't be upgraded stop every entity, or only its own?** It stops the whole read until it's skipped, so that it can't be overlooked.
+- **Should a checkpoint carry a checksum?** It has none, since adding one changes a saved format. So `resume` refuses one that would break an entity's order or have a held event pushed again, but accepts one whose damage leaves it consistent.
 
 ## Rules that must always hold
 1. Resuming from a checkpoint gives me the same remaining events as an uninterrupted read, even from the middle of a split or a combination.

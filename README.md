@@ -90,6 +90,7 @@ other entities' events go past.
 | `next()` | Returns an event with its `entity`, `sources` and `number`, or none if it needs more of the stream. Fails with `Stuck` if an upgrade refuses an event, or it ends up in an old format. That stops the read, for every entity. |
 | `skip()` | Gives up on the event that's stuck, and returns it. |
 | `checkpoint()` | Returns all that `Reader.resume` needs. It saves as JSON or as bytes, if your events do. |
+| `Reader.resume(upgrades, checkpoint)` | Carries on from a checkpoint. Fails with `:other_upgrades` or `:damaged`. |
 | `finish()` | Fails with `:unfinished(list)` if combinations are open, or `:unread` if you haven't taken everything from `next`. |
 | `unfinished()` | Lists the open combinations, each with its parts and the events that wait behind it. |
 | `abandon(entity)` | Gives up on a combination, returns it, and lets the events behind it out. |
@@ -109,28 +110,51 @@ single entity cost *n*² steps, or about 0.5 s for 5,000.
 
 ## What's proved
 
-These hold whatever your upgrades' functions do. They're proved with `Int` as the event type, since
-the package never looks inside an event.
+These hold whatever your upgrades' functions do, for calls that return, so they say nothing once one
+of those functions panics. They're proved for any functions with `Int` as the event type, since the
+package never looks inside an event.
+
+**Each entity gets what it would get alone.** [meaning.stet](meaning.stet) runs the upgrades, one
+after another, over a single entity's stored events. The result is that entity's *story*: its
+upgraded events in order, with their contents and sources, the events that get stuck and why, and
+last its unfinished combinations.
+
+- What `next` returns or fails with for an entity is that story, line by line. That holds however
+  you mix pushes, reads and restarts, and whatever other entities store, carry, skip or abandon. So
+  no event or piece of a split is lost, repeated or altered, and no refusal is passed over.
+- Once `next` has returned none, all that's left of any story is unfinished combinations. So one
+  entity's combinations never hold up another's events.
+- `skip` removes just the stuck event from its story, and nothing if no event is stuck.
+- `abandon` returns the entity's newest combination, and puts the events behind it back in order. It
+  changes no other combination, event or carried value. That entity's story goes on from there.
+- `finish` succeeds exactly when nothing is held. Once the rest has been read, its failure lists
+  every open combination, oldest first, with its upgrade, its parts and the events behind it.
+
+**Checkpoints and order.**
 
 - After any calls, a reader's checkpoint is accepted with the same upgrades, and gives back an
   identical reader, so the remaining events are the same.
-- Of two events of one entity, the one that comes out later never has an earlier first source.
-- `finish` succeeds exactly when nothing is held. Once the rest has been read, its failure lists
-  every open combination, with its parts and the events behind it.
-- An upgrade only lets go of a stored event's position if your function drops the event or splits it
-  into nothing. If your functions never do that, each position that `next` lets go of is in the
-  `sources` that it returns, under the entity that it was stored with.
-- Every event from `next` passes your `is_current`, which is checked on every call.
+- `resume` refuses a checkpoint in which an entity's events or combinations are out of order, or that
+  holds an event from after its position. It refuses one that has no position, if anything was held,
+  carried or emitted, and one whose events, combinations or carried values don't fit the upgrades.
+- Of two events of one entity, the one that comes out later never has an earlier first source. That
+  also holds after resuming from any checkpoint that's accepted, whoever wrote it.
 - `push` fails exactly when a position doesn't rise, and then changes nothing.
+- Each event's `number` is one more than the last.
+- Every event from `next` passes your `is_current`, which is checked on every call.
+
+`resume` can't detect damage that leaves a checkpoint consistent, such as an event that was altered,
+removed or repeated, or a position that was moved without passing a held event's. If your storage
+can do that, save a checksum with it.
 
 ## What's only tested
 
-- What the events contain, that they do come out, the order of pieces that share a first source, and
-  that carried values stay with their entity. Generated upgrades and streams are compared with a slow
-  model that reads each entity alone.
-- Saving a checkpoint as JSON or bytes. Generated reads are restarted from every point.
-- That `skip` removes only the stuck event.
-- That `resume` refuses a checkpoint for other upgrades, or one whose shape is damaged. It can't tell
-  if the events inside were altered.
+- That the story is what you'd expect of the upgrades that you declared. Generated upgrades and
+  streams, with refusals, skips, abandons and restarts, are compared with a second, slow model.
+- That `next` always returns, how different entities' events are interleaved, and that a stuck event
+  stops the other entities too.
+- Saving a checkpoint as JSON or bytes. Generated reads are restarted from every point, and saved
+  samples of both forms are resumed.
+- That `resume` tells two lists of upgrades apart by their kinds, names and order.
 
 Indexes and counts that aren't proved safe are checked at run time.

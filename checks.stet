@@ -16,6 +16,7 @@ pub fn Backlog.fits(self, combines: [Bool]) -> Bool {
 pub fn Backlog.is_orderly(self) -> Bool {
   claim result == (@is_in_order() and @has_read_all())
 
+  // These name each source that `has_read_all` is about.
   prove every pending in @queue {
     every source in pending.sources { @holds(pending.entity, source) }
   }

@@ -20,8 +20,8 @@ pub spec fn Combination.gathered(self) -> Gathered<Event> {
   }
 }
 
-// The front event has left the queue. `out` is queued for its next upgrade, and `again` for the one
-// that it was at. Every other event is where it was.
+// The front event has left the queue, and `out` is first in its entity's queue for the next
+// upgrade. Every other queued event is where it was.
 pub spec fn replaces_front<Event: Owned>(
   before: Backlog<Event>,
   after: Backlog<Event>,

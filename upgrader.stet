@@ -139,7 +139,8 @@ pub fn Reader.new(take upgrades: Upgrades<Event>) -> Reader<Event> {
   Reader { upgrades, backlog: Backlog.new(), carried, emitted: 0 }
 }
 
-// Carries on from a checkpoint. Push it the stored events that come after its `position()`.
+// Carries on from a checkpoint. Push it the stored events that come after its `position()`. A
+// checkpoint is damaged if it's out of order, or has events that would then be pushed again.
 pub fn Reader.resume(
   take upgrades: Upgrades<Event>,
   take checkpoint: Checkpoint<Event>,
@@ -207,6 +208,7 @@ pub fn Reader.next(edit self) -> Upgraded<Event>? fails Stuck {
     @emitted == old @emitted
   }
 
+  // The event was next in its entity's story, and nothing else has gone from anyone's.
   claim if succeeds and result is some(upgraded) {
     tells(old self, self, upgraded.entity, :event(Item {
       sources: upgraded.sources,
@@ -251,6 +253,7 @@ pub fn Reader.skip(edit self) -> Event? {
     same_stories(old self, self)
   }
 
+  // The event that it skips is the one that `next` has just failed on.
   claim every stuck: Stuck {
     if (old self).is_stuck(stuck) {
       result is some(event) and tells(old self, self, stuck.entity, stuck.line(event))
@@ -275,6 +278,7 @@ pub fn Reader.finish(self) fails Incomplete<Event> {
     fails :unfinished(all) and identical(all, @unfinished())
   }
 
+  // Once the rest has been read, whatever is left of any entity's story is in the report.
   claim if @backlog.queue.size == 0 {
     every entity: Text {
       every line in @story(entity, []) {
