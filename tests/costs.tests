@@ -1,6 +1,7 @@
 // Checks that what a reader holds doesn't grow faster than the stream.
 import sim
 import upgrader { Join, Reader, Stored, Upgrades }
+import ./generated { Recipe, Rule, Rules, always_current, stored_at, upgrades_of }
 
 type Event = begin | row | commit | batch(rows: Int) | entry
 
@@ -31,4 +32,36 @@ test "a transaction that's gathered and split again takes memory in proportion t
 
   // Each entry still names every stored event of the transaction.
   expect reader.next()?.sources == List.filled_by(rows + 2, position => position)
+}
+
+fn never_joins(_parts: [generated.Event], _next: generated.Event) -> Join<generated.Event> {
+  :unrelated
+}
+
+// Returns the bytes that it takes to combine some rows, split the result into 63 pieces,
+// put those through the rules, and hold them all behind a combination.
+fn bytes_to_hold_pieces(rules: [Rule], rows: Int) -> Int {
+  recipe = Recipe { first: :a, middle: :b, last: :c, is_last_a_part: true, into: :a }
+  gather = Rule { action: :combine(recipe), is_picky: false }
+  scatter = List.filled(5, Rule { action: :split(:a, [:a, :a, :b]), is_picky: false })
+  var upgrades = upgrades_of([gather] + scatter + rules, always_current)
+  upgrades.combine("last", always_current, never_joins)
+
+  var reader = Reader.new(upgrades)
+  reader.push(stored_at(0, :ann, :a))
+  for position in 1..=rows { reader.push(stored_at(position, :ann, :b)) }
+  expect reader.next() is none
+
+  reader.push(stored_at(rows + 1, :ann, :c))
+  sim.bytes_allocated(() => { expect reader.next() is none })
+}
+
+// Combines and refusals are left out, since each combined event and each Stuck has its own sources.
+test "the pieces of an event share its sources, whatever upgrades they meet" (drawn: Rules) {
+  rules = drawn
+    .filter(rule => rule.action is not :combine(_))
+    .map(rule => Rule { ..rule, is_picky: false })
+  rows = 500
+  bytes_per_list = rows * 8
+  expect bytes_to_hold_pieces(rules, rows) - bytes_to_hold_pieces(rules, 0) < 10 * bytes_per_list
 }
