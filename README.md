@@ -108,6 +108,11 @@ upgrades in about 0.4 s. A million combinations open at once, with a restart, ta
 330 MB. An event is offered to each combination that it waits behind, so *n* overlapping ones in a
 single entity cost *n*² steps, or about 0.5 s for 5,000.
 
+If you combine *n* events and split the result, each piece has all *n* sources. The reader keeps
+them once, but `next`, `unfinished` and a saved checkpoint spell them out for each piece. So 100,000
+rows that are gathered and split again take about 4 s, and a checkpoint in the middle of 5,000 takes
+120 MB as JSON.
+
 ## What's proved
 
 These hold whatever your upgrades' functions do, for calls that return, so they say nothing once one

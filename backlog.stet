@@ -11,7 +11,8 @@ import ./meaning { Gathered, Item, union }
 pub type Sources = List<Int> where it.size > 0
 
 // An event on its way through the upgrades. `stage` is the index of the next one that it meets.
-pub data Pending<Event: Owned> { entity: Text, sources: Sources, event: Event, stage: Size }
+// The pieces of a split share one list of sources, which is long if the event was combined.
+pub data Pending<Event: Owned> { entity: Text, sources: Frozen<Sources>, event: Event, stage: Size }
 
 // The parts that the upgrade at `stage` has gathered for one entity, and that entity's other events
 // that have reached the upgrade since.
@@ -19,11 +20,11 @@ pub data Combination<Event: Owned> {
   stage: Size,
   parts: List<Event>,
   sources: Sources,
-  waiting: List<Waiting<Event>>,
+  waiting: List<Held<Event>>,
 }
 
 // An event that's held up by a combination, as the upgrades before that one have left it.
-pub data Waiting<Event: Owned> { sources: Sources, event: Event }
+pub data Held<Event: Owned> { sources: Frozen<Sources>, event: Event }
 
 // Only the event at the front of the queue is worked on, so nothing overtakes it. Nor does any
 // event get past a combination that its entity has open. So each entity's combinations form a
@@ -70,7 +71,7 @@ pub fn Backlog.add(edit self, position: Int, take entity: Text, take event: Even
   }
 
   @position = position
-  @queue.push_back(Pending { entity, sources: [position], event, stage: 0 })
+  @queue.push_back(Pending { entity, sources: Frozen.of([position]), event, stage: 0 })
 }
 
 pub fn Backlog.remove_front(edit self) -> Pending<Event> {
@@ -163,7 +164,7 @@ pub fn Backlog.begin(edit self) {
   claim replaces_front(old self, self, [])
   claim regathers(old self, self, first.entity, first.stage, Gathered {
     parts: [first.event],
-    sources: first.sources,
+    sources: first.sources.value,
     waiting: [],
   })
 
@@ -171,7 +172,8 @@ pub fn Backlog.begin(edit self) {
   claim if (old self).reached() is none { keeps_order(old self, self) }
 
   Pending { entity, sources, event, stage } = @remove_front()
-  @open.get_or_insert(entity, []).push(Combination { stage, parts: [event], sources, waiting: [] })
+  opened = Combination { stage, parts: [event], sources: sources.into_owned(), waiting: [] }
+  @open.get_or_insert(entity, []).push(opened)
 }
 
 // Makes the front event a part of the combination that it has reached.
@@ -183,7 +185,7 @@ pub fn Backlog.add_part(edit self) {
     regathers(old self, self, first.entity, first.stage, Gathered {
       ..was.gathered(),
       parts: was.parts + [first.event],
-      sources: union(was.sources, first.sources),
+      sources: union(was.sources, first.sources.value),
     })
   }
 
@@ -196,7 +198,7 @@ pub fn Backlog.add_part(edit self) {
   Pending { entity, sources, event, .. } = @remove_front()
   edit combination = @newest(entity)
   combination.parts.push(event)
-  merge(edit combination.sources, sources)
+  merge(edit combination.sources, sources.value)
 }
 
 // Has the front event wait behind the combination that it has reached.
@@ -215,7 +217,7 @@ pub fn Backlog.hold(edit self) {
   claim if (old self).reached() is not none { keeps_order(old self, self) }
 
   Pending { entity, sources, event, .. } = @remove_front()
-  @newest(entity).waiting.push(Waiting { sources, event })
+  @newest(entity).waiting.push(Held { sources, event })
 }
 
 // Removes an entity's newest combination, and puts the combined event, if there is one, at the
@@ -258,20 +260,20 @@ pub fn Backlog.close(edit self, take entity: Text, take combined: Event?) {
     released,
     entity,
     stage,
-    waited.map(each => Item { sources: each.sources, event: each.event }),
+    waited.map(each => Item { sources: each.sources.value, event: each.event }),
     (old @queue).items(),
   )
   if take combined is some(event) {
-    @queue.push_front(Pending { entity, sources, event, stage: stage + 1 })
+    @queue.push_front(Pending { entity, sources: Frozen.of(sources), event, stage: stage + 1 })
     proof leading_items(@queue.items(), old entity, stage + 1, [@queue[0].item()], released)
   }
 }
 
 // Puts events back at the front of the queue, in their order.
-fn Backlog.release(edit self, entity: Str, stage: Size, take waiting: List<Waiting<Event>>) {
+fn Backlog.release(edit self, entity: Str, stage: Size, take waiting: List<Held<Event>>) {
   claim is_led_by(@queue, old waiting, entity, stage, old @queue)
 
-  while waiting.pop() is some(Waiting { sources, event }) {
+  while waiting.pop() is some(Held { sources, event }) {
     @queue.push_front(Pending { entity, sources, event, stage })
   }
 }
@@ -315,7 +317,7 @@ pub spec fn Backlog.is_within(self, combines: [Bool]) -> Bool {
 // The queue has the events that waited, and then the rest.
 spec fn is_led_by<Event: Owned>(
   queue: Deque<Pending<Event>>,
-  waiting: [Waiting<Event>],
+  waiting: [Held<Event>],
   entity: Str,
   stage: Int,
   rest: Deque<Pending<Event>>,

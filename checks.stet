@@ -91,7 +91,7 @@ fn Combination.is_orderly(self, last: Int) -> Bool {
   rises_up_to(@sources, last)
 }
 
-fn Combination.final_place(self) -> Int { (@waiting.last()?.sources else @sources)[0] }
+fn Combination.final_place(self) -> Int { @waiting.last()?.sources[0] else @sources[0] }
 
 fn rises_up_to(sources: Sources, last: Int) -> Bool {
   claim result == is_ascending_up_to(sources, last)

@@ -10,13 +10,13 @@ pub spec fn Backlog.gathered(self, entity: Str, stage: Int) -> Gathered<Event>? 
   gathered_at(try @open.get(entity), stage)
 }
 
-pub spec fn Pending.item(self) -> Item<Event> { Item { sources: @sources, event: @event } }
+pub spec fn Pending.item(self) -> Item<Event> { Item { sources: @sources.value, event: @event } }
 
 pub spec fn Combination.gathered(self) -> Gathered<Event> {
   Gathered {
     parts: @parts,
     sources: @sources,
-    waiting: @waiting.map(each => Item { sources: each.sources, event: each.event }),
+    waiting: @waiting.map(each => Item { sources: each.sources.value, event: each.event }),
   }
 }
 

@@ -66,12 +66,15 @@ internal spec fn tells<Event: Owned + Copy>(
 
 // The report gives this line of the entity's story in full.
 internal spec fn Unfinished.is_line(self, entity: Str, line: Line<Event>) -> Bool {
-  waiting = @waiting.map(each => Item { sources: each.sources, event: each.event })
-  @entity == entity and identical(line, Line<Event>.unfinished(@upgrade, Gathered {
+  @entity == entity and identical(line, Line<Event>.unfinished(@upgrade, @gathered()))
+}
+
+spec fn Unfinished.gathered(self) -> Gathered<Event> {
+  Gathered {
     parts: @parts,
     sources: @sources,
-    waiting,
-  }))
+    waiting: @waiting.map(each => Item { sources: each.sources, event: each.event }),
+  }
 }
 
 // What the front event's next upgrade does with it.

@@ -24,7 +24,6 @@ pub type Refusal = declared.Refusal
 pub type Memory = declared.Memory
 pub type Join<Event: Owned> = declared.Join<Event>
 pub type Sources = held.Sources
-pub type Waiting<Event: Owned> = held.Waiting<Event>
 
 // An event as the store has it. Positions rise through the whole stream, and may have gaps.
 pub data Stored<Event: Owned> { position: Int, entity: Text, event: Event }
@@ -68,6 +67,9 @@ pub data Unfinished<Event: Owned> {
   parts: List<Event>,
   waiting: List<Waiting<Event>>,  // The entity's other events that it's holding up.
 }
+
+// An event that's held up by a combination, as the upgrades before that one have left it.
+pub data Waiting<Event: Owned> { sources: Sources, event: Event }
 
 // A read can't end here: either `next` hasn't yet returned none, or combinations are still open.
 pub type Incomplete<Event: Owned> = unread | unfinished(List<Unfinished<Event>>)
@@ -240,8 +242,8 @@ pub fn Reader.next(edit self) -> Upgraded<Event>? fails Stuck {
   spec ready = self
   Pending { entity, sources, event, .. } = @backlog.remove_front()
   @emitted += 1
-  proof removal_tells(ready, self, :event(Item { sources, event }))
-  Upgraded { number: @emitted - 1, entity, sources, event }
+  proof removal_tells(ready, self, :event(Item { sources: sources.value, event }))
+  Upgraded { number: @emitted - 1, entity, sources: sources.into_owned(), event }
 }
 
 // Gives up on the event that `next` fails on, and returns it as the upgrades have left it. Returns
@@ -348,7 +350,10 @@ fn Reader.report(self, entity: Str, combination: Combination<Event>) -> Unfinish
     entity,
     sources: combination.sources,
     parts: combination.parts,
-    waiting: combination.waiting,
+    waiting: combination.waiting.map(each => Waiting {
+      sources: each.sources.value,
+      event: each.event,
+    }),
   }
 }
 
@@ -466,7 +471,7 @@ fn Reader.stuck(self, take cause: Cause) -> Stuck {
   require @backlog.queue.size > 0
 
   front = @backlog.queue[0]
-  Stuck { entity: front.entity, sources: front.sources, cause }
+  Stuck { entity: front.entity, sources: front.sources.value, cause }
 }
 
 spec fn Reader.is_report(
@@ -477,9 +482,7 @@ spec fn Reader.is_report(
 ) -> Bool {
   report.upgrade == @upgrades.list.get(combination.stage)?.name
     and report.entity == entity
-    and report.sources == combination.sources
-    and identical(report.parts, combination.parts)
-    and identical(report.waiting, combination.waiting)
+    and identical(report.gathered(), combination.gathered())
 }
 
 internal spec fn Reader.runs(self, upgrades: Upgrades<Event>) -> Bool {
