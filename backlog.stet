@@ -4,6 +4,7 @@
 part checks, holdings, order, stages, proofs/backlog
 
 import bytes { Bytes }
+import cost
 import json { Json }
 import ./meaning { Gathered, Item, union }
 
@@ -299,6 +300,9 @@ fn merge(edit sources: Sources, more: Sources) {
   } by {
     one_ascending_order(sources, union(old sources, more))
   }
+
+  // However the two lists interleave, the work is linear.
+  claim cost.steps() <= 100 * ((old sources).size + more.size)
 
   for source in more {
     at = sources.partition_point(each => each < source)
