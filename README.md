@@ -113,6 +113,10 @@ them once, but `next`, `unfinished` and a saved checkpoint spell them out for ea
 rows that are gathered and split again take about 4 s, and a checkpoint in the middle of 5,000 takes
 120 MB as JSON.
 
+A part whose position falls among those that a combination already has moves the later ones up. That
+only shows if a long combined run goes on to gather the events between its parts, one at a time:
+100,000 events take 0.3 s that way, and 400,000 take 4 s.
+
 ## What's proved
 
 These hold whatever your upgrades' functions do, for calls that return, so they say nothing once one

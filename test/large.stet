@@ -4,7 +4,19 @@
 import json { Json }
 import upgrader { Checkpoint, Join, Memory, Reader, Stored, Upgrades }
 
-type Event = noise | pair | old(Int) | first | part | last | new(Int)
+type Side = left | right
+
+type Event =
+  | noise
+  | pair
+  | old(Int)
+  | first
+  | part
+  | last
+  | new(Int)
+  | opened(Side)
+  | row(Side)
+  | closed(Side)
 
 Event is Json
 
@@ -98,8 +110,51 @@ fn main() {
     depth,
     at => (0, if at < depth { :first } else { :last }),
   )
+
+  read_woven_runs(n * 4)
 }
 
 fn between(at: Int, size: Int, middle: Event) -> Event {
   if at == 0 { :first } else if at == size - 1 { :last } else { middle }
+}
+
+fn is_pair(event: Event) -> Bool { event is :pair }
+fn opens(event: Event, side: Side) -> Bool { event == :opened(side) }
+
+fn join_rows(_parts: [Event], next: Event, side: Side) -> Join<Event> {
+  if next == :closed(side) { return :complete(:pair) }
+  if next == :row(side) { :part } else { :unrelated }
+}
+
+fn join_runs(_parts: [Event], _next: Event) -> Join<Event> { :complete(:new(0)) }
+
+fn time_to_join_runs(rows: Int, side_at: fn(Int) -> Side) -> Duration {
+  var upgrades = Upgrades<Event>.new(is_new)
+  for side in Side.all {
+    upgrades.combine(side.name, opens(_, side), join_rows(_, _, side))
+  }
+
+  upgrades.combine("runs", is_pair, join_runs)
+  events = Side.all.map(side => Event.opened(side))
+    + List.filled_by(rows, at => Event.row(side_at(at)))
+    + Side.all.map(side => Event.closed(side))
+
+  start = Clock.monotonic()
+  var reader = Reader.new(upgrades)
+  for position, event in events { reader.push(Stored { position, entity: "ann", event }) }
+  if reader.next()?.sources != List.filled_by(events.size, position => position) {
+    panic("the combined event doesn't have every source")
+  }
+
+  reader.finish()
+  Clock.monotonic() - start
+}
+
+// Combining two long runs takes about as long when their events alternate as when one run comes
+// after the other.
+fn read_woven_runs(rows: Int) {
+  apart = time_to_join_runs(rows, at => if at < rows / 2 { :left } else { :right })
+  woven = time_to_join_runs(rows, at => if at % 2 == 0 { :left } else { :right })
+  Console.print("{rows} rows take {apart.ms()} ms apart, and {woven.ms()} ms woven")
+  if woven > apart * 10 + 2s { panic("weaving the runs made the read far slower") }
 }
