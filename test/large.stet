@@ -4,19 +4,7 @@
 import json { Json }
 import upgrader { Checkpoint, Join, Memory, Reader, Stored, Upgrades }
 
-type Side = left | right
-
-type Event =
-  | noise
-  | pair
-  | old(Int)
-  | first
-  | part
-  | last
-  | new(Int)
-  | opened(Side)
-  | row(Side)
-  | closed(Side)
+type Event = noise | pair | old(Int) | first | part | last | new(Int)
 
 Event is Json
 
@@ -119,25 +107,23 @@ fn between(at: Int, size: Int, middle: Event) -> Event {
 }
 
 fn is_pair(event: Event) -> Bool { event is :pair }
-fn opens(event: Event, side: Side) -> Bool { event == :opened(side) }
+fn is_old(event: Event) -> Bool { event is :old(_) }
 
-fn join_rows(_parts: [Event], next: Event, side: Side) -> Join<Event> {
-  if next == :closed(side) { return :complete(:pair) }
-  if next == :row(side) { :part } else { :unrelated }
+fn join_noise(_parts: [Event], next: Event) -> Join<Event> {
+  if next is :noise { :part } else { :complete(:old(0)) }
 }
 
 fn join_runs(_parts: [Event], _next: Event) -> Join<Event> { :complete(:new(0)) }
 
-fn time_to_join_runs(rows: Int, side_at: fn(Int) -> Side) -> Duration {
+// Gathers the parts into one run and the noise into another, and then combines the two.
+fn time_to_join_runs(rows: Int, row_at: fn(Int) -> Event) -> Duration {
   var upgrades = Upgrades<Event>.new(is_new)
-  for side in Side.all {
-    upgrades.combine(side.name, opens(_, side), join_rows(_, _, side))
-  }
-
-  upgrades.combine("runs", is_pair, join_runs)
-  events = Side.all.map(side => Event.opened(side))
-    + List.filled_by(rows, at => Event.row(side_at(at)))
-    + Side.all.map(side => Event.closed(side))
+  upgrades.combine("parts", is_first, join)
+  upgrades.combine("noise", is_pair, join_noise)
+  upgrades.combine("runs", is_old, join_runs)
+  var events: List<Event> = [:first, :pair]
+  for at in 0..rows { events.push(row_at(at)) }
+  events += [:last, :pair]
 
   start = Clock.monotonic()
   var reader = Reader.new(upgrades)
@@ -153,8 +139,8 @@ fn time_to_join_runs(rows: Int, side_at: fn(Int) -> Side) -> Duration {
 // Combining two long runs takes about as long when their events alternate as when one run comes
 // after the other.
 fn read_woven_runs(rows: Int) {
-  apart = time_to_join_runs(rows, at => if at < rows / 2 { :left } else { :right })
-  woven = time_to_join_runs(rows, at => if at % 2 == 0 { :left } else { :right })
+  apart = time_to_join_runs(rows, at => if at < rows / 2 { :part } else { :noise })
+  woven = time_to_join_runs(rows, at => if at % 2 == 0 { :part } else { :noise })
   Console.print("{rows} rows take {apart.ms()} ms apart, and {woven.ms()} ms woven")
   if woven > apart * 10 + 2s { panic("weaving the runs made the read far slower") }
 }
