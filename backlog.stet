@@ -252,7 +252,6 @@ pub fn Backlog.close(edit self, take entity: Text, take combined: Event?) {
   edit stack = @open[entity]
   Combination { stage, sources, waiting, .. } = stack.remove(stack.size - 1)
   if stack.is_empty() { _ = @open.swap_remove(entity) }
-  prove if (old self).is_in_order() { regathers(old self, self, entity, stage, none) }
 
   spec waited = waiting
   @release(entity, stage, waiting)
