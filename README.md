@@ -88,12 +88,17 @@ other entities' events go past.
 |-|-|
 | `push(stored)` | Adds the next stored event. Fails with `OutOfOrder` unless its position is higher than the last. |
 | `next()` | Returns an event with its `entity`, `sources` and `number`, or none if it needs more of the stream. Fails with `Stuck` if an upgrade refuses an event, or it ends up in an old format. That stops the read, for every entity. |
-| `skip()` | Gives up on the event that's stuck, and returns it. |
+| `skip()` | Gives up on the event that `next` would fail on now, and returns it. |
 | `checkpoint()` | Returns all that `Reader.resume` needs. It saves as JSON or as bytes, if your events do. |
 | `Reader.resume(upgrades, checkpoint)` | Carries on from a checkpoint. Fails with `:other_upgrades` or `:damaged`. |
 | `finish()` | Fails with `:unfinished(list)` if combinations are open, or `:unread` if you haven't taken everything from `next`. |
 | `unfinished()` | Lists the open combinations, each with its parts and the events that wait behind it. |
 | `abandon(entity)` | Gives up on a combination, returns it, and lets the events behind it out. |
+
+Call `skip` straight after `next` has failed. If you call `abandon` or `skip` in between, it may give
+up on a different event, which `next` never reported. Read until `next` returns none before each
+`abandon`, since an event that you've pushed and not read may be the one that completes the
+combination.
 
 Save a checkpoint in the same transaction as the work that you did for the events before it. If you
 can't, events since the last checkpoint come again after a crash, with the same `number`, as long as

@@ -1,8 +1,8 @@
 import json
 import upgrader { Checkpoint, Join, Reader, Stored, Stuck, Upgrades }
 import ./shop {
-  Event, Format, address_upgrades, drain, is_street, join_address, lines, reader_of, reloaded,
-  shop_upgrades,
+  Event, Format, address_upgrades, drain, is_current, is_street, join_address, lines, reader_of,
+  reloaded, shop_upgrades,
 }
 
 test "each entity has its own combination, which holds up no other" {
@@ -71,6 +71,19 @@ test "a combination stays open if an event that it refuses is skipped" {
   expect reader.next() fails Stuck { sources: [2], cause: :refused("addresses", _), .. }
   expect reader.skip() == :town("")
   expect lines(edit reader) == [`ann [1, 3] addressed("Elm, York")`]
+}
+
+test "skip gives up on what next would fail on now, which an abandon can change" {
+  var upgrades = Upgrades<Event>.new(is_current)
+  upgrades.combine("addresses", is_street, join_address)
+  events: List<Event> = [:street("Elm"), :ping, :town("")]
+  var reader = reader_of(events.map(event => ("ann", event)), upgrades)
+  expect reader.next() fails Stuck { sources: [3], .. }
+
+  var abandoned_first = copy reader
+  expect reader.skip() == :town("")
+  _ = abandoned_first.abandon("ann")
+  expect abandoned_first.skip() == :ping
 }
 
 fn mid_address() -> Reader<Event> {
