@@ -135,14 +135,16 @@ last its unfinished combinations.
 
 - What `next` returns or fails with for an entity is that story, line by line. That holds however
   you mix pushes, reads and restarts, and whatever other entities store, carry, skip or abandon. So
-  no event or piece of a split is lost, repeated or altered, and no refusal is passed over.
+  no event or piece of a split is lost, repeated or altered, and `next` passes over no refusal.
 - Once `next` has returned none, all that's left of any story is unfinished combinations. So one
   entity's combinations never hold up another's events.
-- `skip` removes just the stuck event from its story, and nothing if no event is stuck.
+- `skip` removes one event that can't be upgraded, or nothing. Straight after `next` has failed,
+  it's the event that `next` reported.
 - `abandon` returns the entity's newest combination, and puts the events behind it back in order. It
   changes no other combination, event or carried value. That entity's story goes on from there.
-- `finish` succeeds exactly when nothing is held. Once the rest has been read, its failure lists
-  every open combination, oldest first, with its upgrade, its parts and the events behind it.
+- `finish` succeeds exactly when no event is unread and no combination is open. Once the rest has
+  been read, its failure lists every open combination, oldest first, with its upgrade, its parts and
+  the events behind it.
 
 **Checkpoints and order.**
 
@@ -150,7 +152,7 @@ last its unfinished combinations.
   identical reader, so the remaining events are the same.
 - `resume` refuses a checkpoint in which an entity's events or combinations are out of order, or that
   holds an event from after its position. It refuses one that has no position, if anything was held,
-  carried or emitted, and one whose events, combinations or carried values don't fit the upgrades.
+  carried or emitted, and one whose events or combinations don't fit the upgrades.
 - Of two events of one entity, the one that comes out later never has an earlier first source. That
   also holds after resuming from any checkpoint that's accepted, whoever wrote it.
 - `push` fails exactly when a position doesn't rise, and then changes nothing.
@@ -169,6 +171,9 @@ can do that, save a checksum with it.
   stops the other entities too.
 - Saving a checkpoint as JSON or bytes. Generated reads are restarted from every point, and saved
   samples of both forms are resumed.
-- That `resume` tells two lists of upgrades apart by their kinds, names and order.
+- That `resume` tells two lists of upgrades apart by their kinds, names and order, and refuses a
+  carried value for an upgrade that isn't a carry.
+- That the pieces of a split share their sources in memory, and that long runs combine quickly when
+  their events alternate. The other figures under Costs were only measured.
 
 Indexes and counts that aren't proved safe are checked at run time.
