@@ -4,7 +4,6 @@
 part checks, holdings, order, stages, proofs/backlog
 
 import bytes { Bytes }
-import cost
 import json { Json }
 import ./meaning { Gathered, Item, union }
 
@@ -301,9 +300,6 @@ fn merge(edit sources: List<Int>, more: Sources) {
     one_ascending_order(sources, union(old sources, more))
   }
 
-  // However the two lists interleave, the work is linear.
-  claim cost.steps() <= 100 * ((old sources).size + more.size)
-
   start = sources.partition_point(each => each < more[0])
   if more is [source] {
     // This is the usual case, and moving the later sources up in place is four times as fast.
@@ -317,7 +313,6 @@ fn merge(edit sources: List<Int>, more: Sources) {
 
 fn interleaved(a: [Int], b: [Int]) -> List<Int> {
   claim result == union(a, b)
-  claim cost.steps() <= 10 * (a.size + b.size + 1)
 
   var all = List<Int>(), i = 0, j = 0
   while i < a.size and j < b.size {

@@ -140,7 +140,11 @@ fn time_to_join_runs(rows: Int, row_at: fn(Int) -> Event) -> Duration {
 // after the other.
 fn read_woven_runs(rows: Int) {
   apart = time_to_join_runs(rows, at => if at < rows / 2 { :part } else { :noise })
-  woven = time_to_join_runs(rows, at => if at % 2 == 0 { :part } else { :noise })
-  Console.print("{rows} rows take {apart.ms()} ms apart, and {woven.ms()} ms woven")
-  if woven > apart * 10 + 2s { panic("weaving the runs made the read far slower") }
+  for width in [1, 30, 1_000] {
+    woven = time_to_join_runs(rows, at => if at / width % 2 == 0 { :part } else { :noise })
+    Console.print(
+      "{rows} rows take {apart.ms()} ms apart, and {woven.ms()} ms woven {width} at a time"
+    )
+    if woven > apart * 10 + 2s { panic("weaving the runs made the read far slower") }
+  }
 }
