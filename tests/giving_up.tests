@@ -1,0 +1,101 @@
+// Calls `abandon` and `skip` at the wrong moment, which mustn't lose any history.
+import bytes { Bytes }
+import json { Json }
+import upgrader { Join, Reader, Refusal, Stored, Stuck, Upgrades }
+
+// Nothing upgrades a voucher, which is in an old format.
+type Event =
+  | street(Text)
+  | town(Text)
+  | first_name(Text)
+  | last_name(Text)
+  | voucher(Int)
+  | addressed(Text)
+  | named(Text)
+
+Event is Json, Bytes
+
+fn is_current(event: Event) -> Bool { event is :addressed(_) | :named(_) }
+fn is_street(event: Event) -> Bool { event is :street(_) }
+fn is_first_name(event: Event) -> Bool { event is :first_name(_) }
+
+fn join_address(parts: [Event], next: Event) -> Join<Event> {
+  (:street(street), :town(town)) = (parts[0], next) else return :unrelated
+  if town == "" { fail Refusal { reason: "the town is blank" } }
+  :complete(:addressed("{street}, {town}"))
+}
+
+fn join_name(parts: [Event], next: Event) -> Join<Event> {
+  (:first_name(first), :last_name(last)) = (parts[0], next) else return :unrelated
+  :complete(:named("{first} {last}"))
+}
+
+fn upgrades() -> Upgrades<Event> {
+  var all = Upgrades<Event>.new(is_current)
+  all.combine("addresses", is_street, join_address)
+  all.combine("names", is_first_name, join_name)
+  all
+}
+
+// Gives the events the positions 1, 2, 3 and so on.
+fn reader_of(events: [(Str, Event)]) -> Reader<Event> {
+  var reader = Reader.new(upgrades())
+  for i, (entity, event) in events { reader.push(Stored { position: i + 1, entity, event }) }
+  reader
+}
+
+fn next_line(edit reader: Reader<Event>) -> Text? {
+  upgraded = try reader.next()
+  "{upgraded.entity} {upgraded.sources} {upgraded.event}"
+}
+
+fn expect_unread(edit reader: Reader<Event>, entity: Str) {
+  before = json.encode(reader.checkpoint())
+  _ = reader.abandon(entity)
+  expect json.encode(reader.checkpoint()) == before
+}
+
+test "abandon keeps a combination whose last part another abandon has just let out" {
+  var reader =
+    reader_of([("ann", :first_name("Ann")), ("ann", :street("Elm")), ("ann", :last_name("Lee"))])
+  expect reader.next() is none
+  expect reader.abandon("ann") is some(address)
+    and address.upgrade == "addresses"
+    and address.sources == [2]
+  expect_unread(edit reader, "ann")
+  expect next_line(edit reader) == `ann [1, 3] named("Ann Lee")`
+  expect reader.abandon("ann") is none
+  reader.finish()
+}
+
+test "abandon fails while an event is unread, even for an entity that has nothing open" {
+  var reader = reader_of([("ann", :street("Elm"))])
+  expect reader.next() is none
+  reader.push(Stored { position: 2, entity: "ann", event: :town("York") })
+  expect_unread(edit reader, "ann")
+  expect_unread(edit reader, "cy")
+  expect next_line(edit reader) == `ann [1, 2] addressed("Elm, York")`
+}
+
+test "abandon fails while the read is stuck on another entity" {
+  var reader = reader_of([("ann", :street("Elm")), ("bob", :voucher(1)), ("ann", :town("York"))])
+  expect reader.next() fails Stuck { entity: "bob", sources: [2], .. }
+  expect_unread(edit reader, "ann")
+  expect reader.skip() == :voucher(1)
+  expect next_line(edit reader) == `ann [1, 3] addressed("Elm, York")`
+}
+
+test "abandon gets past a refused part, and then waits for what it let out to be read" {
+  var reader = reader_of([
+    ("ann", :first_name("Ann")),
+    ("ann", :street("Elm")),
+    ("ann", :street("Oak")),
+    ("ann", :town("")),
+  ])
+
+  for position in [2, 3] {
+    expect reader.next() fails Stuck { sources: [4], .. }
+    expect reader.abandon("ann")?.sources == [position]
+    expect_unread(edit reader, "ann")
+  }
+}
