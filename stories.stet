@@ -111,3 +111,9 @@ spec fn Reader.is_stuck(self, stuck: Stuck) -> Bool {
     and front.entity == stuck.entity
     and identical(@front_line(), stuck.line(front.event))
 }
+
+// The front event is this entity's, and can't be upgraded.
+spec fn Reader.is_stuck_on(self, entity: Str) -> Bool {
+  @backlog.queue.first()?.entity == entity
+    and @front_line() is some(:refused(_, _, _) | :outdated(_))
+}

@@ -322,6 +322,7 @@ pub fn Reader.unfinished(self) -> List<Unfinished<Event>> {
 // Gives up on an entity's newest combination, and returns it, or none if it has none. Its parts are
 // never emitted, but the events that it held up are, and they may open another.
 pub fn Reader.abandon(edit self, entity: Str) -> Unfinished<Event>? {
+  claim succeeds == ((old self).is_drained() or (old self).is_stuck_on(entity))
   claim identical(@carried, old @carried)
   claim if (old @backlog.open).get(entity)?.last() is some(newest) {
     result is some(given_up)
