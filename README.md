@@ -93,12 +93,14 @@ other entities' events go past.
 | `Reader.resume(upgrades, checkpoint)` | Carries on from a checkpoint. Fails with `:other_upgrades` or `:damaged`. |
 | `finish()` | Fails with `:unfinished(list)` if combinations are open, or `:unread` if you haven't taken everything from `next`. |
 | `unfinished()` | Lists the open combinations, each with its parts and the events that wait behind it. |
-| `abandon(entity)` | Gives up on a combination, returns it, and lets the events behind it out. |
+| `abandon(entity)` | Gives up on a combination, returns it, and lets the events behind it out. Fails with `:unread` whenever `finish` would, unless the read is stuck on that entity. |
 
 Call `skip` straight after `next` has failed. If you call `abandon` or `skip` in between, it may give
-up on a different event, which `next` never reported. Read until `next` returns none before each
-`abandon`, since an event that you've pushed and not read may be the one that completes the
-combination.
+up on a different event, which `next` never reported.
+
+An unread event may be the one that completes a combination, so read until `next` returns none before
+each `abandon`. The events that one `abandon` lets out are unread too. To get past a part that's
+refused, you can also abandon the entity whose event `next` has just failed on.
 
 Save a checkpoint in the same transaction as the work that you did for the events before it. If you
 can't, events since the last checkpoint come again after a crash, with the same `number`, as long as
@@ -140,8 +142,11 @@ last its unfinished combinations.
   entity's combinations never hold up another's events.
 - `skip` removes one event that can't be upgraded, or nothing. Straight after `next` has failed,
   it's the event that `next` reported.
-- `abandon` returns the entity's newest combination, and puts the events behind it back in order. It
-  changes no other combination, event or carried value. That entity's story goes on from there.
+- `abandon` succeeds exactly when no event is unread, or the first unread event is that entity's and
+  can go no further. Otherwise it fails with `:unread`, and changes nothing.
+- When it succeeds, it returns the entity's newest combination, and puts the events behind it back in
+  order. It changes no other combination, event or carried value. That entity's story goes on from
+  there.
 - `finish` succeeds exactly when no event is unread and no combination is open. Once the rest has
   been read, its failure lists every open combination, oldest first, with its upgrade, its parts and
   the events behind it.

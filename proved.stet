@@ -22,7 +22,7 @@ fn take_steps(edit reader: Reader<Int>, steps: [Step]) {
       :push(stored) => reader.push(stored) catch _ {}
       :next => _ = reader.next() catch _ { continue }
       :skip => _ = reader.skip()
-      :abandon(entity) => _ = reader.abandon(entity)
+      :abandon(entity) => _ = reader.abandon(entity) catch _ { continue }
     }
   }
 }
@@ -122,7 +122,9 @@ pub fn each_entity_gets_its_own_story(
           []
         }
       }
-      :abandon(other) => if other != entity { _ = reader.abandon(other) }
+      :abandon(other) => if other != entity {
+        _ = reader.abandon(other) catch _ { continue }
+      }
       :restart => {
         saved = reader.checkpoint()
         reader = Reader.resume(upgrades, saved)

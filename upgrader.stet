@@ -321,10 +321,15 @@ pub fn Reader.unfinished(self) -> List<Unfinished<Event>> {
 
 // Gives up on an entity's newest combination, and returns it, or none if it has none. Its parts are
 // never emitted, but the events that it held up are, and they may open another.
-pub fn Reader.abandon(edit self, entity: Str) -> Unfinished<Event>? {
+//
+// An unread event might complete the combination, so this fails with `:unread` whenever `finish`
+// would, and changes nothing, unless the read is stuck on an event of this entity.
+pub fn Reader.abandon(edit self, entity: Str) -> Unfinished<Event>? fails Incomplete<Event> {
   claim succeeds == ((old self).is_drained() or (old self).is_stuck_on(entity))
   claim identical(@carried, old @carried)
-  claim if (old @backlog.open).get(entity)?.last() is some(newest) {
+  claim if fails {
+    fails :unread and identical(self, old self)
+  } else if (old @backlog.open).get(entity)?.last() is some(newest) {
     result is some(given_up)
       and @is_report(given_up, entity, newest)
       and holds_all_but(old @backlog, @backlog, entity, given_up.sources)
@@ -338,6 +343,10 @@ pub fn Reader.abandon(edit self, entity: Str) -> Unfinished<Event>? {
     other == entity or identical(@story(other, later.items), (old self).story(other, later.items))
   } by {
     prove other == entity or identical(@stations(other), (old self).stations(other))
+  }
+
+  if @backlog.queue.first() is some(front) and (front.entity != entity or not @is_front_stuck()) {
+    fail :unread
   }
 
   abandoned = @report(entity, try @backlog.open.get(entity)?.last())
@@ -466,6 +475,29 @@ fn Reader.upgrade_front(edit self) fails Refusal {
       }
     }
   }
+}
+
+// Whether the front event can go no further. A checkpoint doesn't record that `next` has failed, so
+// this asks the user's function again, and changes nothing.
+fn Reader.is_front_stuck(self) -> Bool {
+  require @backlog.queue.size > 0
+  claim result == @is_stuck_on(@backlog.queue[0].entity)
+
+  front = @backlog.queue[0]
+  upgrade = @upgrades.list.get(front.stage) else return not @upgrades.is_current(front.event)
+  {
+    match upgrade.action {
+      :rewrite(rewrite) => _ = rewrite(front.event)
+      :split(split) => _ = split(front.event)
+      :drop(is_obsolete) => _ = is_obsolete(front.event)
+      :carry(_, fill) => _ = fill(@carried[front.stage].get(front.entity), front.event)
+      :combine(_, join) => if @backlog.reached() is some(open) { _ = join(open.parts, front.event) }
+    }
+  } catch _ {
+    return true
+  }
+
+  false
 }
 
 fn Reader.stuck(self, take cause: Cause) -> Stuck {

@@ -68,12 +68,6 @@ test "abandoning a combination returns its parts, and lets the events behind it 
   expect reader.unfinished().map(each => each.entity) == ["bob"]
 }
 
-test "abandon doesn't look at events that were pushed and not read" {
-  var reader = without_towns()
-  reader.push(Stored { position: 6, entity: "bob", event: :town("Bath") })
-  expect reader.abandon("bob")?.parts == [:street("Oak")]
-}
-
 test "an event that an abandoned combination held up can open another" {
   var reader = reader_of([("ann", :street("Elm")), ("ann", :street("Oak"))], address_upgrades())
   expect reader.next() is none

@@ -51,7 +51,7 @@ fn next_line(edit reader: Reader<Event>) -> Text? {
 
 fn expect_unread(edit reader: Reader<Event>, entity: Str) {
   before = json.encode(reader.checkpoint())
-  _ = reader.abandon(entity)
+  expect reader.abandon(entity) fails :unread
   expect json.encode(reader.checkpoint()) == before
 }
 

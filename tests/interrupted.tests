@@ -78,6 +78,7 @@ type Answer =
   | stuck(List<Int>)
   | skipped(Event)
   | abandoned(Unfinished<Event>)
+  | unread
 
 fn take_step(edit reader: Reader<Event>, step: Step) -> Answer {
   match step {
@@ -90,7 +91,10 @@ fn take_step(edit reader: Reader<Event>, step: Step) -> Answer {
       :emitted(event else return :nothing)
     }
     :skip => :skipped(reader.skip() else return :nothing)
-    :abandon(entity) => :abandoned(reader.abandon(entity.name) else return :nothing)
+    :abandon(entity) => {
+      given_up = reader.abandon(entity.name) catch _ { return :unread }
+      :abandoned(given_up else return :nothing)
+    }
     :restart(_) => :nothing
   }
 }

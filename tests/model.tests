@@ -168,9 +168,14 @@ fn Trial.drain(edit self) {
 }
 
 // The model doesn't know how far a lazy read has got, so this entity's events are read first. The
-// other entity's may still be on their way.
+// other entity's may still be on their way, and then `abandon` has to wait for those too.
 fn Trial.abandon(edit self, entity: Str) {
   while @has_more_for(entity) { _ = @read() }
+  @reader.finish() catch incomplete {
+    if incomplete is :unread { expect @reader.abandon(entity) fails :unread }
+  }
+
+  @drain()
   @given.push((entity, :abandon))
   @got.push(
     (

@@ -53,6 +53,17 @@ fn picky(kind: Kind) -> Upgrades<Event> {
   upgrades
 }
 
+test "a refusal by any kind of upgrade lets that entity abandon, and no other" {
+  var reader = Reader.new(picky(each(Kind.all)))
+  reader.push(Stored { position: 1, entity: "ann", event: :first })
+  _ = reader.next()
+  reader.push(Stored { position: 2, entity: "ann", event: :bad })
+  expect reader.next() fails Stuck { sources: [2], .. }
+  expect reader.abandon("bob") fails :unread
+  open = reader.unfinished()
+  expect reader.abandon("ann") == open.last()
+}
+
 test "a refusal by any kind of upgrade stops the read until the event is skipped" {
   kind = each(Kind.all)
   var reader = Reader.new(picky(kind))
