@@ -99,3 +99,21 @@ test "abandon gets past a refused part, and then waits for what it let out to be
     expect_unread(edit reader, "ann")
   }
 }
+
+test "skip keeps an event that an abandon has put ahead of the reported one" {
+  var reader = reader_of([("ann", :street("Elm")), ("ann", :voucher(1)), ("ann", :town(""))])
+  expect reader.next() fails Stuck { sources: [3], cause: :refused("addresses", _), .. }
+  expect reader.abandon("ann") is some(address)
+    and address.sources == [1]
+    and address.waiting.map(held => held.event) == [:voucher(1)]
+  expect reader.skip() is none
+  expect reader.next() fails Stuck { sources: [2], cause: :not_current, .. }
+}
+
+test "skipping twice doesn't take the next event that's stuck" {
+  var reader = reader_of([("ann", :voucher(1)), ("bob", :voucher(2))])
+  expect reader.next() fails Stuck { entity: "ann", sources: [1], .. }
+  expect reader.skip() == :voucher(1)
+  expect reader.skip() is none
+  expect reader.next() fails Stuck { entity: "bob", sources: [2], .. }
+}
