@@ -1,10 +1,10 @@
 // Laws about several calls. This file is only here for its proofs, and users can't import it.
 
 import ./meaning { Item, Line, Stream, story_of }
-import ./upgrader { Checkpoint, Reader, Stored, Unfinished, Upgrades }
+import ./upgrader { Checkpoint, Reader, Stored, Stuck, Unfinished, Upgrades }
 
 // Anything that a user can do to a reader.
-pub type Step = push(Stored<Int>) | next | skip | abandon(entity: Text)
+pub type Step = push(Stored<Int>) | next | skip(Stuck) | abandon(entity: Text)
 
 // Begins a read, or resumes it from any checkpoint that's accepted, whoever made that.
 fn start(upgrades: Upgrades<Int>, checkpoint: Checkpoint<Int>?) -> Reader<Int>? {
@@ -21,7 +21,7 @@ fn take_steps(edit reader: Reader<Int>, steps: [Step]) {
     match step {
       :push(stored) => reader.push(stored) catch _ {}
       :next => _ = reader.next() catch _ { continue }
-      :skip => _ = reader.skip()
+      :skip(report) => _ = reader.skip(report)
       :abandon(entity) => _ = reader.abandon(entity) catch _ { continue }
     }
   }
@@ -109,7 +109,7 @@ pub fn each_entity_gets_its_own_story(
       }
       :next => {
         answer = reader.next() catch stuck {
-          event = reader.skip() else return proof_only(false)
+          event = reader.skip(stuck) else return proof_only(false)
           spec told += if stuck.entity == entity { [stuck.line(event)] } else { [] }
           continue
         }

@@ -248,19 +248,15 @@ pub fn Reader.next(edit self) -> Upgraded<Event>? fails Stuck {
 
 // Gives up on the event that `next` fails on, and returns it as the upgrades have left it. Returns
 // none, and removes nothing, if `next` wouldn't fail.
-pub fn Reader.skip(edit self) -> Event? {
+pub fn Reader.skip(edit self, report: Stuck) -> Event? {
+  // Nothing goes from anyone's story but the event that the report describes.
   claim if result is some(event) {
-    any stuck: Stuck { tells(old self, self, stuck.entity, stuck.line(event)) }
+    tells(old self, self, report.entity, report.line(event))
   } else {
     same_stories(old self, self)
   }
 
-  // The event that it skips is the one that `next` has just failed on.
-  claim every stuck: Stuck {
-    if (old self).is_stuck(stuck) {
-      result is some(event) and tells(old self, self, stuck.entity, stuck.line(event))
-    }
-  }
+  claim if (old self).is_stuck(report) { result is not none }
 
   _ = @prepare_front() catch stuck {
     spec ready = self

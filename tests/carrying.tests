@@ -1,5 +1,5 @@
 import json { Json }
-import upgrader { Join, Memory, Reader, Refusal, Stored, Stuck, Upgrades }
+import upgrader { Cause, Join, Memory, Reader, Refusal, Stored, Stuck, Upgrades }
 
 // A deposit used to be in the currency that its account was opened with.
 type Event = opened(Text) | closed | old_deposit(Int) | deposit(Int, currency: Text) | balance(Int)
@@ -109,8 +109,9 @@ test "skipping an event leaves every entity's carried value alone" {
   upgrades.carry("currency", while_open, with_currency)
   var reader = Reader.new(upgrades)
   _ = feed(edit reader, [("ann", :opened("GBP")), ("bob", :opened("JPY"))])
+  cause = Cause.refused("withdrawals", "nothing was paid in")
   expect feed(edit reader, [("ann", :old_deposit(0))]) fails Stuck { .. }
-  expect reader.skip() == :old_deposit(0)
+  expect reader.skip(Stuck { entity: "ann", sources: [3], cause }) == :old_deposit(0)
   expect feed(edit reader, [("ann", :old_deposit(1)), ("bob", :old_deposit(2))])
     == [:deposit(1, "GBP"), :deposit(2, "JPY")]
 }

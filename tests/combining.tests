@@ -2,7 +2,7 @@ import json
 import upgrader { Checkpoint, Join, Reader, Stored, Stuck, Upgrades }
 import ./shop {
   Event, Format, address_upgrades, drain, is_current, is_street, join_address, lines, reader_of,
-  reloaded, shop_upgrades,
+  reloaded, report_from, shop_upgrades,
 }
 
 test "each entity has its own combination, which holds up no other" {
@@ -68,22 +68,10 @@ test "combined events can be combined again" {
 test "a combination stays open if an event that it refuses is skipped" {
   events: List<Event> = [:street("Elm"), :town(""), :town("York")]
   var reader = reader_of(events.map(event => ("ann", event)), address_upgrades())
-  expect reader.next() fails Stuck { sources: [2], cause: :refused("addresses", _), .. }
-  expect reader.skip() == :town("")
+  stuck = report_from(edit reader)
+  expect stuck is Stuck { sources: [2], cause: :refused("addresses", _), .. }
+  expect reader.skip(stuck) == :town("")
   expect lines(edit reader) == [`ann [1, 3] addressed("Elm, York")`]
-}
-
-test "skip gives up on what next would fail on now, which an abandon can change" {
-  var upgrades = Upgrades<Event>.new(is_current)
-  upgrades.combine("addresses", is_street, join_address)
-  events: List<Event> = [:street("Elm"), :ping, :town("")]
-  var reader = reader_of(events.map(event => ("ann", event)), upgrades)
-  expect reader.next() fails Stuck { sources: [3], .. }
-
-  var abandoned_first = copy reader
-  expect reader.skip() == :town("")
-  _ = abandoned_first.abandon("ann")
-  expect abandoned_first.skip() == :ping
 }
 
 fn mid_address() -> Reader<Event> {

@@ -2,6 +2,7 @@
 import bytes { Bytes }
 import json { Json }
 import upgrader { Join, Reader, Refusal, Stored, Stuck, Upgrades }
+import ./shop { report_from }
 
 // Nothing upgrades a voucher, which is in an old format.
 type Event =
@@ -79,9 +80,10 @@ test "abandon fails while an event is unread, even for an entity that has nothin
 
 test "abandon fails while the read is stuck on another entity" {
   var reader = reader_of([("ann", :street("Elm")), ("bob", :voucher(1)), ("ann", :town("York"))])
-  expect reader.next() fails Stuck { entity: "bob", sources: [2], .. }
+  stuck = report_from(edit reader)
+  expect stuck.entity == "bob" and stuck.sources == [2]
   expect_unread(edit reader, "ann")
-  expect reader.skip() == :voucher(1)
+  expect reader.skip(stuck) == :voucher(1)
   expect next_line(edit reader) == `ann [1, 3] addressed("Elm, York")`
 }
 
@@ -102,18 +104,20 @@ test "abandon gets past a refused part, and then waits for what it let out to be
 
 test "skip keeps an event that an abandon has put ahead of the reported one" {
   var reader = reader_of([("ann", :street("Elm")), ("ann", :voucher(1)), ("ann", :town(""))])
-  expect reader.next() fails Stuck { sources: [3], cause: :refused("addresses", _), .. }
+  stuck = report_from(edit reader)
+  expect stuck is Stuck { sources: [3], cause: :refused("addresses", _), .. }
   expect reader.abandon("ann") is some(address)
     and address.sources == [1]
     and address.waiting.map(held => held.event) == [:voucher(1)]
-  expect reader.skip() is none
+  expect reader.skip(stuck) is none
   expect reader.next() fails Stuck { sources: [2], cause: :not_current, .. }
 }
 
 test "skipping twice doesn't take the next event that's stuck" {
   var reader = reader_of([("ann", :voucher(1)), ("bob", :voucher(2))])
-  expect reader.next() fails Stuck { entity: "ann", sources: [1], .. }
-  expect reader.skip() == :voucher(1)
-  expect reader.skip() is none
+  stuck = report_from(edit reader)
+  expect stuck.entity == "ann" and stuck.sources == [1]
+  expect reader.skip(stuck) == :voucher(1)
+  expect reader.skip(stuck) is none
   expect reader.next() fails Stuck { entity: "bob", sources: [2], .. }
 }

@@ -2,7 +2,7 @@
 import bytes
 import json
 import random
-import upgrader { Checkpoint, Reader, Unfinished, Upgraded }
+import upgrader { Checkpoint, Reader, Stuck, Unfinished, Upgraded }
 import ./generated {
   Entity, Event, History, Kind, Rule, Rules, always_current, busy_history, busy_rules, is_of,
   stored_at, stream, upgrades_of,
@@ -27,7 +27,7 @@ fn restarted(
 // Takes the next event, or skips the one that's stuck.
 fn next_or_skip(edit reader: Reader<Event>) -> Answer {
   answer = take_step(edit reader, :next)
-  if answer is :stuck(_) { take_step(edit reader, :skip) } else { answer }
+  if answer is :stuck(report) { take_step(edit reader, :skip(report)) } else { answer }
 }
 
 // Reads the part of the stream that the reader hasn't had yet.
@@ -67,7 +67,7 @@ test "a checkpoint from any point gives the rest of an uninterrupted read" (
   }
 }
 
-type Step = push(Entity, Kind) | next | skip | abandon(Entity) | restart(as_json: Bool)
+type Step = push(Entity, Kind) | next | skip(Stuck) | abandon(Entity) | restart(as_json: Bool)
 
 fn is_not_c(event: Event) -> Bool { not is_of(event, :c) }
 
@@ -75,7 +75,7 @@ fn is_not_c(event: Event) -> Bool { not is_of(event, :c) }
 type Answer =
   | nothing
   | emitted(Upgraded<Event>)
-  | stuck(List<Int>)
+  | stuck(Stuck)
   | skipped(Event)
   | abandoned(Unfinished<Event>)
   | unread
@@ -87,10 +87,10 @@ fn take_step(edit reader: Reader<Event>, step: Step) -> Answer {
       :nothing
     }
     :next => {
-      event = reader.next() catch stuck { return :stuck(stuck.sources) }
+      event = reader.next() catch stuck { return :stuck(stuck) }
       :emitted(event else return :nothing)
     }
-    :skip => :skipped(reader.skip() else return :nothing)
+    :skip(report) => :skipped(reader.skip(report) else return :nothing)
     :abandon(entity) => {
       given_up = reader.abandon(entity.name) catch _ { return :unread }
       :abandoned(given_up else return :nothing)
@@ -101,9 +101,14 @@ fn take_step(edit reader: Reader<Event>, step: Step) -> Answer {
 
 test "restarts make no difference to any answer" (rules: Rules, steps: List<Step>) {
   var steady = Reader.new(upgrades_of(rules, is_not_c)), shaky = copy steady
-  for step in steps {
+  var latest: Stuck? = none
+  for drawn in steps {
+    // A report that's drawn at random would hardly ever match.
+    step: Step = if drawn is :skip(_) and latest is some(report) { :skip(report) } else { drawn }
     if step is :restart(as_json) { shaky = restarted(shaky, rules, as_json, is_not_c) }
-    expect take_step(edit shaky, step) == take_step(edit steady, step)
+    answer = take_step(edit steady, step)
+    if answer is :stuck(report) { latest = report }
+    expect take_step(edit shaky, step) == answer
     expect shaky.unfinished() == steady.unfinished()
   }
 }

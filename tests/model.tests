@@ -151,7 +151,7 @@ fn Trial.push(edit self, stored: Stored<Event>) {
 // Takes the next event, or skips the one that's stuck. Returns false if there's neither.
 fn Trial.read(edit self) -> Bool {
   answer = @reader.next() catch stuck {
-    event = @reader.skip() else panic("it was stuck")
+    event = @reader.skip(stuck) else panic("it was stuck")
     @got.push((stuck.entity, :skipped(Item { sources: stuck.sources, event }, stuck.cause)))
     return true
   }

@@ -1,5 +1,5 @@
 import upgrader { OutOfOrder, Reader, Stored, Stuck, Upgrades }
-import ./shop { Event, drain, is_current, lines, reader_of, shop_upgrades, to_cents }
+import ./shop { Event, drain, is_current, lines, reader_of, report_from, shop_upgrades, to_cents }
 
 test "events are rewritten, split, dropped or left alone" {
   var reader = reader_of([
@@ -66,9 +66,9 @@ test "a refusal names the upgrade and the event, after the events before it are 
 
 test "an event that's stuck can be skipped, and no other can" {
   var reader = reader_of([("ann", :paid_dollars(Int.max_value())), ("ann", :paid_dollars(2))])
-  expect reader.next() fails Stuck { .. }
-  expect reader.skip() == :paid_dollars(Int.max_value())
-  expect reader.skip() is none
+  stuck = report_from(edit reader)
+  expect reader.skip(stuck) == :paid_dollars(Int.max_value())
+  expect reader.skip(stuck) is none
   expect lines(edit reader) == ["ann [2] paid(200)"]
-  expect reader.skip() is none
+  expect reader.skip(stuck) is none
 }

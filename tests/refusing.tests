@@ -72,16 +72,10 @@ test "a refusal by any kind of upgrade stops the read until the event is skipped
   reader.push(Stored { position: 3, entity: "bob", event: :good })
   reader.push(Stored { position: 4, entity: "ann", event: :good })
   if kind != :combine { expect reader.next()?.event == :first }
-  for _ in 0..2 {
-    expect reader.next() fails Stuck {
-      entity: "ann",
-      sources: [2],
-      cause: :refused("picky", "it's bad"),
-    }
-  }
-
+  report = Stuck { entity: "ann", sources: [2], cause: :refused("picky", "it's bad") }
+  for _ in 0..2 { expect reader.next() fails stuck and stuck == report }
   expect reader.finish() fails :unread
-  expect reader.skip() == :bad
+  expect reader.skip(report) == :bad
   expect reader.next()?.entity == "bob"
   if kind == :combine { expect reader.next()?.event == :joined }
   expect reader.next()?.event == :good

@@ -1,7 +1,7 @@
 // The history of a small shop's orders, which the other tests share.
 import bytes { Bytes }
 import json { Json }
-import upgrader { Checkpoint, Join, Reader, Refusal, Stored, Upgraded, Upgrades }
+import upgrader { Checkpoint, Join, Reader, Refusal, Stored, Stuck, Upgraded, Upgrades }
 
 pub type Event =
   | paid_dollars(Int)
@@ -82,6 +82,12 @@ pub fn drain(edit reader: Reader<Event>) -> List<Upgraded<Event>> {
 // Takes the events that are ready, each as a line such as "ann [1] paid(5)".
 pub fn lines(edit reader: Reader<Event>) -> List<Text> {
   drain(edit reader).map(each => "{each.entity} {each.sources} {each.event}")
+}
+
+// Returns what `next` fails with.
+pub fn report_from<Any: Owned + Copy>(edit reader: Reader<Any>) -> Stuck {
+  _ = reader.next() catch stuck { return stuck }
+  panic("the read isn't stuck")
 }
 
 pub type Format = json | bytes
