@@ -88,15 +88,15 @@ other entities' events go past.
 |-|-|
 | `push(stored)` | Adds the next stored event. Fails with `OutOfOrder` unless its position is higher than the last. |
 | `next()` | Returns an event with its `entity`, `sources` and `number`, or none if it needs more of the stream. Fails with `Stuck` if an upgrade refuses an event, or it ends up in an old format. That stops the read, for every entity. |
-| `skip()` | Gives up on the event that `next` would fail on now, and returns it. |
+| `skip(report)` | Takes the `Stuck` that `next` failed with, gives up on that event, and returns it. Returns none, and removes nothing, unless `next` would now fail with an equal report. |
 | `checkpoint()` | Returns all that `Reader.resume` needs. It saves as JSON or as bytes, if your events do. |
 | `Reader.resume(upgrades, checkpoint)` | Carries on from a checkpoint. Fails with `:other_upgrades` or `:damaged`. |
 | `finish()` | Fails with `:unfinished(list)` if combinations are open, or `:unread` if you haven't taken everything from `next`. |
 | `unfinished()` | Lists the open combinations, each with its parts and the events that wait behind it. |
 | `abandon(entity)` | Gives up on a combination, returns it, and lets the events behind it out. Fails with `:unread` whenever `finish` would, unless the read is stuck on that entity. |
 
-Call `skip` straight after `next` has failed. If you call `abandon` or `skip` in between, it may give
-up on a different event, which `next` never reported.
+A report gives an event's entity, its sources and why it's stuck, so two pieces of one split can have
+equal reports. `skip` can't tell those apart: given the same report twice, it gives up on both.
 
 An unread event may be the one that completes a combination, so read until `next` returns none before
 each `abandon`. The events that one `abandon` lets out are unread too. To get past a part that's
@@ -140,8 +140,9 @@ last its unfinished combinations.
   no event or piece of a split is lost, repeated or altered, and `next` passes over no refusal.
 - Once `next` has returned none, all that's left of any story is unfinished combinations. So one
   entity's combinations never hold up another's events.
-- `skip` removes one event that can't be upgraded, or nothing. Straight after `next` has failed,
-  it's the event that `next` reported.
+- `skip` removes nothing, or one event that can't be upgraded. That event was next in its entity's
+  story, and has the report's entity, sources and cause. Straight after `next` has failed, `skip`
+  always takes the event that it reported.
 - `abandon` succeeds exactly when no event is unread, or the first unread event is that entity's and
   can go no further. Otherwise it fails with `:unread`, and changes nothing.
 - When it succeeds, it returns the entity's newest combination, and puts the events behind it back in

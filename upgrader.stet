@@ -246,8 +246,8 @@ pub fn Reader.next(edit self) -> Upgraded<Event>? fails Stuck {
   Upgraded { number: @emitted - 1, entity, sources: sources.into_owned(), event }
 }
 
-// Gives up on the event that `next` fails on, and returns it as the upgrades have left it. Returns
-// none, and removes nothing, if `next` wouldn't fail.
+// Gives up on the event that `next` failed on with `report`, and returns it as the upgrades have
+// left it. Returns none, and removes nothing, unless `next` would now fail with an equal report.
 pub fn Reader.skip(edit self, report: Stuck) -> Event? {
   // Nothing goes from anyone's story but the event that the report describes.
   claim if result is some(event) {
@@ -259,6 +259,7 @@ pub fn Reader.skip(edit self, report: Stuck) -> Event? {
   claim if (old self).is_stuck(report) { result is not none }
 
   _ = @prepare_front() catch stuck {
+    if stuck != report { return none }
     spec ready = self
     event = @backlog.remove_front().event
     proof removal_tells(ready, self, stuck.line(event))

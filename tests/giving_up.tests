@@ -1,8 +1,8 @@
 // Calls `abandon` and `skip` at the wrong moment, which mustn't lose any history.
 import bytes { Bytes }
 import json { Json }
-import upgrader { Join, Reader, Refusal, Stored, Stuck, Upgrades }
-import ./shop { report_from }
+import upgrader { Checkpoint, Join, Reader, Refusal, Stored, Stuck, Upgrades }
+import ./shop { Format, report_from }
 
 // Nothing upgrades a voucher, which is in an old format.
 type Event =
@@ -10,6 +10,7 @@ type Event =
   | town(Text)
   | first_name(Text)
   | last_name(Text)
+  | basket
   | voucher(Int)
   | addressed(Text)
   | named(Text)
@@ -31,8 +32,13 @@ fn join_name(parts: [Event], next: Event) -> Join<Event> {
   :complete(:named("{first} {last}"))
 }
 
+fn to_vouchers(event: Event) -> List<Event>? {
+  if event is :basket { [:voucher(1), :voucher(2)] } else { none }
+}
+
 fn upgrades() -> Upgrades<Event> {
   var all = Upgrades<Event>.new(is_current)
+  all.split("baskets", to_vouchers)
   all.combine("addresses", is_street, join_address)
   all.combine("names", is_first_name, join_name)
   all
@@ -43,6 +49,18 @@ fn reader_of(events: [(Str, Event)]) -> Reader<Event> {
   var reader = Reader.new(upgrades())
   for i, (entity, event) in events { reader.push(Stored { position: i + 1, entity, event }) }
   reader
+}
+
+// Restarts from a checkpoint that's saved in this format, if there is one.
+fn restart(edit reader: Reader<Event>, format: Format?) {
+  saved_as = format else return
+  checkpoint = match saved_as {
+    :json => json.decode<Checkpoint<Event>>(json.encode(reader.checkpoint()))
+    :bytes => bytes.try_decode<Checkpoint<Event>>(bytes.encode(reader.checkpoint()))
+      else panic("it reads back")
+  }
+
+  reader = Reader.resume(upgrades(), checkpoint)
 }
 
 fn next_line(edit reader: Reader<Event>) -> Text? {
@@ -102,14 +120,18 @@ test "abandon gets past a refused part, and then waits for what it let out to be
   }
 }
 
-test "skip keeps an event that an abandon has put ahead of the reported one" {
+test "skip keeps an event that an abandon has put ahead of the reported one, across restarts" {
+  formats: List<Format?> = [none, :json, :bytes]
   var reader = reader_of([("ann", :street("Elm")), ("ann", :voucher(1)), ("ann", :town(""))])
   stuck = report_from(edit reader)
   expect stuck is Stuck { sources: [3], cause: :refused("addresses", _), .. }
+  restart(edit reader, each(formats))
   expect reader.abandon("ann") is some(address)
     and address.sources == [1]
     and address.waiting.map(held => held.event) == [:voucher(1)]
+  restart(edit reader, each(formats))
   expect reader.skip(stuck) is none
+  restart(edit reader, each(formats))
   expect reader.next() fails Stuck { sources: [2], cause: :not_current, .. }
 }
 
@@ -120,4 +142,14 @@ test "skipping twice doesn't take the next event that's stuck" {
   expect reader.skip(stuck) == :voucher(1)
   expect reader.skip(stuck) is none
   expect reader.next() fails Stuck { entity: "bob", sources: [2], .. }
+}
+
+test "one report serves for each piece of a split that's stuck in the same way" {
+  var reader = reader_of([("ann", :basket)])
+  stuck = report_from(edit reader)
+  expect stuck.sources == [1]
+  expect reader.skip(stuck) == :voucher(1)
+  expect reader.skip(stuck) == :voucher(2)
+  expect reader.skip(stuck) is none
+  reader.finish()
 }
