@@ -153,3 +153,18 @@ test "one report serves for each piece of a split that's stuck in the same way" 
   expect reader.skip(stuck) is none
   reader.finish()
 }
+
+test "skip does nothing if any part of its report is wrong" {
+  var reader = reader_of([("ann", :street("Elm")), ("ann", :town(""))])
+  stuck = report_from(edit reader)
+  wrong = each(
+    Stuck { ..stuck, entity: "bob" },
+    Stuck { ..stuck, sources: [1, 2] },
+    Stuck { ..stuck, sources: [] },
+    Stuck { ..stuck, cause: :not_current },
+    Stuck { ..stuck, cause: :refused("names", "the town is blank") },
+    Stuck { ..stuck, cause: :refused("addresses", "") },
+  )
+  expect reader.skip(wrong) is none
+  expect reader.skip(stuck) == :town("")
+}

@@ -4,8 +4,8 @@ import json
 import random
 import upgrader { Checkpoint, Reader, Stuck, Unfinished, Upgraded }
 import ./generated {
-  Entity, Event, History, Kind, Rule, Rules, always_current, busy_history, busy_rules, is_of,
-  stored_at, stream, upgrades_of,
+  Entity, Event, History, Kind, Rule, Rules, always_current, busy_history, busy_rules,
+  is_mostly_current, is_of, stored_at, stream, upgrades_of,
 }
 
 fn restarted(
@@ -113,21 +113,31 @@ test "restarts make no difference to any answer" (rules: Rules, steps: List<Step
   }
 }
 
+// Takes the next event. If it's stuck, abandons a combination of its entity while later events are
+// still on their way, or else skips it.
+fn next_or_give_up(edit reader: Reader<Event>) -> Answer {
+  answer = take_step(edit reader, :next)
+  :stuck(report) = answer else return answer
+  if reader.abandon(report.entity) is some(given_up) { return :abandoned(given_up) }
+  expect reader.skip(report) is not none
+  answer
+}
+
 test "events keep their order and none is lost, whenever a combination is abandoned" (seed: u64) {
   var rng = random.new(seed)
-  rules = busy_rules(edit rng)
-    .filter(rule => rule.action is not :drop(_) | :split(_, []))
-    .map(rule => Rule { ..rule, is_picky: false })
+  rules = busy_rules(edit rng).filter(rule => rule.action is not :drop(_) | :split(_, []))
   history = busy_history(edit rng)
   var reader = Reader.new(upgrades_of(rules, always_current)), answers = List<Answer>()
   for (entity, kind) in history {
     _ = take_step(edit reader, :push(entity, kind))
-    for _ in 0..rng.below(4) { answers.push(take_step(edit reader, :next)) }
+    for _ in 0..rng.below(4) { answers.push(next_or_give_up(edit reader)) }
     if rng.below(6) == 0 { answers.push(take_step(edit reader, :abandon(entity))) }
   }
 
   loop {
-    while reader.next() is some(event) { answers.push(:emitted(event)) }
+    answer = next_or_give_up(edit reader)
+    answers.push(answer)
+    if answer is not :nothing { continue }
     oldest = reader.unfinished().first() else break
     answers.push(:abandoned(reader.abandon(oldest.entity) else panic("it was reported")))
   }
@@ -137,6 +147,7 @@ test "events keep their order and none is lost, whenever a combination is abando
   var accounted = Set<Int>(), latest = Map<Text, Int>()
   for answer in answers {
     if answer is :abandoned(combination) { accounted.extend(combination.sources) }
+    if answer is :stuck(skipped) { accounted.extend(skipped.sources) }
     :emitted(event) = answer else continue
     expect event.sources.all(source => history[source].0.name == event.entity)
     expect event.sources[0] >= (latest.get(event.entity) else 0)
@@ -145,4 +156,59 @@ test "events keep their order and none is lost, whenever a combination is abando
   }
 
   expect accounted.size == history.size
+}
+
+fn answer_to(take reader: Reader<Event>, step: Step) -> Answer { take_step(edit reader, step) }
+
+fn has_unread(reader: Reader<Event>) -> Bool {
+  reader.finish() catch incomplete { return incomplete is :unread }
+  false
+}
+
+// Checks a skip or an abandon against what `next` and `finish` would say. `failed_on` is the entity
+// that `next` has failed on, if nothing has been given up on since.
+fn check_giving_up(reader: Reader<Event>, step: Step, failed_on: Text?) {
+  ahead = answer_to(reader, :next)
+  var after = copy reader
+  answer = take_step(edit after, step)
+  if step is :skip(report) {
+    expect (answer is :skipped(_)) == (ahead == :stuck(report))
+    if answer is :nothing { expect read_on(after, []) == read_on(reader, []) }
+  }
+
+  :abandon(entity) = step else return
+  if not has_unread(reader) or failed_on == entity.name {
+    expect answer is not :unread
+    expect (answer is :abandoned(_)) == reader.unfinished().any(each => each.entity == entity.name)
+  } else if not (ahead is :stuck(report) and report.entity == entity.name) {
+    expect answer is :unread
+  }
+
+  if answer is :unread {
+    expect json.encode(after.checkpoint()) == json.encode(reader.checkpoint())
+  }
+}
+
+test "skip and abandon only give up when they may, at any point and after any restart" (seed: u64) {
+  var rng = random.new(seed)
+  rules = busy_rules(edit rng)
+  var reader = Reader.new(upgrades_of(rules, is_mostly_current))
+  var giving_up = Entity.all.map(entity => Step.abandon(entity)), failed_on: Text? = none
+  for (entity, kind) in busy_history(edit rng) {
+    for step in [Step.push(entity, kind), :next, :next].first_items(1 + rng.below(3)) {
+      :stuck(report) = take_step(edit reader, step) else continue
+      failed_on = report.entity
+      giving_up.push_unique(:skip(report))
+    }
+
+    // This tries every report so far, most of which are stale.
+    resumed = restarted(reader, rules, rng.below(2) == 0, is_mostly_current)
+    for step in giving_up {
+      check_giving_up(reader, step, failed_on)
+      expect answer_to(resumed, step) == answer_to(reader, step)
+    }
+
+    step = if rng.below(3) == 0 { Step.abandon(entity) } else { giving_up[giving_up.size - 1] }
+    if take_step(edit reader, step) is :skipped(_) | :abandoned(_) { failed_on = none }
+  }
 }
