@@ -28,8 +28,12 @@ internal data Upgrade<Event: Owned> { name: Text, action: Action<Event> }
 // sees what the earlier ones made. `Event` is one type that can hold every format, old and new.
 pub type Upgrades<Event: Owned> {
   internal is_current: fn(Event) -> Bool,
-  internal list: List<Upgrade<Event>>,
+  internal readonly list: List<Upgrade<Event>>,
 }
+  // A checkpoint knows an upgrade by its name, and couldn't tell if two with one name were swapped.
+  claim every j, later in @list {
+    every i in 0..j { @list[i].name != later.name }
+  }
 
 // `is_current` says whether an event is in a format that the program still uses.
 pub fn Upgrades.new(take is_current: fn(Event) -> Bool) -> Upgrades<Event> {
