@@ -8,7 +8,6 @@
 - **Should an event that can't be upgraded stop every entity, or only its own?** It stops the whole read until it's skipped, so that it can't be overlooked.
 - **Should a checkpoint carry a checksum?** It has none, since adding one changes a saved format. So `resume` refuses one that would break an entity's order or have a held event pushed again, but accepts one whose damage leaves it consistent. In one small checkpoint saved as bytes, that was 91 of the 1,128 ways to flip a bit.
 - **Should the end of the stream complete a combination that only waits for `:ended`?** It doesn't, and the combination is reported. So an entity's last run never comes out unless another of its events follows, and `abandon` returns the parts without the later upgrades. The alternative is a call that closes such combinations.
-- **Should two upgrades of one kind be allowed the same name?** They are, so a checkpoint can't tell if they were swapped, and would give each the other's carried values or combinations. The alternative is to refuse the second name.
 - **Should the saved format list a split's sources just once?** It repeats them for each piece, which is large if the split event was combined from thousands (see Costs in README.md). Sharing them changes a saved format.
 
 ## Rules that must always hold
@@ -21,6 +20,7 @@
 7. `abandon` never gives up on a combination while events are unread, unless the read is stuck on that entity.
 8. `skip` only ever removes the event that its report describes.
 9. A resumed reader answers `skip` and `abandon` as an uninterrupted one does.
+10. No two upgrades have the same name, so a checkpoint never gives one of them another's values.
 
 ## Other rules
 - Positions are shared by the whole stream, and may be any Ints, with gaps. A resumed reader refuses one that it had already taken.
@@ -30,5 +30,5 @@
 - If an entity has combinations open in several upgrades, `abandon` takes the newest, since the events that it releases may finish the others.
 - `abandon` also works just before `next` fails, if the first unread event is that entity's and its very next step would fail. To find out, it calls that one function of mine.
 - `skip` runs the upgrades as far as `next` would, even if it then returns none. That emits and loses nothing, but can change the checkpoint, and what `finish` and `unfinished` say.
-- A checkpoint knows its upgrades only by their kinds, names and order. So a function can be mended before resuming, and renaming an upgrade makes old checkpoints invalid.
+- A checkpoint knows its upgrades only by their kinds, names and order. So a function can be mended before resuming, and renaming an upgrade makes old checkpoints invalid. One whose upgrades shared a name can't be resumed at all.
 - A mended function is tried on the event that it had refused. An event that was stuck in an old format is already past every upgrade, so it takes an earlier checkpoint.

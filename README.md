@@ -71,6 +71,9 @@ Every event passes through each upgrade once, in the order that you declared the
 upgrade sees what an earlier one made. A function rejects an event by `fail Refusal { reason: "…" }`,
 except for `is_current`, `starts` and `memory`, which can't fail.
 
+Each upgrade needs its own name, since that's how a checkpoint knows it. A declaration fails with
+`NameTaken`, and adds nothing, if an earlier upgrade of any kind has exactly that name.
+
 | Declare | What your functions return |
 |-|-|
 | `rewrite(name, f)` | The new event, or none to leave it alone. |
@@ -154,6 +157,7 @@ last its unfinished combinations.
 
 **Checkpoints and order.**
 
+- No two upgrades in a list have the same name.
 - After any calls, a reader's checkpoint is accepted with the same upgrades, and gives back an
   identical reader, so the remaining events are the same.
 - `resume` refuses a checkpoint in which an entity's events or combinations are out of order, or that
@@ -177,6 +181,7 @@ can do that, save a checksum with it.
   stops the other entities too.
 - Saving a checkpoint as JSON or bytes. Generated reads are restarted from every point, and saved
   samples of both forms are resumed.
+- That each of the five declarations accepts a new name, and reports one that's taken.
 - That `resume` tells two lists of upgrades apart by their kinds, names and order, and refuses a
   carried value for an upgrade that isn't a carry.
 - That the pieces of a split share their sources in memory, and that long runs combine quickly when

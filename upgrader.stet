@@ -20,6 +20,7 @@ import ./upgrades as declared
 
 // upgrades.stet and backlog.stet describe these.
 pub type Upgrades<Event: Owned> = declared.Upgrades<Event>
+pub type NameTaken = declared.NameTaken
 pub type Refusal = declared.Refusal
 pub type Memory = declared.Memory
 pub type Join<Event: Owned> = declared.Join<Event>

@@ -3,6 +3,13 @@
 // An upgrade's function fails with this if it can't make sense of an event.
 pub data Refusal { reason: Text }
 
+// An upgrade was declared with the name of an earlier one, of any kind, and wasn't added.
+pub data NameTaken { name: Text }
+
+NameTaken is Shown {
+  fn text(self) -> Text { "there's already an upgrade named \"{@name}\"" }
+}
+
 // What a carry does with an event that has been through it. `remember` carries this event forward
 // in place of any earlier one, `keep` goes on carrying the earlier one, and `forget` carries
 // nothing.
@@ -26,6 +33,7 @@ internal data Upgrade<Event: Owned> { name: Text, action: Action<Event> }
 
 // Every event passes through each upgrade once, in the order that they were declared, so an upgrade
 // sees what the earlier ones made. `Event` is one type that can hold every format, old and new.
+// Declaring an upgrade fails with NameTaken if an earlier one has exactly that name.
 pub type Upgrades<Event: Owned> {
   internal is_current: fn(Event) -> Bool,
   internal readonly list: List<Upgrade<Event>>,
@@ -41,18 +49,21 @@ pub fn Upgrades.new(take is_current: fn(Event) -> Bool) -> Upgrades<Event> {
 }
 
 // Replaces an event with the one that `rewrite` returns, or leaves it alone if that's none.
-pub fn Upgrades.rewrite(edit self, name: Str, take rewrite: fn(Event) -> Event? fails Refusal) {
-  @list.push(Upgrade { name, action: :rewrite(rewrite) })
+pub fn Upgrades.rewrite(edit self, name: Str, take rewrite: fn(Event) -> Event? fails Refusal)
+    fails NameTaken {
+  @declare(name, :rewrite(rewrite))
 }
 
 // Replaces an event with those that `split` returns, or leaves it alone if that's none.
-pub fn Upgrades.split(edit self, name: Str, take split: fn(Event) -> List<Event>? fails Refusal) {
-  @list.push(Upgrade { name, action: :split(split) })
+pub fn Upgrades.split(edit self, name: Str, take split: fn(Event) -> List<Event>? fails Refusal)
+    fails NameTaken {
+  @declare(name, :split(split))
 }
 
 // Leaves out the events for which `is_obsolete` is true.
-pub fn Upgrades.drop(edit self, name: Str, take is_obsolete: fn(Event) -> Bool fails Refusal) {
-  @list.push(Upgrade { name, action: :drop(is_obsolete) })
+pub fn Upgrades.drop(edit self, name: Str, take is_obsolete: fn(Event) -> Bool fails Refusal)
+    fails NameTaken {
+  @declare(name, :drop(is_obsolete))
 }
 
 // Rewrites events with the help of an earlier one of the same entity. `fill` is given the event
@@ -64,8 +75,8 @@ pub fn Upgrades.carry(
   name: Str,
   take memory: fn(Event) -> Memory,
   take fill: fn(Event?, Event) -> Event? fails Refusal,
-) {
-  @list.push(Upgrade { name, action: :carry(memory, fill) })
+) fails NameTaken {
+  @declare(name, :carry(memory, fill))
 }
 
 // Combines several events of one entity into one, which takes the place of the first. An event for
@@ -76,8 +87,20 @@ pub fn Upgrades.combine(
   name: Str,
   take starts: fn(Event) -> Bool,
   take join: fn([Event], Event) -> Join<Event> fails Refusal,
-) {
-  @list.push(Upgrade { name, action: :combine(starts, join) })
+) fails NameTaken {
+  @declare(name, :combine(starts, join))
+}
+
+fn Upgrades.declare(edit self, name: Str, take action: Action<Event>) fails NameTaken {
+  claim fails == any upgrade in old @list { upgrade.name == name }
+  claim if fails taken {
+    taken.name == name and identical(self, old self)
+  } else {
+    identical(@list, old @list + [Upgrade { name, action: old action }])
+  }
+
+  if @list.any(upgrade => upgrade.name == name) { fail NameTaken { name } }
+  @list.push(Upgrade { name, action })
 }
 
 // Says of each upgrade whether it's one that holds combinations.

@@ -1,5 +1,5 @@
 // A checkpoint knows an upgrade by its name, so no two may share one.
-import upgrader { Memory, Reader, Stored, Upgrades }
+import upgrader { Join, Memory, NameTaken, Reader, Stored, Upgrades }
 
 type Event = currency(Text) | region(Text)
 
@@ -31,5 +31,38 @@ fn resume_swapped(for_currency: Str, for_region: Str) {
 
 test "two carries that are swapped never get each other's values" {
   expect resume_swapped("fill", "Fill") fails :other_upgrades(_, _)
-  expect resume_swapped("fill", "fill") fails _
+  expect resume_swapped("fill", "fill") fails NameTaken { name: "fill" }
+}
+
+fn rewrite_nothing(_event: Event) -> Event? { none }
+fn split_nothing(_event: Event) -> List<Event>? { none }
+fn never_joins(_parts: [Event], _next: Event) -> Join<Event> { :unrelated }
+
+type Kind = rewrite | split | drop | carry | combine
+
+fn declare(edit upgrades: Upgrades<Event>, kind: Kind, name: Str) {
+  match kind {
+    :rewrite => upgrades.rewrite(name, rewrite_nothing)
+    :split => upgrades.split(name, split_nothing)
+    :drop => upgrades.drop(name, any_format)
+    :carry => upgrades.carry(name, currencies, fill_nothing)
+    :combine => upgrades.combine(name, any_format, never_joins)
+  }
+}
+
+test "a name that an upgrade of any kind has taken is refused, and nothing is added" {
+  name = each("fill", "")
+  var upgrades = Upgrades<Event>.new(any_format)
+  declare(edit upgrades, each(Kind.all), name)
+  if each(false, true) { declare(edit upgrades, :drop, "another") }
+  checkpoint = Reader.new(upgrades).checkpoint()
+  expect declare(edit upgrades, each(Kind.all), name) fails taken and taken == NameTaken { name }
+  expect Reader.resume(upgrades, checkpoint) succeeds
+}
+
+test "names are compared exactly" {
+  var upgrades = Upgrades<Event>.new(any_format)
+  for name in ["fill", "Fill", "fill ", "fil", "carry fill"] {
+    expect declare(edit upgrades, :carry, name) succeeds
+  }
 }

@@ -50,13 +50,14 @@ type Kind = rewrite | split | drop | carry | combine
 
 fn upgrades_of(kinds: [Kind]) -> Upgrades<Event> {
   var upgrades = Upgrades<Event>.new(is_current)
-  for kind in kinds {
+  for at, kind in kinds {
+    name = ["x", "y"][at]
     match kind {
-      :rewrite => upgrades.rewrite("x", to_cents)
-      :split => upgrades.split("x", unpack)
-      :drop => upgrades.drop("x", is_ping)
-      :carry => upgrades.carry("x", remember, fill_nothing)
-      :combine => upgrades.combine("x", is_street, join_address)
+      :rewrite => upgrades.rewrite(name, to_cents)
+      :split => upgrades.split(name, unpack)
+      :drop => upgrades.drop(name, is_ping)
+      :carry => upgrades.carry(name, remember, fill_nothing)
+      :combine => upgrades.combine(name, is_street, join_address)
     }
   }
 
@@ -78,14 +79,14 @@ test "a checkpoint is refused if an upgrade keeps its name and changes its kind"
 // Users keep checkpoints from one version of this package to the next.
 test "a checkpoint that an earlier version saved is resumed, from JSON or from bytes" {
   as_json = [
-    `{"upgrades":["carry x","combine x"],"backlog":{"position":4,`,
+    `{"upgrades":["carry x","combine y"],"backlog":{"position":4,`,
     `"queue":[{"entity":"bob","sources":[4],"event":{"paid":3},"stage":0}],`,
     `"open":{"ann":[{"stage":1,"parts":[{"street":"Elm"}],"sources":[1],`,
     `"waiting":[{"sources":[2],"event":{"paid":1}}]}]}},`,
     `"carried":[{"ann":{"paid":1},"bob":{"paid":2}},{}],"emitted":1}`,
   ].join("")
   as_hex = [
-    "84ba6c41a6a9c825d662476361727279207849636f6d62696e65207801839717674c45dd6243616e6ea1047712",
+    "84ba6c41a6a9c825d662476361727279207849636f6d62696e65207901839717674c45dd6243616e6ea1047712",
     "72e82fea18fc01a102af2e2feac143f9014102410161c15b7243456c6da1047712e526af2e2fea0043626f62c1",
     "43f903410404626443616e6ec143f90143626f62c143f90260",
   ].join("")
