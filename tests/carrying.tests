@@ -65,6 +65,29 @@ test "a carried value survives a checkpoint" {
   expect feed(edit resumed, [("ann", :old_deposit(1))]) == [:deposit(1, "GBP")]
 }
 
+fn rewrite_nothing(_event: Event) -> Event? { none }
+fn split_nothing(_event: Event) -> List<Event>? { none }
+
+type Kind = rewrite | split | drop | combine
+
+test "a checkpoint is refused if a carried value has moved to an upgrade of another kind" {
+  var upgrades = Upgrades<Event>.new(is_current)
+  match each(Kind.all) {
+    :rewrite => upgrades.rewrite("other", rewrite_nothing)
+    :split => upgrades.split("other", split_nothing)
+    :drop => upgrades.drop("other", is_closed)
+    :combine => upgrades.combine("other", is_closed, never_joins)
+  }
+
+  upgrades.carry("currency", while_open, with_currency)
+  var reader = Reader.new(upgrades)
+  _ = feed(edit reader, [("ann", :opened("GBP"))])
+  saved = json.encode(reader.checkpoint())
+  moved = saved.replace(`[{},{"ann":{"opened":"GBP"}}]`, `[{"ann":{"opened":"GBP"}},{}]`)
+  expect Reader<Event>.resume(upgrades, json.decode(saved)) succeeds
+  expect Reader<Event>.resume(upgrades, json.decode(moved)) fails :damaged
+}
+
 fn balances(event: Event) -> Memory {
   if event is :balance(_) { :remember } else { :keep }
 }
