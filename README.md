@@ -162,7 +162,8 @@ last its unfinished combinations.
   identical reader, so the remaining events are the same.
 - `resume` refuses a checkpoint in which an entity's events or combinations are out of order, or that
   holds an event from after its position. It refuses one that has no position, if anything was held,
-  carried or emitted, and one whose events or combinations don't fit the upgrades.
+  carried or emitted, and one whose events or combinations don't fit the upgrades. It
+  refuses a carried value for an upgrade that isn't a carry.
 - Of two events of one entity, the one that comes out later never has an earlier first source. That
   also holds after resuming from any checkpoint that's accepted, whoever wrote it.
 - `push` fails exactly when a position doesn't rise, and then changes nothing.
@@ -182,8 +183,7 @@ can do that, save a checksum with it.
 - Saving a checkpoint as JSON or bytes. Generated reads are restarted from every point, and saved
   samples of both forms are resumed.
 - That each of the five declarations accepts a new name, and reports one that's taken.
-- That `resume` tells two lists of upgrades apart by their kinds, names and order, and refuses a
-  carried value for an upgrade that isn't a carry.
+- That `resume` tells two lists of upgrades apart by their kinds, names and order.
 - That the pieces of a split share their sources in memory, and that long runs combine quickly when
   their events alternate. The other figures under Costs were only measured.
 

@@ -153,6 +153,13 @@ pub fn Reader.resume(
     == (given.upgrades == (old upgrades).labels()
       and is_sound(old upgrades, given.backlog, given.carried, given.emitted))
 
+  // `is_sound` shares `could_carry` with the code, so this says what that has to rule out.
+  claim if succeeds {
+    every stage, upgrade in (old upgrades).list {
+      upgrade.action is :carry(_, _) or given.carried[stage].size == 0
+    }
+  }
+
   Checkpoint { upgrades: saved, backlog, carried, emitted } = take checkpoint
   labels = upgrades.labels()
   if saved != labels { fail :other_upgrades(saved, labels) }
