@@ -2,13 +2,6 @@
 
 ## Open questions
 - **Is an event still stuck once `abandon` has let others out ahead of it?** It isn't, since those are unread and may complete or open a combination. So a second `abandon` fails as unread until `next` has failed again, even if it then fails on the same event. The alternative is for `abandon` to read ahead, on a copy of the reader.
-- **Where does a combined event go, if its entity has other events between its parts?** With parts A and B and another event X, stored as A X B, X can't stay both after A and before B. The combined event takes the place of its first part, so X waits and comes out after it. If X sets the same thing as B, X's value then wins, though B was stored later. An upgrade for which that's wrong can end the combination at X, or refuse X.
-- **May a value be carried from one entity to another?** The spec doesn't say. It may not, so that one customer's data can't end up in another's events.
-- **Should a checkpoint outlive a change to the list of upgrades?** It's refused, since what it holds was worked out by the old list. The stream then has to be read from its start.
-- **Should an event that can't be upgraded stop every entity, or only its own?** It stops the whole read until it's skipped, so that it can't be overlooked.
-- **Should a checkpoint carry a checksum?** It has none, since adding one changes a saved format. So `resume` refuses one that would break an entity's order or have a held event pushed again, but accepts one whose damage leaves it consistent. In one small checkpoint saved as bytes, that was 91 of the 1,128 ways to flip a bit.
-- **Should the end of the stream complete a combination that only waits for `:ended`?** It doesn't, and the combination is reported. So an entity's last run never comes out unless another of its events follows, and `abandon` returns the parts without the later upgrades. The alternative is a call that closes such combinations.
-- **Should the saved format list a split's sources just once?** It repeats them for each piece, which is large if the split event was combined from thousands (see Costs in README.md). Sharing them changes a saved format.
 
 ## Rules that must always hold
 1. Resuming from a checkpoint gives me the same remaining events as an uninterrupted read, even from the middle of a split or a combination.
@@ -23,6 +16,14 @@
 10. No two upgrades have the same name, so a checkpoint never gives one of them another's values.
 
 ## Other rules
+- A combined event takes its first part's place. With parts A and B and another event X, stored as A X B, X comes out after the combined event, so its value wins over B's. An upgrade for which that's wrong can end the combination at X, or refuse X.
+- Nothing is carried between entities.
+- A checkpoint is refused once the list of upgrades changes. The stream then has to be read from its start.
+- A stuck event stops every entity, so that it can't be overlooked.
+- A checkpoint has no checksum, so `resume` accepts one whose damage leaves it consistent.
+- A checkpoint repeats a split's sources for each piece.
+- Reaching the end of the stream doesn't itself complete a combination. One that only waits for `:ended` is reported as unfinished, and `abandon` returns its parts without the later upgrades.
+- A read counts 2^56 events at most.
 - Positions are shared by the whole stream, and may be any Ints, with gaps. A resumed reader refuses one that it had already taken.
 - An upgrade can't move an event to another entity, so the pieces of a split keep theirs.
 - An event that was carried forward isn't listed in the sources of the events that it helped to fill in.

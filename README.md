@@ -110,6 +110,8 @@ can't, events since the last checkpoint come again after a crash, with the same 
 you skip and abandon at the same points. A position won't identify them, since the pieces of a split
 share one.
 
+A read counts 2^56 events at most, across all of its restarts. `next` panics on the one after that.
+
 ## Costs
 
 A reader holds its open combinations, the events behind them, and one event for each entity and
@@ -180,6 +182,7 @@ can do that, save a checksum with it.
   streams, with refusals, skips, abandons and restarts, are compared with a second, slow model.
 - That `next` always returns, how different entities' events are interleaved, and that a stuck event
   stops the other entities too.
+- That after other calls, `skip` takes an event exactly when `next` would fail with an equal report.
 - Saving a checkpoint as JSON or bytes. Generated reads are restarted from every point, and saved
   samples of both forms are resumed.
 - That each of the five declarations accepts a new name, and reports one that's taken.
