@@ -98,12 +98,12 @@ other entities' events go past.
 | `unfinished()` | Lists the open combinations, each with its parts and the events that wait behind it. |
 | `abandon(entity)` | Gives up on a combination, returns it, and lets the events behind it out. Fails with `:unread` whenever `finish` would, unless the read is stuck on that entity. |
 
-A report gives an event's entity, its sources and why it's stuck, so two pieces of one split can have
-equal reports. `skip` can't tell those apart: given the same report twice, it gives up on both.
+A report gives an event's entity, its sources and why it's stuck, so two pieces of one split can
+have equal reports. `skip` can't tell those apart: given the same report twice, it gives up on both.
 
-An unread event may be the one that completes a combination, so read until `next` returns none before
-each `abandon`. The events that one `abandon` lets out are unread too. To get past a part that's
-refused, you can also abandon the entity whose event `next` has just failed on.
+An unread event may be the one that completes a combination, so read until `next` returns none
+before each `abandon`. The events that one `abandon` lets out are unread too. To get past a part
+that's refused, you can also abandon the entity whose event `next` has just failed on.
 
 Save a checkpoint in the same transaction as the work that you did for the events before it. If you
 can't, events since the last checkpoint come again after a crash, with the same `number`, as long as
@@ -150,9 +150,9 @@ last its unfinished combinations.
   always takes the event that it reported.
 - `abandon` succeeds exactly when no event is unread, or the first unread event is that entity's and
   can go no further. Otherwise it fails with `:unread`, and changes nothing.
-- When it succeeds, it returns the entity's newest combination, and puts the events behind it back in
-  order. It changes no other combination, event or carried value. That entity's story goes on from
-  there.
+- When it succeeds, it returns the entity's newest combination, and puts the events behind it back
+  in order. It changes no other combination, event or carried value. That entity's story goes on
+  from there.
 - `finish` succeeds exactly when no event is unread and no combination is open. Once the rest has
   been read, its failure lists every open combination, oldest first, with its upgrade, its parts and
   the events behind it.
@@ -162,10 +162,10 @@ last its unfinished combinations.
 - No two upgrades in a list have the same name.
 - After any calls, a reader's checkpoint is accepted with the same upgrades, and gives back an
   identical reader, so the remaining events are the same.
-- `resume` refuses a checkpoint in which an entity's events or combinations are out of order, or that
-  holds an event from after its position. It refuses one that has no position, if anything was held,
-  carried or emitted, and one whose events or combinations don't fit the upgrades. It
-  refuses a carried value for an upgrade that isn't a carry.
+- `resume` refuses a checkpoint in which an entity's events or combinations are out of order, or
+  that holds an event from after its position. It refuses one that has no position, if anything was
+  held, carried or emitted, and one whose events or combinations don't fit the upgrades. It refuses
+  a carried value for an upgrade that isn't a carry.
 - Of two events of one entity, the one that comes out later never has an earlier first source. That
   also holds after resuming from any checkpoint that's accepted, whoever wrote it.
 - `push` fails exactly when a position doesn't rise, and then changes nothing.
