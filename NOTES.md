@@ -1,7 +1,8 @@
 # Notes
 
 ## Open questions
-- **Is an event still stuck once `abandon` has let others out ahead of it?** It isn't, since those are unread and may complete or open a combination. So a second `abandon` fails as unread until `next` has failed again, even if it then fails on the same event. The alternative is for `abandon` to read ahead, on a copy of the reader.
+- **Does a combination that's due wait for a newer one that a late event would open?** It doesn't. Say a first name at 1 has the deadline 3, and waits for a street at 2, which holds up a second street at 5. Once the first street has closed, the name falls back before the second opens, since that can't hold its last part. The alternative is to wait for the second street too, and for any that it holds up in turn.
+- **When a limit is added or lowered, which goes first: an earlier deadline, or what a fallback held up?** What it held up. Say ann has streets at 1 and 3 and a payment at 8, bob has a street at 2, and the read resumes with the limit 3. Ann's first street falls back, then her second, since her payment is too late for it, then comes her payment, and then bob's street. The alternative puts bob's street between ann's two. Each entity gets the same events either way.
 
 ## Rules that must always hold
 1. Resuming from a checkpoint gives me the same remaining events as an uninterrupted read, even from the middle of a split or a combination.
@@ -9,11 +10,13 @@
 3. An unfinished combination at the end of the stream is reported, along with the events that wait behind it.
 4. No event disappears unless I said so, and each event tells me which stored events it came from.
 5. I'm never handed an event in an old format.
-6. One entity's combinations and carried values never change, join or hold up another's events.
-7. `abandon` never gives up on a combination while events are unread, unless the read is stuck on that entity.
+6. One entity's combinations and carried values never change, join or hold up another's events. Its events can bring another's fallback sooner, but never change its parts.
+7. `abandon` never gives up on a combination while events are unread, unless the read is stuck on that entity. A fallback that's due counts as unread.
 8. `skip` only ever removes the event that its report describes.
 9. A resumed reader answers `skip` and `abandon` as an uninterrupted one does.
 10. No two upgrades have the same name, so a checkpoint never gives one of them another's values.
+11. The events, their order and their numbers don't depend on how I mix pushes, reads and restarts.
+12. A combination never falls back while a part that's in time could still reach it, and is never offered an event whose first source is beyond its deadline.
 
 ## Other rules
 - A combined event takes its first part's place. With parts A and B and another event X, stored as A X B, X comes out after the combined event, so its value wins over B's. An upgrade for which that's wrong can end the combination at X, or refuse X.
@@ -22,7 +25,9 @@
 - A stuck event stops every entity, so that it can't be overlooked.
 - A checkpoint has no checksum, so `resume` accepts one whose damage leaves it consistent.
 - A checkpoint repeats a split's sources for each piece.
-- Reaching the end of the stream doesn't itself complete a combination. One that only waits for `:ended` is reported as unfinished, and `abandon` returns its parts without the later upgrades.
+- Ending the stream only completes a combination that has a fallback. One without, that only waits for `:ended`, is reported as unfinished, and `abandon` returns its parts without the later upgrades.
+- A combination that has a fallback stays open after the end, if its entity has a newer one that has none. It falls back once that's abandoned.
+- After the end, a push fails as ended even if it's also out of order.
 - A read counts 2^56 events at most.
 - Positions are shared by the whole stream, and may be any Ints, with gaps. A resumed reader refuses one that it had already taken.
 - An upgrade can't move an event to another entity, so the pieces of a split keep theirs.
@@ -30,6 +35,8 @@
 - An entity has one combination open in each upgrade at a time. A second first part waits, and opens its own once the first is done, so the older one gets first choice of the later events.
 - If an entity has combinations open in several upgrades, `abandon` takes the newest, since the events that it releases may finish the others.
 - `abandon` also works just before `next` fails, if the first unread event is that entity's and its very next step would fail. To find out, it calls that one function of mine.
+- Once `abandon` has let events out, the read isn't stuck until `next` fails again, so a second `abandon` fails as unread.
 - `skip` runs the upgrades as far as `next` would, even if it then returns none. That emits and loses nothing, but can change the checkpoint, and what `finish` and `unfinished` say.
 - A checkpoint knows its upgrades only by their kinds, names and order. So a function can be mended before resuming, and renaming an upgrade makes old checkpoints invalid. One whose upgrades shared a name can't be resumed at all.
 - A mended function is tried on the event that it had refused. An event that was stuck in an old format is already past every upgrade, so it takes an earlier checkpoint.
+- A fallback or a limit that's added before resuming doesn't interrupt an event that's partway through the upgrades, or stuck there. Other entities' fallbacks come after it.
