@@ -4,7 +4,7 @@ import ./meaning { Item, Line, Stream, story_of }
 import ./upgrader { Checkpoint, Reader, Stored, Stuck, Unfinished, Upgrades }
 
 // Anything that a user can do to a reader.
-pub type Step = push(Stored<Int>) | next | skip(Stuck) | abandon(entity: Text)
+pub type Step = push(Stored<Int>) | end | next | skip(Stuck) | abandon(entity: Text)
 
 // Begins a read, or resumes it from any checkpoint that's accepted, whoever made that.
 fn start(upgrades: Upgrades<Int>, checkpoint: Checkpoint<Int>?) -> Reader<Int>? {
@@ -20,6 +20,7 @@ fn take_steps(edit reader: Reader<Int>, steps: [Step]) {
 
     match step {
       :push(stored) => reader.push(stored) catch _ {}
+      :end => reader.end()
       :next => _ = reader.next() catch _ { continue }
       :skip(report) => _ = reader.skip(report)
       :abandon(entity) => _ = reader.abandon(entity) catch _ { continue }

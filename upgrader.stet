@@ -46,6 +46,15 @@ OutOfOrder is Shown {
   }
 }
 
+// An event was pushed after the end of the stream.
+pub data StreamEnded { position: Int }
+
+StreamEnded is Shown {
+  fn text(self) -> Text {
+    "position {@position} can't be pushed, since the stream has ended"
+  }
+}
+
 // An event couldn't be upgraded.
 pub data Stuck { entity: Text, sources: List<Int>, cause: Cause }
 pub type Cause = refused(upgrade: Text, reason: Text) | not_current
@@ -93,9 +102,14 @@ pub type Checkpoint<Event: Owned> {
   backlog: Backlog<Event>,
   carried: Carried<Event>,
   emitted: Size,
+  has_ended: Bool = false,
 }
 
-pub Checkpoint<Event: Json + Copy> is Json { carries = Event.unlined }
+pub Checkpoint<Event: Json + Copy> is Json {
+  carries = Event.unlined
+  omits_defaults = true
+}
+
 pub Checkpoint<Event: Bytes<For> + Copy> is Bytes { carries = Event.unlined }
 
 // A checkpoint can't be resumed.
@@ -116,6 +130,7 @@ pub type Reader<Event: Owned + Copy> {
   backlog: Backlog<Event>,
   carried: Carried<Event>,
   emitted: Size,
+  has_ended: Bool,
 }
   claim is_sound(@upgrades, @backlog, @carried, @emitted)
   claim every method {
@@ -123,6 +138,7 @@ pub type Reader<Event: Owned + Copy> {
   }
   claim every method except [push] { @backlog.position == old @backlog.position }
   claim every method except [next] { @emitted == old @emitted }
+  claim every method except [end] { @has_ended == old @has_ended }
 
 // Starts at the beginning of a stream.
 pub fn Reader.new(take upgrades: Upgrades<Event>) -> Reader<Event> {
@@ -139,7 +155,7 @@ pub fn Reader.new(take upgrades: Upgrades<Event>) -> Reader<Event> {
   }
 
   carried = List.filled(upgrades.list.size, Map<Text, Event>())
-  Reader { upgrades, backlog: Backlog.new(), carried, emitted: 0 }
+  Reader { upgrades, backlog: Backlog.new(), carried, emitted: 0, has_ended: false }
 }
 
 // Carries on from a checkpoint. Push it the stored events that come after its `position()`. A
@@ -160,7 +176,7 @@ pub fn Reader.resume(
     }
   }
 
-  Checkpoint { upgrades: saved, backlog, carried, emitted } = take checkpoint
+  Checkpoint { upgrades: saved, backlog, carried, emitted, has_ended } = take checkpoint
   labels = upgrades.labels()
   if saved != labels { fail :other_upgrades(saved, labels) }
   if not backlog.fits(upgrades.combines()) or not backlog.is_orderly() { fail :damaged }
@@ -169,7 +185,7 @@ pub fn Reader.resume(
   // Without a position, the user would push the whole stream again.
   has_begun = emitted > 0 or carried.any(values => values.size > 0)
   if has_begun and backlog.position is none { fail :damaged }
-  Reader { upgrades, backlog, carried, emitted }
+  Reader { upgrades, backlog, carried, emitted, has_ended }
 }
 
 // Returns a checkpoint for the point just after the last event that was emitted. It can be taken at
@@ -180,6 +196,7 @@ pub fn Reader.checkpoint(self) -> Checkpoint<Event> {
     backlog: @backlog,
     carried: @carried,
     emitted: @emitted,
+    has_ended: @has_ended,
   }
 }
 
@@ -187,8 +204,9 @@ pub fn Reader.checkpoint(self) -> Checkpoint<Event> {
 pub fn Reader.position(self) -> Int? { @backlog.position }
 
 // Adds the stream's next event. If it's refused, nothing changes.
-pub fn Reader.push(edit self, take stored: Stored<Event>) fails OutOfOrder {
-  claim fails == (old @position() is some(last) and (old stored).position <= last)
+pub fn Reader.push(edit self, take stored: Stored<Event>) fails OutOfOrder | StreamEnded {
+  claim fails == (@has_ended or (old @position() is some(last) and (old stored).position <= last))
+  claim (fails StreamEnded { .. }) == @has_ended
   claim if fails { identical(self, old self) } else { @position() == (old stored).position }
   spec item = Item { sources: [(old stored).position], event: (old stored).event }
   claim if succeeds { takes_in(old self, self, (old stored).entity, item) } by {
@@ -200,11 +218,19 @@ pub fn Reader.push(edit self, take stored: Stored<Event>) fails OutOfOrder {
   }
 
   Stored { position, entity, event } = take stored
+  if @has_ended { fail StreamEnded { position } }
   if @position() is some(previous) and position <= previous {
     fail OutOfOrder { position, previous }
   }
 
   @backlog.add(position, entity, event)
+}
+
+// Says that the stream has ended, so nothing more can be pushed. It's harmless to say so twice.
+pub fn Reader.end(edit self) {
+  claim identical(self, Reader { ..old self, has_ended: true })
+
+  @has_ended = true
 }
 
 // Returns the next upgraded event, or none if that takes more of the stream. An event that can't be

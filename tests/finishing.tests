@@ -1,5 +1,6 @@
-import upgrader { Reader, Stored, Unfinished, Waiting }
-import ./shop { Event, address_upgrades, drain, lines, reader_of, reloaded }
+import json
+import upgrader { Reader, Stored, StreamEnded, Unfinished, Waiting }
+import ./shop { Event, Format, address_upgrades, drain, lines, reader_of, reloaded }
 
 test "a read finishes once every event is out, and not before" {
   var reader = reader_of([("ann", :street("Elm")), ("ann", :town("York"))], address_upgrades())
@@ -76,4 +77,26 @@ test "an event that an abandoned combination held up can open another" {
   expect reader.next() is none
   expect reader.abandon("ann")?.sources == [2]
   reader.finish()
+}
+
+test "a push after the end fails and changes nothing, even after a restart" {
+  var reader = each(without_towns(), Reader.new(address_upgrades()))
+  reader.end()
+  saved = json.encode(reader.checkpoint())
+  if each(false, true) { reader.end() }
+  reader = each(reader, Reader.resume(address_upgrades(), reloaded(reader, each(Format.all))))
+  position = each(1, 6)
+  expect reader.push(Stored { position, entity: "ann", event: :town("York") }) fails StreamEnded(
+    ended
+  ) and ended.position == position
+  expect json.encode(reader.checkpoint()) == saved
+}
+
+test "what was pushed before the end is still read, and what stays open is reported" {
+  var reader = without_towns()
+  reader.push(Stored { position: 6, entity: "ann", event: :town("York") })
+  reader.end()
+  expect reader.finish() fails :unread
+  expect lines(edit reader) == [`ann [3, 6] addressed("Elm, York")`, "ann [5] paid(100)"]
+  expect reader.finish() fails :unfinished([bob]) and bob.sources == [2]
 }
