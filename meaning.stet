@@ -67,7 +67,7 @@ pub spec fn turn<Event: Owned>(
         return carry_turn(kept, Item { sources, event: filled else event }, choice)
       }
     }
-    :combine(starts, join) => if kept.open is some(open) {
+    :combine(starts, join, _) => if kept.open is some(open) {
       if open.parts.size <= 1 << 48 {  // No list in a program is longer.
         if join(open.parts, event) fails refusal { fail refusal }
         if join(open.parts, event) returns choice { return join_turn(kept, open, item, choice) }

@@ -9,6 +9,7 @@ part stories, proofs/upgrader
 
 import bytes { Bytes }
 import json { Json }
+import ./agenda { Agenda, agenda_for }
 import ./backlog as held {
   Backlog, Combination, Pending, holds_all_but, holds_the_same, is_ascending, keeps_order,
   puts_back, regathers, replaces_front,
@@ -24,6 +25,7 @@ pub type NameTaken = declared.NameTaken
 pub type Refusal = declared.Refusal
 pub type Memory = declared.Memory
 pub type Join<Event: Owned> = declared.Join<Event>
+pub type Fallback<Event: Owned> = declared.Fallback<Event>
 pub type Sources = held.Sources
 
 // An event as the store has it. Positions rise through the whole stream, and may have gaps.
@@ -131,6 +133,7 @@ pub type Reader<Event: Owned + Copy> {
   carried: Carried<Event>,
   emitted: Size,
   has_ended: Bool,
+  agenda: Agenda?,
 }
   claim is_sound(@upgrades, @backlog, @carried, @emitted)
   claim every method {
@@ -155,7 +158,9 @@ pub fn Reader.new(take upgrades: Upgrades<Event>) -> Reader<Event> {
   }
 
   carried = List.filled(upgrades.list.size, Map<Text, Event>())
-  Reader { upgrades, backlog: Backlog.new(), carried, emitted: 0, has_ended: false }
+  backlog = Backlog<Event>.new()
+  agenda = agenda_for(upgrades, backlog)
+  Reader { upgrades, backlog, carried, emitted: 0, has_ended: false, agenda }
 }
 
 // Carries on from a checkpoint. Push it the stored events that come after its `position()`. A
@@ -185,7 +190,8 @@ pub fn Reader.resume(
   // Without a position, the user would push the whole stream again.
   has_begun = emitted > 0 or carried.any(values => values.size > 0)
   if has_begun and backlog.position is none { fail :damaged }
-  Reader { upgrades, backlog, carried, emitted, has_ended }
+  agenda = agenda_for(upgrades, backlog)
+  Reader { upgrades, backlog, carried, emitted, has_ended, agenda }
 }
 
 // Returns a checkpoint for the point just after the last event that was emitted. It can be taken at
@@ -226,7 +232,8 @@ pub fn Reader.push(edit self, take stored: Stored<Event>) fails OutOfOrder | Str
   @backlog.add(position, entity, event)
 }
 
-// Says that the stream has ended, so nothing more can be pushed. It's harmless to say so twice.
+// Says that the stream has ended, so nothing more can be pushed. Once the rest has been read,
+// `next` has each combination that has a fallback fall back. It's harmless to say so twice.
 pub fn Reader.end(edit self) {
   claim identical(self, Reader { ..old self, has_ended: true })
 
@@ -303,8 +310,8 @@ pub fn Reader.skip(edit self, report: Stuck) -> Event? {
   none
 }
 
-// Call this at the end of the stream. It fails unless every event has been dealt with. It changes
-// nothing, so the read can go on if the stream grows.
+// Call this last. It fails unless every event has been dealt with, and a fallback that's due counts
+// as unread. It changes nothing, so a read that hasn't been ended can go on if the stream grows.
 pub fn Reader.finish(self) fails Incomplete<Event> {
   claim succeeds == (@backlog.queue.size == 0 and @backlog.open.size == 0)
   claim if fails and @backlog.queue.size == 0 {
@@ -322,7 +329,7 @@ pub fn Reader.finish(self) fails Incomplete<Event> {
     open_combinations_end_stories(self)
   }
 
-  if @backlog.queue.size > 0 { fail :unread }
+  if @backlog.queue.size > 0 or @due() is not none { fail :unread }
   if @backlog.open.size > 0 { fail :unfinished(@unfinished()) }
 }
 
@@ -376,11 +383,13 @@ pub fn Reader.abandon(edit self, entity: Str) -> Unfinished<Event>? fails Incomp
     prove other == entity or identical(@stations(other), (old self).stations(other))
   }
 
+  if @due() is not none { fail :unread }
   if @backlog.queue.first() is some(front) and (front.entity != entity or not @is_front_stuck()) {
     fail :unread
   }
 
   abandoned = @report(entity, try @backlog.open.get(entity)?.last())
+  if edit @agenda is some(agenda) { agenda.note_closing(@upgrades, @backlog, entity) }
   @backlog.close(entity, none)
   abandoned
 }
@@ -409,10 +418,16 @@ fn Reader.prepare_front(edit self) -> Bool fails Stuck {
   claim keeps_front_line(old self, self)
   claim if @upgrades.discards_nothing() { holds_the_same(old @backlog, @backlog) }
 
-  while @backlog.queue.size > 0 {
+  loop {
     // Running an upgrade only works out what was already in the stories.
     invariant same_stories(old self, self)
 
+    if @due() is some(entity) {
+      @fall_back(entity)
+      continue
+    }
+
+    if @backlog.queue.size == 0 { return false }
     stage = @backlog.queue[0].stage
     if stage == @upgrades.list.size {
       if not @upgrades.is_current(@backlog.queue[0].event) { fail @stuck(:not_current) }
@@ -423,8 +438,18 @@ fn Reader.prepare_front(edit self) -> Bool fails Stuck {
       fail @stuck(:refused(@upgrades.list[stage].name, refusal.reason))
     }
   }
+}
 
-  false
+// Returns the entity whose newest combination has to fall back before the read goes on, if any.
+fn Reader.due(self) -> Text? { @agenda?.due(@backlog, @has_ended) }
+
+// Closes an entity's newest combination with the event that its fallback makes.
+fn Reader.fall_back(edit self, entity: Str) {
+  newest = @backlog.open[entity].last() else panic("only an open combination is due")
+  fallback = @upgrades.fallback_at(newest.stage) else panic("only one with a fallback is due")
+  event = fallback.make(newest.parts)
+  if edit @agenda is some(agenda) { agenda.note_closing(@upgrades, @backlog, entity) }
+  @backlog.close(entity, event)
 }
 
 // Puts the front event through one upgrade. The user's functions are called before anything is
@@ -474,9 +499,15 @@ fn Reader.upgrade_front(edit self) fails Refusal {
 
       @backlog.advance(filled)
     }
-    :combine(starts, join) => {
+    :combine(starts, join, _) => {
       combination = @backlog.reached() else {
-        if starts(front.event) { @backlog.begin() } else { @backlog.advance(none) }
+        if starts(front.event) {
+          if edit @agenda is some(agenda) { agenda.note_opening(@upgrades, @backlog) }
+          @backlog.begin()
+        } else {
+          @backlog.advance(none)
+        }
+
         return
       }
 
@@ -496,10 +527,12 @@ fn Reader.upgrade_front(edit self) fails Refusal {
           prove @backlog.open.get(entity)?.last() is some(last)
             and last.stage == first.stage
             and identical(@backlog.gathered(entity, first.stage), last.gathered())
+          if edit @agenda is some(agenda) { agenda.note_closing(@upgrades, @backlog, entity) }
           @backlog.close(entity, event)
           prove is_answered(old self, self, answer)
         }
         :ended(event) => {
+          if edit @agenda is some(agenda) { agenda.note_closing(@upgrades, @backlog, front.entity) }
           @backlog.close(front.entity, event)
           prove is_answered(old self, self, answer)
         }
@@ -522,7 +555,9 @@ fn Reader.is_front_stuck(self) -> Bool {
       :split(split) => _ = split(front.event)
       :drop(is_obsolete) => _ = is_obsolete(front.event)
       :carry(_, fill) => _ = fill(@carried[front.stage].get(front.entity), front.event)
-      :combine(_, join) => if @backlog.reached() is some(open) { _ = join(open.parts, front.event) }
+      :combine(_, join, _) => if @backlog.reached() is some(open) {
+        _ = join(open.parts, front.event)
+      }
     }
   } catch _ {
     return true

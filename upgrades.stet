@@ -22,12 +22,20 @@ pub type Join<Event: Owned> =
   | complete(Event)  // It's the last part, and this is the combined event.
   | ended(Event)  // It isn't a part, but shows that there are no more. This is the combined event.
 
+// What becomes of a combination whose last part never comes. `make` is given the parts so far, and
+// returns the combined event.
+pub data Fallback<Event: Owned> { make: fn([Event]) -> Event }
+
 internal type Action<Event: Owned> =
   | rewrite(fn(Event) -> Event? fails Refusal)
   | split(fn(Event) -> List<Event>? fails Refusal)
   | drop(fn(Event) -> Bool fails Refusal)
   | carry(memory: fn(Event) -> Memory, fill: fn(Event?, Event) -> Event? fails Refusal)
-  | combine(starts: fn(Event) -> Bool, join: fn([Event], Event) -> Join<Event> fails Refusal)
+  | combine(
+    starts: fn(Event) -> Bool,
+    join: fn([Event], Event) -> Join<Event> fails Refusal,
+    fallback: Fallback<Event>?,
+  )
 
 internal data Upgrade<Event: Owned> { name: Text, action: Action<Event> }
 
@@ -81,14 +89,15 @@ pub fn Upgrades.carry(
 
 // Combines several events of one entity into one, which takes the place of the first. An event for
 // which `starts` is true opens a combination. `join` is then given the parts so far and each later
-// event of that entity, until it returns the combined event.
+// event of that entity, until it returns the combined event, or the combination falls back.
 pub fn Upgrades.combine(
   edit self,
   name: Str,
   take starts: fn(Event) -> Bool,
   take join: fn([Event], Event) -> Join<Event> fails Refusal,
+  take fallback: Fallback<Event>? = none,
 ) fails NameTaken {
-  @declare(name, :combine(starts, join))
+  @declare(name, :combine(starts, join, fallback))
 }
 
 fn Upgrades.declare(edit self, name: Str, take action: Action<Event>) fails NameTaken {
@@ -105,7 +114,16 @@ fn Upgrades.declare(edit self, name: Str, take action: Action<Event>) fails Name
 
 // Says of each upgrade whether it's one that holds combinations.
 internal fn Upgrades.combines(self) -> List<Bool> {
-  @list.map(upgrade => upgrade.action is :combine(_, _))
+  @list.map(upgrade => upgrade.action is :combine(_, _, _))
+}
+
+internal fn Upgrades.fallback_at(self, stage: Int) -> read Fallback<Event>? {
+  :combine(_, _, some(fallback)) = (try @list.get(stage)).action else return none
+  fallback
+}
+
+internal fn Upgrades.has_fallbacks(self) -> Bool {
+  @list.any(upgrade => upgrade.action is :combine(_, _, some(_)))
 }
 
 // Whether there's a map of carried values for each upgrade, and only a carry's has any.
@@ -125,7 +143,7 @@ fn Action.kind(self) -> Str {
     :split(_) => "split"
     :drop(_) => "drop"
     :carry(_, _) => "carry"
-    :combine(_, _) => "combine"
+    :combine(_, _, _) => "combine"
   }
 }
 
