@@ -5,19 +5,44 @@ import sorted { SortedMap }
 import ./backlog { Backlog }
 import ./upgrades { Upgrades }
 
-// A combination's first source and its entity, which compare in the order of falling back.
-pub type Slot = (Int, Text)
+// A combination's deadline, first source and entity, which compare in the order of falling back. A
+// deadline can be more than the largest Int.
+type Slot = (i128, Int, Text)
 
-// Only an entity's newest combination has a slot, since the older ones have to wait for it.
-pub type Agenda { slots: SortedMap<Slot, ()> }
+// This is later than any position plus any limit.
+const no_deadline: i128 = 1 << 64
+
+pub type Agenda {
+  // Only an entity's newest combination has a slot, since the older ones have to wait for it.
+  slots: SortedMap<Slot, ()>,
+
+  // How many events at the back of the queue have been pushed and not yet reached. An event that a
+  // combination has let out can look just like one of those.
+  pub readonly unreached: Size,
+}
 
 // Returns none if no upgrade has a fallback, so that such a read does none of this work.
-pub fn agenda_for<Event: Owned>(upgrades: Upgrades<Event>, backlog: Backlog<Event>) -> Agenda? {
+// Such a read doesn't count `unreached` either, so its checkpoints give none for that.
+pub fn agenda_for<Event: Owned>(
+  upgrades: Upgrades<Event>,
+  backlog: Backlog<Event>,
+  unreached: Size?,
+) -> Agenda? {
   if not upgrades.has_fallbacks() { return none }
 
-  var agenda = Agenda { slots: SortedMap.new() }
+  var agenda = Agenda { slots: SortedMap.new(), unreached: unreached else backlog.most_unreached() }
   for entity, _ in backlog.open { agenda.add(newest_slot(upgrades, backlog, entity)) }
   agenda
+}
+
+// Call this just after an event has been added to the queue.
+pub fn Agenda.note_arrival(edit self) { @unreached += 1 }
+
+// Call this just before the front event is worked on.
+pub fn Agenda.note_reaching<Event: Owned>(edit self, backlog: Backlog<Event>) {
+  require backlog.queue.size > 0
+
+  @unreached = min(@unreached, backlog.queue.size - 1)
 }
 
 // Call this just before the front event opens a combination.
@@ -50,9 +75,24 @@ pub fn Agenda.note_closing<Event: Owned>(
 }
 
 // Returns the entity whose newest combination has to fall back before the read goes on, if any.
-pub fn Agenda.due<Event: Owned>(self, backlog: Backlog<Event>, has_ended: Bool) -> Text? {
-  (_, entity) = (try @slots.first()).key
-  if has_ended and backlog.queue.size == 0 { entity } else { none }
+pub fn Agenda.due<Event: Owned>(
+  self,
+  upgrades: Upgrades<Event>,
+  backlog: Backlog<Event>,
+  has_ended: Bool,
+) -> Text? {
+  (earliest, _, entity) = (try @slots.first()).key
+  front = backlog.queue.first() else {
+    return if has_ended or earliest < try backlog.position { entity } else { none }
+  }
+
+  if earliest >= front.sources[0] { return none }
+  if @unreached == backlog.queue.size { return entity }
+
+  // The front event is on its way already, so other entities wait. But if it's too late for its own
+  // entity's combination, so is all that follows it.
+  (deadline, _, owner) = try newest_slot(upgrades, backlog, front.entity)
+  if deadline < front.sources[0] { owner } else { none }
 }
 
 fn Agenda.add(edit self, take slot: Slot?) {
@@ -73,6 +113,7 @@ fn newest_slot<Event: Owned>(
 }
 
 fn slot_of<Event: Owned>(upgrades: Upgrades<Event>, entity: Str, stage: Int, first: Int) -> Slot? {
-  _ = try upgrades.fallback_at(stage)
-  (first, entity)
+  fallback = try upgrades.fallback_at(stage)
+  deadline = if fallback.limit is some(limit) { i128(first) + limit } else { no_deadline }
+  (deadline, first, entity)
 }

@@ -39,6 +39,16 @@ pub fn Backlog.is_orderly(self) -> Bool {
     })
 }
 
+// Counts the events at the back of the queue that could be just as they were pushed.
+pub fn Backlog.most_unreached(self) -> Size {
+  for at in reverse 0..@queue.size {
+    is_rising = at == @queue.size - 1 or @queue[at].sources[0] < @queue[at + 1].sources[0]
+    if @queue[at].stage > 0 or not is_rising { return @queue.size - 1 - at }
+  }
+
+  @queue.size
+}
+
 fn is_orderly_queue<Event: Owned>(queue: Deque<Pending<Event>>, last: Int) -> Bool {
   claim result == every j, later in queue {
     is_ascending_up_to(later.sources, last) and every i in 0..j { may_precede(queue[i], later) }

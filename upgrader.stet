@@ -26,6 +26,7 @@ pub type Refusal = declared.Refusal
 pub type Memory = declared.Memory
 pub type Join<Event: Owned> = declared.Join<Event>
 pub type Fallback<Event: Owned> = declared.Fallback<Event>
+pub type Limit = declared.Limit
 pub type Sources = held.Sources
 
 // An event as the store has it. Positions rise through the whole stream, and may have gaps.
@@ -105,6 +106,7 @@ pub type Checkpoint<Event: Owned> {
   carried: Carried<Event>,
   emitted: Size,
   has_ended: Bool = false,
+  unreached: Size? = none,  // See Agenda.
 }
 
 pub Checkpoint<Event: Json + Copy> is Json {
@@ -159,7 +161,7 @@ pub fn Reader.new(take upgrades: Upgrades<Event>) -> Reader<Event> {
 
   carried = List.filled(upgrades.list.size, Map<Text, Event>())
   backlog = Backlog<Event>.new()
-  agenda = agenda_for(upgrades, backlog)
+  agenda = agenda_for(upgrades, backlog, 0)
   Reader { upgrades, backlog, carried, emitted: 0, has_ended: false, agenda }
 }
 
@@ -181,16 +183,17 @@ pub fn Reader.resume(
     }
   }
 
-  Checkpoint { upgrades: saved, backlog, carried, emitted, has_ended } = take checkpoint
+  Checkpoint { upgrades: saved, backlog, carried, emitted, has_ended, unreached } = take checkpoint
   labels = upgrades.labels()
   if saved != labels { fail :other_upgrades(saved, labels) }
   if not backlog.fits(upgrades.combines()) or not backlog.is_orderly() { fail :damaged }
   if not upgrades.could_carry(carried) { fail :damaged }
+  if unreached is some(count) and count > backlog.most_unreached() { fail :damaged }
 
   // Without a position, the user would push the whole stream again.
   has_begun = emitted > 0 or carried.any(values => values.size > 0)
   if has_begun and backlog.position is none { fail :damaged }
-  agenda = agenda_for(upgrades, backlog)
+  agenda = agenda_for(upgrades, backlog, unreached)
   Reader { upgrades, backlog, carried, emitted, has_ended, agenda }
 }
 
@@ -203,6 +206,7 @@ pub fn Reader.checkpoint(self) -> Checkpoint<Event> {
     carried: @carried,
     emitted: @emitted,
     has_ended: @has_ended,
+    unreached: @agenda?.unreached,
   }
 }
 
@@ -230,6 +234,7 @@ pub fn Reader.push(edit self, take stored: Stored<Event>) fails OutOfOrder | Str
   }
 
   @backlog.add(position, entity, event)
+  if edit @agenda is some(agenda) { agenda.note_arrival() }
 }
 
 // Says that the stream has ended, so nothing more can be pushed. Once the rest has been read,
@@ -428,6 +433,7 @@ fn Reader.prepare_front(edit self) -> Bool fails Stuck {
     }
 
     if @backlog.queue.size == 0 { return false }
+    if edit @agenda is some(agenda) { agenda.note_reaching(@backlog) }
     stage = @backlog.queue[0].stage
     if stage == @upgrades.list.size {
       if not @upgrades.is_current(@backlog.queue[0].event) { fail @stuck(:not_current) }
@@ -441,7 +447,7 @@ fn Reader.prepare_front(edit self) -> Bool fails Stuck {
 }
 
 // Returns the entity whose newest combination has to fall back before the read goes on, if any.
-fn Reader.due(self) -> Text? { @agenda?.due(@backlog, @has_ended) }
+fn Reader.due(self) -> Text? { @agenda?.due(@upgrades, @backlog, @has_ended) }
 
 // Closes an entity's newest combination with the event that its fallback makes.
 fn Reader.fall_back(edit self, entity: Str) {

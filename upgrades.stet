@@ -23,8 +23,13 @@ pub type Join<Event: Owned> =
   | ended(Event)  // It isn't a part, but shows that there are no more. This is the combined event.
 
 // What becomes of a combination whose last part never comes. `make` is given the parts so far, and
-// returns the combined event.
-pub data Fallback<Event: Owned> { make: fn([Event]) -> Event }
+// returns the combined event. That happens once the read reaches a position beyond the
+// combination's deadline, which is its first source plus `limit`, or else once the stream has
+// ended.
+pub data Fallback<Event: Owned> { make: fn([Event]) -> Event, limit: Limit? = none }
+
+// A number of positions, gaps included. It says nothing about time.
+pub type Limit = Int where it >= 0
 
 internal type Action<Event: Owned> =
   | rewrite(fn(Event) -> Event? fails Refusal)

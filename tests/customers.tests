@@ -3,7 +3,7 @@
 import bytes { Bytes }
 import json { Json }
 import upgrader {
-  Checkpoint, Fallback, Join, Reader, Refusal, Stored, Stuck, Unfinished, Upgraded, Upgrades,
+  Checkpoint, Fallback, Join, Limit, Reader, Refusal, Stored, Stuck, Unfinished, Upgraded, Upgrades,
 }
 import ./shop { Format }
 
@@ -46,7 +46,7 @@ fn without_last_name(parts: [Event]) -> Event {
 }
 
 // When a combination falls back.
-pub type Patience = no_fallback | until_the_end
+pub type Patience = no_fallback | until_the_end | limit(Limit)
 
 pub fn upgrades(addresses: Patience, names: Patience) -> Upgrades<Event> {
   var all = Upgrades<Event>.new(is_current)
@@ -59,6 +59,7 @@ fn fallback_of(patience: Patience, take make: fn([Event]) -> Event) -> Fallback<
   match patience {
     :no_fallback => none
     :until_the_end => Fallback { make }
+    :limit(limit) => Fallback { make, limit }
   }
 }
 
@@ -66,7 +67,7 @@ fn fallback_of(patience: Patience, take make: fn([Event]) -> Event) -> Fallback<
 pub data Read { upgrades: Upgrades<Event>, format: Format?, reader: Reader<Event> }
 
 // A test that calls this is run without restarts, and with them in each format.
-pub fn Read.new(addresses: Patience, names: Patience) -> Read {
+pub fn Read.new(addresses: Patience = :limit(3), names: Patience = :limit(3)) -> Read {
   formats: List<Format?> = [none, :json, :bytes]
   all = upgrades(addresses, names)
   Read { upgrades: all, format: each(formats), reader: Reader.new(all) }
@@ -83,7 +84,7 @@ fn Read.restart(edit self) {
 }
 
 // Restarts with other fallbacks.
-pub fn Read.mend(edit self, addresses: Patience, names: Patience) {
+pub fn Read.mend(edit self, addresses: Patience = :limit(3), names: Patience = :limit(3)) {
   @restart()
   @upgrades = upgrades(addresses, names)
   @reader = Reader.resume(@upgrades, @reader.checkpoint())
