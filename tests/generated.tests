@@ -3,7 +3,7 @@
 import bytes { Bytes }
 import json { Json }
 import random { Rng }
-import upgrader { Join, Memory, Refusal, Stored, Upgrades }
+import upgrader { Fallback, Join, Memory, Refusal, Stored, Upgrades }
 
 pub type Kind = a | b | c
 
@@ -26,7 +26,18 @@ pub type Action =
   | combine(Recipe)
 
 // A combination starts at `first` and takes in each `middle`, until it comes to `last`.
-pub data Recipe { first: Kind, middle: Kind?, last: Kind, is_last_a_part: Bool, into: Kind }
+pub data Recipe {
+  first: Kind,
+  middle: Kind?,
+  last: Kind,
+  is_last_a_part: Bool,
+  into: Kind,
+  backup: Backup? = none,
+}
+
+// A fallback. Its limit is short, as generated streams are.
+pub data Backup { into: Kind, limit: ShortLimit? }
+pub type ShortLimit = Int where 0 <= it <= 12
 
 // Each split can triple the stream.
 pub type Kinds = List<Kind> where it.size <= 3
@@ -70,6 +81,9 @@ pub fn joined(parts: [Event], next: Event, recipe: Recipe) -> Join<Event> {
   :complete(made_of(recipe.into, parts + [next]))
 }
 
+// The first part is counted twice, so that this differs from what `joined` would make.
+pub fn fallen_back(parts: [Event], into: Kind) -> Event { made_of(into, parts + [parts[0]]) }
+
 pub fn always_current(_event: Event) -> Bool { true }
 
 pub fn is_mostly_current(event: Event) -> Bool { event.digest % 5 != 4 }
@@ -105,6 +119,11 @@ fn join_by(parts: [Event], next: Event, rule: Rule, recipe: Recipe) -> Join<Even
   joined(parts, next, recipe)
 }
 
+fn fallback_of(recipe: Recipe) -> Fallback<Event>? {
+  Backup { into, limit } = try recipe.backup
+  Fallback { make: fallen_back(_, into), limit: limit.map(positions => positions) }
+}
+
 // Each upgrade is named by its index.
 pub fn upgrades_of(rules: [Rule], take is_current: fn(Event) -> Bool) -> Upgrades<Event> {
   var upgrades = Upgrades<Event>.new(is_current)
@@ -116,8 +135,10 @@ pub fn upgrades_of(rules: [Rule], take is_current: fn(Event) -> Bool) -> Upgrade
       :drop(kind) => upgrades.drop(name, drop_by(_, rule, kind))
       :carry(remembered, forgotten) =>
         upgrades.carry(name, memory(_, remembered, forgotten), fill_by(_, _, rule))
-      :combine(recipe) =>
-        upgrades.combine(name, is_of(_, recipe.first), join_by(_, _, rule, recipe))
+      :combine(recipe) => {
+        fallback = fallback_of(recipe)
+        upgrades.combine(name, is_of(_, recipe.first), join_by(_, _, rule, recipe), fallback)
+      }
     }
   }
 
@@ -133,8 +154,8 @@ pub fn stream(history: History) -> List<Stored<Event>> {
 }
 
 // Generated lists lean short, so these draw long ones, in which half of the upgrades combine.
-pub fn busy_rules(edit rng: Rng) -> List<Rule> {
-  List.filled_by(4, _ => {
+pub fn busy_rules(edit rng: Rng, has_fallbacks: Bool) -> List<Rule> {
+  rules = List.filled_by(4, _ => {
     [first, second, third, into] =
       List.filled_by(4, _ => any_kind(edit rng)) else panic("there are four")
     middle: Kind? = if rng.below(2) == 0 { second } else { none }
@@ -149,6 +170,23 @@ pub fn busy_rules(edit rng: Rng) -> List<Rule> {
 
     Rule { action, is_picky: rng.below(3) == 0 }
   })
+
+  if has_fallbacks { with_fallbacks(rules, edit rng) } else { rules }
+}
+
+// Draws new fallbacks for most of the combines, and takes them from the rest.
+pub fn with_fallbacks(take rules: List<Rule>, edit rng: Rng) -> List<Rule> {
+  for edit rule in rules {
+    :combine(recipe) = edit rule.action else continue
+    limit: ShortLimit? = if rng.below(5) == 0 { none } else { rng.below(9) }
+    recipe.backup = if rng.below(5) == 0 {
+      none
+    } else {
+      Backup { into: any_kind(edit rng), limit }
+    }
+  }
+
+  rules
 }
 
 pub fn busy_history(edit rng: Rng) -> History {

@@ -52,7 +52,7 @@ test "a checkpoint from any point gives the rest of an uninterrupted read" (
   as_json: Bool,
 ) {
   var rng = random.new(seed)
-  rules = busy_rules(edit rng)
+  rules = busy_rules(edit rng, has_fallbacks: each(false, true))
   history = busy_history(edit rng)
   var reader = Reader.new(upgrades_of(rules, always_current)), seen = 0
   (all, unfinished) = read_on(reader, history)
@@ -125,7 +125,8 @@ fn next_or_give_up(edit reader: Reader<Event>) -> Answer {
 
 test "events keep their order and none is lost, whenever a combination is abandoned" (seed: u64) {
   var rng = random.new(seed)
-  rules = busy_rules(edit rng).filter(rule => rule.action is not :drop(_) | :split(_, []))
+  rules = busy_rules(edit rng, has_fallbacks: each(false, true))
+    .filter(rule => rule.action is not :drop(_) | :split(_, []))
   history = busy_history(edit rng)
   var reader = Reader.new(upgrades_of(rules, always_current)), answers = List<Answer>()
   for (entity, kind) in history {
@@ -191,7 +192,7 @@ fn check_giving_up(reader: Reader<Event>, step: Step, failed_on: Text?) {
 
 test "skip and abandon only give up when they may, at any point and after any restart" (seed: u64) {
   var rng = random.new(seed)
-  rules = busy_rules(edit rng)
+  rules = busy_rules(edit rng, has_fallbacks: each(false, true))
   var reader = Reader.new(upgrades_of(rules, is_mostly_current))
   var giving_up = Entity.all.map(entity => Step.abandon(entity)), failed_on: Text? = none
   for (entity, kind) in busy_history(edit rng) {

@@ -1,18 +1,25 @@
 // Compares a Reader with a slow model, which has the whole stream at hand. The model takes one
 // entity at a time, and runs each upgrade over all of its events before it starts on the next.
 import random
-import upgrader { Cause, Reader, Stored, Unfinished }
+import upgrader { Cause, Reader, Stored, StreamEnded, Unfinished }
 import ./generated {
-  Entity, Event, History, Kind, Recipe, Rule, Rules, busy_history, busy_rules, filled,
-  is_mostly_current, joined, memory, pieces, rewritten, stored_at, upgrades_of,
+  Backup, Entity, Event, History, Kind, Recipe, Rule, Rules, busy_history, busy_rules, fallen_back,
+  filled, is_mostly_current, joined, memory, pieces, rewritten, stored_at, upgrades_of,
 }
 
 data Item { sources: List<Int>, event: Event }
 data Leftover { upgrade: Text, sources: List<Int>, parts: List<Event>, waiting: List<Item> }
 
 // One line of an entity's story. Upgrades only act on events, and let the other lines pass, except
-// that the first one with an open combination answers an `abandon`.
-type Line = event(Item) | skipped(Item, Cause) | abandon | abandoned(Leftover)
+// that the first one with an open combination answers an `abandon`. `reached` stands before each
+// stored event, whoever's it is. It and `end` wait behind a combination, as events do.
+type Line =
+  | event(Item)
+  | skipped(Item, Cause)
+  | abandon
+  | abandoned(Leftover)
+  | reached(position: Int)
+  | end
 
 data Outcome { lines: List<Line>, leftovers: List<Leftover> }
 
@@ -36,7 +43,7 @@ fn model(rules: [Rule], take lines: List<Line>) -> Outcome {
     }
   }
 
-  Outcome { lines, leftovers }
+  Outcome { lines: lines.filter(line => line is not :reached(_) | :end), leftovers }
 }
 
 fn screened(line: Line, rule: Rule, upgrade: Str) -> Line {
@@ -89,6 +96,15 @@ fn combine_all(
 
     var parts = items_of([start]), combined: Event? = none, at = 0
     while combined is none and at < rest.size and rest[at] is not :abandon {
+      if rest[at] is :reached(_) | :end {
+        if recipe.backup is some(backup) and is_due(backup, parts[0], rest[at]) {
+          combined = fallen_back(parts.map(part => part.event), backup.into)
+        }
+
+        at += 1
+        continue
+      }
+
       line = screened(rest[at], rule, upgrade)
       :event(item) = line else {
         rest.remove(at)
@@ -126,6 +142,11 @@ fn combine_all(
   done
 }
 
+fn is_due(backup: Backup, first: Item, line: Line) -> Bool {
+  :reached(position) = line else return line is :end
+  backup.limit is some(limit) and position > first.sources[0] + limit
+}
+
 fn leftover_of(unfinished: Unfinished<Event>) -> Leftover {
   Leftover {
     upgrade: unfinished.upgrade,
@@ -141,11 +162,24 @@ type Trial {
   given: List<(Text, Line)> = [],
   got: List<(Text, Line)> = [],
   emitted: Int = 0,
+  has_ended: Bool = false,
 }
 
 fn Trial.push(edit self, stored: Stored<Event>) {
+  if @has_ended {
+    expect @reader.push(stored) fails StreamEnded { .. }
+    return
+  }
+
   @reader.push(stored)
+  for entity in Entity.all { @given.push((entity.name, :reached(stored.position))) }
   @given.push((stored.entity, :event(Item { sources: [stored.position], event: stored.event })))
+}
+
+fn Trial.end(edit self) {
+  @reader.end()
+  @has_ended = true
+  for entity in Entity.all { @given.push((entity.name, :end)) }
 }
 
 // Takes the next event, or skips the one that's stuck. Returns false if there's neither.
@@ -203,19 +237,30 @@ fn lines_of(entity: Entity, all: [(Text, Line)]) -> List<Line> {
 
 type Step = push(Entity, Kind) | read | drain | abandon(Entity) | restart
 
-fn compare(rules: [Rule], steps: [Step]) {
+// The stream is ended once the steps have been compared, and then `after_end` are too.
+fn compare(rules: [Rule], steps: [Step], after_end: [Step] = []) {
+  var trial = Trial { reader: Reader.new(upgrades_of(rules, is_mostly_current)) }
+  trial.take_steps(rules, steps)
+  expect_as_modeled(trial, rules)
+  trial.end()
+  trial.take_steps(rules, after_end)
+  expect_as_modeled(trial, rules)
+}
+
+fn Trial.take_steps(edit self, rules: [Rule], steps: [Step]) {
   upgrades = upgrades_of(rules, is_mostly_current)
-  var trial = Trial { reader: Reader.new(upgrades) }
   for position, step in steps {
     match step {
-      :push(entity, kind) => trial.push(stored_at(position, entity, kind))
-      :read => _ = trial.read()
-      :drain => trial.drain()
-      :abandon(entity) => trial.abandon(entity.name)
-      :restart => trial.reader = Reader.resume(upgrades, trial.reader.checkpoint())
+      :push(entity, kind) => @push(stored_at(position, entity, kind))
+      :read => _ = @read()
+      :drain => @drain()
+      :abandon(entity) => @abandon(entity.name)
+      :restart => @reader = Reader.resume(upgrades, @reader.checkpoint())
     }
   }
+}
 
+fn expect_as_modeled(take trial: Trial, rules: [Rule]) {
   trial.drain()
   for entity in Entity.all {
     unfinished = trial.reader.unfinished().filter(each => each.entity == entity.name)
@@ -234,17 +279,23 @@ test "each entity gets what the model gives it alone" (rules: Rules, history: Hi
 }
 
 test "so it does when combinations overlap and feed each other" (seed: u64) {
+  has_fallbacks = each(false, true)
   var rng = random.new(seed)
   for _ in 0..20 {
-    compare(busy_rules(edit rng), eager_steps(busy_history(edit rng)))
+    compare(busy_rules(edit rng, has_fallbacks), eager_steps(busy_history(edit rng)))
   }
 }
 
-test "so it does whenever the user reads, abandons or restarts" (rules: Rules, steps: List<Step>) {
-  compare(rules, steps)
+test "so it does whenever the user reads, abandons or restarts" (
+  rules: Rules,
+  steps: List<Step>,
+  after_end: List<Step>,
+) {
+  compare(rules, steps, after_end)
 }
 
 test "so it does when a busy read lags, abandons and restarts" (seed: u64) {
+  has_fallbacks = each(false, true)
   var rng = random.new(seed)
   for _ in 0..10 {
     var steps = List<Step>()
@@ -255,6 +306,10 @@ test "so it does when a busy read lags, abandons and restarts" (seed: u64) {
       if rng.below(5) == 0 { steps.push(:restart) }
     }
 
-    compare(busy_rules(edit rng), steps)
+    compare(busy_rules(edit rng, has_fallbacks), steps, after_end: [
+      :read,
+      :restart,
+      :abandon(:ann),
+    ])
   }
 }
