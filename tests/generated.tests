@@ -3,7 +3,7 @@
 import bytes { Bytes }
 import json { Json }
 import random { Rng }
-import upgrader { Fallback, Join, Memory, Refusal, Stored, Upgrades }
+import upgrader { Checkpoint, Fallback, Join, Memory, Reader, Refusal, Stored, Upgrades }
 
 pub type Kind = a | b | c
 
@@ -143,6 +143,23 @@ pub fn upgrades_of(rules: [Rule], take is_current: fn(Event) -> Bool) -> Upgrade
   }
 
   upgrades
+}
+
+// Saves a checkpoint, and resumes from it with these rules.
+pub fn restarted(
+  reader: Reader<Event>,
+  rules: [Rule],
+  as_json: Bool,
+  take is_current: fn(Event) -> Bool,
+) -> Reader<Event> {
+  checkpoint = if as_json {
+    json.decode<Checkpoint<Event>>(json.encode(reader.checkpoint()))
+  } else {
+    bytes.try_decode<Checkpoint<Event>>(bytes.encode(reader.checkpoint()))
+      else panic("it reads back")
+  }
+
+  Reader.resume(upgrades_of(rules, is_current), checkpoint)
 }
 
 pub fn stored_at(position: Int, entity: Entity, kind: Kind) -> Stored<Event> {

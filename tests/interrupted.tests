@@ -1,27 +1,10 @@
 // Tries generated reads that are restarted, get stuck and give up, in any order.
-import bytes
 import json
 import random
-import upgrader { Checkpoint, Reader, Stuck, Unfinished, Upgraded }
+import upgrader { Reader, Stuck, Unfinished, Upgraded }
 import ./generated {
   Entity, Event, History, Kind, Rule, Rules, always_current, busy_history, busy_rules,
-  is_mostly_current, is_of, stored_at, stream, upgrades_of,
-}
-
-fn restarted(
-  reader: Reader<Event>,
-  rules: [Rule],
-  as_json: Bool,
-  take is_current: fn(Event) -> Bool,
-) -> Reader<Event> {
-  checkpoint = if as_json {
-    json.decode<Checkpoint<Event>>(json.encode(reader.checkpoint()))
-  } else {
-    bytes.try_decode<Checkpoint<Event>>(bytes.encode(reader.checkpoint()))
-      else panic("it reads back")
-  }
-
-  Reader.resume(upgrades_of(rules, is_current), checkpoint)
+  is_mostly_current, is_of, restarted, stored_at, stream, upgrades_of,
 }
 
 // Takes the next event, or skips the one that's stuck.
