@@ -427,13 +427,8 @@ fn Reader.prepare_front(edit self) -> Bool fails Stuck {
     // Running an upgrade only works out what was already in the stories.
     invariant same_stories(old self, self)
 
-    if @due() is some(entity) {
-      @fall_back(entity)
-      continue
-    }
-
+    if @agenda is not none { @reach_front() }
     if @backlog.queue.size == 0 { return false }
-    if edit @agenda is some(agenda) { agenda.note_reaching(@backlog) }
     stage = @backlog.queue[0].stage
     if stage == @upgrades.list.size {
       if not @upgrades.is_current(@backlog.queue[0].event) { fail @stuck(:not_current) }
@@ -444,6 +439,13 @@ fn Reader.prepare_front(edit self) -> Bool fails Stuck {
       fail @stuck(:refused(@upgrades.list[stage].name, refusal.reason))
     }
   }
+}
+
+// Has each combination that's due fall back, until the front event, if there is one, can be worked
+// on.
+fn Reader.reach_front(edit self) {
+  while @due() is some(entity) { @fall_back(entity) }
+  if @backlog.queue.size > 0 and edit @agenda is some(agenda) { agenda.note_reaching(@backlog) }
 }
 
 // Returns the entity whose newest combination has to fall back before the read goes on, if any.
