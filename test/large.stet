@@ -2,7 +2,7 @@
 // line sets their size.
 
 import json { Json }
-import upgrader { Checkpoint, Join, Memory, Reader, Stored, Upgrades }
+import upgrader { Checkpoint, Fallback, Join, Limit, Memory, Reader, Stored, Upgrades }
 
 type Event = noise | pair | old(Int) | first | part | last | new(Int)
 
@@ -100,6 +100,7 @@ fn main() {
   )
 
   read_woven_runs(n * 4)
+  read_with_limits(n * 5)
 }
 
 fn between(at: Int, size: Int, middle: Event) -> Event {
@@ -147,4 +148,78 @@ fn read_woven_runs(rows: Int) {
     )
     if woven > apart * 10 + 2s { panic("weaving the runs made the read far slower") }
   }
+}
+
+fn fall_back(_parts: [Event]) -> Event { :new(-1) }
+
+fn with_limits(limit: Limit) -> Upgrades<Event> {
+  var upgrades = Upgrades<Event>.new(is_new)
+  upgrades.combine("runs", is_first, join, Fallback { make: fall_back, limit })
+  upgrades.combine("pairs", is_pair, join, Fallback { make: fall_back, limit: 1 })
+  upgrades.rewrite("renewal", renewed)
+  upgrades
+}
+
+// Takes the events that are ready, and returns how many had fallen back.
+fn count_fallbacks(edit reader: Reader<Event>) -> Int {
+  var count = 0
+  while reader.next() is some(each) {
+    if each.event is :new(-1) { count += 1 }
+  }
+
+  count
+}
+
+// Reads `size` events, restarts halfway, and ends the stream. `expected` says how many combinations
+// fall back before the end, and how many at it.
+fn read_to_end(
+  name: Str,
+  size: Int,
+  limit: Limit,
+  expected: (Int, Int),
+  event_at: fn(Int) -> (Int, Event),
+) {
+  start = Clock.monotonic()
+  var reader = Reader.new(with_limits(limit)), count = 0
+  for position in 0..size {
+    (entity, event) = event_at(position)
+    reader.push(Stored { position, entity: "entity-{entity}", event })
+    count += count_fallbacks(edit reader)
+    if position == size / 2 {
+      saved = json.encode(reader.checkpoint())
+      reader = Reader.resume(with_limits(limit), json.decode<Checkpoint<Event>>(saved))
+    }
+  }
+
+  reader.end()
+  counts = (count, count_fallbacks(edit reader))
+  if counts != expected { panic("{name}: {counts} fell back, and not {expected}") }
+  reader.finish()
+
+  taken = Clock.monotonic() - start
+  Console.print("{name}: {size} events in {taken.ms()} ms")
+
+  // This leaves room for a slow machine, but not for searching the combinations at each event.
+  if taken > Duration.from_ms(size / 50) + 2s { panic("{name}: the read was far too slow") }
+}
+
+// A tenth as many combinations as there are events are open throughout.
+fn read_with_limits(size: Int) {
+  open = size / 10
+  read_to_end(
+    "every combination falls back",
+    size,
+    open - 1,
+    (size - open, open),
+    at => (at, :first),
+  )
+  read_to_end("others come and go", size, size, (0, open), at => {
+    if at < open { return (at, :first) }
+    (open + at / 2, if at % 2 == 0 { :first } else { :last })
+  })
+
+  read_to_end("each overdue one waits for a newer one", size, size, (0, 2 * open), at => {
+    if at >= 2 * open { return (at % (2 * open), :old(1)) }
+    (at / 2, if at % 2 == 0 { :pair } else { :first })
+  })
 }
