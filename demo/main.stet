@@ -1,7 +1,7 @@
 // Reads a shop's old history in its current format, and restarts in the middle.
 
 import json { Json }
-import upgrader { Checkpoint, Join, Memory, Reader, Refusal, Stored, Upgraded, Upgrades }
+import upgrader { Checkpoint, Fallback, Join, Memory, Reader, Refusal, Stored, Upgraded, Upgrades }
 
 // One type holds every format that the shop has ever written.
 type Event =
@@ -27,7 +27,7 @@ fn shop_upgrades() -> Upgrades<Event> {
   var upgrades = Upgrades<Event>.new(is_current)
   upgrades.drop("views", is_view)
   upgrades.split("baskets", to_items)
-  upgrades.combine("addresses", is_street, join_address)
+  upgrades.combine("addresses", is_street, join_address, Fallback { make: without_town, limit: 5 })
   upgrades.rewrite("cents", to_cents)
   upgrades.carry("currency", remember_opening, with_currency)
   upgrades
@@ -45,6 +45,12 @@ fn is_street(event: Event) -> Bool { event is :street_set(_) }
 fn join_address(parts: [Event], next: Event) -> Join<Event> {
   (:street_set(street), :town_set(town)) = (parts[0], next) else return :unrelated
   :complete(:addressed("{street}, {town}"))
+}
+
+// The town has until five positions after its street, or until the stream ends.
+fn without_town(parts: [Event]) -> Event {
+  :street_set(street) = parts[0] else panic("an address starts with its street")
+  :addressed("{street}, ?")
 }
 
 fn to_cents(event: Event) -> Event? {
@@ -74,11 +80,14 @@ fn page_after(position: Int?) -> List<Stored<Event>> {
     Stored { position: 7, entity: "order-1", event: :town_set("Lille") },
     Stored { position: 8, entity: "order-2", event: :paid_cents(950) },
     Stored { position: 9, entity: "order-2", event: :street_set("9 Elm St") },
+    Stored { position: 10, entity: "order-2", event: :paid_cents(120) },
+    Stored { position: 20, entity: "order-3", event: :opened("GBP") },
+    Stored { position: 21, entity: "order-3", event: :street_set("2 Oak Rd") },
   ]
   history.filter(stored => stored.position > (position else 0)).first_items(3)
 }
 
-// Prints events until the stream ends, or up to the one with the number `last`.
+// Prints events until the store has no more, or up to the one with the number `last`.
 fn print_events(edit reader: Reader<Event>, last: Int? = none) {
   loop {
     while reader.next() is some(upgraded) {
@@ -102,4 +111,9 @@ fn main() {
   var resumed = Reader.resume(shop_upgrades(), json.decode<Checkpoint<Event>>(saved))
   print_events(edit resumed)
   resumed.finish() catch incomplete { Console.print("-- {incomplete}") }
+
+  Console.print("-- ending the stream, since no more will be stored")
+  resumed.end()
+  print_events(edit resumed)
+  resumed.finish()
 }
