@@ -65,6 +65,12 @@ pub fn Backlog.add(edit self, position: Int, take entity: Text, take event: Even
   }
 
   claim keeps_order(old self, self)
+  claim every count: Int {
+    if (old self).is_in_order() and (old self).could_be_unreached(count) {
+      @could_be_unreached(count + 1)
+    }
+  }
+
   claim every owner: Text, source: Int {
     @holds(owner, source)
       == ((old self).holds(owner, source) or (owner == old entity and source == position))
@@ -79,6 +85,7 @@ pub fn Backlog.remove_front(edit self) -> Pending<Event> {
   claim identical(result, old @queue[0]) and replaces_front(old self, self, [])
   claim holds_all_but(old self, self, result.entity, result.sources)
   claim keeps_order(old self, self)
+  claim keeps_unreached(old self, self, old @queue.size - 1)
 
   front = @queue.remove(0)
 
@@ -96,6 +103,7 @@ pub fn Backlog.advance(edit self, take replacement: Event?) {
   ])
   claim holds_the_same(old self, self)
   claim if (old self).reached() is none { keeps_order(old self, self) }
+  claim keeps_unreached(old self, self, old @queue.size - 1)
 
   edit front = @queue[0]
   front.stage += 1
@@ -123,6 +131,7 @@ pub fn Backlog.split(edit self, take pieces: List<Event>) {
   }
 
   claim if (old self).reached() is none { keeps_order(old self, self) }
+  claim keeps_unreached(old self, self, old @queue.size - 1)
   claim every combines: [Bool] {
     if (old self).is_within(combines) and old @queue[0].stage < combines.size {
       @is_within(combines)
@@ -170,6 +179,7 @@ pub fn Backlog.begin(edit self) {
 
   claim holds_the_same(old self, self)
   claim if (old self).reached() is none { keeps_order(old self, self) }
+  claim keeps_unreached(old self, self, old @queue.size - 1)
 
   Pending { entity, sources, event, stage } = @remove_front()
   opened = Combination { stage, parts: [event], sources: sources.into_owned(), waiting: [] }
@@ -191,9 +201,12 @@ pub fn Backlog.add_part(edit self) {
 
   claim holds_the_same(old self, self)
   claim keeps_order(old self, self)
+  claim keeps_unreached(old self, self, old @queue.size - 1)
   claim every combines: [Bool] {
     if (old self).is_within(combines) { @is_within(combines) }
   }
+
+  claim if (old self).is_in_order() { keeps_heads(old self, self) }
 
   Pending { entity, sources, event, .. } = @remove_front()
   edit combination = @newest(entity)
@@ -215,6 +228,8 @@ pub fn Backlog.hold(edit self) {
 
   claim holds_the_same(old self, self)
   claim if (old self).reached() is not none { keeps_order(old self, self) }
+  claim keeps_unreached(old self, self, old @queue.size - 1)
+  claim keeps_heads(old self, self)
 
   Pending { entity, sources, event, .. } = @remove_front()
   @newest(entity).waiting.push(Held { sources, event })
@@ -224,7 +239,7 @@ pub fn Backlog.hold(edit self) {
 // front of the queue. The events that waited follow it, and meet the same upgrade again, since they
 // may combine too.
 pub fn Backlog.close(edit self, take entity: Text, take combined: Event?) {
-  require @open.has(entity)
+  proved require @open.has(entity)
   claim if (old self).is_in_order() and (old @open).get(old entity)?.last() is some(closed) {
     out: [Item<Event>] = if old combined is some(event) {
       [Item { sources: closed.sources, event }]
@@ -244,6 +259,7 @@ pub fn Backlog.close(edit self, take entity: Text, take combined: Event?) {
   }
 
   claim keeps_order(old self, self)
+  claim keeps_unreached(old self, self, old @queue.size)
   claim every combines: [Bool] {
     if (old self).is_within(combines) { @is_within(combines) }
   }

@@ -41,6 +41,8 @@ pub fn Backlog.is_orderly(self) -> Bool {
 
 // Counts the events at the back of the queue that could be just as they were pushed.
 pub fn Backlog.most_unreached(self) -> Size {
+  claim every count: Size { @could_be_unreached(count) == (count <= result) }
+
   for at in reverse 0..@queue.size {
     is_rising = at == @queue.size - 1 or @queue[at].sources[0] < @queue[at + 1].sources[0]
     if @queue[at].stage > 0 or not is_rising { return @queue.size - 1 - at }

@@ -8,8 +8,21 @@ import ./upgrades { Action, Join, Memory, Refusal, Upgrade, Upgrades }
 
 pub spec data Item<Event: Owned> { sources: List<Int>, event: Event }
 
-// Any number of one entity's stored events. A claim about every List would stop at 2^48 of them.
-pub spec data Stream<Event: Owned> { items: List<Item<Event>> }
+pub spec fn Item.place(self) -> Int { @sources.first() else 0 }
+
+// A point that a read can reach.
+pub spec type Mark = at(position: Int) | end
+
+// Any number of one entity's stored events, and how far the whole stream goes. A claim about every
+// List would stop at 2^48 of them.
+pub spec data Stream<Event: Owned> { items: List<Item<Event>>, last: Mark }
+
+// The same stream, with these events before it.
+pub spec fn Stream.led_by(self, items: [Item<Event>]) -> Stream<Event> {
+  Stream { items: items + @items, last: @last }
+}
+
+pub spec fn Stream.lines(self) -> [Line<Event>] { events(@items) + [Line<Event>.reached(@last)] }
 
 // An open combination, with the events that wait behind it.
 pub spec data Gathered<Event: Owned> {
@@ -24,6 +37,16 @@ pub spec type Line<Event: Owned> =
   | refused(Item<Event>, upgrade: Text, reason: Text)
   | outdated(Item<Event>)
   | unfinished(upgrade: Text, Gathered<Event>)
+  | reached(Mark)  // This tells later upgrades that nothing earlier can come. The user isn't told.
+
+// How far the line shows the read to have got.
+pub spec fn Line.mark(self) -> Mark? {
+  match self {
+    :event(item) => :at(item.place())
+    :reached(mark) => mark
+    else => none
+  }
+}
 
 // What one upgrade keeps for the entity from one event to the next.
 pub spec data Kept<Event: Owned> { carried: Event? = none, open: Gathered<Event>? = none }
@@ -127,6 +150,31 @@ spec fn join_turn<Event: Owned>(
   }
 }
 
+// Whether a combination that has this first source falls back when the mark gets to it.
+pub spec fn expires<Event: Owned>(action: Action<Event>, first: Int, mark: Mark) -> Bool {
+  :combine(_, _, some(fallback)) = action else return false
+  :at(position) = mark else return true
+  fallback.limit is some(limit) and position > first + limit
+}
+
+pub spec fn Kept.expires(self, action: Action<Event>, mark: Mark) -> Bool {
+  @open?.sources.first() is some(first) and expires(action, first, mark)
+}
+
+// Asks the user's fallback what an open combination becomes.
+pub spec fn fallback_turn<Event: Owned>(action: Action<Event>, kept: Kept<Event>) -> Turn<Event> {
+  closed = Kept { ..kept, open: none }
+  if action is :combine(_, _, some(fallback))
+      and kept.open is some(open)
+      and open.parts.size <= 1 << 48
+      and fallback.make(open.parts) returns event {
+    return Turn { out: [Item { sources: open.sources, event }], kept: closed, again: open.waiting }
+  }
+
+  // The function panics or runs forever.
+  Turn { kept: closed }
+}
+
 // Merges two ascending lists, and lists a source that's in both only once.
 pub spec fn union(a: [Int], b: [Int]) -> [Int] {
   claim every source: Int { result.has(source) == (a.has(source) or b.has(source)) }
@@ -158,29 +206,43 @@ pub spec fn through<Event: Owned>(
     return if kept.open is some(open) { [:unfinished(upgrade.name, open)] } else { [] }
   }
 
-  :event(item) = lines[0] else return [lines[0]] + through(upgrade, kept, lines[1..])
+  mark = lines[0].mark() else return [lines[0]] + through(upgrade, kept, lines[1..])
+  if kept.expires(upgrade.action, mark) {
+    fallen = fallback_turn(upgrade.action, kept)
+    return events(fallen.out) + through(upgrade, fallen.kept, events(fallen.again) + lines)
+  }
+
+  notice = kept.notice(mark)
+  :event(item) = lines[0] else return notice + through(upgrade, kept, lines[1..])
   answer = turn(upgrade.action, kept, item) catch refusal {
-    return [Line<Event>.refused(item, upgrade.name, refusal.reason)]
+    return notice
+      + [Line<Event>.refused(item, upgrade.name, refusal.reason)]
       + through(upgrade, kept, lines[1..])
   }
 
-  events(answer.out) + through(upgrade, answer.kept, events(answer.again) + lines[1..])
+  notice + events(answer.out) + through(upgrade, answer.kept, events(answer.again) + lines[1..])
+}
+
+// An upgrade tells the later ones how far the read has got, unless it has a combination open, which
+// may hold their last parts.
+pub spec fn Kept.notice(self, mark: Mark) -> [Line<Event>] {
+  if @open is none { [Line<Event>.reached(mark)] } else { [] }
 }
 
 // An entity's whole story, given all of its stored events: each upgrade is run over them in turn.
 pub spec fn story_of<Event: Owned>(
   upgrades: Upgrades<Event>,
-  stored: [Item<Event>],
+  stored: Stream<Event>,
 ) -> [Line<Event>] {
-  after_first(upgrades, stored, upgrades.list.size).map(line => judged(upgrades, line))
+  shown(upgrades, after_first(upgrades, stored, upgrades.list.size))
 }
 
 spec fn after_first<Event: Owned>(
   upgrades: Upgrades<Event>,
-  stored: [Item<Event>],
+  stored: Stream<Event>,
   count: Int,
 ) -> [Line<Event>] {
-  if not (0 < count <= upgrades.list.size) { return events(stored) }
+  if not (0 < count <= upgrades.list.size) { return stored.lines() }
   through(upgrades.list[count - 1], Kept<Event> {}, after_first(upgrades, stored, count - 1))
 }
 
@@ -192,13 +254,13 @@ pub spec data Station<Event: Owned> { kept: Kept<Event>, queued: List<Item<Event
 pub spec fn reaching<Event: Owned>(
   upgrades: Upgrades<Event>,
   stations: [Station<Event>],
-  later: [Item<Event>],
+  later: Stream<Event>,
   stage: Int,
 ) -> [Line<Event>] {
   if not (0 <= stage <= upgrades.list.size and stage < stations.size) { return [] }
   events(stations[stage].queued)
     + if stage == 0 {
-      events(later)
+      later.lines()
     } else {
       through(
         upgrades.list[stage - 1],
@@ -212,9 +274,14 @@ pub spec fn reaching<Event: Owned>(
 pub spec fn story_from<Event: Owned>(
   upgrades: Upgrades<Event>,
   stations: [Station<Event>],
-  later: [Item<Event>],
+  later: Stream<Event>,
 ) -> [Line<Event>] {
-  reaching(upgrades, stations, later, upgrades.list.size).map(line => judged(upgrades, line))
+  shown(upgrades, reaching(upgrades, stations, later, upgrades.list.size))
+}
+
+// What the user is told of the lines that come out of the last upgrade.
+spec fn shown<Event: Owned>(upgrades: Upgrades<Event>, lines: [Line<Event>]) -> [Line<Event>] {
+  lines.filter(line => line is not :reached(_)).map(line => judged(upgrades, line))
 }
 
 pub spec fn judged<Event: Owned>(upgrades: Upgrades<Event>, line: Line<Event>) -> Line<Event> {

@@ -35,6 +35,37 @@ pub spec fn Backlog.is_in_order(self) -> Bool {
   }
 }
 
+// This many events at the back of the queue could be just as they were pushed.
+pub spec fn Backlog.could_be_unreached(self, count: Int) -> Bool {
+  opaque
+
+  0 <= count <= @queue.size and every j in @queue.size - count..@queue.size {
+    @queue[j].stage == 0
+      and every i in @queue.size - count..j { @queue[i].sources[0] < @queue[j].sources[0] }
+  }
+}
+
+// The stage and the first source of the entity's newest combination.
+pub spec fn Backlog.head(self, entity: Str) -> (Int, Int)? {
+  newest = try @open.get(entity)?.last()
+  (newest.stage, newest.sources[0])
+}
+
+pub spec fn keeps_heads<Event: Owned>(before: Backlog<Event>, after: Backlog<Event>) -> Bool {
+  every entity: Text { after.head(entity) == before.head(entity) }
+}
+
+// A change leaves alone the events that are unreached, as long as there are at most this many.
+pub spec fn keeps_unreached<Event: Owned>(
+  before: Backlog<Event>,
+  after: Backlog<Event>,
+  most: Int,
+) -> Bool {
+  every count: Int {
+    if count <= most and before.could_be_unreached(count) { after.could_be_unreached(count) }
+  }
+}
+
 spec fn Backlog.is_queue_in_order(self) -> Bool {
   every j, later in @queue {
     is_ascending(later.sources) and @has_read(later.sources[0]) and every i in 0..j {

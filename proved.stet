@@ -1,6 +1,6 @@
 // Laws about several calls. This file is only here for its proofs, and users can't import it.
 
-import ./meaning { Item, Line, Stream, story_of }
+import ./meaning { Item, Line, Mark, Stream, story_of }
 import ./upgrader { Checkpoint, Reader, Stored, Stuck, Unfinished, Upgrades }
 
 // Anything that a user can do to a reader.
@@ -29,6 +29,7 @@ fn take_steps(edit reader: Reader<Int>, steps: [Step]) {
 }
 
 // Whatever a reader has been through, its checkpoint is accepted, and gives back that very reader.
+// Only the layout of its agenda may differ, and that doesn't change which fallback is due.
 pub fn resuming_changes_nothing(
   upgrades: Upgrades<Int>,
   from: Checkpoint<Int>?,
@@ -39,7 +40,8 @@ pub fn resuming_changes_nothing(
   var reader = start(upgrades, from) else return proof_only(true)
   take_steps(edit reader, steps)
   resumed = Reader.resume(upgrades, reader.checkpoint())
-  proof_only(identical(resumed, reader))
+  proof if resumed.is_same_as(reader) { resumed.has_same_due(reader) }
+  proof_only(resumed.is_same_as(reader) and resumed.due() == reader.due())
 }
 
 // Of any two events of one entity, the one that's emitted later didn't start earlier in the stream.
@@ -63,7 +65,7 @@ pub fn entities_keep_their_order(
 }
 
 // What a user does in a read that skips each event that's stuck.
-pub type Move = push(Stored<Int>) | next | abandon(entity: Text) | restart
+pub type Move = push(Stored<Int>) | end | next | abandon(entity: Text) | restart
 
 // Whatever happens to the other entities, and whenever the read restarts, what the user is told
 // about an entity is the start of the story of its own stored events. Once `next` has returned
@@ -78,11 +80,14 @@ pub fn each_entity_gets_its_own_story(
   var reader = Reader.new(upgrades), is_drained = false
   spec var stored: [Item<Int>] = []
   spec var told: [Line<Int>] = []
+  spec var last: Mark = :at(Int.min_value())
   for move in moves {
-    invariant reader.runs(upgrades)
+    invariant reader.runs(upgrades) and identical(reader.mark(), last)
     invariant if is_drained { reader.is_drained() }
     invariant every later: Stream<Int> {
-      identical(story_of(upgrades, stored + later.items), told + reader.story(entity, later.items))
+      if reader.could_get(later) {
+        identical(story_of(upgrades, later.led_by(stored)), told + reader.story(entity, later))
+      }
     }
 
     is_drained = false
@@ -92,21 +97,27 @@ pub fn each_entity_gets_its_own_story(
         reader.push(each) catch _ { continue }
         spec item = Item { sources: [each.position], event: each.event }
         prove every later: Stream<Int> {
-          if each.entity == entity {
+          if each.entity == entity and reader.could_get(later) {
             identical(
-              story_of(upgrades, (stored + [item]) + later.items),
-              told + reader.story(entity, later.items),
+              story_of(upgrades, later.led_by(stored + [item])),
+              told + reader.story(entity, later),
             )
           }
         } by {
-          longer = Stream { items: [item] + later.items }
+          longer = later.led_by([item])
+          prove before.could_get(longer)
           prove identical(
-            story_of(upgrades, stored + longer.items),
-            told + before.story(entity, longer.items),
+            story_of(upgrades, longer.led_by(stored)),
+            told + before.story(entity, longer),
           )
         }
 
         spec stored += if each.entity == entity { [item] } else { [] }
+        spec last = :at(each.position)
+      }
+      :end => {
+        reader.end()
+        spec last = :end
       }
       :next => {
         answer = reader.next() catch stuck {
@@ -138,10 +149,9 @@ pub fn each_entity_gets_its_own_story(
     if incomplete is :unfinished(all) { reported = all }
   }
 
-  spec end = Stream<Int> { items: [] }
-  spec rest = reader.story(entity, end.items)
+  spec rest = reader.story_so_far(entity)
   proof_only(
-    identical(story_of(upgrades, stored), told + rest)
+    identical(story_of(upgrades, Stream { items: stored, last }), told + rest)
       and if is_drained {
         every line in rest {
           any each in reported { each.is_line(entity, line) }

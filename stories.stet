@@ -4,7 +4,7 @@ part of upgrader
 
 // The rest of the entity's story, if `later` is the rest of its stored events. No other entity's
 // events or carried values go into it.
-internal spec fn Reader.story(self, entity: Str, later: [Item<Event>]) -> [Line<Event>] {
+internal spec fn Reader.story(self, entity: Str, later: Stream<Event>) -> [Line<Event>] {
   opaque
 
   story_from(@upgrades, @stations(entity), later)
@@ -26,13 +26,47 @@ spec fn Reader.kept(self, entity: Str, stage: Int) -> Kept<Event> {
   Kept { carried: @carried.get(stage)?.get(entity), open: @backlog.gathered(entity, stage) }
 }
 
+// How far the stream is known to go.
+internal spec fn Reader.mark(self) -> Mark { last_mark(@backlog, @has_ended) }
+
+// The stream could go on in this way.
+internal spec fn Reader.could_get(self, later: Stream<Event>) -> Bool {
+  if @has_ended { return later.items.size == 0 and later.last is :end }
+  position = @backlog.position else return true
+  (every item in later.items { item.place() > position })
+    and if later.last is :at(last) { last >= position }
+}
+
+// The rest of the entity's story, if nothing more happens to the stream.
+internal spec fn Reader.story_so_far(self, entity: Str) -> [Line<Event>] {
+  @story(entity, Stream { items: [], last: @mark() })
+}
+
+// The entity's newest combination has to fall back before the read goes on.
+spec fn Reader.is_due(self, entity: Str) -> Bool {
+  is_due(@upgrades, @backlog, @agenda?.unreached else 0, @has_ended, entity)
+}
+
+spec fn Reader.has_nothing_due(self) -> Bool {
+  every entity: Text { not @is_due(entity) }
+}
+
+// The read has reached the front event, which isn't too late for its entity's newest combination.
+spec fn Reader.is_at_front(self) -> Bool {
+  @backlog.queue.first() is some(front)
+    and (@agenda?.unreached else 0) < @backlog.queue.size
+    and not is_overdue(@upgrades, @backlog, front.entity, :at(front.sources[0]))
+}
+
 // Nobody's story has changed, whatever the rest of the stream holds.
 internal spec fn same_stories<Event: Owned + Copy>(
   before: Reader<Event>,
   after: Reader<Event>,
 ) -> Bool {
   every entity: Text, later: Stream<Event> {
-    identical(before.story(entity, later.items), after.story(entity, later.items))
+    if before.could_get(later) {
+      identical(before.story(entity, later), after.story(entity, later))
+    }
   }
 }
 
@@ -45,8 +79,8 @@ internal spec fn takes_in<Event: Owned + Copy>(
 ) -> Bool {
   every entity: Text, later: Stream<Event> {
     identical(
-      before.story(entity, if entity == owner { [item] + later.items } else { later.items }),
-      after.story(entity, later.items),
+      before.story(entity, if entity == owner { later.led_by([item]) } else { later }),
+      after.story(entity, later),
     )
   }
 }
@@ -59,8 +93,10 @@ internal spec fn tells<Event: Owned + Copy>(
   line: Line<Event>,
 ) -> Bool {
   every entity: Text, later: Stream<Event> {
-    rest = after.story(entity, later.items)
-    identical(before.story(entity, later.items), if entity == owner { [line] + rest } else { rest })
+    rest = after.story(entity, later)
+    if before.could_get(later) {
+      identical(before.story(entity, later), if entity == owner { [line] + rest } else { rest })
+    }
   }
 }
 
@@ -107,13 +143,15 @@ internal spec fn Stuck.line<Event: Owned>(self, event: Event) -> Line<Event> {
 
 // The front event is the one that's described, and can't be upgraded for the reason that's given.
 spec fn Reader.is_stuck(self, stuck: Stuck) -> Bool {
-  @backlog.queue.first() is some(front)
+  @has_nothing_due()
+    and @backlog.queue.first() is some(front)
     and front.entity == stuck.entity
     and identical(@front_line(), stuck.line(front.event))
 }
 
 // The front event is this entity's, and can't be upgraded.
 spec fn Reader.is_stuck_on(self, entity: Str) -> Bool {
-  @backlog.queue.first()?.entity == entity
+  @has_nothing_due()
+    and @backlog.queue.first()?.entity == entity
     and @front_line() is some(:refused(_, _, _) | :outdated(_))
 }

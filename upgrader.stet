@@ -9,13 +9,13 @@ part stories, proofs/upgrader
 
 import bytes { Bytes }
 import json { Json }
-import ./agenda { Agenda, agenda_for }
+import ./agenda { Agenda, agenda_for, is_agenda_of, is_due, is_overdue, last_mark }
 import ./backlog as held {
-  Backlog, Combination, Pending, holds_all_but, holds_the_same, is_ascending, keeps_order,
-  puts_back, regathers, replaces_front,
+  Backlog, Combination, Pending, holds_all_but, holds_the_same, is_ascending, keeps_heads,
+  keeps_order, keeps_unreached, puts_back, regathers, replaces_front,
 }
 import ./meaning {
-  Gathered, Item, Kept, Line, Station, Stream, Turn, judged, story_from, story_of, turn,
+  Gathered, Item, Kept, Line, Mark, Station, Stream, Turn, judged, story_from, story_of, turn,
 }
 import ./upgrades as declared
 
@@ -138,6 +138,7 @@ pub type Reader<Event: Owned + Copy> {
   agenda: Agenda?,
 }
   claim is_sound(@upgrades, @backlog, @carried, @emitted)
+  claim is_agenda_of(@agenda, @upgrades, @backlog)
   claim every method {
     identical(@upgrades, old @upgrades) and keeps_order(old @backlog, @backlog)
   }
@@ -148,13 +149,15 @@ pub type Reader<Event: Owned + Copy> {
 // Starts at the beginning of a stream.
 pub fn Reader.new(take upgrades: Upgrades<Event>) -> Reader<Event> {
   claim identical(result.upgrades, old upgrades)
+    and result.position() is none
+    and not result.has_ended
   claim every entity: Text, stored: Stream<Event> {
-    identical(result.story(entity, stored.items), story_of(result.upgrades, stored.items))
+    identical(result.story(entity, stored), story_of(result.upgrades, stored))
   } by {
     meaning.empty_stations_begin_story(
       result.upgrades,
       result.stations(entity),
-      stored.items,
+      stored,
       result.upgrades.list.size,
     )
   }
@@ -174,7 +177,8 @@ pub fn Reader.resume(
   spec given = old checkpoint
   claim succeeds
     == (given.upgrades == (old upgrades).labels()
-      and is_sound(old upgrades, given.backlog, given.carried, given.emitted))
+      and is_sound(old upgrades, given.backlog, given.carried, given.emitted)
+      and given.backlog.could_be_unreached(given.unreached else 0))
 
   // `is_sound` shares `could_carry` with the code, so this says what that has to rule out.
   claim if succeeds {
@@ -241,6 +245,9 @@ pub fn Reader.push(edit self, take stored: Stored<Event>) fails OutOfOrder | Str
 // `next` has each combination that has a fallback fall back. It's harmless to say so twice.
 pub fn Reader.end(edit self) {
   claim identical(self, Reader { ..old self, has_ended: true })
+  claim same_stories(old self, self) by {
+    prove every entity: Text { identical(@stations(entity), (old self).stations(entity)) }
+  }
 
   @has_ended = true
 }
@@ -268,6 +275,7 @@ pub fn Reader.next(edit self) -> Upgraded<Event>? fails Stuck {
 
   claim if fails stuck { @is_stuck(stuck) }
   claim (succeeds and result is none) == (@backlog.queue.size == 0 and @emitted == old @emitted)
+  claim if succeeds and result is none { @is_drained() }
   claim if @upgrades.discards_nothing() {
     if succeeds and result is some(upgraded) {
       holds_all_but(old @backlog, @backlog, upgraded.entity, upgraded.sources)
@@ -319,14 +327,13 @@ pub fn Reader.skip(edit self, report: Stuck) -> Event? {
 // as unread. It changes nothing, so a read that hasn't been ended can go on if the stream grows.
 pub fn Reader.finish(self) fails Incomplete<Event> {
   claim succeeds == (@backlog.queue.size == 0 and @backlog.open.size == 0)
-  claim if fails and @backlog.queue.size == 0 {
-    fails :unfinished(all) and identical(all, @unfinished())
-  }
+  claim (fails :unread) == not @is_drained()
+  claim if fails and @is_drained() { fails :unfinished(all) and identical(all, @unfinished()) }
 
   // Once the rest has been read, whatever is left of any entity's story is in the report.
-  claim if @backlog.queue.size == 0 {
+  claim if @is_drained() {
     every entity: Text {
-      every line in @story(entity, []) {
+      every line in @story_so_far(entity) {
         fails :unfinished(all) and any each in all { each.is_line(entity, line) }
       }
     }
@@ -383,7 +390,7 @@ pub fn Reader.abandon(edit self, entity: Str) -> Unfinished<Event>? fails Incomp
   }
 
   claim every other: Text, later: Stream<Event> {
-    other == entity or identical(@story(other, later.items), (old self).story(other, later.items))
+    other == entity or identical(@story(other, later), (old self).story(other, later))
   } by {
     prove other == entity or identical(@stations(other), (old self).stations(other))
   }
@@ -394,8 +401,7 @@ pub fn Reader.abandon(edit self, entity: Str) -> Unfinished<Event>? fails Incomp
   }
 
   abandoned = @report(entity, try @backlog.open.get(entity)?.last())
-  if edit @agenda is some(agenda) { agenda.note_closing(@upgrades, @backlog, entity) }
-  @backlog.close(entity, none)
+  @close(entity, none)
   abandoned
 }
 
@@ -415,9 +421,9 @@ fn Reader.report(self, entity: Str, combination: Combination<Event>) -> Unfinish
 // Runs upgrades until the front event is ready to be emitted. Returns false if the queue runs out.
 fn Reader.prepare_front(edit self) -> Bool fails Stuck {
   claim same_stories(old self, self)
-  claim if fails stuck { @is_stuck(stuck) }
+  claim if fails stuck { @is_stuck(stuck) and @is_at_front() }
   claim if succeeds {
-    if result { @front_line() is some(:event(_)) } else { @backlog.queue.size == 0 }
+    if result { @front_line() is some(:event(_)) and @is_at_front() } else { @is_drained() }
   }
 
   claim keeps_front_line(old self, self)
@@ -444,26 +450,54 @@ fn Reader.prepare_front(edit self) -> Bool fails Stuck {
 // Has each combination that's due fall back, until the front event, if there is one, can be worked
 // on.
 fn Reader.reach_front(edit self) {
-  while @due() is some(entity) { @fall_back(entity) }
+  claim same_stories(old self, self) and holds_the_same(old @backlog, @backlog)
+  claim @is_drained() or @is_at_front()
+  claim keeps_front_line(old self, self)
+
+  while @due() is some(entity) {
+    invariant same_stories(old self, self) and holds_the_same(old @backlog, @backlog)
+    invariant if (old self).has_nothing_due() { identical(self, old self) }
+
+    @fall_back(entity)
+  }
+
+  spec settled = self
   if @backlog.queue.size > 0 and edit @agenda is some(agenda) { agenda.note_reaching(@backlog) }
+  prove every entity: Text { identical(@stations(entity), settled.stations(entity)) }
 }
 
 // Returns the entity whose newest combination has to fall back before the read goes on, if any.
-fn Reader.due(self) -> Text? { @agenda?.due(@upgrades, @backlog, @has_ended) }
+internal fn Reader.due(self) -> Text? {
+  claim if result is some(entity) { @is_due(entity) } else { @has_nothing_due() }
+
+  @agenda?.due(@upgrades, @backlog, @has_ended)
+}
 
 // Closes an entity's newest combination with the event that its fallback makes.
 fn Reader.fall_back(edit self, entity: Str) {
+  proved require @is_due(entity)
+  claim holds_the_same(old @backlog, @backlog)
+  claim same_stories(old self, self) by { fallback_keeps_stories(old self, self, entity) }
+
   newest = @backlog.open[entity].last() else panic("only an open combination is due")
   fallback = @upgrades.fallback_at(newest.stage) else panic("only one with a fallback is due")
   event = fallback.make(newest.parts)
+  @close(entity, event)
+}
+
+// Closes an entity's newest combination, as `Backlog.close` does, and keeps the agenda up to date.
+fn Reader.close(edit self, take entity: Text, take combined: Event?) {
+  proved require @backlog.open.has(entity)
+
   if edit @agenda is some(agenda) { agenda.note_closing(@upgrades, @backlog, entity) }
-  @backlog.close(entity, event)
+  @backlog.close(entity, combined)
 }
 
 // Puts the front event through one upgrade. The user's functions are called before anything is
 // changed, so a refusal leaves the reader as it was.
 fn Reader.upgrade_front(edit self) fails Refusal {
   require @backlog.queue.size > 0
+  proved require @is_at_front()
 
   spec first = (old @backlog).queue[0]
   spec answer = (old self).front_turn() catch _ { Turn<Event> { kept: Kept<Event> {} } }
@@ -512,6 +546,7 @@ fn Reader.upgrade_front(edit self) fails Refusal {
         if starts(front.event) {
           if edit @agenda is some(agenda) { agenda.note_opening(@upgrades, @backlog) }
           @backlog.begin()
+          prove is_agenda_of(@agenda, @upgrades, @backlog)
         } else {
           @backlog.advance(none)
         }
@@ -523,25 +558,26 @@ fn Reader.upgrade_front(edit self) fails Refusal {
       match join(combination.parts, front.event) {
         :unrelated => {
           @backlog.hold()
+          proof agenda_stands(old self, @backlog)
           prove is_answered(old self, self, answer)
         }
         :part => {
           @backlog.add_part()
+          proof agenda_stands(old self, @backlog)
           prove is_answered(old self, self, answer)
         }
         :complete(event) => {
           entity = copy front.entity
           @backlog.add_part()
+          proof agenda_stands(old self, @backlog)
           prove @backlog.open.get(entity)?.last() is some(last)
             and last.stage == first.stage
             and identical(@backlog.gathered(entity, first.stage), last.gathered())
-          if edit @agenda is some(agenda) { agenda.note_closing(@upgrades, @backlog, entity) }
-          @backlog.close(entity, event)
+          @close(entity, event)
           prove is_answered(old self, self, answer)
         }
         :ended(event) => {
-          if edit @agenda is some(agenda) { agenda.note_closing(@upgrades, @backlog, front.entity) }
-          @backlog.close(front.entity, event)
+          @close(front.entity, event)
           prove is_answered(old self, self, answer)
         }
       }
@@ -553,6 +589,7 @@ fn Reader.upgrade_front(edit self) fails Refusal {
 // this asks the user's function again, and changes nothing.
 fn Reader.is_front_stuck(self) -> Bool {
   require @backlog.queue.size > 0
+  proved require @has_nothing_due()  // Or `join` could be offered an event that's too late.
   claim result == @is_stuck_on(@backlog.queue[0].entity)
 
   front = @backlog.queue[0]
@@ -596,7 +633,21 @@ internal spec fn Reader.runs(self, upgrades: Upgrades<Event>) -> Bool {
   identical(@upgrades, upgrades)
 }
 
-internal spec fn Reader.is_drained(self) -> Bool { @backlog.queue.size == 0 }
+internal spec fn Reader.is_drained(self) -> Bool { @backlog.queue.size == 0 and @has_nothing_due() }
+
+// The two can only differ in how their agendas are laid out in memory, if they have any.
+internal spec fn Reader.is_same_as(self, other: Reader<Event>) -> Bool {
+  identical(@upgrades, other.upgrades)
+    and identical(@backlog, other.backlog)
+    and identical(@carried, other.carried)
+    and @emitted == other.emitted
+    and @has_ended == other.has_ended
+    and if @agenda is some(mine) {
+      other.agenda is some(theirs) and mine.is_same_as(theirs)
+    } else {
+      identical(self, other)
+    }
+}
 
 internal spec fn Reader.has_passed(self, entity: Str, place: Int) -> Bool {
   @backlog.has_passed(entity, place)

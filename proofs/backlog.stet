@@ -48,3 +48,26 @@ pub proof fn Backlog.front_is_foremost(self) {
     stage <= front.stage or @queued(front.entity, stage).size == 0
   }
 }
+
+// An entity has nothing gathered before its newest combination, and nothing queued after it.
+pub proof fn Backlog.newest_is_first(self, entity: Str) {
+  require @is_in_order()
+  claim if @open.get(entity)?.last() is some(newest) {
+    identical(@gathered(entity, newest.stage), newest.gathered()) and every stage: Int {
+      (stage >= newest.stage or @gathered(entity, stage) is none)
+        and (stage <= newest.stage or @queued(entity, stage).size == 0)
+    }
+  } else {
+    every stage: Int { @gathered(entity, stage) is none }
+  }
+}
+
+pub proof fn Backlog.queued_are_pending(self, entity: Str) {
+  claim every stage: Int {
+    every item in @queued(entity, stage) {
+      any pending in @queue {
+        pending.entity == entity and pending.sources[0] == item.place()
+      }
+    }
+  }
+}

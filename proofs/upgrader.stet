@@ -56,20 +56,21 @@ proof fn answer_keeps_stories<Event: Owned + Copy>(
 
   spec front = before.backlog.queue[0]
 
-  require front.stage < before.upgrades.list.size
+  require front.stage < before.upgrades.list.size, before.is_at_front()
   require before.front_turn() returns same and identical(same, answer)
 
   claim same_stories(before, after)
 
   stations_follow(before, after, answer)
+  in_time_for_newest(before, front.entity, front.stage, :at(front.sources[0]))
   prove every later: Stream<Event> {
-    identical(before.story(front.entity, later.items), after.story(front.entity, later.items))
+    identical(before.story(front.entity, later), after.story(front.entity, later))
   } by {
     meaning.turn_keeps_story(
       before.upgrades,
       before.stations(front.entity),
       after.stations(front.entity),
-      later.items,
+      later,
       front.stage,
       answer,
     )
@@ -82,7 +83,7 @@ proof fn removal_tells<Event: Owned + Copy>(
   line: Line<Event>,
 ) {
   require identical(before.front_line(), line), identical(before.upgrades, after.upgrades)
-  require replaces_front(before.backlog, after.backlog, [])
+  require before.is_at_front(), replaces_front(before.backlog, after.backlog, [])
   require identical(before.carried, after.carried),
     identical(before.backlog.open, after.backlog.open)
 
@@ -90,29 +91,102 @@ proof fn removal_tells<Event: Owned + Copy>(
   claim tells(before, after, front.entity, line)
 
   stations_follow(before, after, Turn { kept: before.kept(front.entity, front.stage) })
+  in_time_for_newest(before, front.entity, front.stage, :at(front.sources[0]))
   prove every later: Stream<Event> {
-    identical(
-      before.story(front.entity, later.items),
-      [line] + after.story(front.entity, later.items),
-    )
+    identical(before.story(front.entity, later), [line] + after.story(front.entity, later))
   } by {
     if front.stage == before.upgrades.list.size {
       meaning.last_station_leads_story(
         before.upgrades,
         before.stations(front.entity),
         after.stations(front.entity),
-        later.items,
+        later,
       )
     } else if line is :refused(_, _, reason) {
       meaning.refusal_leads_story(
         before.upgrades,
         before.stations(front.entity),
         after.stations(front.entity),
-        later.items,
+        later,
         front.stage,
         reason,
       )
     }
+  }
+}
+
+// The first combination that a mark meets is its entity's newest.
+proof fn in_time_for_newest<Event: Owned + Copy>(
+  reader: Reader<Event>,
+  entity: Str,
+  stage: Int,
+  mark: Mark,
+) {
+  require stage >= 0, not is_overdue(reader.upgrades, reader.backlog, entity, mark)
+  require if reader.backlog.open.get(entity)?.last() is some(newest) { stage <= newest.stage }
+  claim meaning.is_in_time(reader.upgrades, reader.stations(entity), stage, mark)
+
+  reader.backlog.newest_is_first(entity)
+  if reader.backlog.open.get(entity)?.last() is some(newest) {
+    prove reader.stations(entity)[newest.stage].kept.open is not none
+  }
+}
+
+// A combination is only due once all that could still reach it is too late.
+proof fn nothing_is_in_time<Event: Owned + Copy>(reader: Reader<Event>, entity: Str) {
+  require reader.is_due(entity)
+  claim every pending in reader.backlog.queue {
+    if pending.entity == entity {
+      is_overdue(reader.upgrades, reader.backlog, entity, :at(pending.sources[0]))
+    }
+  }
+
+  claim every later: Stream<Event> {
+    if reader.could_get(later) {
+      is_overdue(reader.upgrades, reader.backlog, entity, later.last)
+        and every item in later.items {
+          is_overdue(reader.upgrades, reader.backlog, entity, :at(item.place()))
+        }
+    }
+  }
+}
+
+proof fn fallback_keeps_stories<Event: Owned + Copy>(
+  before: Reader<Event>,
+  after: Reader<Event>,
+  owner: Str,
+) {
+  require before.is_due(owner), identical(before.upgrades, after.upgrades)
+  require identical(before.carried, after.carried)
+
+  spec stage = before.backlog.open.get(owner)?.last()?.stage else 0
+
+  require stage < before.upgrades.list.size
+
+  spec action = before.upgrades.list[stage].action
+  spec answer = meaning.fallback_turn(action, before.kept(owner, stage))
+
+  require puts_back(before.backlog, after.backlog, owner, stage, answer.again, answer.out)
+  require regathers(before.backlog, after.backlog, owner, stage, none)
+
+  claim same_stories(before, after)
+
+  spec stations = before.stations(owner)
+  prove every entity: Text {
+    entity == owner or identical(before.stations(entity), after.stations(entity))
+  }
+
+  prove meaning.is_after_fallback(stations, after.stations(owner), stage, answer)
+  before.backlog.newest_is_first(owner)
+  nothing_is_in_time(before, owner)
+  before.backlog.queued_are_pending(owner)
+  prove every later: Stream<Event> {
+    if before.could_get(later) {
+      identical(before.story(owner, later), after.story(owner, later))
+    }
+  } by {
+    prove meaning.is_too_late(stations, later, action, stations[stage].kept)
+    meaning.fallback_keeps_story(before.upgrades, stations, after.stations(owner), later, stage)
   }
 }
 
@@ -138,31 +212,33 @@ proof fn arrival_is_taken_in<Event: Owned + Copy>(
   }
 
   prove every later: Stream<Event> {
-    identical(before.story(owner, [item] + later.items), after.story(owner, later.items))
+    identical(before.story(owner, later.led_by([item])), after.story(owner, later))
   } by {
     meaning.arrival_keeps_story(
       before.upgrades,
       before.stations(owner),
       after.stations(owner),
       item,
-      later.items,
+      later,
     )
   }
 }
 
 // A front event that had its line still has it.
 spec fn keeps_front_line<Event: Owned + Copy>(before: Reader<Event>, after: Reader<Event>) -> Bool {
-  if before.front_line() is some(line) {
-    identical(after.front_line(), line)
+  if before.has_nothing_due() and before.front_line() is some(line) {
+    after.has_nothing_due()
+      and identical(after.front_line(), line)
       and after.backlog.queue.first()?.entity == before.backlog.queue.first()?.entity
   }
 }
 
-// Once the queue is empty, each line that's left in a story is one of that entity's combinations.
+// Once everything has been read, each line that's left in a story is one of that entity's
+// combinations.
 proof fn open_combinations_end_stories<Event: Owned + Copy>(reader: Reader<Event>) {
-  require reader.backlog.queue.size == 0
+  require reader.is_drained()
   claim every entity: Text {
-    every line in reader.story(entity, []) {
+    every line in reader.story_so_far(entity) {
       reader.backlog.open.get(entity) is some(stack) and any combination in stack {
         combination.stage < reader.upgrades.list.size
           and identical(
@@ -175,10 +251,23 @@ proof fn open_combinations_end_stories<Event: Owned + Copy>(reader: Reader<Event
       }
     }
   } by {
-    meaning.idle_stations_end_story(
-      reader.upgrades,
-      reader.stations(entity),
-      reader.upgrades.list.size,
-    )
+    in_time_for_newest(reader, entity, 0, reader.mark())
+    meaning.idle_stations_end_story(reader.upgrades, reader.stations(entity), reader.mark())
+  }
+}
+
+// The front event has moved, and no combination has opened or closed.
+proof fn agenda_stands<Event: Owned + Copy>(before: Reader<Event>, after: Backlog<Event>) {
+  require before.is_at_front(), keeps_heads(before.backlog, after)
+  require keeps_unreached(before.backlog, after, before.backlog.queue.size - 1)
+  claim is_agenda_of(before.agenda, before.upgrades, after)
+}
+
+internal proof fn Reader.has_same_due(self, other: Reader<Event>) {
+  require @is_same_as(other)
+  claim @due() == other.due()
+
+  if @agenda is some(mine) and other.agenda is some(theirs) {
+    mine.has_same_due(theirs, @upgrades, @backlog, @has_ended)
   }
 }
