@@ -245,9 +245,7 @@ pub fn Reader.push(edit self, take stored: Stored<Event>) fails OutOfOrder | Str
 // `next` has each combination that has a fallback fall back. It's harmless to say so twice.
 pub fn Reader.end(edit self) {
   claim identical(self, Reader { ..old self, has_ended: true })
-  claim same_stories(old self, self) by {
-    prove every entity: Text { identical(@stations(entity), (old self).stations(entity)) }
-  }
+  claim same_stories(old self, self)
 
   @has_ended = true
 }

@@ -32,5 +32,4 @@ pub proof fn Agenda.has_same_due<Event: Owned>(
 
   prove if @slots.first() is some(mine) { other.slots.has(mine.key) }
   prove if other.slots.first() is some(theirs) { @slots.has(theirs.key) }
-  prove @slots.first()?.key == other.slots.first()?.key
 }

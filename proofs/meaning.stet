@@ -34,10 +34,6 @@ pub proof fn turn_keeps_story<Event: Owned>(
   )
   prove identical(reaching(upgrades, after, later, stage), events(answer.again) + rest)
   event_has_its_turn(upgrades.list[stage], before[stage].kept, before[stage].queued[0], rest)
-  prove identical(
-    reaching(upgrades, before, later, stage + 1),
-    before[stage].kept.notice(mark) + reaching(upgrades, after, later, stage + 1),
-  )
   same_from_here(
     upgrades,
     before,
@@ -72,18 +68,8 @@ pub proof fn fallback_keeps_story<Event: Owned>(
   claim identical(story_from(upgrades, before, later), story_from(upgrades, after, later))
 
   first_line_is_too_late(upgrades, before, later, action, kept, stage)
-  if stage > 0 { same_so_far(upgrades, before, after, later, stage - 1) }
   spec rest = reaching(upgrades, before, later, stage)
   prove identical(reaching(upgrades, after, later, stage), events(answer.again) + rest)
-  late_line_waits(upgrades.list[stage], kept, rest)
-  prove identical(
-    reaching(upgrades, before, later, stage + 1),
-    events(answer.out) + through(upgrades.list[stage], answer.kept, events(answer.again) + rest),
-  )
-  prove identical(
-    reaching(upgrades, before, later, stage + 1),
-    reaching(upgrades, after, later, stage + 1),
-  )
   same_from_here(upgrades, before, later, after, later, [], [], stage + 1)
 }
 
@@ -114,20 +100,6 @@ proof fn event_has_its_turn<Event: Owned>(
   }
 }
 
-proof fn late_line_waits<Event: Owned>(
-  upgrade: Upgrade<Event>,
-  kept: Kept<Event>,
-  lines: [Line<Event>],
-) {
-  require lines.size > 0 and lines[0].mark() is some(mark) and kept.expires(upgrade.action, mark)
-
-  spec answer = fallback_turn(upgrade.action, kept)
-  claim identical(
-    through(upgrade, kept, lines),
-    events(answer.out) + through(upgrade, answer.kept, events(answer.again) + lines),
-  )
-}
-
 proof fn first_line_is_too_late<Event: Owned>(
   upgrades: Upgrades<Event>,
   stations: [Station<Event>],
@@ -145,23 +117,7 @@ proof fn first_line_is_too_late<Event: Owned>(
 
   if stage > 0 {
     first_line_is_too_late(upgrades, stations, later, action, kept, stage - 1)
-    notice_comes_first(
-      upgrades.list[stage - 1],
-      stations[stage - 1].kept,
-      reaching(upgrades, stations, later, stage - 1),
-    )
   }
-}
-
-proof fn notice_comes_first<Event: Owned>(
-  upgrade: Upgrade<Event>,
-  kept: Kept<Event>,
-  lines: [Line<Event>],
-) {
-  require kept.open is none, lines.size > 0, lines[0].mark() is not none
-
-  spec out = through(upgrade, kept, lines)
-  claim out.size > 0 and identical(out[0].mark(), lines[0].mark())
 }
 
 // The first event that was queued for an upgrade is one that it refuses.
@@ -303,9 +259,7 @@ proof fn only_reports_are_left<Event: Owned>(
     only_reports_are_left(upgrades, stations, last, stage - 1)
     spec upgrade = upgrades.list[stage - 1]
     spec kept = stations[stage - 1].kept
-    if every i in 0..stage - 1 { stations[i].kept.open is none } {
-      lead_passes(upgrade, kept, [Line<Event>.reached(last)], [], [])
-    } else {
+    if any i in 0..stage - 1 { stations[i].kept.open is not none } {
       reports_pass(upgrade, kept, reaching(upgrades, stations, later, stage - 1))
     }
   }
@@ -448,13 +402,7 @@ proof fn same_from_here<Event: Owned>(
   if from < upgrades.list.size {
     spec passed = if a[from].kept.open is none { notice } else { [] }
     lead_passes(upgrades.list[from], a[from].kept, notice, report, rest)
-    prove identical(
-      reaching(upgrades, a, a_later, from + 1),
-      passed + report + reaching(upgrades, b, b_later, from + 1),
-    )
     same_from_here(upgrades, a, a_later, b, b_later, passed, report, from + 1)
-  } else {
-    prove identical(shown(upgrades, notice + report + rest), report + shown(upgrades, rest))
   }
 }
 
@@ -474,7 +422,4 @@ proof fn lead_passes<Event: Owned>(
     through(upgrade, kept, notice + report + rest),
     passed + report + through(upgrade, kept, rest),
   )
-
-  prove identical(through(upgrade, kept, report + rest), report + through(upgrade, kept, rest))
-  prove identical((notice + report + rest)[notice.size..], report + rest)
 }

@@ -127,9 +127,6 @@ proof fn in_time_for_newest<Event: Owned + Copy>(
   claim meaning.is_in_time(reader.upgrades, reader.stations(entity), stage, mark)
 
   reader.backlog.newest_is_first(entity)
-  if reader.backlog.open.get(entity)?.last() is some(newest) {
-    prove reader.stations(entity)[newest.stage].kept.open is not none
-  }
 }
 
 // A combination is only due once all that could still reach it is too late.
@@ -176,7 +173,6 @@ proof fn fallback_keeps_stories<Event: Owned + Copy>(
     entity == owner or identical(before.stations(entity), after.stations(entity))
   }
 
-  prove meaning.is_after_fallback(stations, after.stations(owner), stage, answer)
   before.backlog.newest_is_first(owner)
   nothing_is_in_time(before, owner)
   before.backlog.queued_are_pending(owner)
