@@ -82,8 +82,6 @@ pub fn Agenda.note_closing<Event: Owned>(
   backlog: Backlog<Event>,
   entity: Str,
 ) {
-  require backlog.open.has(entity)
-
   @remove(newest_slot(upgrades, backlog, entity))
   stack = backlog.open[entity]
   if stack.get(stack.size - 2) is some(older) {
@@ -98,22 +96,20 @@ pub fn Agenda.due<Event: Owned>(
   backlog: Backlog<Event>,
   has_ended: Bool,
 ) -> Text? {
-  proved require is_agenda_of(self, upgrades, backlog)
-  claim if result is some(chosen) {
-    is_due(upgrades, backlog, @unreached, has_ended, chosen)
-  } else {
+  spec is_right = is_agenda_of(self, upgrades, backlog)
+  claim if is_right and result is none {
     every entity: Text { not is_due(upgrades, backlog, @unreached, has_ended, entity) }
   }
 
-  claim if result is some(chosen) {
-    every entity: Text {
+  claim if is_right and result is some(chosen) {
+    is_due(upgrades, backlog, @unreached, has_ended, chosen) and every entity: Text {
       if is_due(upgrades, backlog, @unreached, has_ended, entity) {
         goes_no_later(upgrades, backlog, chosen, entity)
       }
     }
   }
 
-  proof @lists_the_overdue(upgrades, backlog)
+  proof if is_right { @lists_the_overdue(upgrades, backlog) }
   (earliest, _, entity) = (try @slots.first()).key
   front = backlog.queue.first() else {
     return if has_ended or earliest < try backlog.position { entity } else { none }

@@ -239,7 +239,6 @@ pub fn Backlog.hold(edit self) {
 // front of the queue. The events that waited follow it, and meet the same upgrade again, since they
 // may combine too.
 pub fn Backlog.close(edit self, take entity: Text, take combined: Event?) {
-  proved require @open.has(entity)
   claim if (old self).is_in_order() and (old @open).get(old entity)?.last() is some(closed) {
     out: [Item<Event>] = if old combined is some(event) {
       [Item { sources: closed.sources, event }]

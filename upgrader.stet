@@ -473,9 +473,10 @@ internal fn Reader.due(self) -> Text? {
 
 // Closes an entity's newest combination with the event that its fallback makes.
 fn Reader.fall_back(edit self, entity: Str) {
-  proved require @is_due(entity)
   claim holds_the_same(old @backlog, @backlog)
-  claim same_stories(old self, self) by { fallback_keeps_stories(old self, self, entity) }
+  claim if (old self).is_due(entity) { same_stories(old self, self) } by {
+    fallback_keeps_stories(old self, self, entity)
+  }
 
   newest = @backlog.open[entity].last() else panic("only an open combination is due")
   fallback = @upgrades.fallback_at(newest.stage) else panic("only one with a fallback is due")
@@ -485,8 +486,6 @@ fn Reader.fall_back(edit self, entity: Str) {
 
 // Closes an entity's newest combination, as `Backlog.close` does, and keeps the agenda up to date.
 fn Reader.close(edit self, take entity: Text, take combined: Event?) {
-  proved require @backlog.open.has(entity)
-
   if edit @agenda is some(agenda) { agenda.note_closing(@upgrades, @backlog, entity) }
   @backlog.close(entity, combined)
 }
@@ -494,12 +493,11 @@ fn Reader.close(edit self, take entity: Text, take combined: Event?) {
 // Puts the front event through one upgrade. The user's functions are called before anything is
 // changed, so a refusal leaves the reader as it was.
 fn Reader.upgrade_front(edit self) fails Refusal {
-  require @backlog.queue.size > 0
-  proved require @is_at_front()
+  require @backlog.queue.size > (@agenda?.unreached else 0)
 
   spec first = (old @backlog).queue[0]
   spec answer = (old self).front_turn() catch _ { Turn<Event> { kept: Kept<Event> {} } }
-  claim if succeeds { same_stories(old self, self) } by {
+  claim if succeeds and (old self).is_at_front() { same_stories(old self, self) } by {
     answer_keeps_stories(old self, self, answer)
   }
 
@@ -568,6 +566,9 @@ fn Reader.upgrade_front(edit self) fails Refusal {
           entity = copy front.entity
           @backlog.add_part()
           proof agenda_stands(old self, @backlog)
+
+          // This step keeps the proof quick.
+          prove is_sound(@upgrades, @backlog, @carried, @emitted)
           prove @backlog.open.get(entity)?.last() is some(last)
             and last.stage == first.stage
             and identical(@backlog.gathered(entity, first.stage), last.gathered())
@@ -584,11 +585,11 @@ fn Reader.upgrade_front(edit self) fails Refusal {
 }
 
 // Whether the front event can go no further. A checkpoint doesn't record that `next` has failed, so
-// this asks the user's function again, and changes nothing.
+// this asks the user's function again, and changes nothing. Only call it when no fallback is due,
+// or `join` could be offered an event that's too late.
 fn Reader.is_front_stuck(self) -> Bool {
   require @backlog.queue.size > 0
-  proved require @has_nothing_due()  // Or `join` could be offered an event that's too late.
-  claim result == @is_stuck_on(@backlog.queue[0].entity)
+  claim if @has_nothing_due() { result == @is_stuck_on(@backlog.queue[0].entity) }
 
   front = @backlog.queue[0]
   upgrade = @upgrades.list.get(front.stage) else return not @upgrades.is_current(front.event)

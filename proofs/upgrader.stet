@@ -254,7 +254,8 @@ proof fn open_combinations_end_stories<Event: Owned + Copy>(reader: Reader<Event
 
 // The front event has moved, and no combination has opened or closed.
 proof fn agenda_stands<Event: Owned + Copy>(before: Reader<Event>, after: Backlog<Event>) {
-  require before.is_at_front(), keeps_heads(before.backlog, after)
+  require before.backlog.queue.size > (before.agenda?.unreached else 0),
+    keeps_heads(before.backlog, after)
   require keeps_unreached(before.backlog, after, before.backlog.queue.size - 1)
   claim is_agenda_of(before.agenda, before.upgrades, after)
 }
