@@ -39,4 +39,5 @@
 - `skip` runs the upgrades as far as `next` would, even if it then returns none. That emits and loses nothing, but can change the checkpoint, and what `finish` and `unfinished` say.
 - A checkpoint knows its upgrades only by their kinds, names and order. So a function can be mended before resuming, and renaming an upgrade makes old checkpoints invalid. One whose upgrades shared a name can't be resumed at all.
 - A mended function is tried on the event that it had refused. An event that was stuck in an old format is already past every upgrade, so it takes an earlier checkpoint.
-- A fallback or a limit that's added before resuming doesn't interrupt an event that's partway through the upgrades, or stuck there. Other entities' fallbacks come after it.
+- A fallback or a limit that's added before resuming doesn't interrupt an event that the read has already reached, even one that's stuck. Other entities' fallbacks come after it. A checkpoint that was saved with no fallbacks only shows an event as reached once it's past the first upgrade.
+- A version of the package from before fallbacks can't read a checkpoint that's saved as bytes now. It reads one that's saved as JSON, but forgets the end.

@@ -62,14 +62,15 @@ It prints:
     bob added("jam") [2]
     ann addressed("Elm St, York") [1, 3]
 
-[demo/main.stet](demo/main.stet) uses all five kinds of upgrade, and reads a store a page at a time.
-Build it with `stet build demo/main.stet -o tmp/demo`, and run `tmp/demo`.
+[demo/main.stet](demo/main.stet) uses all five kinds of upgrade and a fallback, and reads a store a
+page at a time. Build it with `stet build demo/main.stet -o tmp/demo`, and run `tmp/demo`.
 
 ## Upgrades
 
 Every event passes through each upgrade once, in the order that you declared them, so a later
-upgrade sees what an earlier one made. A function rejects an event by `fail Refusal { reason: "…" }`,
-except for `is_current`, `starts` and `memory`, which can't fail.
+upgrade sees what an earlier one made. A function rejects an event by
+`fail Refusal { reason: "…" }`, except for `is_current`, `starts`, `memory` and a fallback, which
+can't fail.
 
 Each upgrade needs its own name, since that's how a checkpoint knows it. A declaration fails with
 `NameTaken`, and adds nothing, if an earlier upgrade of any kind has exactly that name.
@@ -80,23 +81,81 @@ Each upgrade needs its own name, since that's how a checkpoint knows it. A decla
 | `split(name, f)` | The pieces in order, or none to leave it alone. |
 | `drop(name, f)` | True to leave the event out. |
 | `carry(name, memory, fill)` | `fill(earlier, event)` rewrites an event, given the one that's being carried for its entity, if any. `memory(outcome)` then says whether to `:remember` the outcome, `:keep` the earlier one or `:forget` it. |
-| `combine(name, starts, join)` | `starts(event)` is true of a first part. `join(parts, next)` says of each later event of that entity that it's `:unrelated`, another `:part`, the last part (`:complete(combined)`), or a sign that there are no more (`:ended(combined)`). |
+| `combine(name, starts, join, fallback)` | `starts(event)` is true of a first part. `join(parts, next)` says of each later event of that entity that it's `:unrelated`, another `:part`, the last part (`:complete(combined)`), or a sign that there are no more (`:ended(combined)`). `fallback` is optional. |
 
 A combined event takes the place of its first part. That entity's other events wait behind it, and
 other entities' events go past.
+
+## When a last part never comes
+
+A combination that never gets its last part holds up its entity for good, unless it has a
+*fallback*. That's a function that's given the parts so far, and makes the combined event from them.
+Give it a *limit* to say how long to wait, and call `end` once nothing more will be stored. With the
+example above, and `Fallback` imported too:
+
+```stet
+fn without_town(parts: [Event]) -> Event {
+  :street(street) = parts[0] else panic("an address starts with its street")
+  :addressed("{street}, ?")
+}
+
+fn main() {
+  var upgrades = Upgrades<Event>.new(is_current)
+  upgrades.combine("addresses", is_street, join_address, Fallback { make: without_town, limit: 3 })
+
+  var reader = Reader.new(upgrades)
+  reader.push(Stored { position: 1, entity: "ann", event: :street("Elm St") })
+  reader.push(Stored { position: 2, entity: "ann", event: :added("tea") })
+  reader.push(Stored { position: 5, entity: "bob", event: :street("Oak Rd") })
+  print_ready(edit reader)  // Ann's town had until position 4, and the read has reached 5.
+
+  reader.end()
+  print_ready(edit reader)  // Bob's had until 8, but now it can't come.
+  reader.finish()
+}
+```
+
+It prints:
+
+    ann addressed("Elm St, ?") [1]
+    ann added("tea") [2]
+    bob addressed("Oak Rd, ?") [5]
+
+**A limit counts positions, gaps included, and not time.** Every entity's positions count, so a busy
+stream uses a limit up quickly, and in a quiet one nothing falls back. A limit is 0 or more. Leave
+it out to wait until the end.
+
+- A combination's *deadline* is its first source plus the limit. An event whose first source is
+  beyond that is never offered to it.
+- It falls back when `next` reaches a stored event beyond the deadline, whoever's it is, before that
+  event is upgraded. Pushing isn't reaching, so a part that's in time joins however much you've
+  pushed.
+- After `end`, once everything has been read, every combination that has a fallback is due.
+- It waits while its entity has a newer combination open, which may hold its last part. Then it's
+  offered the events that were in time, and falls back with no further push.
+- If several are due, the earliest deadline goes first, and then the older combination. Those with
+  no limit go last. Each is followed by the events that it held up, which may combine in turn.
+
+The fallback's event is like any combined event: it has all the parts' sources, meets the later
+upgrades, and can get stuck. A part that comes too late is an event by itself, so it gets stuck in
+its old format unless a later upgrade deals with it.
+
+You can add, change or remove a fallback or a limit before resuming. It then applies to the
+combinations that are already open, which keep their parts.
 
 ## Reading
 
 | Call | What it does |
 |-|-|
-| `push(stored)` | Adds the next stored event. Fails with `OutOfOrder` unless its position is higher than the last. |
+| `push(stored)` | Adds the next stored event. Fails with `OutOfOrder` unless its position is higher than the last, or with `StreamEnded` after `end`. |
+| `end()` | Says that the stream has ended, so that the remaining fallbacks come out of `next`. A checkpoint remembers it, and it's harmless to repeat. |
 | `next()` | Returns an event with its `entity`, `sources` and `number`, or none if it needs more of the stream. Fails with `Stuck` if an upgrade refuses an event, or it ends up in an old format. That stops the read, for every entity. |
 | `skip(report)` | Takes the `Stuck` that `next` failed with, gives up on that event, and returns it. Returns none, and removes nothing, unless `next` would now fail with an equal report. |
 | `checkpoint()` | Returns all that `Reader.resume` needs. It saves as JSON or as bytes, if your events do. |
 | `Reader.resume(upgrades, checkpoint)` | Carries on from a checkpoint. Fails with `:other_upgrades` or `:damaged`. |
-| `finish()` | Fails with `:unfinished(list)` if combinations are open, or `:unread` if you haven't taken everything from `next`. |
+| `finish()` | Fails with `:unfinished(list)` if combinations are open, or `:unread` if you haven't taken everything from `next`, including any fallback that's due. It completes nothing. |
 | `unfinished()` | Lists the open combinations, each with its parts and the events that wait behind it. |
-| `abandon(entity)` | Gives up on a combination, returns it, and lets the events behind it out. Fails with `:unread` whenever `finish` would, unless the read is stuck on that entity. |
+| `abandon(entity)` | Gives up on a combination without its fallback, returns it, and lets the events behind it out. Fails with `:unread` whenever `finish` would, unless the read is stuck on that entity. |
 
 A report gives an event's entity, its sources and why it's stuck, so two pieces of one split can
 have equal reports. `skip` can't tell those apart: given the same report twice, it gives up on both.
@@ -118,7 +177,9 @@ A reader holds its open combinations, the events behind them, and one event for 
 `carry` until you `:forget` it. A checkpoint copies all of that. Two million events go through five
 upgrades in about 0.4 s. A million combinations open at once, with a restart, take about 2 s and
 330 MB. An event is offered to each combination that it waits behind, so *n* overlapping ones in a
-single entity cost *n*² steps, or about 0.5 s for 5,000.
+single entity cost *n*² steps, or about 0.5 s for 5,000. That goes for those that fall back too.
+
+With limits, a million events take about 0.5 s while 100,000 combinations are open throughout.
 
 If you combine *n* events and split the result, each piece has all *n* sources. The reader keeps
 them once, but `next`, `unfinished` and a saved checkpoint spell them out for each piece. So 100,000
@@ -136,20 +197,27 @@ of those functions panics. They're proved for any functions with `Int` as the ev
 package never looks inside an event.
 
 **Each entity gets what it would get alone.** [meaning.stet](meaning.stet) runs the upgrades, one
-after another, over a single entity's stored events. The result is that entity's *story*: its
-upgraded events in order, with their contents and sources, the events that get stuck and why, and
-last its unfinished combinations.
+after another, over a single entity's stored events. All that it knows of the rest of the stream is
+its last position, or that it has ended. The result is that entity's *story*: its upgraded events in
+order, with their contents and sources, the events that get stuck and why, and last its unfinished
+combinations.
 
 - What `next` returns or fails with for an entity is that story, line by line. That holds however
   you mix pushes, reads and restarts, and whatever other entities store, carry, skip or abandon. So
   no event or piece of a split is lost, repeated or altered, and `next` passes over no refusal.
+- A combination never falls back while a part that's in time could still reach it, and one that's
+  too late never joins it. Other entities' events can bring a fallback sooner, but never change its
+  parts.
 - Once `next` has returned none, all that's left of any story is unfinished combinations. So one
-  entity's combinations never hold up another's events.
+  entity's combinations never hold up another's events, and no fallback that's due is left behind.
+- The search among the combinations that are due finds the one with the earliest deadline, and the
+  oldest of those. The order in which their events then come out is only tested.
 - `skip` removes nothing, or one event that can't be upgraded. That event was next in its entity's
   story, and has the report's entity, sources and cause. Straight after `next` has failed, `skip`
   always takes the event that it reported.
 - `abandon` succeeds exactly when no event is unread, or the first unread event is that entity's and
-  can go no further. Otherwise it fails with `:unread`, and changes nothing.
+  can go no further. Otherwise it fails with `:unread`, and changes nothing. A fallback that's due
+  counts as unread.
 - When it succeeds, it returns the entity's newest combination, and puts the events behind it back
   in order. It changes no other combination, event or carried value. That entity's story goes on
   from there.
@@ -161,14 +229,16 @@ last its unfinished combinations.
 
 - No two upgrades in a list have the same name.
 - After any calls, a reader's checkpoint is accepted with the same upgrades, and gives back an
-  identical reader, so the remaining events are the same.
+  identical reader, so the remaining events are the same. If there are fallbacks, their index is
+  built again. It then has the same entries, and the same fallback is due.
 - `resume` refuses a checkpoint in which an entity's events or combinations are out of order, or
   that holds an event from after its position. It refuses one that has no position, if anything was
   held, carried or emitted, and one whose events or combinations don't fit the upgrades. It refuses
   a carried value for an upgrade that isn't a carry.
 - Of two events of one entity, the one that comes out later never has an earlier first source. That
   also holds after resuming from any checkpoint that's accepted, whoever wrote it.
-- `push` fails exactly when a position doesn't rise, and then changes nothing.
+- `push` fails exactly when the stream has ended or a position doesn't rise, and then changes
+  nothing.
 - Each event's `number` is one more than the last.
 - Every event from `next` passes your `is_current`, which is checked on every call.
 
@@ -179,15 +249,19 @@ can do that, save a checksum with it.
 ## What's only tested
 
 - That the story is what you'd expect of the upgrades that you declared. Generated upgrades and
-  streams, with refusals, skips, abandons and restarts, are compared with a second, slow model.
-- That `next` always returns, how different entities' events are interleaved, and that a stuck event
-  stops the other entities too.
+  streams, with refusals, skips, abandons, fallbacks and restarts, are compared with a second, slow
+  model.
+- That `next` always returns, and that a stuck event stops the other entities too.
+- How different entities' events and fallbacks are interleaved, and that their order and numbers
+  don't depend on how you mix pushes, reads and restarts. Generated reads are compared with a third
+  model, and some have their fallbacks changed along the way.
 - That after other calls, `skip` takes an event exactly when `next` would fail with an equal report.
 - Saving a checkpoint as JSON or bytes. Generated reads are restarted from every point, and saved
-  samples of both forms are resumed.
+  samples of both forms, from before there were fallbacks, are resumed.
 - That each of the five declarations accepts a new name, and reports one that's taken.
 - That `resume` tells two lists of upgrades apart by their kinds, names and order.
-- That the pieces of a split share their sources in memory, and that long runs combine quickly when
-  their events alternate. The other figures under Costs were only measured.
+- That the pieces of a split share their sources in memory, that long runs combine quickly when
+  their events alternate, and that limits stay quick with many combinations open. The other figures
+  under Costs were only measured.
 
 Indexes and counts that aren't proved safe are checked at run time.
