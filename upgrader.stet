@@ -542,6 +542,9 @@ fn Reader.upgrade_front(edit self) fails Refusal {
         if starts(front.event) {
           if edit @agenda is some(agenda) { agenda.note_opening(@upgrades, @backlog) }
           @backlog.begin()
+
+          // These steps keep the proof quick.
+          prove is_sound(@upgrades, @backlog, @carried, @emitted)
           prove is_agenda_of(@agenda, @upgrades, @backlog)
         } else {
           @backlog.advance(none)
@@ -554,6 +557,9 @@ fn Reader.upgrade_front(edit self) fails Refusal {
       match join(combination.parts, front.event) {
         :unrelated => {
           @backlog.hold()
+
+          // This step keeps the proof quick.
+          prove is_sound(@upgrades, @backlog, @carried, @emitted)
           proof agenda_stands(old self, @backlog)
           prove is_answered(old self, self, answer)
         }
