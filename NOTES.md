@@ -1,8 +1,7 @@
 # Notes
 
 ## Open questions
-- **Does a combination that's due wait for a newer one that a late event would open?** It doesn't. Say a first name at 1 has the deadline 3, and waits for a street at 2, which holds up a second street at 5. Once the first street has closed, the name falls back before the second opens, since that can't hold its last part. The alternative is to wait for the second street too, and for any that it holds up in turn.
-- **When a limit is added or lowered, which goes first: an earlier deadline, or what a fallback held up?** What it held up. Say ann has streets at 1 and 3 and a payment at 8, bob has a street at 2, and the read resumes with the limit 3. Ann's first street falls back, then her second, since her payment is too late for it, then comes her payment, and then bob's street. The alternative puts bob's street between ann's two. Each entity gets the same events either way.
+- **Should an added carry or combine be accepted once events have come out?** It is, and it knows nothing of those events. Say ann's name has been read, and a carry of names is then added. Her next payment gets no name, where a read from the start would give it one. So rules 1, 9 and 11 compare reads with the same list. The alternative is to refuse such a checkpoint, but the ticket accepts any upgrades at the end.
 
 ## Rules that must always hold
 1. Resuming from a checkpoint gives me the same remaining events as an uninterrupted read, even from the middle of a split or a combination.
@@ -17,11 +16,14 @@
 10. No two upgrades have the same name, so a checkpoint never gives one of them another's values.
 11. The events, their order and their numbers don't depend on how I mix pushes, reads and restarts.
 12. A combination never falls back while a part that's in time could still reach it, and is never offered an event whose first source is beyond its deadline.
+13. Adding upgrades never makes an event that a checkpoint holds miss an upgrade, or meet one twice.
 
 ## Other rules
 - A combined event takes its first part's place. With parts A and B and another event X, stored as A X B, X comes out after the combined event, so its value wins over B's. An upgrade for which that's wrong can end the combination at X, or refuse X.
 - Nothing is carried between entities.
-- A checkpoint is refused once the list of upgrades changes. The stream then has to be read from its start.
+- A checkpoint is accepted by a list that begins with exactly its upgrades, and has any number after them. After any other change to the list, the stream has to be read from its start.
+- A checkpoint is checked for damage against its own upgrades, so added ones never excuse any. One that's both damaged and for other upgrades is refused with both lists.
+- Numbers go on from the checkpoint's, even if an added upgrade would have changed the count.
 - A stuck event stops every entity, so that it can't be overlooked.
 - A checkpoint has no checksum, so `resume` accepts one whose damage leaves it consistent.
 - A checkpoint repeats a split's sources for each piece.
@@ -38,6 +40,9 @@
 - Once `abandon` has let events out, the read isn't stuck until `next` fails again, so a second `abandon` fails as unread.
 - `skip` runs the upgrades as far as `next` would, even if it then returns none. That emits and loses nothing, but can change the checkpoint, and what `finish` and `unfinished` say.
 - A checkpoint knows its upgrades only by their kinds, names and order. So a function can be mended before resuming, and renaming an upgrade makes old checkpoints invalid. One whose upgrades shared a name can't be resumed at all.
-- A mended function is tried on the event that it had refused. An event that was stuck in an old format is already past every upgrade, so it takes an earlier checkpoint.
+- A mended function is tried on the event that it had refused. An event that was stuck in an old format is already past every upgrade, so it takes an added upgrade, or an earlier checkpoint.
+- Once upgrades are added, an event that was stuck in an old format is unread until it has been through them. So `abandon` fails as unread until `next` fails again, unless the first added upgrade refuses the event.
+- A combination that's due doesn't wait for a newer one that a late event would open. Say a first name at 1 has the deadline 3, and waits for a street at 2, which holds up a second street at 5. Once the first street has closed, the name falls back before the second opens.
+- After a limit is added or lowered, what a fallback held up goes before another entity's earlier deadline, even if that includes a second fallback.
 - A fallback or a limit that's added before resuming doesn't interrupt an event that the read has already reached, even one that's stuck. Other entities' fallbacks come after it. A checkpoint that was saved with no fallbacks only shows an event as reached once it's past the first upgrade.
 - A version of the package from before fallbacks can't read a checkpoint that's saved as bytes now. It reads one that's saved as JSON, but forgets the end.
