@@ -55,9 +55,10 @@ test "a name that an upgrade of any kind has taken is refused, and nothing is ad
   var upgrades = Upgrades<Event>.new(any_format)
   declare(edit upgrades, each(Kind.all), name)
   if each(false, true) { declare(edit upgrades, :drop, "another") }
-  checkpoint = Reader.new(upgrades).checkpoint()
+  before = copy upgrades
   expect declare(edit upgrades, each(Kind.all), name) fails taken and taken == NameTaken { name }
-  expect Reader.resume(upgrades, checkpoint) succeeds
+  expect Reader.resume(upgrades, Reader.new(before).checkpoint()) succeeds
+  expect Reader.resume(before, Reader.new(upgrades).checkpoint()) succeeds
 }
 
 test "names are compared exactly" {
