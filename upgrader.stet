@@ -170,27 +170,36 @@ pub fn Reader.new(take upgrades: Upgrades<Event>) -> Reader<Event> {
 
 // Carries on from a checkpoint. Push it the stored events that come after its `position()`. A
 // checkpoint is damaged if it's out of order, or has events that would then be pushed again.
+//
+// The list has to begin with the checkpoint's upgrades, and may have more after them. Each event
+// that's held goes on from where it was, and then meets those.
 pub fn Reader.resume(
   take upgrades: Upgrades<Event>,
   take checkpoint: Checkpoint<Event>,
 ) -> Reader<Event> fails BadCheckpoint {
   spec given = old checkpoint
+  spec own = (old upgrades).leading(given.upgrades.size)
   claim succeeds
-    == (given.upgrades == (old upgrades).labels()
-      and is_sound(old upgrades, given.backlog, given.carried, given.emitted)
+    == (given.upgrades.is_prefix_of((old upgrades).labels())
+      and is_sound(own, given.backlog, given.carried, given.emitted)
       and given.backlog.could_be_unreached(given.unreached else 0))
 
   // `is_sound` shares `could_carry` with the code, so this says what that has to rule out.
   claim if succeeds {
-    every stage, upgrade in (old upgrades).list {
+    every stage, upgrade in own.list {
       upgrade.action is :carry(_, _) or given.carried[stage].size == 0
     }
   }
 
-  Checkpoint { upgrades: saved, backlog, carried, emitted, has_ended, unreached } = take checkpoint
+  var Checkpoint { upgrades: saved, backlog, carried, emitted, has_ended, unreached } =
+    take checkpoint
   labels = upgrades.labels()
-  if saved != labels { fail :other_upgrades(saved, labels) }
-  if not backlog.fits(upgrades.combines()) or not backlog.is_orderly() { fail :damaged }
+  if not labels.starts_with(saved) { fail :other_upgrades(saved, labels) }
+
+  // It has to fit its own upgrades, or an event could start beyond an added one and miss it.
+  if not backlog.fits(upgrades.combines()[..saved.size]) { fail :damaged }
+  if not backlog.is_orderly() or carried.size != saved.size { fail :damaged }
+  carried.grow_to(labels.size, Map<Text, Event>())
   if not upgrades.could_carry(carried) { fail :damaged }
   if unreached is some(count) and count > backlog.most_unreached() { fail :damaged }
 

@@ -161,6 +161,11 @@ internal spec fn Action.discards(self, event: Event) -> Bool {
   }
 }
 
+// The list as it was when it had only this many upgrades.
+internal spec fn Upgrades.leading(self, count: Int) -> Upgrades<Event> {
+  Upgrades { ..self, list: @list[..count.clamp(0, @list.size)] }
+}
+
 internal spec fn Upgrades.discards_nothing(self) -> Bool {
   every upgrade in @list {
     every event: Event { not upgrade.action.discards(event) }

@@ -28,9 +28,9 @@ test "a resumed reader refuses an event that it had already taken" {
   }
 }
 
-test "a checkpoint is refused if upgrades were added, removed, renamed or reordered" {
+test "a checkpoint is refused if upgrades were inserted, removed, renamed or reordered" {
   names =
-    each("pings baskets cents more", "pings baskets", "pings baskets pence", "baskets pings cents")
+    each("pings baskets more cents", "pings baskets", "pings baskets pence", "baskets pings cents")
   var upgrades = Upgrades<Event>.new(is_current)
   for name in names.words() {
     match name {
