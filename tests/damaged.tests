@@ -25,11 +25,17 @@ fn combination(stage: Int, sources: [Int], waiting: [List<Int>] = []) -> Text {
   "\{\"stage\":{stage},\"parts\":[0],\"sources\":{sources},\"waiting\":[{behind}]}"
 }
 
+// A test that calls this is run with the checkpoint's own list, and with two upgrades added.
 fn resume(saved: Saved) {
   var upgrades = Upgrades<Int>.new(is_anything)
   upgrades.combine("a", is_anything, never_joins)
   upgrades.combine("b", is_anything, never_joins)
   upgrades.carry("c", remember, fill_nothing)
+  if each(false, true) {
+    upgrades.combine("d", is_anything, never_joins)
+    upgrades.carry("e", remember, fill_nothing)
+  }
+
   open = if saved.stack.is_empty() { "" } else { "\"ann\":[{saved.stack.join(",")}]" }
   text = """
     \{"upgrades":["combine a","combine b","carry c"],
@@ -100,6 +106,21 @@ test "a checkpoint is refused if an event's sources don't rise" {
 
 test "a checkpoint is refused if it has a carried value for an upgrade that isn't a carry" {
   expect resume(Saved { carried: `[{},{"ann":1},{}]` }) fails :damaged
+}
+
+test "a checkpoint is refused if it only fits upgrades that it doesn't name" {
+  saved = each(
+    Saved { queue: [queued([1], stage: 4)] },
+    Saved { queue: [queued([1], stage: 5)] },
+    Saved { stack: [combination(3, [1])] },
+    Saved { carried: `[{},{},{},{},{}]` },
+    Saved { carried: `[{},{},{},{},{"ann":1}]` },
+  )
+  expect resume(saved) fails :damaged
+}
+
+test "a checkpoint is refused if it lacks the carried values of one of its own upgrades" {
+  expect resume(Saved { carried: each("[]", `[{},{}]`) }) fails :damaged
 }
 
 test "a checkpoint that has an event with no sources can't be read" {

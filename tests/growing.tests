@@ -113,15 +113,17 @@ pub fn store(edit reader: Reader<Event>, entity: Str, events: [Event]) {
   }
 }
 
+pub fn reloaded(checkpoint: Checkpoint<Event>, format: Format) -> Checkpoint<Event> {
+  match format {
+    :json => json.decode<Checkpoint<Event>>(json.encode(checkpoint))
+    :bytes =>
+      bytes.try_decode<Checkpoint<Event>>(bytes.encode(checkpoint)) else panic("it reads back")
+  }
+}
+
 // Saves a checkpoint in this format, and resumes from it with the upgrades that the words name.
 pub fn resumed_with(reader: Reader<Event>, words: Str, format: Format) -> Reader<Event> {
-  checkpoint = match format {
-    :json => json.decode<Checkpoint<Event>>(json.encode(reader.checkpoint()))
-    :bytes => bytes.try_decode<Checkpoint<Event>>(bytes.encode(reader.checkpoint()))
-      else panic("it reads back")
-  }
-
-  Reader.resume(upgrades(words), checkpoint)
+  Reader.resume(upgrades(words), reloaded(reader.checkpoint(), format))
 }
 
 // Reads until there's nothing more, or the read is stuck. A line is like "#0 ann [1] cents(200)".
