@@ -1,10 +1,10 @@
 // Compares a Reader with a slow model, which has the whole stream at hand. The model takes one
 // entity at a time, and runs each upgrade over all of its events before it starts on the next.
 import random
-import upgrader { Cause, Reader, Stored, StreamEnded, Unfinished }
+import upgrader { Cause, Reader, Stored, StreamEnded, Stuck, Unfinished }
 import ./generated {
   Backup, Entity, Event, History, Kind, Recipe, Rule, Rules, busy_history, busy_rules, fallen_back,
-  filled, is_mostly_current, joined, memory, pieces, rewritten, stored_at, upgrades_of,
+  filled, is_mostly_current, joined, memory, pieces, restarted, rewritten, stored_at, upgrades_of,
 }
 
 data Item { sources: List<Int>, event: Event }
@@ -23,9 +23,15 @@ type Line =
 
 data Outcome { lines: List<Line>, leftovers: List<Leftover> }
 
-fn model(rules: [Rule], take lines: List<Line>) -> Outcome {
-  var leftovers = List<Leftover>()
+// A rule never sees the lines that the user was told before it was declared. `told` counts those.
+fn model(rules: [Rule], told: [Int], take lines: List<Line>) -> Outcome {
+  var leftovers = List<Leftover>(), past = List<Line>()
   for index, rule in rules {
+    while past.size < told[index] {
+      line = lines.remove(0)
+      if line is not :reached(_) | :end { past.push(line) }
+    }
+
     name = "{index}"
     if rule.action is not :combine(_) { lines = lines.map(line => screened(line, rule, name)) }
     lines = match rule.action {
@@ -37,6 +43,7 @@ fn model(rules: [Rule], take lines: List<Line>) -> Outcome {
     }
   }
 
+  lines = past + lines
   for edit line in lines {
     if line is :event(item) and not is_mostly_current(item.event) {
       line = :skipped(item, :not_current)
@@ -156,9 +163,14 @@ fn leftover_of(unfinished: Unfinished<Event>) -> Leftover {
   }
 }
 
+// Each split can triple the stream.
+const most_rules = 7
+
 // A real reader, with what each entity has been given and has got back.
 type Trial {
   reader: Reader<Event>,
+  rules: List<Rule> = [],
+  declared_at: List<Int> = [],  // For each rule, the size that `got` had.
   given: List<(Text, Line)> = [],
   got: List<(Text, Line)> = [],
   emitted: Int = 0,
@@ -180,6 +192,18 @@ fn Trial.end(edit self) {
   @reader.end()
   @has_ended = true
   for entity in Entity.all { @given.push((entity.name, :end)) }
+}
+
+fn Trial.add(edit self, rule: Rule, as_json: Bool) {
+  if @rules.size == most_rules { return }
+  @rules.push(rule)
+  @declared_at.push(@got.size)
+  @reader = restarted(@reader, @rules, as_json, is_mostly_current)
+}
+
+// Runs the upgrades until an event is ready or stuck, and leaves it there.
+fn Trial.look_ahead(edit self) {
+  expect @reader.skip(Stuck { entity: "nobody", sources: [], cause: :not_current }) is none
 }
 
 // Takes the next event, or skips the one that's stuck. Returns false if there's neither.
@@ -235,38 +259,49 @@ fn lines_of(entity: Entity, all: [(Text, Line)]) -> List<Line> {
   all.filter(each => each.0 == entity.name).map(each => each.1)
 }
 
-type Step = push(Entity, Kind) | read | drain | abandon(Entity) | restart
+type Step =
+  | push(Entity, Kind)
+  | read
+  | drain
+  | abandon(Entity)
+  | restart
+  | look_ahead
+  | add(Rule, as_json: Bool)
 
 // The stream is ended once the steps have been compared, and then `after_end` are too.
 fn compare(rules: [Rule], steps: [Step], after_end: [Step] = []) {
-  var trial = Trial { reader: Reader.new(upgrades_of(rules, is_mostly_current)) }
-  trial.take_steps(rules, steps)
-  expect_as_modeled(trial, rules)
+  reader = Reader.new(upgrades_of(rules, is_mostly_current))
+  var trial = Trial { reader, rules, declared_at: List.filled(rules.size, 0) }
+  trial.take_steps(steps)
+  expect_as_modeled(trial)
   trial.end()
-  trial.take_steps(rules, after_end)
-  expect_as_modeled(trial, rules)
+  trial.take_steps(after_end)
+  expect_as_modeled(trial)
 }
 
-fn Trial.take_steps(edit self, rules: [Rule], steps: [Step]) {
-  upgrades = upgrades_of(rules, is_mostly_current)
+fn Trial.take_steps(edit self, steps: [Step]) {
   for position, step in steps {
     match step {
       :push(entity, kind) => @push(stored_at(position, entity, kind))
       :read => _ = @read()
       :drain => @drain()
       :abandon(entity) => @abandon(entity.name)
-      :restart => @reader = Reader.resume(upgrades, @reader.checkpoint())
+      :restart =>
+        @reader = Reader.resume(upgrades_of(@rules, is_mostly_current), @reader.checkpoint())
+      :look_ahead => @look_ahead()
+      :add(rule, as_json) => @add(rule, as_json)
     }
   }
 }
 
-fn expect_as_modeled(take trial: Trial, rules: [Rule]) {
+fn expect_as_modeled(take trial: Trial) {
   trial.drain()
   for entity in Entity.all {
     unfinished = trial.reader.unfinished().filter(each => each.entity == entity.name)
     leftovers = unfinished.map(leftover_of).sorted_by(each => each.upgrade[..])
+    told = trial.declared_at.map(size => lines_of(entity, trial.got[..size]).size)
     expect Outcome { lines: lines_of(entity, trial.got), leftovers }
-      == model(rules, lines_of(entity, trial.given))
+      == model(trial.rules, told, lines_of(entity, trial.given))
   }
 }
 
@@ -286,7 +321,7 @@ test "so it does when combinations overlap and feed each other" (seed: u64) {
   }
 }
 
-test "so it does whenever the user reads, abandons or restarts" (
+test "so it does whenever the user reads, abandons, restarts or adds an upgrade" (
   rules: Rules,
   steps: List<Step>,
   after_end: List<Step>,
@@ -310,6 +345,32 @@ test "so it does when a busy read lags, abandons and restarts" (seed: u64) {
       :read,
       :restart,
       :abandon(:ann),
+    ])
+  }
+}
+
+test "so it does when upgrades are added to a busy read, even after its end" (seed: u64) {
+  has_fallbacks = each(false, true)
+  var rng = random.new(seed)
+  for _ in 0..10 {
+    var steps = List<Step>()
+    for (entity, kind) in busy_history(edit rng) {
+      steps.push(:push(entity, kind))
+      for _ in 0..rng.below(3) { steps.push(:read) }
+      if rng.below(8) == 0 { steps.push(:abandon(Entity.all[rng.below(Entity.all.size)])) }
+      if rng.below(2) == 0 { steps.push(:look_ahead) }
+    }
+
+    added = busy_rules(edit rng, has_fallbacks: true)
+    for rule in added[1..] {
+      steps.insert(rng.below(steps.size + 1), :add(rule, rng.below(2) == 0))
+    }
+
+    rules = busy_rules(edit rng, has_fallbacks)
+    compare(rules[..rng.below(4)], steps, after_end: [
+      :read,
+      :look_ahead,
+      :add(added[0], rng.below(2) == 0),
     ])
   }
 }

@@ -1,7 +1,7 @@
 // Compares the order of all entities' events with a plain model, which follows each stored event to
 // its end by recursion, and searches every combination for one that's due.
-import random
-import upgrader { Reader, Upgraded }
+import random { Rng }
+import upgrader { Reader, Stored, Upgraded }
 import ./generated {
   Event, Rule, always_current, busy_history, busy_rules, fallen_back, joined, pieces, restarted,
   stream, upgrades_of, with_fallbacks,
@@ -11,7 +11,12 @@ data Item { entity: Text, sources: List<Int>, event: Event }
 data Open { entity: Text, stage: Int, parts: List<Item>, waiting: List<Item> = [] }
 
 // `open` has the combinations in the order that they were opened.
-type Model { rules: List<Rule>, open: List<Open> = [], out: List<Upgraded<Event>> = [] }
+type Model {
+  rules: List<Rule>,
+  added_at: Map<Int, Int> = Map(),  // For each rule that was added, how many events had come out.
+  open: List<Open> = [],
+  out: List<Upgraded<Event>> = [],
+}
 
 // This is beyond every deadline, and the end is beyond this.
 const no_deadline = 1_000_000
@@ -37,6 +42,12 @@ fn Model.reach(edit self, position: Int) {
   }
 }
 
+fn Model.take_in(edit self, stored: Stored<Event>) {
+  @reach(stored.position)
+  @feed(Item { entity: stored.entity, sources: [stored.position], event: stored.event }, 0)
+  @reach(stored.position)
+}
+
 fn Model.fall_back(edit self, at: Int) {
   :combine(recipe) = @rules[@open[at].stage].action else panic("only a combine has combinations")
   backup = recipe.backup else panic("it was due")
@@ -54,11 +65,12 @@ fn Model.feed(edit self, item: Item, stage: Int) {
   while @newest(item.entity) is some(at) and @is_due(at, item.sources[0]) { @fall_back(at) }
 
   Item { entity, sources, event } = item
-  rule = @rules.get(stage) else {
+  if stage == @rules.size or (@added_at.get(stage) is some(count) and @out.size < count) {
     @out.push(Upgraded { number: @out.size, entity, sources, event })
     return
   }
 
+  rule = @rules[stage]
   if rule.action is :split(from, into) {
     for piece in pieces(event, from, into) else [event] {
       @feed(Item { ..item, event: piece }, stage + 1)
@@ -84,6 +96,12 @@ fn Model.feed(edit self, item: Item, stage: Int) {
   if answer is :complete(combined) | :ended(combined) { @close(at, combined) }
 }
 
+fn modeled_rules(edit rng: Rng, has_fallbacks: Bool) -> List<Rule> {
+  busy_rules(edit rng, has_fallbacks)
+    .filter(rule => rule.action is :combine(_) | :split(_, _))
+    .map(rule => Rule { ..rule, is_picky: false })
+}
+
 // Takes this many events, or as many as there are.
 fn read(edit reader: Reader<Event>, edit out: List<Upgraded<Event>>, count: Int = Int.max_value()) {
   for _ in 0..count { out.push(reader.next() else return) }
@@ -95,17 +113,12 @@ test "the events, their order and their numbers don't depend on how the calls ar
   var rng = random.new(seed)
   is_mended = each(false, true)
   for _ in 0..5 {
-    rules = busy_rules(edit rng, has_fallbacks: true)
-      .filter(rule => rule.action is :combine(_) | :split(_, _))
-      .map(rule => Rule { ..rule, is_picky: false })
+    rules = modeled_rules(edit rng, has_fallbacks: true)
     var model = Model { rules }, reader = Reader.new(upgrades_of(rules, always_current))
     var out = List<Upgraded<Event>>()
     eagerness = 1 + rng.below(4)
     for stored in stream(busy_history(edit rng)) {
-      model.reach(stored.position)
-      model.feed(Item { entity: stored.entity, sources: [stored.position], event: stored.event }, 0)
-      model.reach(stored.position)
-
+      model.take_in(stored)
       reader.push(stored)
       for _ in 0..rng.below(eagerness) {
         read(edit reader, edit out, count: 1)
@@ -135,6 +148,33 @@ test "the events, their order and their numbers don't depend on how the calls ar
       reader = restarted(reader, model.rules, rng.below(2) == 0, always_current)
     }
 
+    expect out == model.out
+    expect reader.unfinished().size == model.open.size
+  }
+}
+
+test "an added upgrade meets just the events that haven't come out, and numbers go on" (seed: u64) {
+  var rng = random.new(seed)
+  has_fallbacks = each(false, true)
+  for _ in 0..10 {
+    var model = Model { rules: modeled_rules(edit rng, has_fallbacks).first_items(rng.below(4)) }
+    var spare = modeled_rules(edit rng, has_fallbacks: true)
+    var reader = Reader.new(upgrades_of(model.rules, always_current)), out = List<Upgraded<Event>>()
+    history = stream(busy_history(edit rng))
+    for stored in history {
+      reader.push(stored)
+      read(edit reader, edit out, count: rng.below(3))
+      if rng.below(6) == 0 and spare.pop() is some(rule) {
+        model.added_at[model.rules.size] = out.size
+        model.rules.push(rule)
+        reader = restarted(reader, model.rules, rng.below(2) == 0, always_current)
+      }
+    }
+
+    reader.end()
+    read(edit reader, edit out)
+    for stored in history { model.take_in(stored) }
+    model.reach(no_deadline + 1)
     expect out == model.out
     expect reader.unfinished().size == model.open.size
   }
