@@ -101,6 +101,7 @@ fn main() {
 
   read_woven_runs(n * 4)
   read_with_limits(n * 5)
+  read_with_added_upgrades(n * 5)
 }
 
 fn between(at: Int, size: Int, middle: Event) -> Event {
@@ -222,4 +223,30 @@ fn read_with_limits(size: Int) {
     if at >= 2 * open { return (at % (2 * open), :old(1)) }
     (at / 2, if at % 2 == 0 { :pair } else { :first })
   })
+}
+
+// A quarter of the events have opened combinations, a quarter wait behind those, and the rest are
+// queued. Then two upgrades are added, without which none of them would be current.
+fn read_with_added_upgrades(size: Int) {
+  start = Clock.monotonic()
+  var upgrades = Upgrades<Event>.new(is_new)
+  upgrades.combine("runs", is_first, join)
+  var reader = Reader.new(upgrades)
+  quarter = size / 4
+  for position in 0..size {
+    event = [Event.first, :old(1), :last, :noise][position / quarter]
+    reader.push(Stored { position, entity: "entity-{position % quarter}", event })
+    if position < size / 2 and reader.next() is not none { panic("an event wasn't held up") }
+  }
+
+  upgrades.drop("noise", is_noise)
+  upgrades.rewrite("renewal", renewed)
+  saved = json.encode(reader.checkpoint())
+  reader = Reader.resume(upgrades, json.decode<Checkpoint<Event>>(saved))
+  var emitted = 0
+  while reader.next() is not none { emitted += 1 }
+  reader.finish()
+  if emitted != size / 2 { panic("{emitted} events came out after upgrades were added") }
+
+  Console.print("upgrades are added: {size} events in {(Clock.monotonic() - start).ms()} ms")
 }
