@@ -279,6 +279,28 @@ pub spec fn story_from<Event: Owned>(
   shown(upgrades, reaching(upgrades, stations, later, upgrades.list.size))
 }
 
+// The rest of an entity's story, if its stations are those of a shorter list. All that comes out of
+// that list goes through each of the added upgrades in turn.
+pub spec fn story_with_added<Event: Owned>(
+  upgrades: Upgrades<Event>,
+  stations: [Station<Event>],
+  later: Stream<Event>,
+) -> [Line<Event>] {
+  count = stations.size - 1
+  lines = reaching(upgrades, stations, later, count)
+  shown(upgrades, after_added(upgrades, lines, count, upgrades.list.size))
+}
+
+spec fn after_added<Event: Owned>(
+  upgrades: Upgrades<Event>,
+  lines: [Line<Event>],
+  from: Int,
+  to: Int,
+) -> [Line<Event>] {
+  if not (0 <= from < to <= upgrades.list.size) { return lines }
+  through(upgrades.list[to - 1], Kept<Event> {}, after_added(upgrades, lines, from, to - 1))
+}
+
 // What the user is told of the lines that come out of the last upgrade.
 spec fn shown<Event: Owned>(upgrades: Upgrades<Event>, lines: [Line<Event>]) -> [Line<Event>] {
   lines.filter(line => line is not :reached(_)).map(line => judged(upgrades, line))

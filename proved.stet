@@ -44,6 +44,21 @@ pub fn resuming_changes_nothing(
   proof_only(resumed.is_same_as(reader) and resumed.due() == reader.due())
 }
 
+// Whatever a reader has been through, its checkpoint is accepted with any upgrades added at the
+// end.
+pub fn upgrades_can_be_added(
+  own: Upgrades<Int>,
+  longer: Upgrades<Int>,
+  from: Checkpoint<Int>?,
+  steps: [Step],
+) {
+  claim if own.list.is_prefix_of(longer.list) { succeeds }
+
+  var reader = start(own, from) else return
+  take_steps(edit reader, steps)
+  _ = Reader.resume(longer, reader.checkpoint())
+}
+
 // Of any two events of one entity, the one that's emitted later didn't start earlier in the stream.
 pub fn entities_keep_their_order(
   upgrades: Upgrades<Int>,

@@ -26,6 +26,17 @@ spec fn Reader.kept(self, entity: Str, stage: Int) -> Kept<Event> {
   Kept { carried: @carried.get(stage)?.get(entity), open: @backlog.gathered(entity, stage) }
 }
 
+// Where the entity stood at each of the checkpoint's own upgrades, and after the last.
+spec fn Checkpoint.stations(self, entity: Str) -> [Station<Event>] {
+  range_list(0, @upgrades.size + 1).map(stage => Station {
+    kept: Kept {
+      carried: @carried.get(stage)?.get(entity),
+      open: @backlog.gathered(entity, stage),
+    },
+    queued: @backlog.queued(entity, stage),
+  })
+}
+
 // How far the stream is known to go.
 internal spec fn Reader.mark(self) -> Mark { last_mark(@backlog, @has_ended) }
 

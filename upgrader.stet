@@ -15,7 +15,8 @@ import ./backlog as held {
   keeps_order, keeps_unreached, puts_back, regathers, replaces_front,
 }
 import ./meaning {
-  Gathered, Item, Kept, Line, Mark, Station, Stream, Turn, judged, story_from, story_of, turn,
+  Gathered, Item, Kept, Line, Mark, Station, Stream, Turn, judged, story_from, story_of,
+  story_with_added, turn,
 }
 import ./upgrades as declared
 
@@ -189,6 +190,20 @@ pub fn Reader.resume(
     every stage, upgrade in own.list {
       upgrade.action is :carry(_, _) or given.carried[stage].size == 0
     }
+  }
+
+  claim if succeeds { result.runs(old upgrades) and result.goes_on_from(given) }
+
+  // What's held meets the rest of its own upgrades, and then each added one, once and in order.
+  claim if succeeds {
+    every entity: Text, later: Stream<Event> {
+      identical(
+        result.story(entity, later),
+        story_with_added(old upgrades, given.stations(entity), later),
+      )
+    }
+  } by {
+    if succeeds { added_upgrades_come_last(given, result) }
   }
 
   var Checkpoint { upgrades: saved, backlog, carried, emitted, has_ended, unreached } =
@@ -661,6 +676,15 @@ internal spec fn Reader.is_same_as(self, other: Reader<Event>) -> Bool {
     } else {
       identical(self, other)
     }
+}
+
+// It has just what the checkpoint does, and carries nothing for any upgrades that were added.
+internal spec fn Reader.goes_on_from(self, checkpoint: Checkpoint<Event>) -> Bool {
+  identical(@backlog, checkpoint.backlog)
+    and checkpoint.carried.is_prefix_of(@carried)
+    and (every stage in checkpoint.carried.size..@carried.size { @carried[stage].size == 0 })
+    and @emitted == checkpoint.emitted
+    and @has_ended == checkpoint.has_ended
 }
 
 internal spec fn Reader.has_passed(self, entity: Str, place: Int) -> Bool {

@@ -216,6 +216,34 @@ pub proof fn empty_stations_begin_story<Event: Owned>(
   }
 }
 
+// Upgrades have been added, which keep nothing. Only the first has anything queued, which is what
+// was past the last upgrade.
+pub proof fn added_stations_come_last<Event: Owned>(
+  upgrades: Upgrades<Event>,
+  before: [Station<Event>],
+  after: [Station<Event>],
+  later: Stream<Event>,
+  stage: Int,
+) {
+  spec count = before.size - 1
+
+  require 0 <= stage <= upgrades.list.size, 0 <= count <= upgrades.list.size
+  require after.size == upgrades.list.size + 1
+  require every i, station in before { identical(after[i], station) }
+  require every i in count..after.size { identical(after[i].kept, Kept<Event> {}) }
+  require every i in before.size..after.size { after[i].queued.size == 0 }
+
+  spec lines = reaching(upgrades, before, later, min(stage, count))
+  claim identical(
+    reaching(upgrades, after, later, stage),
+    after_added(upgrades, lines, count, stage),
+  )
+
+  if stage > 0 {
+    added_stations_come_last(upgrades, before, after, later, stage - 1)
+  }
+}
+
 // With nothing queued, due or still to come, all that's left to tell is which combinations are
 // open.
 pub proof fn idle_stations_end_story<Event: Owned>(

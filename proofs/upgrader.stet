@@ -220,6 +220,34 @@ proof fn arrival_is_taken_in<Event: Owned + Copy>(
   }
 }
 
+proof fn added_upgrades_come_last<Event: Owned + Copy>(
+  given: Checkpoint<Event>,
+  resumed: Reader<Event>,
+) {
+  spec count = given.upgrades.size
+
+  require resumed.goes_on_from(given), given.carried.size == count
+  require every pending in given.backlog.queue { pending.stage <= count }
+  require every _, stack in given.backlog.open {
+    every combination in stack { combination.stage < count }
+  }
+
+  claim every entity: Text, later: Stream<Event> {
+    identical(
+      resumed.story(entity, later),
+      story_with_added(resumed.upgrades, given.stations(entity), later),
+    )
+  } by {
+    meaning.added_stations_come_last(
+      resumed.upgrades,
+      given.stations(entity),
+      resumed.stations(entity),
+      later,
+      resumed.upgrades.list.size,
+    )
+  }
+}
+
 // A front event that had its line still has it.
 spec fn keeps_front_line<Event: Owned + Copy>(before: Reader<Event>, after: Reader<Event>) -> Bool {
   if before.has_nothing_due() and before.front_line() is some(line) {
