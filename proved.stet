@@ -120,7 +120,6 @@ pub fn each_entity_gets_its_own_story(
           }
         } by {
           longer = later.led_by([item])
-          prove before.could_get(longer)
           prove identical(
             story_of(upgrades, longer.led_by(stored)),
             told + before.story(entity, longer),
