@@ -21,9 +21,7 @@
 ## Other rules
 - A combined event takes its first part's place. With parts A and B and another event X, stored as A X B, X comes out after the combined event, so its value wins over B's. An upgrade for which that's wrong can end the combination at X, or refuse X.
 - Nothing is carried between entities.
-- A checkpoint is accepted by a list that begins with exactly its upgrades, and has any number after them. After any other change to the list, the stream has to be read from its start.
-- A checkpoint is checked for damage against its own upgrades, so added ones never excuse any. One that's both damaged and for other upgrades is refused with both lists.
-- Numbers go on from the checkpoint's, even if an added upgrade would have changed the count.
+- A checkpoint that's both damaged and for other upgrades is refused with both lists.
 - A stuck event stops every entity, so that it can't be overlooked.
 - A checkpoint has no checksum, so `resume` accepts one whose damage leaves it consistent.
 - A checkpoint repeats a split's sources for each piece.

@@ -152,7 +152,7 @@ combinations that are already open, which keep their parts.
 | `next()` | Returns an event with its `entity`, `sources` and `number`, or none if it needs more of the stream. Fails with `Stuck` if an upgrade refuses an event, or it ends up in an old format. That stops the read, for every entity. |
 | `skip(report)` | Takes the `Stuck` that `next` failed with, gives up on that event, and returns it. Returns none, and removes nothing, unless `next` would now fail with an equal report. |
 | `checkpoint()` | Returns all that `Reader.resume` needs. It saves as JSON or as bytes, if your events do. |
-| `Reader.resume(upgrades, checkpoint)` | Carries on from a checkpoint. Fails with `:other_upgrades` or `:damaged`. |
+| `Reader.resume(upgrades, checkpoint)` | Carries on from a checkpoint, with the same upgrades or [more at the end](#changing-the-list-of-upgrades). Fails with `:other_upgrades` or `:damaged`. |
 | `finish()` | Fails with `:unfinished(list)` if combinations are open, or `:unread` if you haven't taken everything from `next`, including any fallback that's due. It completes nothing. |
 | `unfinished()` | Lists the open combinations, each with its parts and the events that wait behind it. |
 | `abandon(entity)` | Gives up on a combination without its fallback, returns it, and lets the events behind it out. Fails with `:unread` whenever `finish` would, unless the read is stuck on that entity. |
@@ -166,10 +166,62 @@ that's refused, you can also abandon the entity whose event `next` has just fail
 
 Save a checkpoint in the same transaction as the work that you did for the events before it. If you
 can't, events since the last checkpoint come again after a crash, with the same `number`, as long as
-you skip and abandon at the same points. A position won't identify them, since the pieces of a split
-share one.
+you have the same upgrades, and skip and abandon at the same points. A position won't identify them,
+since the pieces of a split share one.
 
 A read counts 2^56 events at most, across all of its restarts. `next` panics on the one after that.
+
+## Changing the list of upgrades
+
+**Put each new upgrade at the end of the list, and your saved checkpoints still work.** `resume`
+accepts a list that begins with exactly the checkpoint's upgrades, by kind, name and order.
+
+| Change | Does a checkpoint survive it? |
+|-|-|
+| Adding upgrades of any kind at the end | Yes |
+| Changing `is_current`, or an upgrade's functions | Yes |
+| Adding, changing or removing a fallback or a limit | Yes |
+| Inserting an upgrade before one of the checkpoint's | No |
+| Removing, renaming or moving one of them, or changing its kind | No |
+
+If it doesn't, `resume` fails with `:other_upgrades(saved, declared)`, which has both lists, and you
+have to read the stream from its start. A checkpoint that's damaged for its own list fails with
+`:damaged`, whatever you've added.
+
+Each event that the checkpoint holds goes on from where it was, and then meets the added upgrades in
+order. That includes the remaining pieces of a split, the events behind a combination, and an event
+that's stuck in an old format. So to get past a stuck event, add an upgrade that deals with it. With
+the first example:
+
+```stet
+fn is_town(event: Event) -> Bool { event is :town(_) }
+
+fn main() {
+  var reader = Reader.new(shop_upgrades())
+  reader.push(Stored { position: 1, entity: "ann", event: :town("York") })
+  reader.push(Stored { position: 2, entity: "ann", event: :added("tea") })
+  print_ready(edit reader) catch stuck { Console.print("{stuck}") }
+
+  var longer = shop_upgrades()
+  longer.drop("stray towns", is_town)
+  var resumed = Reader.resume(longer, reader.checkpoint())
+  print_ready(edit resumed)
+  resumed.finish()
+}
+```
+
+It prints:
+
+    the event of ann from [1] is still in an old format after the last upgrade
+    ann added("tea") [2]
+
+- The position, the open combinations, the carried values and the end of the stream are kept.
+- An added upgrade never sees the events that have already come out. So an added `carry` starts with
+  nothing to carry, and an added `combine` can't join a last part to a first that you've already
+  read. If it needs those events, resume from a checkpoint before them, or read from the start.
+- Numbers go on from the checkpoint's. After an added split, drop or combine, a read from the start
+  or from another checkpoint may number the same events differently.
+- A checkpoint that you save afterwards belongs to the longer list, so the shorter one refuses it.
 
 ## Costs
 
@@ -231,10 +283,16 @@ combinations.
 - After any calls, a reader's checkpoint is accepted with the same upgrades, and gives back an
   identical reader, so the remaining events are the same. If there are fallbacks, their index is
   built again. It then has the same entries, and the same fallback is due.
+- That checkpoint is also accepted with any upgrades added at the end. The reader then has its
+  position, events, combinations, carried values, next number and end, and carries nothing for the
+  added upgrades.
+- The rest of each entity's story is then what's still to come out of the checkpoint's own upgrades,
+  put through each added one in turn. So no event that it holds misses an upgrade, or meets one
+  twice.
 - `resume` refuses a checkpoint in which an entity's events or combinations are out of order, or
   that holds an event from after its position. It refuses one that has no position, if anything was
-  held, carried or emitted, and one whose events or combinations don't fit the upgrades. It refuses
-  a carried value for an upgrade that isn't a carry.
+  held, carried or emitted, and one whose events or combinations don't fit its own upgrades,
+  whatever has been added. It refuses a carried value for an upgrade that isn't a carry.
 - Of two events of one entity, the one that comes out later never has an earlier first source. That
   also holds after resuming from any checkpoint that's accepted, whoever wrote it.
 - `push` fails exactly when the stream has ended or a position doesn't rise, and then changes
@@ -249,15 +307,16 @@ can do that, save a checksum with it.
 ## What's only tested
 
 - That the story is what you'd expect of the upgrades that you declared. Generated upgrades and
-  streams, with refusals, skips, abandons, fallbacks and restarts, are compared with a second, slow
-  model.
+  streams, with refusals, skips, abandons, fallbacks, restarts and added upgrades, are compared with
+  a second, slow model.
 - That `next` always returns, and that a stuck event stops the other entities too.
 - How different entities' events and fallbacks are interleaved, and that their order and numbers
   don't depend on how you mix pushes, reads and restarts. Generated reads are compared with a third
-  model, and some have their fallbacks changed along the way.
+  model, and some have their fallbacks changed or upgrades added along the way.
 - That after other calls, `skip` takes an event exactly when `next` would fail with an equal report.
 - Saving a checkpoint as JSON or bytes. Generated reads are restarted from every point, and saved
-  samples of both forms, from before there were fallbacks, are resumed.
+  samples of both forms are resumed, from before there were fallbacks and from before upgrades could
+  be added.
 - That each of the five declarations accepts a new name, and reports one that's taken.
 - That `resume` tells two lists of upgrades apart by their kinds, names and order.
 - That the pieces of a split share their sources in memory, that long runs combine quickly when
