@@ -244,15 +244,20 @@ only shows if a long combined run goes on to gather the events between its parts
 
 ## What's proved
 
-These hold whatever your upgrades' functions do, for calls that return, so they say nothing once one
-of those functions panics. They're proved for any functions with `Int` as the event type, since the
-package never looks inside an event.
+These hold whatever your upgrades' functions do. They're proved with `Int` as the event type, since
+the package never looks inside an event. They all have two gaps:
+
+- They're about calls that return. It isn't proved that a call never panics, in your functions or in
+  the package.
+- They're about a checkpoint as `checkpoint()` returned it, or as `resume` is given it. Saving it
+  and reading it back is only tested. A checkpoint that's saved by itself doesn't record the
+  `version` of a record in your events, so that record's `upgrade` isn't run on them.
 
 **Each entity gets what it would get alone.** [meaning.stet](meaning.stet) runs the upgrades, one
 after another, over a single entity's stored events. All that it knows of the rest of the stream is
 its last position, or that it has ended. The result is that entity's *story*: its upgraded events in
 order, with their contents and sources, the events that get stuck and why, and last its unfinished
-combinations.
+combinations. The story goes on as if you skip each event that gets stuck.
 
 - What `next` returns or fails with for an entity is that story, line by line. That holds however
   you mix pushes, reads and restarts, and whatever other entities store, carry, skip or abandon. So
@@ -280,29 +285,33 @@ combinations.
 **Checkpoints and order.**
 
 - No two upgrades in a list have the same name.
-- After any calls, a reader's checkpoint is accepted with the same upgrades, and gives back an
-  identical reader, so the remaining events are the same. If there are fallbacks, their index is
-  built again. It then has the same entries, and the same fallback is due.
+- After any calls, a reader's checkpoint is accepted with the same upgrades, and the remaining
+  events are the same. With no fallbacks, it gives back an identical reader. With fallbacks, each
+  entity's remaining events are proved to be the same, and so is the fallback that's due now. That
+  they keep their numbers and their order among other entities' is only tested.
 - That checkpoint is also accepted with any upgrades added at the end. The reader then has its
   position, events, combinations, carried values, next number and end, and carries nothing for the
   added upgrades.
 - The rest of each entity's story is then what's still to come out of the checkpoint's own upgrades,
   put through each added one in turn. So no event that it holds misses an upgrade, or meets one
   twice.
-- `resume` refuses a checkpoint in which an entity's events or combinations are out of order, or
-  that holds an event from after its position. It refuses one that has no position, if anything was
-  held, carried or emitted, and one whose events or combinations don't fit its own upgrades,
-  whatever has been added. It refuses a carried value for an upgrade that isn't a carry.
-- Of two events of one entity, the one that comes out later never has an earlier first source. That
-  also holds after resuming from any checkpoint that's accepted, whoever wrote it.
+- Whatever upgrades have been added, `resume` refuses a checkpoint that has:
+  - an entity's events or combinations out of the order of their first sources
+  - an event from after its position
+  - no position, though something was held, carried or emitted
+  - an event or a combination that doesn't fit its own upgrades
+  - a carried value for an upgrade that isn't a carry
+- Of two events of one entity, the one that comes out later never has an earlier first source. If a
+  checkpoint was altered and is still accepted, that holds among the events that come after it, but
+  not between those and the ones that you had already read.
 - `push` fails exactly when the stream has ended or a position doesn't rise, and then changes
   nothing.
 - Each event's `number` is one more than the last.
 - Every event from `next` passes your `is_current`, which is checked on every call.
 
 `resume` can't detect damage that leaves a checkpoint consistent, such as an event that was altered,
-removed or repeated, or a position that was moved without passing a held event's. If your storage
-can do that, save a checksum with it.
+removed or repeated, two pieces of a split that were swapped, or a position that was moved without
+passing a held event's. If your storage can do that, save a checksum with it.
 
 ## What's only tested
 
@@ -319,8 +328,8 @@ can do that, save a checksum with it.
   be added.
 - That each of the five declarations accepts a new name, and reports one that's taken.
 - That `resume` tells two lists of upgrades apart by their kinds, names and order.
-- That the pieces of a split share their sources in memory, that long runs combine quickly when
-  their events alternate, and that limits stay quick with many combinations open. The other figures
-  under Costs were only measured.
+- That the pieces of a split share their sources in memory, until they're combined or resumed from a
+  saved checkpoint. That long runs combine quickly when their events alternate, and that limits stay
+  quick when many entities have combinations open. The other figures under Costs were only measured.
 
 Indexes and counts that aren't proved safe are checked at run time.
