@@ -95,3 +95,70 @@ first time if they had such a claim or a versioned event, and 2 s or less if the
 - **Damage that leaves a checkpoint consistent loses events silently.** With a waiting payment
   removed, the read finishes without it. With the position changed from 3 to 8, it's accepted, and
   the user would never push 4 to 8. The owner has already chosen to have no checksum.
+
+## 2027-01-08, of 70397b7
+
+I found one more bug, which is about time. The code is as it was for the review above, so I looked
+elsewhere, and didn't try its four bugs again.
+
+### What I tried
+From separate projects that import the package:
+
+- 50,000 random streams, with up to eight upgrades and six entities, gaps, refusals and fallbacks.
+  Each was read three ways: after every push, only after the end, and at random, with repeated
+  pushes, false reports to `skip`, and restarts from bytes or from JSON with its keys sorted. Stuck
+  events were skipped, or their entities abandoned. The three always agreed. So they did for 2,000
+  of the streams as JavaScript.
+- A server that keeps its checkpoint in a row of Stet's store, with eight callers at once, and
+  killed between rounds. Every event came out once.
+- Events with a JSON tag field, no tag, unknown cases, or 250 levels of nesting. All resumed
+  exactly. A checkpoint of 1.4 GB resumed too.
+- Moving an importer that had accepted its saved types to this version. From before fallbacks and
+  from before added upgrades, it passes. From the first version (62a4681), `stet check` stops and
+  asks the user to vouch for the old data.
+- `stet release` of the package, and of an importer with `must only panic explicitly`, and
+  `stet prove deps`. All passed.
+- Functions mended before resuming, and times and memory for large carried values, many abandons
+  and large batches.
+
+### Bugs
+
+**1. Gathering a batch's pieces into one event takes time in the square of its rows.**
+
+Input: the upgrades are a combine that gathers a begin, its rows and a commit into a batch; a split
+of the batch into a header, a line for each row and a footer; and a combine that gathers those into
+one invoice. Ann stores a begin, 200,000 rows and a commit. Read it in a release.
+
+Right answer: one invoice, in well under a second. Only one event comes out, so its sources are
+spelled out once. It takes 0.1 s if a rewrite makes the same invoice from the batch, and less with
+these three upgrades if the batch was stored as one event. README.md's Costs blame only spelling the
+sources out for each piece, overlapping combinations, and gathering the events between a run's parts.
+
+What it did: it gave the right invoice after 82 s, in one call of `next`. 50,000 rows take 5 s,
+100,000 take 25 s, and I stopped 300,000 after 200 s. Unlike bug 3 above, nothing waits, and 200,000
+rows take only 33 MB.
+
+### Known gaps that could hurt, for the owner to decide
+
+- **A mended `join` never sees the events that already wait, so it joins the wrong ones.** With
+  README.md's first example, ann stores street Elm at 1, and at 2 York as a `city`, a format that
+  `join` calls unrelated. `finish` reports her address. Mend `join` to take a city, and resume: it's
+  still unfinished. She stores street Oak at 10 and city Bath at 11, and reading gives "Elm, Bath"
+  from [1, 11], before it fails on York. If a fallback with a limit of 3 is added too, it gives
+  "Elm, ?", though York was in time. A read from the start gives "Elm, York" and "Oak, Bath".
+  README.md says that a checkpoint survives a changed function, and doesn't warn of this.
+- **Reporting one unfinished combination can take all the memory.** Ann stores a street with no
+  town, and then a batch of 40,000 rows that's gathered and split, so its pieces wait. The read takes
+  13 MB, and `finish` then takes 12 GB and 17 s, even if only its one-line message is wanted.
+  At 20,000 rows, `finish` and `abandon` each take 3 GB. At that rate README.md's batch of 100,000
+  would need 80 GB. Costs names `unfinished`, but neither of these calls, and every read is meant to
+  end with `finish`. Resuming from such a checkpoint, without saving it, takes 36 s for 300,000 rows.
+- **An added upgrade doesn't get past a refused event.** README.md says "to get past a stuck event,
+  add an upgrade that deals with it". If a rewrite refuses a voucher, and a drop of vouchers is
+  added, `next` fails as before. The advice only holds for an event that's stuck in an old format.
+- **`abandon` can still lose a combination that would have completed.** Ann stores a street, a
+  voucher that an earlier rewrite refuses, and a town. Once `next` has failed on the voucher,
+  `abandon` gives up her street. The read is still stuck on the voucher, and then on her town. The
+  owner allowed this in order to get past a refused part, but here no part was refused.
+- **A large carried value is slow under `stet run`.** With a list of 10,000 prices carried, 100,000
+  orders take 19 s, against 0.3 s with one price. A build or a release does a million in 0.1 s.
