@@ -1,6 +1,9 @@
 // A record in the user's events gets a new version between saving a checkpoint and resuming it.
+import json
 import upgrader { Reader }
-import ./amounts { Cents, Dollars, Place, lines, no_upgrades, reloaded, store, upgrades }
+import ./amounts {
+  Cents, Dollars, Event, Kind, Place, lines, no_upgrades, reloaded, store, upgrades,
+}
 
 test "an unread payment in dollars is resumed in cents, and is only converted once" {
   var old_read = Reader.new(no_upgrades<Dollars>())
@@ -29,4 +32,48 @@ test "a part, a waiting event and a carried value are converted too" {
   store(edit reader, :refund, 0)
   expect lines(edit reader)
     == ["#1 ann [2, 4] order 800", "#2 ann [3] payment 400", "#3 ann [5] refund 400"]
+}
+
+type Entity = ann | bob
+type Step = push(Entity, Kind, dollars: u8) | next | restart(Place)
+
+// Takes a step in the release that has cents, which reads a stored event by converting it.
+fn step_in_cents(edit reader: Reader<Event<Cents>>, step: Step) {
+  match step {
+    :push(entity, kind, dollars) => {
+      stored = json.encode(Event { kind, money: Dollars { amount: dollars } })
+      store(edit reader, kind, json.decode<Event<Cents>>(stored).money.amount, entity.name)
+    }
+    :next => _ = reader.next()
+    :restart(place) => {
+      reader = Reader.resume(upgrades<Cents>(), reloaded<Cents, Cents>(reader.checkpoint(), place))
+    }
+  }
+}
+
+test "wherever and whenever a checkpoint is saved, a new version gives what it would from the start" (
+  before: List<Step>,
+  place: Place,
+  after: List<Step>,
+) {
+  var old_read = Reader.new(upgrades<Dollars>()), steady = Reader.new(upgrades<Cents>())
+  for step in before {
+    match step {
+      :push(entity, kind, dollars) => store(edit old_read, kind, dollars, entity.name)
+      :next => _ = old_read.next()
+      :restart(_) => continue
+    }
+
+    step_in_cents(edit steady, step)
+  }
+
+  checkpoint = reloaded<Dollars, Cents>(old_read.checkpoint(), place)
+  var resumed = Reader.resume(upgrades<Cents>(), checkpoint)
+  for step in after {
+    step_in_cents(edit resumed, step)
+    if step is not :restart(_) { step_in_cents(edit steady, step) }
+  }
+
+  expect lines(edit resumed) == lines(edit steady)
+  expect resumed.unfinished() == steady.unfinished()
 }
