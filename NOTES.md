@@ -17,6 +17,7 @@
 11. The events, their order and their numbers don't depend on how I mix pushes, reads and restarts.
 12. A combination never falls back while a part that's in time could still reach it, and is never offered an event whose first source is beyond its deadline.
 13. Adding upgrades never makes an event that a checkpoint holds miss an upgrade, or meet one twice.
+14. Each event in a checkpoint is converted to a record's new version exactly as a stored one would be, and never twice. A version that wasn't saved is never guessed.
 
 ## Other rules
 - A combined event takes its first part's place. With parts A and B and another event X, stored as A X B, X comes out after the combined event, so its value wins over B's. An upgrade for which that's wrong can end the combination at X, or refuse X.
@@ -43,4 +44,4 @@
 - A combination that's due doesn't wait for a newer one that a late event would open. Say a first name at 1 has the deadline 3, and waits for a street at 2, which holds up a second street at 5. Once the first street has closed, the name falls back before the second opens.
 - After a limit is added or lowered, what a fallback held up goes before another entity's earlier deadline, even if that includes a second fallback.
 - A fallback or a limit that's added before resuming doesn't interrupt an event that the read has already reached, even one that's stuck. Other entities' fallbacks come after it. A checkpoint that was saved with no fallbacks only shows an event as reached once it's past the first upgrade.
-- A version of the package from before fallbacks can't read a checkpoint that's saved as bytes now. It reads one that's saved as JSON, but forgets the end.
+- An earlier version of the package can't read a checkpoint that's saved now.

@@ -223,6 +223,55 @@ It prints:
   or from another checkpoint may number the same events differently.
 - A checkpoint that you save afterwards belongs to the longer list, so the shorter one refuses it.
 
+## Raising a record's version
+
+A checkpoint saves the `version` of each record in your events (`stet doc HOW.migrate`). When a
+later release reads it, each event is converted once, just as a stored one is. That includes the
+parts of a combination, the events behind it and carried values.
+
+As JSON, that's so wherever you put the checkpoint. As bytes, it's so for one that's by itself, in
+Stet's store, or in a record of yours that says `is_saved = true`. **Bytes have no versions in a
+record that doesn't say that,** so `stet check` stops a release that raises one there.
+
+If you use `stet accept`, check may ask you to vouch for `Versioned` when you move to this version of
+the package, and whenever your event type changes. That's only the wrapper that writes a
+checkpoint's versions in JSON, so give it the `Versioned:same` that it prints.
+
+### Checkpoints from before they had versions
+
+**An earlier checkpoint doesn't say its versions, unless it was in a store or a saved record.** They
+aren't guessed, so its events are read as your current version, and aren't converted. Resume it and
+save a new one *before* you raise a version, or else read the stream from its start.
+
+Earlier JSON is still read as a `Checkpoint`, and so is a store's row. Other earlier bytes aren't,
+unless their record doesn't say `is_saved`. Read them as an `EarlierCheckpoint`:
+
+```stet
+checkpoint = bytes.try_decode<Checkpoint<Event>>(saved)
+  else bytes.try_decode<EarlierCheckpoint<Event>>(saved)?.into_checkpoint()
+```
+
+If they're in a saved record of yours, give that a new version:
+
+```stet
+data Progress { checkpoint: Checkpoint<Event> }
+data ProgressV1 { checkpoint: EarlierCheckpoint<Event> }
+
+Progress is Bytes {
+  is_saved = true
+  version = 2
+
+  fn upgrade(take old: ProgressV1) -> Progress {
+    Progress { checkpoint: old.checkpoint.into_checkpoint() }
+  }
+}
+
+ProgressV1 is Bytes
+```
+
+`stet check` then prints the words that `stet accept` needs. For the first it's `Checkpoint:lost`,
+though nothing is, and for the second `Checkpoint=EarlierCheckpoint` and `Progress:same`.
+
 ## Costs
 
 A reader holds its open combinations, the events behind them, and one event for each entity and
@@ -250,8 +299,7 @@ the package never looks inside an event. They all have two gaps:
 - They're about calls that return. It isn't proved that a call never panics, in your functions or in
   the package.
 - They're about a checkpoint as `checkpoint()` returned it, or as `resume` is given it. Saving it
-  and reading it back is only tested. A checkpoint that's saved by itself doesn't record the
-  `version` of a record in your events, so that record's `upgrade` isn't run on them.
+  and reading it back is only tested, and so is converting its events to a new version.
 
 **Each entity gets what it would get alone.** [meaning.stet](meaning.stet) runs the upgrades, one
 after another, over a single entity's stored events. All that it knows of the rest of the stream is
@@ -326,6 +374,9 @@ passing a held event's. If your storage can do that, save a checksum with it.
 - Saving a checkpoint as JSON or bytes. Generated reads are restarted from every point, and saved
   samples of both forms are resumed, from before there were fallbacks and from before upgrades could
   be added.
+- That a checkpoint's events are converted to a record's new version, once. Generated reads change
+  version at any point, with the checkpoint by itself, in a list or in a record. Saved samples from
+  before there were versions are resumed too. A checkpoint in a store was only tried by hand.
 - That each of the five declarations accepts a new name, and reports one that's taken.
 - That `resume` tells two lists of upgrades apart by their kinds, names and order.
 - That the pieces of a split share their sources in memory, until they're combined or resumed from a

@@ -30,10 +30,10 @@ spec fn Reader.kept(self, entity: Str, stage: Int) -> Kept<Event> {
 spec fn Checkpoint.stations(self, entity: Str) -> [Station<Event>] {
   range_list(0, @upgrades.size + 1).map(stage => Station {
     kept: Kept {
-      carried: @carried.get(stage)?.get(entity),
-      open: @backlog.gathered(entity, stage),
+      carried: @carried.value.get(stage)?.get(entity),
+      open: @backlog.value.gathered(entity, stage),
     },
-    queued: @backlog.queued(entity, stage),
+    queued: @backlog.value.queued(entity, stage),
   })
 }
 

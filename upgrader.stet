@@ -8,6 +8,7 @@ pub module
 part stories, proofs/upgrader
 
 import bytes { Bytes }
+import format { Format }
 import json { Json }
 import ./agenda { Agenda, agenda_for, is_agenda_of, is_due, is_overdue, last_mark }
 import ./backlog as held {
@@ -19,6 +20,7 @@ import ./meaning {
   story_with_added, turn,
 }
 import ./upgrades as declared
+import ./versions { Versioned }
 
 // upgrades.stet and backlog.stet describe these.
 pub type Upgrades<Event: Owned> = declared.Upgrades<Event>
@@ -100,11 +102,12 @@ Incomplete<Event> is Shown {
 type Carried<Event: Owned> = List<Map<Text, Event>>
 
 // All that a Reader needs in order to carry on, including the events that it has taken in and not
-// yet emitted. It can be saved as JSON or as bytes if an Event can.
+// yet emitted. It can be saved as JSON or as bytes if an Event can, and its events are then saved
+// with their versions.
 pub type Checkpoint<Event: Owned> {
   upgrades: List<Text>,
-  backlog: Backlog<Event>,
-  carried: Carried<Event>,
+  backlog: Versioned<Backlog<Event>>,
+  carried: Versioned<Carried<Event>>,
   emitted: Size,
   has_ended: Bool = false,
   unreached: Size? = none,  // See Agenda.
@@ -115,7 +118,39 @@ pub Checkpoint<Event: Json + Copy> is Json {
   omits_defaults = true
 }
 
-pub Checkpoint<Event: Bytes<For> + Copy> is Bytes { carries = Event.unlined }
+pub Checkpoint<Event: Bytes<For> + Copy> is Bytes {
+  carries = Event.unlined
+  is_saved = true
+
+  // Version 1 has no `upgrade`, so it isn't read. It may have been saved by itself, and then its
+  // events would all be taken for version 1 too. But a store has always saved their versions.
+  version = if bytes.Format<For>.medium.is_for_stores { 1 } else { 2 }
+}
+
+// Reads the bytes of a checkpoint from before those had versions, as they were read then.
+pub type EarlierCheckpoint<Event: Owned> {
+  upgrades: List<Text>,
+  backlog: Backlog<Event>,
+  carried: Carried<Event>,
+  emitted: Size,
+  has_ended: Bool = false,
+  unreached: Size? = none,
+}
+
+pub EarlierCheckpoint<Event: Bytes<For> + Copy> is Bytes { carries = Event.unlined }
+
+// Returns the checkpoint to resume from.
+pub fn EarlierCheckpoint.into_checkpoint(take self) -> Checkpoint<Event> {
+  EarlierCheckpoint { upgrades, backlog, carried, emitted, has_ended, unreached } = take self
+  Checkpoint {
+    upgrades,
+    backlog: Versioned(backlog),
+    carried: Versioned(carried),
+    emitted,
+    has_ended,
+    unreached,
+  }
+}
 
 // A checkpoint can't be resumed.
 pub type BadCheckpoint = other_upgrades(saved: List<Text>, declared: List<Text>) | damaged
@@ -182,13 +217,13 @@ pub fn Reader.resume(
   spec own = (old upgrades).leading(given.upgrades.size)
   claim succeeds
     == (given.upgrades.is_prefix_of((old upgrades).labels())
-      and is_sound(own, given.backlog, given.carried, given.emitted)
-      and given.backlog.could_be_unreached(given.unreached else 0))
+      and is_sound(own, given.backlog.value, given.carried.value, given.emitted)
+      and given.backlog.value.could_be_unreached(given.unreached else 0))
 
   // `is_sound` shares `could_carry` with the code, so this says what that has to rule out.
   claim if succeeds {
     every stage, upgrade in own.list {
-      upgrade.action is :carry(_, _) or given.carried[stage].size == 0
+      upgrade.action is :carry(_, _) or given.carried.value[stage].size == 0
     }
   }
 
@@ -206,8 +241,9 @@ pub fn Reader.resume(
     if succeeds { added_upgrades_come_last(given, result) }
   }
 
-  var Checkpoint { upgrades: saved, backlog, carried, emitted, has_ended, unreached } =
-    take checkpoint
+  Checkpoint { upgrades: saved, emitted, has_ended, unreached, .. } = checkpoint
+  backlog = (take checkpoint.backlog).value
+  var carried = (take checkpoint.carried).value
   labels = upgrades.labels()
   if not labels.starts_with(saved) { fail :other_upgrades(saved, labels) }
 
@@ -230,8 +266,8 @@ pub fn Reader.resume(
 pub fn Reader.checkpoint(self) -> Checkpoint<Event> {
   Checkpoint {
     upgrades: @upgrades.labels(),
-    backlog: @backlog,
-    carried: @carried,
+    backlog: Versioned(@backlog),
+    carried: Versioned(@carried),
     emitted: @emitted,
     has_ended: @has_ended,
     unreached: @agenda?.unreached,
@@ -680,9 +716,9 @@ internal spec fn Reader.is_same_as(self, other: Reader<Event>) -> Bool {
 
 // It has just what the checkpoint does, and carries nothing for any upgrades that were added.
 internal spec fn Reader.goes_on_from(self, checkpoint: Checkpoint<Event>) -> Bool {
-  identical(@backlog, checkpoint.backlog)
-    and checkpoint.carried.is_prefix_of(@carried)
-    and (every stage in checkpoint.carried.size..@carried.size { @carried[stage].size == 0 })
+  identical(@backlog, checkpoint.backlog.value)
+    and checkpoint.carried.value.is_prefix_of(@carried)
+    and (every stage in checkpoint.carried.value.size..@carried.size { @carried[stage].size == 0 })
     and @emitted == checkpoint.emitted
     and @has_ended == checkpoint.has_ended
 }

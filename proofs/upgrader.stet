@@ -226,9 +226,9 @@ proof fn added_upgrades_come_last<Event: Owned + Copy>(
 ) {
   spec count = given.upgrades.size
 
-  require resumed.goes_on_from(given), given.carried.size == count
-  require every pending in given.backlog.queue { pending.stage <= count }
-  require every _, stack in given.backlog.open {
+  require resumed.goes_on_from(given), given.carried.value.size == count
+  require every pending in given.backlog.value.queue { pending.stage <= count }
+  require every _, stack in given.backlog.value.open {
     every combination in stack { combination.stage < count }
   }
 

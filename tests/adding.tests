@@ -2,7 +2,7 @@
 import bytes
 import codec
 import json
-import upgrader { Checkpoint, Reader, StreamEnded }
+import upgrader { Checkpoint, EarlierCheckpoint, Reader, StreamEnded }
 import ./growing { Event, lines, reloaded, resumed_with, store, upgrades }
 import ./shop { Format, report_from }
 
@@ -120,7 +120,7 @@ test "a checkpoint from before upgrades could be added resumes with more, from J
   ].join("")
   checkpoint = each(
     json.decode<Checkpoint<Event>>(as_json),
-    try bytes.try_decode<Checkpoint<Event>>(try codec.from_hex(as_hex)),
+    (try bytes.try_decode<EarlierCheckpoint<Event>>(try codec.from_hex(as_hex))).into_checkpoint(),
   )
 
   var reader = Reader.resume(upgrades("baskets addresses? payers vouchers cents"), checkpoint)

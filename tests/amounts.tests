@@ -63,7 +63,12 @@ pub fn upgrades<A: Amount>() -> Upgrades<Event<A>> {
 }
 
 // Pushes an event at the next position. Those start from 1.
-pub fn store<A: Amount>(edit reader: Reader<Event<A>>, kind: Kind, units: Int, entity: Str = "ann") {
+pub fn store<A: Amount>(
+  edit reader: Reader<Event<A>>,
+  kind: Kind,
+  units: Int,
+  entity: Str = "ann",
+) {
   event = Event { kind, money: A.of(units) }
   reader.push(Stored { position: (reader.position() else 0) + 1, entity, event })
 }

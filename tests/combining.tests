@@ -93,7 +93,7 @@ test "a checkpoint whose combination is damaged is refused" {
     (`"stage":3`, `"stage":4`),
     (`"open":{`, `"open":{"bob":[],`),
     (`"parts":[{"street":"Elm"}]`, `"parts":[]`),
-    (`"carried":[{},`, `"carried":[`),
+    (`"carried":{"versioned":[{},`, `"carried":{"versioned":[`),
   )
   expect saved.contains(good)
   damaged = json.decode<Checkpoint<Event>>(saved.replace(good, bad))
@@ -106,9 +106,11 @@ test "the saved form of a checkpoint doesn't change" {
   reader.push(Stored { position: 3, entity: "bob", event: :paid(2) })
   saved = [
     `{"upgrades":["drop pings","split baskets","rewrite cents","combine addresses"],`,
-    `"backlog":{"position":3,"queue":[{"entity":"bob","sources":[3],"event":{"paid":2},"stage":0}],`,
+    `"backlog":{"versioned":{"position":3,`,
+    `"queue":[{"entity":"bob","sources":[3],"event":{"paid":2},"stage":0}],`,
     `"open":{"ann":[{"stage":3,"parts":[{"street":"Elm"}],"sources":[1],`,
-    `"waiting":[{"sources":[2],"event":{"paid":1}}]}]}},"carried":[{},{},{},{}],"emitted":0}`,
+    `"waiting":[{"sources":[2],"event":{"paid":1}}]}]}}},`,
+    `"carried":{"versioned":[{},{},{},{}]},"emitted":0}`,
   ]
   expect json.encode(reader.checkpoint()) == saved.join("")
 }

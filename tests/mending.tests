@@ -2,8 +2,9 @@
 import bytes
 import codec
 import json
-import upgrader { Checkpoint, Reader, Stuck }
+import upgrader { Checkpoint, EarlierCheckpoint, Reader, Stuck }
 import ./customers { Event, Read }
+import ./shop { with_versions }
 
 test "a checkpoint from before there were fallbacks falls back, with no push" {
   as_json = [
@@ -19,11 +20,11 @@ test "a checkpoint from before there were fallbacks falls back, with no push" {
   var plain = Read.new(addresses: :no_fallback, names: :no_fallback)
   plain.push([(1, "ann", :street("Elm")), (2, "ann", :payment), (9, "bob", :payment)])
   expect plain.lines() == ["#0 bob [9] payment"]
-  expect json.encode(plain.reader.checkpoint()) == as_json
+  expect json.encode(plain.reader.checkpoint()) == with_versions(as_json)
 
   checkpoint = each(
     json.decode<Checkpoint<Event>>(as_json),
-    try bytes.try_decode<Checkpoint<Event>>(try codec.from_hex(as_hex)),
+    (try bytes.try_decode<EarlierCheckpoint<Event>>(try codec.from_hex(as_hex))).into_checkpoint(),
   )
   var read = Read.new(names: :no_fallback)
   read.reader = Reader.resume(read.upgrades, checkpoint)
@@ -113,9 +114,9 @@ test "the saved form of a read that has fallbacks and has ended doesn't change" 
   read.push([(1, "ann", :payment)])
   read.end()
   saved = [
-    `{"upgrades":["combine addresses","combine names"],"backlog":{"position":1,`,
-    `"queue":[{"entity":"ann","sources":[1],"event":"payment","stage":0}],"open":{}},`,
-    `"carried":[{},{}],"emitted":0,"has_ended":true,"unreached":1}`,
+    `{"upgrades":["combine addresses","combine names"],"backlog":{"versioned":{"position":1,`,
+    `"queue":[{"entity":"ann","sources":[1],"event":"payment","stage":0}],"open":{}}},`,
+    `"carried":{"versioned":[{},{}]},"emitted":0,"has_ended":true,"unreached":1}`,
   ]
   expect json.encode(read.reader.checkpoint()) == saved.join("")
 }

@@ -1,10 +1,12 @@
 import bytes
 import codec
 import json
-import upgrader { BadCheckpoint, Checkpoint, Memory, OutOfOrder, Reader, Stored, Stuck, Upgrades }
+import upgrader {
+  BadCheckpoint, Checkpoint, EarlierCheckpoint, Memory, OutOfOrder, Reader, Stored, Stuck, Upgrades,
+}
 import ./shop {
   Event, Format, drain, is_current, is_ping, is_street, join_address, lines, reader_of, reloaded,
-  shop_upgrades, to_cents, unpack,
+  shop_upgrades, to_cents, unpack, with_versions,
 }
 
 test "a read resumes after any event, even between the pieces of a split" {
@@ -92,11 +94,11 @@ test "a checkpoint that an earlier version saved is resumed, from JSON or from b
   ].join("")
   checkpoint = each(
     json.decode<Checkpoint<Event>>(as_json),
-    try bytes.try_decode<Checkpoint<Event>>(try codec.from_hex(as_hex)),
+    (try bytes.try_decode<EarlierCheckpoint<Event>>(try codec.from_hex(as_hex))).into_checkpoint(),
   )
 
   var resumed = Reader.resume(upgrades_of([:carry, :combine]), checkpoint)
-  expect json.encode(resumed.checkpoint()) == as_json
+  expect json.encode(resumed.checkpoint()) == with_versions(as_json)
   resumed.push(Stored { position: 5, entity: "ann", event: :town("York") })
   expect lines(edit resumed)
     == ["bob [4] paid(3)", `ann [1, 5] addressed("Elm, York")`, "ann [2] paid(1)"]

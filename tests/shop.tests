@@ -100,3 +100,11 @@ pub fn reloaded(reader: Reader<Event>, format: Format = :json) -> Checkpoint<Eve
       else panic("it reads back")
   }
 }
+
+// Turns the JSON of a checkpoint from before those had versions into what's saved for it now.
+pub fn with_versions(earlier: Str) -> Text {
+  earlier
+    .replace(`"backlog":`, `"backlog":{"versioned":`)
+    .replace(`,"carried":`, `},"carried":{"versioned":`)
+    .replace(`,"emitted":`, `},"emitted":`)
+}
