@@ -154,3 +154,28 @@ test "an event that was stuck is unread until it has been through the added upgr
 
   expect reader.skip(report) == :voucher
 }
+
+test "an added carry or combine is refused once an event has come out" {
+  var reader = reader_of("ann", [:named("Ann")], "")
+  expect lines(edit reader) == [`#0 ann [1] named("Ann")`]
+
+  format = each(Format.all)
+  expect resumed_with(reader, "cents", format) succeeds
+  words = each("payers", "cents payers names", "names")
+  expect resumed_with(reader, words, format) fails _
+}
+
+test "it's accepted if all that has gone was skipped" {
+  var reader = reader_of("ann", [:voucher], "")
+  expect reader.skip(report_from(edit reader)) == :voucher
+  store(edit reader, "ann", [:named("Ann"), :dollars(10)])
+
+  reader = resumed_with(reader, "payers", each(Format.all))
+  store(edit reader, "ann", [:dollars(20)])
+  expect lines(edit reader) == [
+    `#0 ann [2] named("Ann")`,
+    `#1 ann [3] dollars_from(10, "Ann")`,
+    `#2 ann [4] dollars_from(20, "Ann")`,
+  ]
+  expect reader.finish() succeeds
+}
