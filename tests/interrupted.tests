@@ -1,7 +1,7 @@
 // Tries generated reads that are restarted, get stuck and give up, in any order.
 import json
 import random
-import upgrader { Reader, Stuck, Unfinished, Upgraded }
+import upgrader { Reader, Stored, Stuck, Unfinished, Upgraded }
 import ./generated {
   Entity, Event, History, Kind, Rule, Rules, always_current, busy_history, busy_rules,
   is_mostly_current, is_of, restarted, stored_at, stream, upgrades_of,
@@ -47,6 +47,58 @@ test "a checkpoint from any point gives the rest of an uninterrupted read" (
       if next_or_skip(edit reader) is :nothing { break }
       seen += 1
     }
+  }
+}
+
+fn unnumbered(answers: [Answer]) -> List<Answer> {
+  answers.map(answer => {
+    :emitted(event) = answer else return answer
+    :emitted(Upgraded { ..event, number: 0 })
+  })
+}
+
+// Counts the answers that these turn into once they've been through some more upgrades.
+fn count_after(added: [Rule], answers: [Answer]) -> Int {
+  var reader = Reader.new(upgrades_of(added, always_current)), skipped = 0
+  for position, answer in answers {
+    :emitted(Upgraded { entity, event, .. }) = answer else {
+      skipped += 1
+      continue
+    }
+
+    reader.push(Stored { position, entity, event })
+  }
+
+  skipped + read_on(reader, []).0.size
+}
+
+test "with upgrades added, it's refused or gives the rest of a read that had them all along" (
+  seed: u64,
+  as_json: Bool,
+) {
+  var rng = random.new(seed)
+  own = busy_rules(edit rng, has_fallbacks: each(false, true)).first_items(rng.below(5))
+  added = busy_rules(edit rng, has_fallbacks: true).first_items(1 + rng.below(2))
+  history = busy_history(edit rng)
+  (all, unfinished) = read_on(Reader.new(upgrades_of(own + added, always_current)), history)
+
+  var reader = Reader.new(upgrades_of(own, always_current)), told = List<Answer>()
+  for stored in stream(history) {
+    reader.push(stored)
+    for _ in 0..rng.below(3) {
+      answer = next_or_skip(edit reader)
+      if answer is not :nothing { told.push(answer) }
+    }
+
+    resumed = restarted(reader, own + added, as_json, always_current) catch _ {
+      expect told.any(answer => answer is :emitted(_))
+      expect added.any(rule => rule.action is :carry(_, _) | :combine(_))
+      return
+    }
+
+    (rest, left_open) = read_on(resumed, history)
+    expect unnumbered(rest) == unnumbered(all[count_after(added, told)..])
+    expect left_open == unfinished
   }
 }
 
