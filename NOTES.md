@@ -1,10 +1,10 @@
 # Notes
 
 ## Open questions
-- **Should an added carry or combine be accepted once events have come out?** It is, and it knows nothing of those events. Say ann's name has been read, and a carry of names is then added. Her next payment gets no name, where a read from the start would give it one. So rules 1, 9 and 11 compare reads with the same list. The alternative is to refuse such a checkpoint, but the ticket accepts any upgrades at the end.
+None.
 
 ## Rules that must always hold
-1. Resuming from a checkpoint gives me the same remaining events as an uninterrupted read, even from the middle of a split or a combination.
+1. Resuming from a checkpoint gives me the same remaining events as an uninterrupted read, even from the middle of a split or a combination. After added upgrades, only the numbers may differ, or else the checkpoint is refused.
 2. Each entity's events keep their order.
 3. An unfinished combination at the end of the stream is reported, along with the events that wait behind it.
 4. No event disappears unless I said so, and each event tells me which stored events it came from.
@@ -14,7 +14,7 @@
 8. `skip` only ever removes the event that its report describes.
 9. A resumed reader answers `skip` and `abandon` as an uninterrupted one does.
 10. No two upgrades have the same name, so a checkpoint never gives one of them another's values.
-11. The events, their order and their numbers don't depend on how I mix pushes, reads and restarts.
+11. The events, their order and their numbers don't depend on how I mix pushes, reads and restarts. After added upgrades, only the numbers may differ.
 12. A combination never falls back while a part that's in time could still reach it, and is never offered an event whose first source is beyond its deadline.
 13. Adding upgrades never makes an event that a checkpoint holds miss an upgrade, or meet one twice.
 14. Each event in a checkpoint is converted to a record's new version exactly as a stored one would be, and never twice. A version that wasn't saved is never guessed.

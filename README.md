@@ -152,7 +152,7 @@ combinations that are already open, which keep their parts.
 | `next()` | Returns an event with its `entity`, `sources` and `number`, or none if it needs more of the stream. Fails with `Stuck` if an upgrade refuses an event, or it ends up in an old format. That stops the read, for every entity. |
 | `skip(report)` | Takes the `Stuck` that `next` failed with, gives up on that event, and returns it. Returns none, and removes nothing, unless `next` would now fail with an equal report. |
 | `checkpoint()` | Returns all that `Reader.resume` needs. It saves as JSON or as bytes, if your events do. |
-| `Reader.resume(upgrades, checkpoint)` | Carries on from a checkpoint, with the same upgrades or [more at the end](#changing-the-list-of-upgrades). Fails with `:other_upgrades` or `:damaged`. |
+| `Reader.resume(upgrades, checkpoint)` | Carries on from a checkpoint, with the same upgrades or [more at the end](#changing-the-list-of-upgrades). Fails with `:other_upgrades`, `:damaged` or `:missed_events`. |
 | `finish()` | Fails with `:unfinished(list)` if combinations are open, or `:unread` if you haven't taken everything from `next`, including any fallback that's due. It completes nothing. |
 | `unfinished()` | Lists the open combinations, each with its parts and the events that wait behind it. |
 | `abandon(entity)` | Gives up on a combination without its fallback, returns it, and lets the events behind it out. Fails with `:unread` whenever `finish` would, unless the read is stuck on that entity. |
@@ -173,24 +173,28 @@ A read counts 2^56 events at most, across all of its restarts. `next` panics on 
 
 ## Changing the list of upgrades
 
-**Put each new upgrade at the end of the list, and your saved checkpoints still work.** `resume`
-accepts a list that begins with exactly the checkpoint's upgrades, by kind, name and order.
+**Put each new rewrite, split or drop at the end of the list, and your saved checkpoints still
+work.** `resume` needs a list that begins with exactly the checkpoint's upgrades, by kind, name and
+order.
 
 | Change | Does a checkpoint survive it? |
 |-|-|
-| Adding upgrades of any kind at the end | Yes |
+| Adding rewrites, splits or drops at the end | Yes |
+| Adding a carry or a combine at the end | Only if no event has come out |
 | Changing `is_current`, or an upgrade's functions | Yes |
 | Adding, changing or removing a fallback or a limit | Yes |
 | Inserting an upgrade before one of the checkpoint's | No |
 | Removing, renaming or moving one of them, or changing its kind | No |
 
-If it doesn't, `resume` fails with `:other_upgrades(saved, declared)`, which has both lists, and you
-have to read the stream from its start. A checkpoint that's damaged for its own list fails with
-`:damaged`, whatever you've added.
+If it doesn't, you have to read the stream from its start. An added carry or combine would need the
+events that `next` has already returned, so `resume` fails with `:missed_events(upgrade)`, which
+names the first of them. After the other changes it fails with `:other_upgrades(saved, declared)`,
+which has both lists. A checkpoint that's damaged for its own list fails with `:damaged`, whatever
+you've added.
 
 Each event that the checkpoint holds goes on from where it was, and then meets the added upgrades in
 order. That includes the remaining pieces of a split, the events behind a combination, and an event
-that's stuck in an old format. So to get past a stuck event, add an upgrade that deals with it. With
+that's stuck in an old format. So to get past one of those, add an upgrade that deals with it. With
 the first example:
 
 ```stet
@@ -216,9 +220,9 @@ It prints:
     ann added("tea") [2]
 
 - The position, the open combinations, the carried values and the end of the stream are kept.
-- An added upgrade never sees the events that have already come out. So an added `carry` starts with
-  nothing to carry, and an added `combine` can't join a last part to a first that you've already
-  read. If it needs those events, resume from a checkpoint before them, or read from the start.
+- The remaining events are those of a read that had the longer list all along.
+- Events that were dropped, skipped or abandoned haven't come out, and an added upgrade never sees
+  them. So if an added carry or combine needs one that you skipped, read from the start.
 - Numbers go on from the checkpoint's. After an added split, drop or combine, a read from the start
   or from another checkpoint may number the same events differently.
 - A checkpoint that you save afterwards belongs to the longer list, so the shorter one refuses it.
@@ -337,9 +341,9 @@ combinations. The story goes on as if you skip each event that gets stuck.
   events are the same. With no fallbacks, it gives back an identical reader. With fallbacks, each
   entity's remaining events are proved to be the same, and so is the fallback that's due now. That
   they keep their numbers and their order among other entities' is only tested.
-- That checkpoint is also accepted with any upgrades added at the end. The reader then has its
-  position, events, combinations, carried values, next number and end, and carries nothing for the
-  added upgrades.
+- With upgrades added at the end, that checkpoint is refused exactly if an event has come out and one
+  of them is a carry or a combine. Otherwise the reader has its position, events, combinations,
+  carried values, next number and end, and carries nothing for the added upgrades.
 - The rest of each entity's story is then what's still to come out of the checkpoint's own upgrades,
   put through each added one in turn. So no event that it holds misses an upgrade, or meets one
   twice.
@@ -378,6 +382,8 @@ passing a held event's. If your storage can do that, save a checksum with it.
   version at any point, with the checkpoint by itself, in a list or in a record. Saved samples from
   before there were versions are resumed too. A checkpoint in a store was only tried by hand.
 - That each of the five declarations accepts a new name, and reports one that's taken.
+- That a read with added upgrades gives the rest of one that had them all along, and which upgrade
+  `:missed_events` names.
 - That `resume` tells two lists of upgrades apart by their kinds, names and order.
 - That the pieces of a split share their sources in memory, until they're combined or resumed from a
   saved checkpoint. That long runs combine quickly when their events alternate, and that limits stay

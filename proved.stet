@@ -45,14 +45,14 @@ pub fn resuming_changes_nothing(
 }
 
 // Whatever a reader has been through, its checkpoint is accepted with any upgrades added at the
-// end.
+// end, unless one of those would have missed an event that has come out.
 pub fn upgrades_can_be_added(
   own: Upgrades<Int>,
   longer: Upgrades<Int>,
   from: Checkpoint<Int>?,
   steps: [Step],
 ) {
-  claim if own.list.is_prefix_of(longer.list) { succeeds }
+  claim if own.list.is_prefix_of(longer.list) { succeeds or fails :missed_events(_) }
 
   var reader = start(own, from) else return
   take_steps(edit reader, steps)

@@ -153,13 +153,18 @@ pub fn EarlierCheckpoint.into_checkpoint(take self) -> Checkpoint<Event> {
 }
 
 // A checkpoint can't be resumed.
-pub type BadCheckpoint = other_upgrades(saved: List<Text>, declared: List<Text>) | damaged
+pub type BadCheckpoint =
+  | other_upgrades(saved: List<Text>, declared: List<Text>)
+  | damaged
+  | missed_events(upgrade: Text)  // This added carry or combine needs events that have come out.
 
 BadCheckpoint is Shown {
   fn text(self) -> Text {
     match self {
       :other_upgrades(saved, given) => "the checkpoint is for the upgrades {saved}, not {given}"
       :damaged => "the checkpoint is damaged"
+      :missed_events(upgrade) =>
+        "the added upgrade \"{upgrade}\" has missed some events, so read from the start"
     }
   }
 }
@@ -208,17 +213,23 @@ pub fn Reader.new(take upgrades: Upgrades<Event>) -> Reader<Event> {
 // checkpoint is damaged if it's out of order, or has events that would then be pushed again.
 //
 // The list has to begin with the checkpoint's upgrades, and may have more after them. Each event
-// that's held goes on from where it was, and then meets those.
+// that's held goes on from where it was, and then meets those. Once an event has come out, none of
+// them can be a carry or a combine.
 pub fn Reader.resume(
   take upgrades: Upgrades<Event>,
   take checkpoint: Checkpoint<Event>,
 ) -> Reader<Event> fails BadCheckpoint {
   spec given = old checkpoint
   spec own = (old upgrades).leading(given.upgrades.size)
-  claim succeeds
-    == (given.upgrades.is_prefix_of((old upgrades).labels())
-      and is_sound(own, given.backlog.value, given.carried.value, given.emitted)
-      and given.backlog.value.could_be_unreached(given.unreached else 0))
+  spec is_intact = given.upgrades.is_prefix_of((old upgrades).labels())
+    and is_sound(own, given.backlog.value, given.carried.value, given.emitted)
+    and given.backlog.value.could_be_unreached(given.unreached else 0)
+  spec has_missed = given.emitted > 0 and any stage, upgrade in (old upgrades).list {
+    stage >= given.upgrades.size and upgrade.action is :carry(_, _) | :combine(_, _, _)
+  }
+
+  claim succeeds == (is_intact and not has_missed)
+  claim (fails :missed_events(_)) == (is_intact and has_missed)
 
   // `is_sound` shares `could_carry` with the code, so this says what that has to rule out.
   claim if succeeds {
@@ -257,6 +268,12 @@ pub fn Reader.resume(
   // Without a position, the user would push the whole stream again.
   has_begun = emitted > 0 or carried.any(values => values.size > 0)
   if has_begun and backlog.position is none { fail :damaged }
+
+  if emitted > 0
+      and upgrades.list[saved.size..].first_where(each => each.remembers()) is some(added) {
+    fail :missed_events(added.name)
+  }
+
   agenda = agenda_for(upgrades, backlog, unreached)
   Reader { upgrades, backlog, carried, emitted, has_ended, agenda }
 }

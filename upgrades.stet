@@ -142,6 +142,9 @@ internal fn Upgrades.labels(self) -> List<Text> {
   @list.map(upgrade => "{upgrade.action.kind()} {upgrade.name}")
 }
 
+// Whether what it makes of an event can depend on the ones before.
+internal fn Upgrade.remembers(self) -> Bool { @action is :carry(_, _) | :combine(_, _, _) }
+
 fn Action.kind(self) -> Str {
   match self {
     :rewrite(_) => "rewrite"

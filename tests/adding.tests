@@ -132,15 +132,6 @@ test "a checkpoint from before upgrades could be added resumes with more, from J
   expect reader.finish() succeeds
 }
 
-test "an added carry knows nothing of the events that have come out" {
-  var reader = reader_of("ann", [:named("Ann"), :dollars(2), :named("Lee"), :dollars(3)])
-  expect reader.next()?.event == :named("Ann")
-
-  reader = resumed_with(reader, "baskets addresses payers", each(Format.all))
-  expect lines(edit reader)
-    == ["#1 ann [2] dollars(2)", `#2 ann [3] named("Lee")`, `#3 ann [4] dollars_from(3, "Lee")`]
-}
-
 test "an event that was stuck is unread until it has been through the added upgrades" {
   var reader = reader_of("ann", [:voucher])
   report = report_from(edit reader)
@@ -161,11 +152,29 @@ test "an added carry or combine is refused once an event has come out" {
 
   format = each(Format.all)
   expect resumed_with(reader, "cents", format) succeeds
-  words = each("payers", "cents payers names", "names")
-  expect resumed_with(reader, words, format) fails _
+  (words, first) = each(("payers", "payers"), ("cents payers names", "payers"), ("names", "names"))
+  expect resumed_with(reader, words, format) fails :missed_events(upgrade) and upgrade == first
 }
 
-test "it's accepted if all that has gone was skipped" {
+test "a checkpoint that's damaged or for other upgrades says so, even if a carry is added" {
+  var reader = reader_of("ann", [:named("Ann")], "baskets")
+  _ = lines(edit reader)
+  saved = json.encode(reader.checkpoint()).replace(`"position":1,`, "")
+  damaged = reloaded(json.decode<Checkpoint<Event>>(saved), each(Format.all))
+
+  added = each("payers", "cents payers names", "names", "cents")
+  expect Reader.resume(upgrades("baskets {added}"), damaged) fails :damaged
+  expect resumed_with(reader, "{added} baskets", :json) fails :other_upgrades(_, _)
+}
+
+test "an added carry is accepted if all that has gone was dropped or abandoned" {
+  var reader = reader_of("ann", [:voucher, :street("Elm")], "vouchers addresses")
+  expect lines(edit reader) == []
+  expect reader.abandon("ann") is not none
+  expect resumed_with(reader, "vouchers addresses payers", each(Format.all)) succeeds
+}
+
+test "an added carry is accepted if all that has gone was skipped" {
   var reader = reader_of("ann", [:voucher], "")
   expect reader.skip(report_from(edit reader)) == :voucher
   store(edit reader, "ann", [:named("Ann"), :dollars(10)])

@@ -63,7 +63,7 @@ test "a checkpoint with no position is refused if events had been emitted or car
   position = each("", `"position":null,`)
   expect resume(Saved { position }) succeeds
   saved = each(Saved { emitted: 1 }, Saved { carried: `[{},{},{"ann":1}]` })
-  expect resume(saved) succeeds
+  resume(saved) catch :missed_events(upgrade) { expect saved.emitted == 1 and upgrade == "d" }
   expect resume(Saved { ..saved, position }) fails :damaged
 }
 

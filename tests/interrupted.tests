@@ -90,7 +90,7 @@ test "with upgrades added, it's refused or gives the rest of a read that had the
       if answer is not :nothing { told.push(answer) }
     }
 
-    resumed = restarted(reader, own + added, as_json, always_current) catch _ {
+    resumed = restarted(reader, own + added, as_json, always_current) catch :missed_events(_) {
       expect told.any(answer => answer is :emitted(_))
       expect added.any(rule => rule.action is :carry(_, _) | :combine(_))
       return

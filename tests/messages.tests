@@ -8,6 +8,8 @@ test "each failure says what went wrong" {
   expect "{Incomplete<Int>.unread}" == "some events were pushed and never read"
   expect "{NameTaken { name: "fill" }}" == `there's already an upgrade named "fill"`
   expect "{BadCheckpoint.damaged}" == "the checkpoint is damaged"
+  expect "{BadCheckpoint.missed_events("currency")}"
+    == `the added upgrade "currency" has missed some events, so read from the start`
   expect "{BadCheckpoint.other_upgrades(["drop pings"], [])}"
     == `the checkpoint is for the upgrades ["drop pings"], not []`
 }

@@ -196,6 +196,13 @@ fn Trial.end(edit self) {
 
 fn Trial.add(edit self, rule: Rule, as_json: Bool) {
   if @rules.size == most_rules { return }
+  if @emitted > 0 and rule.action is :carry(_, _) | :combine(_) {
+    expect restarted(@reader, @rules + [rule], as_json, is_mostly_current) fails :missed_events(
+      name
+    ) and name == "{@rules.size}"
+    return
+  }
+
   @rules.push(rule)
   @declared_at.push(@got.size)
   @reader = restarted(@reader, @rules, as_json, is_mostly_current)

@@ -165,6 +165,13 @@ test "an added upgrade meets just the events that haven't come out, and numbers 
       reader.push(stored)
       read(edit reader, edit out, count: rng.below(3))
       if rng.below(6) == 0 and spare.pop() is some(rule) {
+        if out.size > 0 and rule.action is :combine(_) {
+          expect restarted(reader, model.rules + [rule], true, always_current) fails :missed_events(
+            _
+          )
+          continue
+        }
+
         model.added_at[model.rules.size] = out.size
         model.rules.push(rule)
         reader = restarted(reader, model.rules, rng.below(2) == 0, always_current)
