@@ -132,17 +132,16 @@ test "a checkpoint from before upgrades could be added resumes with more, from J
   expect reader.finish() succeeds
 }
 
-test "an event that was stuck is unread until it has been through the added upgrades" {
-  var reader = reader_of("ann", [:voucher])
-  report = report_from(edit reader)
+test "a read that's stuck with the added upgrades too answers as if it had had them all along" {
+  var steady = reader_of("ann", [:voucher], "baskets addresses cents")
+  report = report_from(edit steady)
+  var shorter = reader_of("ann", [:voucher])
+  expect report_from(edit shorter) == report
 
-  reader = resumed_with(reader, "baskets addresses cents", each(Format.all))
-  expect reader.abandon("ann") fails :unread
-  if each(false, true) {
-    expect report_from(edit reader) == report
-    expect reader.abandon("ann") is none
-  }
-
+  var reader = each(steady, resumed_with(shorter, "baskets addresses cents", each(Format.all)))
+  expect reader.abandon("bob") fails :unread
+  expect reader.abandon("ann") is none
+  if each(false, true) { expect report_from(edit reader) == report }
   expect reader.skip(report) == :voucher
 }
 
