@@ -248,3 +248,29 @@ test "skip and abandon only give up when they may, at any point and after any re
     if take_step(edit reader, step) is :skipped(_) | :abandoned(_) { failed_on = none }
   }
 }
+
+test "with upgrades added, skip and abandon answer as in a read that has so far said the same" (
+  seed: u64,
+  as_json: Bool,
+) {
+  var rng = random.new(seed)
+  own = busy_rules(edit rng, has_fallbacks: each(false, true)).first_items(rng.below(4))
+  longer = own + busy_rules(edit rng, has_fallbacks: true).first_items(1 + rng.below(2))
+  var reader = Reader.new(upgrades_of(own, is_not_c))
+  var steady = Reader.new(upgrades_of(longer, is_not_c))
+  var giving_up = Entity.all.map(entity => Step.abandon(entity))
+  for (entity, kind) in busy_history(edit rng) {
+    for step in [Step.push(entity, kind), :next].first_items(1 + rng.below(2)) {
+      answer = take_step(edit reader, step)
+      if take_step(edit steady, step) != answer { return }
+      if answer is :stuck(report) { giving_up.push_unique(:skip(report)) }
+    }
+
+    resumed = restarted(reader, longer, as_json, is_not_c) catch :missed_events(_) { return }
+    for step in giving_up { expect answer_to(resumed, step) == answer_to(steady, step) }
+
+    if answer_to(reader, :next) is :stuck(report) and rng.below(2) == 0 {
+      if take_step(edit reader, :skip(report)) != take_step(edit steady, :skip(report)) { return }
+    }
+  }
+}
