@@ -1,7 +1,7 @@
 # Notes
 
 ## Open questions
-None.
+- **Should skipping an event in an old format count as its having come out?** It doesn't, as the ticket says, so a carry or a combine can still be added, and never sees that event. Say ann's currency is stuck and is skipped, and a carry of currencies is then added. A read that had the carry all along remembers the currency before it gets stuck, and the resumed one doesn't. So here the ticket clashes with rule 1. The alternative is to refuse after such a skip too, which the ticket's case 5 rules out.
 
 ## Rules that must always hold
 1. Resuming from a checkpoint gives me the same remaining events as an uninterrupted read, even from the middle of a split or a combination. After added upgrades, only the numbers may differ, or else the checkpoint is refused.
@@ -40,7 +40,7 @@ None.
 - `skip` runs the upgrades as far as `next` would, even if it then returns none. That emits and loses nothing, but can change the checkpoint, and what `finish` and `unfinished` say.
 - A checkpoint knows its upgrades only by their kinds, names and order. So a function can be mended before resuming, and renaming an upgrade makes old checkpoints invalid. One whose upgrades shared a name can't be resumed at all.
 - A mended function is tried on the event that it had refused. An event that was stuck in an old format is already past every upgrade, so it takes an added upgrade, or an earlier checkpoint.
-- Once upgrades are added, an event that was stuck in an old format is unread until it has been through them. So `abandon` fails as unread until `next` fails again, unless the first added upgrade refuses the event.
+- If upgrades are added to a read that's stuck on an old format, `resume` runs them as far as `next` would. Otherwise it calls none of my functions, so an event that a checkpoint holds is unread until it has been through the added ones. That includes one that `skip` had only made ready, and a stuck one in a checkpoint from before those had versions.
 - A combination that's due doesn't wait for a newer one that a late event would open. Say a first name at 1 has the deadline 3, and waits for a street at 2, which holds up a second street at 5. Once the first street has closed, the name falls back before the second opens.
 - After a limit is added or lowered, what a fallback held up goes before another entity's earlier deadline, even if that includes a second fallback.
 - A fallback or a limit that's added before resuming doesn't interrupt an event that the read has already reached, even one that's stuck. Other entities' fallbacks come after it. A checkpoint that was saved with no fallbacks only shows an event as reached once it's past the first upgrade.

@@ -342,8 +342,9 @@ combinations. The story goes on as if you skip each event that gets stuck.
   entity's remaining events are proved to be the same, and so is the fallback that's due now. That
   they keep their numbers and their order among other entities' is only tested.
 - With upgrades added at the end, that checkpoint is refused exactly if an event has come out and one
-  of them is a carry or a combine. Otherwise the reader has its position, events, combinations,
-  carried values, next number and end, and carries nothing for the added upgrades.
+  of them is a carry or a combine. Otherwise the reader has its position, next number and end.
+  It also has just its events, combinations and carried values, unless the read was stuck on an old
+  format, in which case `resume` runs the upgrades as far as `next` would.
 - The rest of each entity's story is then what's still to come out of the checkpoint's own upgrades,
   put through each added one in turn. So no event that it holds misses an upgrade, or meets one
   twice.
@@ -382,8 +383,8 @@ passing a held event's. If your storage can do that, save a checksum with it.
   version at any point, with the checkpoint by itself, in a list or in a record. Saved samples from
   before there were versions are resumed too. A checkpoint in a store was only tried by hand.
 - That each of the five declarations accepts a new name, and reports one that's taken.
-- That a read with added upgrades gives the rest of one that had them all along, and which upgrade
-  `:missed_events` names.
+- That a read with added upgrades gives the rest of one that had them all along, and answers `skip`
+  and `abandon` as that would. Which upgrade `:missed_events` names.
 - That `resume` tells two lists of upgrades apart by their kinds, names and order.
 - That the pieces of a split share their sources in memory, until they're combined or resumed from a
   saved checkpoint. That long runs combine quickly when their events alternate, and that limits stay

@@ -110,7 +110,8 @@ pub type Checkpoint<Event: Owned> {
   carried: Versioned<Carried<Event>>,
   emitted: Size,
   has_ended: Bool = false,
-  unreached: Size? = none,  // See Agenda.
+  unreached: Size? = none,    // See Agenda.
+  is_outdated: Bool = false,  // See Reader.
 }
 
 pub Checkpoint<Event: Json + Copy> is Json {
@@ -177,6 +178,7 @@ pub type Reader<Event: Owned + Copy> {
   emitted: Size,
   has_ended: Bool,
   agenda: Agenda?,
+  is_outdated: Bool = false,  // The read has failed on the front event, for its old format.
 }
   claim is_sound(@upgrades, @backlog, @carried, @emitted)
   claim is_agenda_of(@agenda, @upgrades, @backlog)
@@ -238,21 +240,28 @@ pub fn Reader.resume(
     }
   }
 
-  claim if succeeds { result.runs(old upgrades) and result.goes_on_from(given) }
+  spec is_retried = given.is_outdated and (old upgrades).list.size > given.upgrades.size
+  claim if succeeds {
+    result.runs(old upgrades)
+      and result.position() == given.backlog.value.position
+      and result.emitted == given.emitted
+      and result.has_ended == given.has_ended
+      and (is_retried or result.goes_on_from(given))
+  }
 
   // What's held meets the rest of its own upgrades, and then each added one, once and in order.
   claim if succeeds {
     every entity: Text, later: Stream<Event> {
-      identical(
-        result.story(entity, later),
-        story_with_added(old upgrades, given.stations(entity), later),
-      )
+      if not is_retried or result.could_get(later) {
+        identical(
+          result.story(entity, later),
+          story_with_added(old upgrades, given.stations(entity), later),
+        )
+      }
     }
-  } by {
-    if succeeds { added_upgrades_come_last(given, result) }
   }
 
-  Checkpoint { upgrades: saved, emitted, has_ended, unreached, .. } = checkpoint
+  Checkpoint { upgrades: saved, emitted, has_ended, unreached, is_outdated, .. } = checkpoint
   backlog = (take checkpoint.backlog).value
   var carried = (take checkpoint.carried).value
   labels = upgrades.labels()
@@ -275,7 +284,16 @@ pub fn Reader.resume(
   }
 
   agenda = agenda_for(upgrades, backlog, unreached)
-  Reader { upgrades, backlog, carried, emitted, has_ended, agenda }
+  var reader = Reader { upgrades, backlog, carried, emitted, has_ended, agenda, is_outdated }
+  proof added_upgrades_come_last(given, reader)
+
+  // With the longer list, the call that failed would have gone on, and `abandon` can tell.
+  if is_outdated and labels.size > saved.size {
+    reader.is_outdated = false
+    _ = reader.prepare_front() catch _ { false }
+  }
+
+  reader
 }
 
 // Returns a checkpoint for the point just after the last event that was emitted. It can be taken at
@@ -288,6 +306,7 @@ pub fn Reader.checkpoint(self) -> Checkpoint<Event> {
     emitted: @emitted,
     has_ended: @has_ended,
     unreached: @agenda?.unreached,
+    is_outdated: @is_outdated,
   }
 }
 
@@ -391,6 +410,7 @@ pub fn Reader.skip(edit self, report: Stuck) -> Event? {
     if stuck != report { return none }
     spec ready = self
     event = @backlog.remove_front().event
+    @is_outdated = false
     proof removal_tells(ready, self, stuck.line(event))
     return event
   }
@@ -512,7 +532,8 @@ fn Reader.prepare_front(edit self) -> Bool fails Stuck {
     if @backlog.queue.size == 0 { return false }
     stage = @backlog.queue[0].stage
     if stage == @upgrades.list.size {
-      if not @upgrades.is_current(@backlog.queue[0].event) { fail @stuck(:not_current) }
+      @is_outdated = not @upgrades.is_current(@backlog.queue[0].event)
+      if @is_outdated { fail @stuck(:not_current) }
       return true
     }
 
@@ -667,8 +688,8 @@ fn Reader.upgrade_front(edit self) fails Refusal {
   }
 }
 
-// Whether the front event can go no further. A checkpoint doesn't record that `next` has failed, so
-// this asks the user's function again, and changes nothing. Only call it when no fallback is due,
+// Whether the front event can go no further. A checkpoint doesn't record a refusal, so this
+// asks the user's function again, and changes nothing. Only call it when no fallback is due,
 // or `join` could be offered an event that's too late.
 fn Reader.is_front_stuck(self) -> Bool {
   require @backlog.queue.size > 0
@@ -724,6 +745,7 @@ internal spec fn Reader.is_same_as(self, other: Reader<Event>) -> Bool {
     and identical(@carried, other.carried)
     and @emitted == other.emitted
     and @has_ended == other.has_ended
+    and @is_outdated == other.is_outdated
     and if @agenda is some(mine) {
       other.agenda is some(theirs) and mine.is_same_as(theirs)
     } else {
@@ -738,6 +760,7 @@ internal spec fn Reader.goes_on_from(self, checkpoint: Checkpoint<Event>) -> Boo
     and (every stage in checkpoint.carried.value.size..@carried.size { @carried[stage].size == 0 })
     and @emitted == checkpoint.emitted
     and @has_ended == checkpoint.has_ended
+    and @is_outdated == checkpoint.is_outdated
 }
 
 internal spec fn Reader.has_passed(self, entity: Str, place: Int) -> Bool {

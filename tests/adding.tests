@@ -173,6 +173,14 @@ test "an added carry is accepted if all that has gone was dropped or abandoned" 
   expect resumed_with(reader, "vouchers addresses payers", each(Format.all)) succeeds
 }
 
+test "an added combine never sees a first part that was skipped" {
+  var reader = reader_of("ann", [:first_name("Ann"), :last_name("Lee")], "")
+  expect reader.skip(report_from(edit reader)) == :first_name("Ann")
+
+  reader = resumed_with(reader, "names", each(Format.all))
+  expect lines(edit reader) == ["stuck ann [2] not_current"]
+}
+
 test "an added carry is accepted if all that has gone was skipped" {
   var reader = reader_of("ann", [:voucher], "")
   expect reader.skip(report_from(edit reader)) == :voucher

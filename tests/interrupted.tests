@@ -270,6 +270,9 @@ test "with upgrades added, skip and abandon answer as in a read that has so far 
     for step in giving_up { expect answer_to(resumed, step) == answer_to(steady, step) }
 
     if answer_to(reader, :next) is :stuck(report) and rng.below(2) == 0 {
+      // An added carry misses an event that's skipped, and is still accepted. See NOTES.md.
+      is_carried = longer[own.size..].any(rule => rule.action is :carry(_, _))
+      if is_carried and report.cause is :not_current { continue }
       if take_step(edit reader, :skip(report)) != take_step(edit steady, :skip(report)) { return }
     }
   }
