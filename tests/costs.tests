@@ -1,7 +1,9 @@
 // Checks that what a reader holds doesn't grow faster than the stream.
+import json
 import sim
 import upgrader { Join, Reader, Stored, Upgrades }
 import ./generated { Recipe, Rule, Rules, always_current, stored_at, upgrades_of }
+import ./shop
 
 type Event = begin | row | commit | batch(rows: Int) | entry
 
@@ -64,4 +66,17 @@ test "the pieces of an event share its sources, whatever upgrades they meet" (dr
   rows = 500
   bytes_per_list = rows * 8
   expect bytes_to_hold_pieces(rules, rows) - bytes_to_hold_pieces(rules, 0) < 10 * bytes_per_list
+}
+
+test "a checkpoint is cheap again once a long wait is over" {
+  var reader = Reader.new(shop.address_upgrades())
+  reader.push(Stored { position: 0, entity: "ann", event: :street("Elm") })
+  for position in 1..=10_000 {
+    reader.push(Stored { position, entity: "ann", event: :paid(1) })
+  }
+
+  reader.push(Stored { position: 10_001, entity: "ann", event: :town("York") })
+  expect shop.drain(edit reader).size == 10_001
+
+  expect sim.bytes_allocated(() => { _ = json.encode(reader.checkpoint()) }) < 5_000
 }
