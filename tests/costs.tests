@@ -1,8 +1,11 @@
 // Checks that what a reader holds doesn't grow faster than the stream.
 import json
+import random
 import sim
 import upgrader { Join, Reader, Stored, Upgrades }
-import ./generated { Recipe, Rule, Rules, always_current, stored_at, upgrades_of }
+import ./generated {
+  Recipe, Rule, Rules, always_current, busy_history, busy_rules, restarted, stored_at, upgrades_of,
+}
 import ./shop
 
 type Event = begin | row | commit | batch(rows: Int) | entry
@@ -79,4 +82,30 @@ test "a checkpoint is cheap again once a long wait is over" {
   expect shop.drain(edit reader).size == 10_001
 
   expect sim.bytes_allocated(() => { _ = json.encode(reader.checkpoint()) }) < 5_000
+}
+
+fn checkpoint_bytes(reader: Reader<generated.Event>) -> Int {
+  sim.bytes_allocated(() => { _ = json.encode(reader.checkpoint()) })
+}
+
+test "a checkpoint costs what it would after a restart, whatever the reader once held" (seed: u64) {
+  var rng = random.new(seed)
+  rules = busy_rules(edit rng, has_fallbacks: each(false, true))
+    .map(rule => Rule { ..rule, is_picky: false })
+  var reader = Reader.new(upgrades_of(rules, always_current))
+
+  // Many entities all store the same events, so they fill the reader and empty it together.
+  entities = 200
+  for (_, kind) in busy_history(edit rng).first_items(6) {
+    is_lagging = rng.below(2) == 0
+    for entity in 0..entities {
+      stored = stored_at((reader.position() else 0) + 1, :ann, kind)
+      reader.push(Stored { ..stored, entity: "{entity}" })
+      while not is_lagging and reader.next() is not none {}
+    }
+
+    while reader.next() is not none {}
+    fresh = restarted(reader, rules, true, always_current)
+    expect checkpoint_bytes(reader) <= checkpoint_bytes(fresh)
+  }
 }
