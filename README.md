@@ -279,7 +279,8 @@ though nothing is, and for the second `Checkpoint=EarlierCheckpoint` and `Progre
 ## Costs
 
 A reader holds its open combinations, the events behind them, and one event for each entity and
-`carry` until you `:forget` it. A checkpoint copies all of that. Two million events go through five
+`carry` until you `:forget` it. A checkpoint copies all of that, and costs no more for what the
+reader once held. Two million events go through five
 upgrades in about 0.4 s. A million combinations open at once, with a restart, take about 2 s and
 330 MB. An event is offered to each combination that it waits behind, so *n* overlapping ones in a
 single entity cost *n*² steps, or about 0.5 s for 5,000. That goes for those that fall back too.

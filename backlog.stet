@@ -40,6 +40,13 @@ pub Backlog<Event: Bytes<For> + Copy> is Bytes { carries = Event.unlined }
 
 pub fn Backlog.new() -> Backlog<Event> { Backlog { position: none, queue: Deque(), open: Map() } }
 
+pub fn Backlog.shrink_to_fit(edit self) {
+  claim identical(self, old self)
+
+  @queue.shrink_to_fit()
+  @open.shrink_to_fit()
+}
+
 // Returns the combination that the front event has come up against, if any.
 pub fn Backlog.reached(self) -> read Combination<Event>? {
   require @queue.size > 0

@@ -179,6 +179,7 @@ pub type Reader<Event: Owned + Copy> {
   has_ended: Bool,
   agenda: Agenda?,
   is_outdated: Bool = false,  // The read has failed on the front event, for its old format.
+  room: Size = 0,  // The most entries that the queue and the maps have had since they last shrank.
 }
   claim is_sound(@upgrades, @backlog, @carried, @emitted)
   claim is_agenda_of(@agenda, @upgrades, @backlog)
@@ -297,7 +298,7 @@ pub fn Reader.resume(
 }
 
 // Returns a checkpoint for the point just after the last event that was emitted. It can be taken at
-// any time, and copies everything that the reader holds.
+// any time, and copies everything that the reader holds now.
 pub fn Reader.checkpoint(self) -> Checkpoint<Event> {
   Checkpoint {
     upgrades: @upgrades.labels(),
@@ -497,6 +498,7 @@ pub fn Reader.abandon(edit self, entity: Str) -> Unfinished<Event>? fails Incomp
 
   abandoned = @report(entity, try @backlog.open.get(entity)?.last())
   @close(entity, none)
+  @trim()
   abandoned
 }
 
@@ -529,18 +531,39 @@ fn Reader.prepare_front(edit self) -> Bool fails Stuck {
     invariant same_stories(old self, self)
 
     if @agenda is not none { @reach_front() }
-    if @backlog.queue.size == 0 { return false }
+    if @backlog.queue.size == 0 {
+      @trim()
+      return false
+    }
+
+    @room = max(@room, @backlog.queue.size)
     stage = @backlog.queue[0].stage
     if stage == @upgrades.list.size {
+      @trim()
       @is_outdated = not @upgrades.is_current(@backlog.queue[0].event)
       if @is_outdated { fail @stuck(:not_current) }
       return true
     }
 
     @upgrade_front() catch refusal {
+      @trim()
       fail @stuck(:refused(@upgrades.list[stage].name, refusal.reason))
     }
   }
+}
+
+// Shrinks the queue and the maps once they're mostly empty. They'd keep their room otherwise, and
+// so would each checkpoint's copy of them.
+fn Reader.trim(edit self) {
+  claim identical(self, Reader { ..old self, room: @room })
+
+  entries = @backlog.queue.size + @backlog.open.size + @carried.sum(values => values.size)
+  @room = max(@room, entries)
+  if @room <= 32 or entries > @room / 8 { return }
+
+  @backlog.shrink_to_fit()
+  for edit values in @carried { values.shrink_to_fit() }
+  @room = entries
 }
 
 // Has each combination that's due fall back, until the front event, if there is one, can be worked

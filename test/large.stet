@@ -102,6 +102,7 @@ fn main() {
   read_woven_runs(n * 4)
   read_with_limits(n * 5)
   read_with_added_upgrades(n * 5)
+  save_after_catching_up(n * 5)
 }
 
 fn between(at: Int, size: Int, middle: Event) -> Event {
@@ -249,4 +250,51 @@ fn read_with_added_upgrades(size: Int) {
   if emitted != size / 2 { panic("{emitted} events came out after upgrades were added") }
 
   Console.print("upgrades are added: {size} events in {(Clock.monotonic() - start).ms()} ms")
+}
+
+fn forget_at_zero(event: Event) -> Memory {
+  if event is :new(0) { :forget } else { :remember }
+}
+
+fn fill_nothing(_earlier: Event?, _event: Event) -> Event? { none }
+
+// Reads `size` events, and then saves a checkpoint after each of 2,000 more. No event is taken
+// until the one at `first_read` has been pushed.
+fn save_after(name: Str, size: Int, event_at: fn(Int) -> (Int, Event), first_read: Int = 0) {
+  var upgrades = Upgrades<Event>.new(is_new)
+  upgrades.carry("latest", forget_at_zero, fill_nothing)
+  upgrades.combine("runs", is_first, join)
+  upgrades.rewrite("renewal", renewed)
+  var reader = Reader.new(upgrades)
+  for position in 0..size {
+    (entity, event) = event_at(position)
+    reader.push(Stored { position, entity: "entity-{entity}", event })
+    while position >= first_read and reader.next() is not none {}
+  }
+
+  start = Clock.monotonic()
+  for position in size..size + 2_000 {
+    reader.push(Stored { position, entity: "entity-0", event: :new(1) })
+    if reader.next() is none { panic("{name}: the event didn't come out") }
+    if json.encode(reader.checkpoint()).size > 500 { panic("{name}: the checkpoint is large") }
+  }
+
+  taken = Clock.monotonic() - start
+  Console.print("2000 checkpoints after {name}: {taken.ms()} ms")
+  if taken > 500ms { panic("{name}: the checkpoints were far too slow") }
+}
+
+fn save_after_catching_up(size: Int) {
+  save_after("a long wait", size, at => (0, between(at, size, :new(1))))
+  save_after("a long wait, beside an open combination", size + 1, at => {
+    if at == 0 { (1, :first) } else { (0, between(at - 1, size, :new(1))) }
+  })
+
+  save_after("a long queue", size, _ => (0, :new(1)), first_read: size - 1)
+  save_after(
+    "many combinations",
+    size * 3,
+    at => (at % size, [Event.first, :last, :new(0)][at / size]),
+  )
+  save_after("many carried values", size * 2, at => (at % size, :new(1 - at / size)))
 }

@@ -84,18 +84,31 @@ test "a checkpoint is cheap again once a long wait is over" {
   expect sim.bytes_allocated(() => { _ = json.encode(reader.checkpoint()) }) < 5_000
 }
 
+test "a checkpoint is cheap again once many combinations have been abandoned" {
+  var reader = Reader.new(shop.address_upgrades())
+  for position in 0..10_000 {
+    reader.push(Stored { position, entity: "{position}", event: :street("Elm") })
+    expect reader.next() is none
+  }
+
+  for entity in 0..10_000 { expect reader.abandon("{entity}") is not none }
+  expect sim.bytes_allocated(() => { _ = json.encode(reader.checkpoint()) }) < 5_000
+}
+
 fn checkpoint_bytes(reader: Reader<generated.Event>) -> Int {
   sim.bytes_allocated(() => { _ = json.encode(reader.checkpoint()) })
 }
 
-test "a checkpoint costs what it would after a restart, whatever the reader once held" (seed: u64) {
+test "a checkpoint costs about what it would after a restart, whatever the reader once held" (
+  seed: u64,
+) {
   var rng = random.new(seed)
   rules = busy_rules(edit rng, has_fallbacks: each(false, true))
     .map(rule => Rule { ..rule, is_picky: false })
   var reader = Reader.new(upgrades_of(rules, always_current))
 
   // Many entities all store the same events, so they fill the reader and empty it together.
-  entities = 200
+  entities = 500
   for (_, kind) in busy_history(edit rng).first_items(6) {
     is_lagging = rng.below(2) == 0
     for entity in 0..entities {
@@ -106,6 +119,6 @@ test "a checkpoint costs what it would after a restart, whatever the reader once
 
     while reader.next() is not none {}
     fresh = restarted(reader, rules, true, always_current)
-    expect checkpoint_bytes(reader) <= checkpoint_bytes(fresh)
+    expect checkpoint_bytes(reader) < 8 * checkpoint_bytes(fresh)
   }
 }
