@@ -2,13 +2,13 @@
 import json
 import random
 import sim
-import upgrader { Join, Reader, Stored, Upgrades }
+import upgrader { Join, Reader, Stored, Unfinished, Upgrades }
 import ./generated {
   Recipe, Rule, Rules, always_current, busy_history, busy_rules, restarted, stored_at, upgrades_of,
 }
 import ./shop
 
-type Event = begin | row | commit | batch(rows: Int) | entry
+type Event = begin | row | commit | batch(rows: Int) | entry | street
 
 fn is_entry(event: Event) -> Bool { event is :entry }
 fn is_begin(event: Event) -> Bool { event is :begin }
@@ -37,6 +37,34 @@ test "a transaction that's gathered and split again takes memory in proportion t
 
   // Each entry still names every stored event of the transaction.
   expect reader.next()?.sources == List.filled_by(rows + 2, position => position)
+}
+
+fn is_street(event: Event) -> Bool { event is :street }
+fn wait_for_town(_parts: [Event], _next: Event) -> Join<Event> { :unrelated }
+
+test "reporting the pieces that wait behind a combination takes memory in proportion to them" {
+  rows = 2_000
+  var upgrades = Upgrades<Event>.new(is_entry)
+  upgrades.combine("batches", is_begin, join_rows)
+  upgrades.split("rows", to_entries)
+  upgrades.combine("addresses", is_street, wait_for_town)
+  var reader = Reader.new(upgrades)
+  for at, event in [Event.street, :begin] + List.filled(rows, Event.row) + [Event.commit] {
+    reader.push(Stored { position: at + 1, entity: "ann", event })
+  }
+
+  expect reader.next() is none
+
+  var reports = List<Unfinished<Event>>()
+  bytes = sim.bytes_allocated(() => {
+    expect reader.finish() fails :unfinished([report]) and report.sources == [1]
+    reports = reader.unfinished() + [reader.abandon("ann") else panic("it's open")]
+  })
+
+  expect bytes < 1_000 * rows
+  expect reports is [listed, abandoned] and listed == abandoned and listed.waiting.size == rows
+  sources = List.filled_by(rows + 2, at => at + 2)
+  expect reports[0].waiting.all(each => each.event is :entry and each.sources[..] == sources)
 }
 
 fn never_joins(_parts: [generated.Event], _next: generated.Event) -> Join<generated.Event> {
