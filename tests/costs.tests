@@ -71,8 +71,8 @@ fn never_joins(_parts: [generated.Event], _next: generated.Event) -> Join<genera
   :unrelated
 }
 
-// Returns the bytes that it takes to combine some rows, split the result into 63 pieces,
-// put those through the rules, and hold them all behind a combination.
+// Returns the bytes that it takes to combine some rows, split the result into 63 pieces, put those
+// through the rules, hold them all behind a combination, and make each call that hands them over.
 fn bytes_to_hold_pieces(rules: [Rule], rows: Int) -> Int {
   recipe = Recipe { first: :a, middle: :b, last: :c, is_last_a_part: true, into: :a }
   gather = Rule { action: :combine(recipe), is_picky: false }
@@ -86,11 +86,18 @@ fn bytes_to_hold_pieces(rules: [Rule], rows: Int) -> Int {
   expect reader.next() is none
 
   reader.push(stored_at(rows + 1, :ann, :c))
-  sim.bytes_allocated(() => { expect reader.next() is none })
+  sim.bytes_allocated(() => {
+    expect reader.next() is none
+    reader = Reader.resume(upgrades, reader.checkpoint())
+    reader.finish() catch incomplete { expect incomplete == :unfinished(reader.unfinished()) }
+    _ = reader.abandon("ann")
+  })
 }
 
 // Combines and refusals are left out, since each combined event and each Stuck has its own sources.
-test "the pieces of an event share its sources, whatever upgrades they meet" (drawn: Rules) {
+test "the pieces of an event share its sources, whatever upgrades and calls they meet" (
+  drawn: Rules,
+) {
   rules = drawn
     .filter(rule => rule.action is not :combine(_))
     .map(rule => Rule { ..rule, is_picky: false })
