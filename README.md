@@ -288,7 +288,8 @@ single entity cost *n*² steps, or about 0.5 s for 5,000. That goes for those th
 With limits, a million events take about 0.5 s while 100,000 combinations are open throughout.
 
 If you combine *n* events and split the result, each piece has all *n* sources. The reader keeps
-them once, but `next`, `unfinished` and a saved checkpoint spell them out for each piece. So 100,000
+them once, and so does a report, in which a waiting event's `sources` is a `Frozen` list. But `next`
+and a saved checkpoint spell them out for each piece. So 100,000
 rows that are gathered and split again take about 4 s, and a checkpoint in the middle of 5,000 takes
 120 MB as JSON.
 

@@ -84,8 +84,9 @@ pub data Unfinished<Event: Owned> {
   waiting: List<Waiting<Event>>,  // The entity's other events that it's holding up.
 }
 
-// An event that's held up by a combination, as the upgrades before that one have left it.
-pub data Waiting<Event: Owned> { sources: Sources, event: Event }
+// An event that's held up by a combination, as the upgrades before that one have left it. The
+// pieces of a split share one list of sources, which is `sources.value`.
+pub data Waiting<Event: Owned> { sources: Frozen<Sources>, event: Event }
 
 // A read can't end here: either `next` hasn't yet returned none, or combinations are still open.
 pub type Incomplete<Event: Owned> = unread | unfinished(List<Unfinished<Event>>)
@@ -508,10 +509,7 @@ fn Reader.report(self, entity: Str, combination: Combination<Event>) -> Unfinish
     entity,
     sources: combination.sources,
     parts: combination.parts,
-    waiting: combination.waiting.map(each => Waiting {
-      sources: each.sources.value,
-      event: each.event,
-    }),
+    waiting: combination.waiting.map(each => Waiting { sources: each.sources, event: each.event }),
   }
 }
 

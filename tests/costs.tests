@@ -57,12 +57,16 @@ test "reporting the pieces that wait behind a combination takes memory in propor
 
   var reports = List<Unfinished<Event>>()
   bytes = sim.bytes_allocated(() => {
-    expect reader.finish() fails :unfinished([report]) and report.sources == [1]
-    reports = reader.unfinished() + [reader.abandon("ann") else panic("it's open")]
+    reader.finish() catch incomplete {
+      if incomplete is :unfinished(all) { reports = copy all }
+    }
+
+    reports.push(reader.abandon("ann") else panic("it's open"))
   })
 
   expect bytes < 1_000 * rows
-  expect reports is [listed, abandoned] and listed == abandoned and listed.waiting.size == rows
+  expect reports is [listed, abandoned] and listed == abandoned
+  expect reports[0].sources == [1] and reports[0].waiting.size == rows
   sources = List.filled_by(rows + 2, at => at + 2)
   expect reports[0].waiting.all(each => each.event is :entry and each.sources[..] == sources)
 }

@@ -37,7 +37,7 @@ test "unfinished combinations are reported, oldest first, with the events that t
     entity: "ann",
     sources: [3],
     parts: [:street("Elm")],
-    waiting: [Waiting { sources: [5], event: :paid(100) }],
+    waiting: [Waiting { sources: Frozen.of([5]), event: :paid(100) }],
   }
 
   expect reader.unfinished() == [bob, ann]
