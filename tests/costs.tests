@@ -2,13 +2,22 @@
 import json
 import random
 import sim
-import upgrader { Join, Reader, Stored, Unfinished, Upgrades }
+import upgrader { Join, Reader, Stored, Unfinished, Upgraded, Upgrades }
 import ./generated {
   Recipe, Rule, Rules, always_current, busy_history, busy_rules, restarted, stored_at, upgrades_of,
 }
 import ./shop
 
-type Event = begin | row | commit | batch(rows: Int) | entry | street
+type Event =
+  | begin
+  | row
+  | commit
+  | batch(rows: Int)
+  | entry
+  | street
+  | header
+  | footer
+  | invoice(lines: Int)
 
 fn is_entry(event: Event) -> Bool { event is :entry }
 fn is_begin(event: Event) -> Bool { event is :begin }
@@ -69,6 +78,36 @@ test "reporting the pieces that wait behind a combination takes memory in propor
   expect reports[0].sources == [1] and reports[0].waiting.size == rows
   sources = List.filled_by(rows + 2, at => at + 2)
   expect reports[0].waiting.all(each => each.event is :entry and each.sources[..] == sources)
+}
+
+fn is_invoice(event: Event) -> Bool { event is :invoice(_) }
+fn is_header(event: Event) -> Bool { event is :header }
+
+fn to_document(event: Event) -> List<Event>? {
+  [Event.header] + (try to_entries(event)) + [:footer]
+}
+
+fn join_lines(parts: [Event], next: Event) -> Join<Event> {
+  if next is :footer { :complete(:invoice(parts.size - 1)) } else { :part }
+}
+
+// Time can't be tested here, but merging two lists of sources allocates.
+test "gathering a batch's pieces again takes work in proportion to them" {
+  rows = 2_000
+  var upgrades = Upgrades<Event>.new(is_invoice)
+  upgrades.combine("batches", is_begin, join_rows)
+  upgrades.split("documents", to_document)
+  upgrades.combine("invoices", is_header, join_lines)
+  var reader = Reader.new(upgrades)
+  for at, event in [Event.begin] + List.filled(rows, Event.row) + [Event.commit] {
+    reader.push(Stored { position: at + 1, entity: "ann", event })
+  }
+
+  var invoice: Upgraded<Event>? = none
+  expect sim.bytes_allocated(() => { invoice = reader.next() }) < 1_000 * rows
+  sources = List.filled_by(rows + 2, at => at + 1)
+  expect invoice == Upgraded<Event> { number: 0, entity: "ann", sources, event: :invoice(rows) }
+  expect reader.finish() succeeds
 }
 
 fn never_joins(_parts: [generated.Event], _next: generated.Event) -> Join<generated.Event> {
