@@ -116,7 +116,7 @@ fn never_joins(_parts: [generated.Event], _next: generated.Event) -> Join<genera
 
 // Returns the bytes that it takes to combine some rows, split the result into 63 pieces, put those
 // through the rules, hold them all behind a combination, and make each call that hands them over.
-fn bytes_to_hold_pieces(rules: [Rule], rows: Int) -> Int {
+fn bytes_to_hold_pieces(rules: [Rule], rows: Int, has_event_before: Bool) -> Int {
   recipe = Recipe { first: :a, middle: :b, last: :c, is_last_a_part: true, into: :a }
   gather = Rule { action: :combine(recipe), is_picky: false }
   scatter = List.filled(5, Rule { action: :split(:a, [:a, :a, :b]), is_picky: false })
@@ -124,11 +124,12 @@ fn bytes_to_hold_pieces(rules: [Rule], rows: Int) -> Int {
   upgrades.combine("last", always_current, never_joins)
 
   var reader = Reader.new(upgrades)
-  reader.push(stored_at(0, :ann, :a))
-  for position in 1..=rows { reader.push(stored_at(position, :ann, :b)) }
+  if has_event_before { reader.push(stored_at(0, :ann, :b)) }
+  reader.push(stored_at(1, :ann, :a))
+  for position in 2..rows + 2 { reader.push(stored_at(position, :ann, :b)) }
   expect reader.next() is none
 
-  reader.push(stored_at(rows + 1, :ann, :c))
+  reader.push(stored_at(rows + 2, :ann, :c))
   sim.bytes_allocated(() => {
     expect reader.next() is none
     reader = Reader.resume(upgrades, reader.checkpoint())
@@ -137,16 +138,18 @@ fn bytes_to_hold_pieces(rules: [Rule], rows: Int) -> Int {
   })
 }
 
-// Combines and refusals are left out, since each combined event and each Stuck has its own sources.
+// Refusals are left out, since each Stuck has its own sources. So has each open combination's
+// report, and what a combine makes of the pieces and the event before them.
 test "the pieces of an event share its sources, whatever upgrades and calls they meet" (
   drawn: Rules,
+  has_event_before: Bool,
 ) {
-  rules = drawn
-    .filter(rule => rule.action is not :combine(_))
-    .map(rule => Rule { ..rule, is_picky: false })
+  rules = drawn.map(rule => Rule { ..rule, is_picky: false })
   rows = 500
-  bytes_per_list = rows * 8
-  expect bytes_to_hold_pieces(rules, rows) - bytes_to_hold_pieces(rules, 0) < 10 * bytes_per_list
+  bytes = bytes_to_hold_pieces(rules, rows, has_event_before)
+    - bytes_to_hold_pieces(rules, 0, has_event_before)
+  lists = 10 + 6 * rules.count(rule => rule.action is :combine(_))
+  expect bytes < lists * rows * 8
 }
 
 test "a checkpoint is cheap again once a long wait is over" {
