@@ -280,18 +280,20 @@ though nothing is, and for the second `Checkpoint=EarlierCheckpoint` and `Progre
 
 A reader holds its open combinations, the events behind them, and one event for each entity and
 `carry` until you `:forget` it. A checkpoint copies all of that, and costs no more for what the
-reader once held. Two million events go through five
-upgrades in about 0.4 s. A million combinations open at once, with a restart, take about 2 s and
-330 MB. An event is offered to each combination that it waits behind, so *n* overlapping ones in a
-single entity cost *n*² steps, or about 0.5 s for 5,000. That goes for those that fall back too.
+reader once held.
+
+Two million events go through five upgrades in about 0.4 s. A million combinations open at once,
+with a restart, take about 2 s and 330 MB. An event is offered to each combination that it waits
+behind, so *n* overlapping ones in a single entity cost *n*² steps, or about 0.5 s for 5,000. That
+goes for those that fall back too.
 
 With limits, a million events take about 0.5 s while 100,000 combinations are open throughout.
 
 If you combine *n* events and split the result, each piece has all *n* sources. The reader keeps
-them once, and so does a report, in which a waiting event's `sources` is a `Frozen` list. But `next`
-and a saved checkpoint spell them out for each piece. So 100,000
-rows that are gathered and split again take about 4 s, and a checkpoint in the middle of 5,000 takes
-120 MB as JSON.
+them once, and so does a report, in which a waiting event's `sources` is a `Frozen` list. Gathering
+200,000 such pieces again takes about 25 ms. But `next` and a saved checkpoint spell the sources out
+for each piece. So 100,000 pieces that all come out take about 4 s, and a checkpoint in the middle
+of 5,000 takes 120 MB as JSON.
 
 A part whose position falls among those that a combination already has moves the later ones up. That
 only shows if a long combined run goes on to gather the events between its parts, one at a time:
@@ -388,8 +390,10 @@ passing a held event's. If your storage can do that, save a checksum with it.
 - That a read with added upgrades gives the rest of one that had them all along, and answers `skip`
   and `abandon` as that would. Which upgrade `:missed_events` names.
 - That `resume` tells two lists of upgrades apart by their kinds, names and order.
-- That the pieces of a split share their sources in memory, until they're combined or resumed from a
-  saved checkpoint. That long runs combine quickly when their events alternate, and that limits stay
-  quick when many entities have combinations open. The other figures under Costs were only measured.
+- That the pieces of a split share their sources in the reader and its reports, unless they're
+  resumed from a saved checkpoint, and that gathering them again is quick.
+- That a checkpoint is cheap again once a reader has caught up, that long runs combine quickly when
+  their events alternate, and that limits stay quick when many entities have combinations open. The
+  other figures under Costs were only measured.
 
 Indexes and counts that aren't proved safe are checked at run time.

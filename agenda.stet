@@ -85,7 +85,7 @@ pub fn Agenda.note_closing<Event: Owned>(
   @remove(newest_slot(upgrades, backlog, entity))
   stack = backlog.open[entity]
   if stack.get(stack.size - 2) is some(older) {
-    @add(slot_of(upgrades, entity, older.stage, older.sources[0]))
+    @add(slot_of(upgrades, entity, older.stage, older.sources.list()[0]))
   }
 }
 
@@ -138,7 +138,7 @@ fn newest_slot<Event: Owned>(
   entity: Str,
 ) -> Slot? {
   newest = try backlog.open.get(entity)?.last()
-  slot_of(upgrades, entity, newest.stage, newest.sources[0])
+  slot_of(upgrades, entity, newest.stage, newest.sources.list()[0])
 }
 
 fn slot_of<Event: Owned>(upgrades: Upgrades<Event>, entity: Str, stage: Int, first: Int) -> Slot? {
@@ -216,7 +216,7 @@ pub spec fn is_overdue<Event: Owned>(
 ) -> Bool {
   backlog.open.get(entity)?.last() is some(newest)
     and upgrades.list.get(newest.stage) is some(upgrade)
-    and expires(upgrade.action, newest.sources[0], mark)
+    and expires(upgrade.action, newest.sources.list()[0], mark)
 }
 
 // How far the stream is known to go. No position is too late for anything before the first push.

@@ -1,7 +1,7 @@
 // Keeps the events that have been read and not yet emitted, in the order that they have to leave.
 // It knows nothing of what the upgrades do.
 
-part checks, holdings, order, stages, proofs/backlog
+part checks, holdings, order, pools, stages, proofs/backlog
 
 import bytes { Bytes }
 import json { Json }
@@ -19,7 +19,7 @@ pub data Pending<Event: Owned> { entity: Text, sources: Frozen<Sources>, event: 
 pub data Combination<Event: Owned> {
   stage: Size,
   parts: List<Event>,
-  sources: Sources,
+  sources: Pool,
   waiting: List<Held<Event>>,
 }
 
@@ -189,7 +189,7 @@ pub fn Backlog.begin(edit self) {
   claim keeps_unreached(old self, self, old @queue.size - 1)
 
   Pending { entity, sources, event, stage } = @remove_front()
-  opened = Combination { stage, parts: [event], sources: sources.into_owned(), waiting: [] }
+  opened = Combination { stage, parts: [event], sources: Pool { latest: sources }, waiting: [] }
   @open.get_or_insert(entity, []).push(opened)
 }
 
@@ -202,7 +202,7 @@ pub fn Backlog.add_part(edit self) {
     regathers(old self, self, first.entity, first.stage, Gathered {
       ..was.gathered(),
       parts: was.parts + [first.event],
-      sources: union(was.sources, first.sources.value),
+      sources: union(was.sources.list(), first.sources.value),
     })
   }
 
@@ -218,7 +218,7 @@ pub fn Backlog.add_part(edit self) {
   Pending { entity, sources, event, .. } = @remove_front()
   edit combination = @newest(entity)
   combination.parts.push(event)
-  merge(edit combination.sources, sources.value)
+  combination.sources.add(sources)
 }
 
 // Has the front event wait behind the combination that it has reached.
@@ -248,7 +248,7 @@ pub fn Backlog.hold(edit self) {
 pub fn Backlog.close(edit self, take entity: Text, take combined: Event?) {
   claim if (old self).is_in_order() and (old @open).get(old entity)?.last() is some(closed) {
     out: [Item<Event>] = if old combined is some(event) {
-      [Item { sources: closed.sources, event }]
+      [Item { sources: closed.sources.list(), event }]
     } else {
       []
     }
@@ -261,7 +261,7 @@ pub fn Backlog.close(edit self, take entity: Text, take combined: Event?) {
     holds_the_same(old self, self)
   } else {
     (old @open).get(old entity)?.last() is some(closed)
-      and holds_all_but(old self, self, old entity, closed.sources)
+      and holds_all_but(old self, self, old entity, closed.sources.list())
   }
 
   claim keeps_order(old self, self)
@@ -285,7 +285,7 @@ pub fn Backlog.close(edit self, take entity: Text, take combined: Event?) {
     (old @queue).items(),
   )
   if take combined is some(event) {
-    @queue.push_front(Pending { entity, sources: Frozen.of(sources), event, stage: stage + 1 })
+    @queue.push_front(Pending { entity, sources: sources.into_shared(), event, stage: stage + 1 })
     proof leading_items(@queue.items(), old entity, stage + 1, [@queue[0].item()], released)
   }
 }
@@ -302,53 +302,6 @@ fn Backlog.release(edit self, entity: Str, stage: Size, take waiting: List<Held<
 fn Backlog.newest(self, entity: Str) -> edit Combination<Event> {
   edit stack = @open[entity]
   stack[stack.size - 1]
-}
-
-// The pieces of a split share their sources, and those of two combined events can interleave.
-fn merge(edit sources: List<Int>, more: Sources) {
-  require sources.size > 0
-  claim every each: Int {
-    sources.has(each) == ((old sources).has(each) or more.has(each))
-  }
-
-  claim if is_ascending(old sources) and is_ascending(more) { is_ascending(sources) }
-  claim if is_ascending(old sources) and is_ascending(more) and (old sources)[0] <= more[0] {
-    sources[0] == (old sources)[0]
-  }
-
-  claim if is_ascending(old sources) and is_ascending(more) {
-    sources == union(old sources, more)
-  } by {
-    one_ascending_order(sources, union(old sources, more))
-  }
-
-  start = sources.partition_point(each => each < more[0])
-  if more is [source] {
-    // This is the usual case, and moving the later sources up in place is four times as fast.
-    if sources.get(start) != source { sources.insert(start, source) }
-    return
-  }
-
-  later = sources.split_off(start)
-  sources.extend(interleaved(later, more))
-}
-
-fn interleaved(a: [Int], b: [Int]) -> List<Int> {
-  claim result == union(a, b)
-
-  var all = List<Int>(), i = 0, j = 0
-  while i < a.size and j < b.size {
-    invariant all + union(a[i..], b[j..]) == union(a, b)
-
-    least = min(a[i], b[j])
-    all.push(least)
-    if a[i] == least { i += 1 }
-    if b[j] == least { j += 1 }
-  }
-
-  all.extend(a[i..])
-  all.extend(b[j..])
-  all
 }
 
 pub spec fn Backlog.is_within(self, combines: [Bool]) -> Bool {

@@ -23,7 +23,7 @@ pub fn Backlog.is_orderly(self) -> Bool {
 
   prove every entity, stack in @open {
     every combination in stack {
-      (every source in combination.sources { @holds(entity, source) })
+      (every source in combination.sources.list() { @holds(entity, source) })
         and every each in combination.waiting {
           every source in each.sources { @holds(entity, source) }
         }
@@ -66,7 +66,9 @@ fn is_orderly_queue<Event: Owned>(queue: Deque<Pending<Event>>, last: Int) -> Bo
     invariant every entity, i in latest { 0 <= i < at and queue[i].entity == entity }
     invariant every i in 0..at { latest.get(queue[i].entity) is some(j) and i <= j }
 
-    if not rises_up_to(pending.sources, last) { return false }
+    // The pieces of a split share their sources, which only need checking once.
+    is_checked = at > 0 and pending.sources == queue[at - 1].sources
+    if not is_checked and not rises_up_to(pending.sources, last) { return false }
     if latest.put(pending.entity, at) is some(before) {
       earlier = queue[before]
       if pending.stage > earlier.stage or pending.sources[0] < earlier.sources[0] { return false }
@@ -83,7 +85,7 @@ fn is_orderly_stack<Event: Owned>(stack: [Combination<Event>], last: Int) -> Boo
     if not newer.is_orderly(last) { return false }
     if at == 0 { continue }
     older = stack[at - 1]
-    if newer.stage >= older.stage or newer.sources[0] < older.final_place() { return false }
+    if newer.stage >= older.stage or newer.sources.list()[0] < older.final_place() { return false }
   }
 
   true
@@ -92,20 +94,22 @@ fn is_orderly_stack<Event: Owned>(stack: [Combination<Event>], last: Int) -> Boo
 fn Combination.is_orderly(self, last: Int) -> Bool {
   claim result == (@is_in_order() and @is_up_to(last))
 
-  var place = @sources[0]
+  var place = @sources.list()[0]
   for at, each in @waiting {
-    invariant place == if at == 0 { @sources[0] } else { @waiting[at - 1].sources[0] }
+    invariant place == if at == 0 { @sources.list()[0] } else { @waiting[at - 1].sources[0] }
 
+    if at > 0 and each.sources == @waiting[at - 1].sources { continue }
     if not rises_up_to(each.sources, last) or each.sources[0] < place { return false }
     place = each.sources[0]
   }
 
-  rises_up_to(@sources, last)
+  rises_up_to(@sources.list(), last)
 }
 
-fn Combination.final_place(self) -> Int { @waiting.last()?.sources[0] else @sources[0] }
+fn Combination.final_place(self) -> Int { @waiting.last()?.sources[0] else @sources.list()[0] }
 
-fn rises_up_to(sources: Sources, last: Int) -> Bool {
+fn rises_up_to(sources: [Int], last: Int) -> Bool {
+  require sources.size > 0
   claim result == is_ascending_up_to(sources, last)
 
   for at in 1..sources.size {
@@ -120,7 +124,7 @@ spec fn is_ascending_up_to(sources: [Int], last: Int) -> Bool {
 }
 
 spec fn Combination.is_up_to(self, last: Int) -> Bool {
-  (every source in @sources { source <= last }) and every each in @waiting {
+  (every source in @sources.list() { source <= last }) and every each in @waiting {
     every source in each.sources { source <= last }
   }
 }

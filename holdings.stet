@@ -10,7 +10,7 @@ pub spec fn Backlog.holds(self, entity: Str, source: Int) -> Bool {
 }
 
 spec fn Combination.holds(self, source: Int) -> Bool {
-  @sources.has(source) or any each in @waiting { each.sources.has(source) }
+  @sources.list().has(source) or any each in @waiting { each.sources.has(source) }
 }
 
 // Nothing that's held comes from after the backlog's position.

@@ -17,7 +17,7 @@ pub spec fn Backlog.has_passed(self, entity: Str, place: Int) -> Bool {
   @has_read(place)
     and (every pending in @queue { pending.entity != entity or place <= pending.sources[0] })
     and if @open.get(entity) is some(stack) {
-      every each in stack { place <= each.sources[0] }
+      every each in stack { place <= each.sources.list()[0] }
     }
 }
 
@@ -48,7 +48,7 @@ pub spec fn Backlog.could_be_unreached(self, count: Int) -> Bool {
 // The stage and the first source of the entity's newest combination.
 pub spec fn Backlog.head(self, entity: Str) -> (Int, Int)? {
   newest = try @open.get(entity)?.last()
-  (newest.stage, newest.sources[0])
+  (newest.stage, newest.sources.list()[0])
 }
 
 pub spec fn keeps_heads<Event: Owned>(before: Backlog<Event>, after: Backlog<Event>) -> Bool {
@@ -79,21 +79,21 @@ spec fn Backlog.is_queue_in_order(self) -> Bool {
 spec fn is_stack_in_order<Event: Owned>(stack: [Combination<Event>]) -> Bool {
   every j, newer in stack {
     newer.is_in_order() and every i in 0..j {
-      newer.stage < stack[i].stage and stack[i].last_place() <= newer.sources[0]
+      newer.stage < stack[i].stage and stack[i].last_place() <= newer.sources.list()[0]
     }
   }
 }
 
 spec fn Combination.is_in_order(self) -> Bool {
-  is_ascending(@sources) and every j, later in @waiting {
+  is_ascending(@sources.list()) and every j, later in @waiting {
     is_ascending(later.sources)
-      and @sources[0] <= later.sources[0]
+      and @sources.list()[0] <= later.sources[0]
       and every i in 0..j { @waiting[i].sources[0] <= later.sources[0] }
   }
 }
 
 spec fn Combination.last_place(self) -> Int {
-  if @waiting.last() is some(last) { last.sources[0] } else { @sources[0] }
+  if @waiting.last() is some(last) { last.sources[0] } else { @sources.list()[0] }
 }
 
 spec fn Backlog.has_read(self, place: Int) -> Bool { @position is some(last) and place <= last }

@@ -15,7 +15,7 @@ pub spec fn Pending.item(self) -> Item<Event> { Item { sources: @sources.value, 
 pub spec fn Combination.gathered(self) -> Gathered<Event> {
   Gathered {
     parts: @parts,
-    sources: @sources,
+    sources: @sources.list(),
     waiting: @waiting.map(each => Item { sources: each.sources.value, event: each.event }),
   }
 }

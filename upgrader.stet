@@ -507,7 +507,7 @@ fn Reader.report(self, entity: Str, combination: Combination<Event>) -> Unfinish
   Unfinished {
     upgrade: @upgrades.list[combination.stage].name,
     entity,
-    sources: combination.sources,
+    sources: combination.sources.list(),
     parts: combination.parts,
     waiting: combination.waiting.map(each => Waiting { sources: each.sources, event: each.event }),
   }

@@ -2,7 +2,9 @@
 // line sets their size.
 
 import json { Json }
-import upgrader { Checkpoint, Fallback, Join, Limit, Memory, Reader, Stored, Upgrades }
+import upgrader {
+  Checkpoint, Fallback, Join, Limit, Memory, Reader, Refusal, Stored, Unfinished, Upgrades,
+}
 
 type Event = noise | pair | old(Int) | first | part | last | new(Int)
 
@@ -103,6 +105,7 @@ fn main() {
   read_with_limits(n * 5)
   read_with_added_upgrades(n * 5)
   save_after_catching_up(n * 5)
+  read_batches(n)
 }
 
 fn between(at: Int, size: Int, middle: Event) -> Event {
@@ -297,4 +300,83 @@ fn save_after_catching_up(size: Int) {
     at => (at % size, [Event.first, :last, :new(0)][at / size]),
   )
   save_after("many carried values", size * 2, at => (at % size, :new(1 - at / size)))
+}
+
+fn to_lines(event: Event) -> List<Event>? {
+  :old(parts) = event else return none
+  List.filled(parts - 2, Event.new(0))
+}
+
+fn to_document(event: Event) -> List<Event>? {
+  :old(parts) = event else return none
+  [Event.first] + List.filled(parts - 2, Event.part) + [Event.last]
+}
+
+// Ann stores `lead`, and then a batch that's gathered, split, and offered to one more combine.
+// Another entity's positions come between her rows if `step` is more than 1.
+fn batch_reader(
+  rows: Int,
+  lead: [Event],
+  step: Int,
+  take split: fn(Event) -> List<Event>? fails Refusal,
+  take starts: fn(Event) -> Bool,
+) -> (Reader<Event>, Upgrades<Event>) {
+  var upgrades = Upgrades<Event>.new(is_new)
+  upgrades.combine("batches", is_first, join)
+  upgrades.split("rows", split)
+  upgrades.combine("again", starts, join)
+  upgrades.rewrite("renewal", renewed)
+  var reader = Reader.new(upgrades)
+  for at, event in lead + [Event.first] + List.filled(rows, Event.part) + [Event.last] {
+    reader.push(Stored { position: (at + 1) * step, entity: "ann", event })
+  }
+
+  (reader, upgrades)
+}
+
+fn expect_quick(name: Str, rows: Int, start: MonotonicTime) {
+  taken = Clock.monotonic() - start
+  Console.print("{name}: {rows} rows in {taken.ms()} ms")
+  if taken > Duration.from_ms(rows / 100) { panic("{name}: it was far too slow") }
+}
+
+fn read_batches(rows: Int) {
+  report_waiting_lines(rows)
+  for step in [1, 3] {
+    gather_invoice(rows, step, [], is_first)
+    gather_invoice(rows, step, [:pair], is_pair)
+  }
+}
+
+fn report_waiting_lines(rows: Int) {
+  start = Clock.monotonic()
+  var (reader, upgrades) = batch_reader(rows, [:pair], 1, to_lines, is_pair)
+  if reader.next() is not none { panic("a line wasn't held up") }
+  reader = Reader.resume(upgrades, reader.checkpoint())
+
+  var reports = List<Unfinished<Event>>()
+  reader.finish() catch incomplete {
+    if incomplete is :unfinished(all) { reports = copy all }
+  }
+
+  [report] = reports else panic("there wasn't one report")
+  if reader.abandon("ann") != report { panic("abandon gave another report") }
+  sources = List.filled_by(rows + 2, at => at + 2)
+  if report.waiting.size != rows or report.waiting[rows - 1].sources.value != sources {
+    panic("the report doesn't have the lines")
+  }
+
+  _ = Reader.resume(upgrades, reader.checkpoint())
+  expect_quick("a report of waiting lines", rows, start)
+}
+
+fn gather_invoice(rows: Int, step: Int, lead: [Event], take starts: fn(Event) -> Bool) {
+  start = Clock.monotonic()
+  var (reader, _) = batch_reader(rows, lead, step, to_document, starts)
+  invoice = reader.next() else panic("there's no invoice")
+  if invoice.sources != List.filled_by(lead.size + rows + 2, at => (at + 1) * step) {
+    panic("the invoice doesn't have every source")
+  }
+
+  expect_quick("an invoice with {lead.size} earlier parts and steps of {step}", rows, start)
 }

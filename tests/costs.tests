@@ -145,9 +145,11 @@ test "the pieces of an event share its sources, whatever upgrades and calls they
   has_event_before: Bool,
 ) {
   rules = drawn.map(rule => Rule { ..rule, is_picky: false })
+
+  // Both batches are longer than any limit, so the same fallbacks are made in each.
   rows = 500
-  bytes = bytes_to_hold_pieces(rules, rows, has_event_before)
-    - bytes_to_hold_pieces(rules, 0, has_event_before)
+  bytes = bytes_to_hold_pieces(rules, 2 * rows, has_event_before)
+    - bytes_to_hold_pieces(rules, rows, has_event_before)
   lists = 10 + 6 * rules.count(rule => rule.action is :combine(_))
   expect bytes < lists * rows * 8
 }
