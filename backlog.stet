@@ -40,10 +40,22 @@ pub Backlog<Event: Bytes<For> + Copy> is Bytes { carries = Event.unlined }
 
 pub fn Backlog.new() -> Backlog<Event> { Backlog { position: none, queue: Deque(), open: Map() } }
 
-pub fn Backlog.shrink_to_fit(edit self) {
-  claim identical(self, old self)
+pub fn Backlog.shrink_queue(edit self) {
+  claim @is_same_as(old self)
 
   @queue.shrink_to_fit()
+}
+
+// The two can only differ in how their queues are laid out in memory.
+pub spec fn Backlog.is_same_as(self, other: Backlog<Event>) -> Bool {
+  @position == other.position
+    and identical(@queue.items(), other.queue.items())
+    and identical(@open, other.open)
+}
+
+pub fn Backlog.shrink_open(edit self) {
+  claim identical(self, old self)
+
   @open.shrink_to_fit()
 }
 

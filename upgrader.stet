@@ -180,7 +180,8 @@ pub type Reader<Event: Owned + Copy> {
   has_ended: Bool,
   agenda: Agenda?,
   is_outdated: Bool = false,  // The read has failed on the front event, for its old format.
-  room: Size = 0,  // The most entries that the queue and the maps have had since they last shrank.
+  queue_room: Size = 0,       // The most events that the queue has had since it last shrank.
+  map_room: Size = 0,         // The same for the entries of `backlog.open` and `carried`.
 }
   claim is_sound(@upgrades, @backlog, @carried, @emitted)
   claim is_agenda_of(@agenda, @upgrades, @backlog)
@@ -499,7 +500,6 @@ pub fn Reader.abandon(edit self, entity: Str) -> Unfinished<Event>? fails Incomp
 
   abandoned = @report(entity, try @backlog.open.get(entity)?.last())
   @close(entity, none)
-  @trim()
   abandoned
 }
 
@@ -530,38 +530,47 @@ fn Reader.prepare_front(edit self) -> Bool fails Stuck {
 
     if @agenda is not none { @reach_front() }
     if @backlog.queue.size == 0 {
-      @trim()
+      @trim_queue()
       return false
     }
 
-    @room = max(@room, @backlog.queue.size)
+    @queue_room = max(@queue_room, @backlog.queue.size)
     stage = @backlog.queue[0].stage
     if stage == @upgrades.list.size {
-      @trim()
+      @trim_queue()
       @is_outdated = not @upgrades.is_current(@backlog.queue[0].event)
       if @is_outdated { fail @stuck(:not_current) }
       return true
     }
 
     @upgrade_front() catch refusal {
-      @trim()
+      @trim_queue()
       fail @stuck(:refused(@upgrades.list[stage].name, refusal.reason))
     }
   }
 }
 
-// Shrinks the queue and the maps once they're mostly empty. They'd keep their room otherwise, and
-// so would each checkpoint's copy of them.
-fn Reader.trim(edit self) {
-  claim identical(self, Reader { ..old self, room: @room })
+// The queue and the maps keep their room as they empty, and so does each checkpoint's copy of them.
+// Waiting until they're mostly empty saves a steady read from moving them all the time.
+fn is_mostly_empty(size: Size, room: Size) -> Bool { room > 32 and size <= room / 8 }
 
-  entries = @backlog.queue.size + @backlog.open.size + @carried.sum(values => values.size)
-  @room = max(@room, entries)
-  if @room <= 32 or entries > @room / 8 { return }
+fn Reader.trim_queue(edit self) {
+  if not is_mostly_empty(@backlog.queue.size, @queue_room) { return }
+  @backlog.shrink_queue()
+  @queue_room = @backlog.queue.size
+}
 
-  @backlog.shrink_to_fit()
+// Call this after each removal from one of the maps.
+fn Reader.trim_maps(edit self) {
+  claim identical(self, Reader { ..old self, map_room: @map_room })
+
+  entries = @backlog.open.size + @carried.sum(values => values.size)
+  @map_room = max(@map_room, entries)
+  if not is_mostly_empty(entries, @map_room) { return }
+
+  @backlog.shrink_open()
   for edit values in @carried { values.shrink_to_fit() }
-  @room = entries
+  @map_room = entries
 }
 
 // Has each combination that's due fall back, until the front event, if there is one, can be worked
@@ -607,6 +616,7 @@ fn Reader.fall_back(edit self, entity: Str) {
 fn Reader.close(edit self, take entity: Text, take combined: Event?) {
   if edit @agenda is some(agenda) { agenda.note_closing(@upgrades, @backlog, entity) }
   @backlog.close(entity, combined)
+  @trim_maps()
 }
 
 // Puts the front event through one upgrade. The user's functions are called before anything is
@@ -648,13 +658,15 @@ fn Reader.upgrade_front(edit self) fails Refusal {
       edit carried = @carried[front.stage]
       filled = fill(carried.get(front.entity), front.event)
       outcome = filled else front.event
-      match memory(outcome) {
+      choice = memory(outcome)
+      match choice {
         :keep => {}
         :remember => carried[front.entity] = outcome
         :forget => _ = carried.swap_remove(front.entity)
       }
 
       @backlog.advance(filled)
+      if choice is :forget { @trim_maps() }
     }
     :combine(starts, join, _) => {
       combination = @backlog.reached() else {

@@ -352,7 +352,8 @@ fn report_waiting_lines(rows: Int) {
   start = Clock.monotonic()
   var (reader, upgrades) = batch_reader(rows, [:pair], 1, to_lines, is_pair)
   if reader.next() is not none { panic("a line wasn't held up") }
-  reader = Reader.resume(upgrades, reader.checkpoint())
+  checkpoint = reader.checkpoint()
+  reader = Reader.resume(upgrades, checkpoint)
 
   var reports = List<Unfinished<Event>>()
   reader.finish() catch incomplete {
