@@ -288,6 +288,10 @@ pub fn Reader.resume(
 
   agenda = agenda_for(upgrades, backlog, unreached)
   var reader = Reader { upgrades, backlog, carried, emitted, has_ended, agenda, is_outdated }
+
+  // A checkpoint that was never saved has the room of the reader that it came from.
+  reader.queue_room = most_room(reader.backlog.queue.size)
+  reader.map_room = most_room(reader.map_entries())
   proof added_upgrades_come_last(given, reader)
 
   // With the longer list, the call that failed would have gone on, and `abandon` can tell.
@@ -554,6 +558,8 @@ fn Reader.prepare_front(edit self) -> Bool fails Stuck {
 // Waiting until they're mostly empty saves a steady read from moving them all the time.
 fn is_mostly_empty(size: Size, room: Size) -> Bool { room > 32 and size <= room / 8 }
 
+fn most_room(size: Size) -> Size { 8 * size }
+
 fn Reader.trim_queue(edit self) {
   if not is_mostly_empty(@backlog.queue.size, @queue_room) { return }
   @backlog.shrink_queue()
@@ -564,7 +570,7 @@ fn Reader.trim_queue(edit self) {
 fn Reader.trim_maps(edit self) {
   claim identical(self, Reader { ..old self, map_room: @map_room })
 
-  entries = @backlog.open.size + @carried.sum(values => values.size)
+  entries = @map_entries()
   @map_room = max(@map_room, entries)
   if not is_mostly_empty(entries, @map_room) { return }
 
@@ -572,6 +578,8 @@ fn Reader.trim_maps(edit self) {
   for edit values in @carried { values.shrink_to_fit() }
   @map_room = entries
 }
+
+fn Reader.map_entries(self) -> Size { @backlog.open.size + @carried.sum(values => values.size) }
 
 // Has each combination that's due fall back, until the front event, if there is one, can be worked
 // on.

@@ -178,6 +178,26 @@ test "a checkpoint is cheap again once many combinations have been abandoned" {
   expect sim.bytes_allocated(() => { _ = json.encode(reader.checkpoint()) }) < 5_000
 }
 
+test "a checkpoint is cheap again if the read kept resuming from unsaved ones as it caught up" {
+  var reader = Reader.new(shop.address_upgrades())
+  for position in 0..2_000 {
+    reader.push(Stored { position, entity: "{position}", event: :street("Elm") })
+  }
+
+  expect reader.next() is none
+  for entity in 0..2_000 {
+    reader.push(Stored { position: 2_000 + entity, entity: "{entity}", event: :town("York") })
+  }
+
+  while reader.next() is some(each) {
+    if each.number % 10 != 0 { continue }
+    checkpoint = reader.checkpoint()
+    reader = Reader.resume(shop.address_upgrades(), checkpoint)
+  }
+
+  expect sim.bytes_allocated(() => { _ = json.encode(reader.checkpoint()) }) < 5_000
+}
+
 fn checkpoint_bytes(reader: Reader<generated.Event>) -> Int {
   sim.bytes_allocated(() => { _ = json.encode(reader.checkpoint()) })
 }
