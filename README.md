@@ -341,10 +341,10 @@ combinations. The story goes on as if you skip each event that gets stuck.
 **Checkpoints and order.**
 
 - No two upgrades in a list have the same name.
-- After any calls, a reader's checkpoint is accepted with the same upgrades, and the remaining
-  events are the same. With no fallbacks, it gives back an identical reader. With fallbacks, each
-  entity's remaining events are proved to be the same, and so is the fallback that's due now. That
-  they keep their numbers and their order among other entities' is only tested.
+- After any calls, a reader's checkpoint is accepted with the same upgrades, and gives back a reader
+  that holds just the same, with the same next number. Each entity's remaining events are the same,
+  and so is the fallback that's due now. That they keep their numbers and their order among other
+  entities' is only tested.
 - With upgrades added at the end, that checkpoint is refused exactly if an event has come out and one
   of them is a carry or a combine. Otherwise the reader has its position, next number and end.
   It also has just its events, combinations and carried values, unless the read was stuck on an old

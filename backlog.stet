@@ -40,23 +40,24 @@ pub Backlog<Event: Bytes<For> + Copy> is Bytes { carries = Event.unlined }
 
 pub fn Backlog.new() -> Backlog<Event> { Backlog { position: none, queue: Deque(), open: Map() } }
 
-pub fn Backlog.shrink_queue(edit self) {
+// How many events are queued, and entities have combinations open.
+pub fn Backlog.entries(self) -> Size { @queue.size + @open.size }
+
+pub fn Backlog.shrink_to_fit(edit self) {
   claim @is_same_as(old self)
+  claim keeps_order(old self, self) and holds_the_same(old self, self)
+  claim keeps_unreached(old self, self, @queue.size)
 
   @queue.shrink_to_fit()
+  @open.shrink_to_fit()
 }
 
-// The two can only differ in how their queues are laid out in memory.
+// The two can only differ in how they're laid out in memory.
 pub spec fn Backlog.is_same_as(self, other: Backlog<Event>) -> Bool {
   @position == other.position
     and identical(@queue.items(), other.queue.items())
-    and identical(@open, other.open)
-}
-
-pub fn Backlog.shrink_open(edit self) {
-  claim identical(self, old self)
-
-  @open.shrink_to_fit()
+    and @open.size == other.open.size
+    and every entity: Text { identical(@open.get(entity), other.open.get(entity)) }
 }
 
 // Returns the combination that the front event has come up against, if any.

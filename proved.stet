@@ -29,7 +29,7 @@ fn take_steps(edit reader: Reader<Int>, steps: [Step]) {
 }
 
 // Whatever a reader has been through, its checkpoint is accepted, and gives back that very reader.
-// Only the layout of its agenda may differ, and that doesn't change which fallback is due.
+// Only when it will shrink and the layout of its agenda may differ, and the same fallback is due.
 pub fn resuming_changes_nothing(
   upgrades: Upgrades<Int>,
   from: Checkpoint<Int>?,
@@ -72,9 +72,6 @@ pub fn entities_keep_their_order(
   take_steps(edit reader, before)
   earlier = reader.next() else return true
   take_steps(edit reader, between)
-
-  // This step keeps the proof quick.
-  prove reader.has_passed(earlier.entity, earlier.sources[0])
   later = reader.next() else return true
   earlier.entity != later.entity or earlier.sources[0] <= later.sources[0]
 }

@@ -180,8 +180,8 @@ pub type Reader<Event: Owned + Copy> {
   has_ended: Bool,
   agenda: Agenda?,
   is_outdated: Bool = false,  // The read has failed on the front event, for its old format.
-  queue_room: Size = 0,       // The most events that the queue has had since it last shrank.
-  map_room: Size = 0,         // The same for the entries of `backlog.open` and `carried`.
+  backlog_room: Size = 0,     // The most entries that the backlog has had since it last shrank.
+  carried_room: Size = 0,     // The same for the carried values.
 }
   claim is_sound(@upgrades, @backlog, @carried, @emitted)
   claim is_agenda_of(@agenda, @upgrades, @backlog)
@@ -290,8 +290,8 @@ pub fn Reader.resume(
   var reader = Reader { upgrades, backlog, carried, emitted, has_ended, agenda, is_outdated }
 
   // A checkpoint that was never saved has the room of the reader that it came from.
-  reader.queue_room = most_room(reader.backlog.queue.size)
-  reader.map_room = most_room(reader.map_entries())
+  reader.backlog_room = most_room(reader.backlog.entries())
+  reader.carried_room = most_room(reader.carried.sum(values => values.size))
   proof added_upgrades_come_last(given, reader)
 
   // With the longer list, the call that failed would have gone on, and `abandon` can tell.
@@ -504,6 +504,7 @@ pub fn Reader.abandon(edit self, entity: Str) -> Unfinished<Event>? fails Incomp
 
   abandoned = @report(entity, try @backlog.open.get(entity)?.last())
   @close(entity, none)
+  @trim_backlog()
   abandoned
 }
 
@@ -534,52 +535,61 @@ fn Reader.prepare_front(edit self) -> Bool fails Stuck {
 
     if @agenda is not none { @reach_front() }
     if @backlog.queue.size == 0 {
-      @trim_queue()
+      @trim_backlog()
       return false
     }
 
-    @queue_room = max(@queue_room, @backlog.queue.size)
+    @backlog_room = max(@backlog_room, @backlog.entries())
     stage = @backlog.queue[0].stage
     if stage == @upgrades.list.size {
-      @trim_queue()
+      @trim_backlog()
       @is_outdated = not @upgrades.is_current(@backlog.queue[0].event)
       if @is_outdated { fail @stuck(:not_current) }
       return true
     }
 
     @upgrade_front() catch refusal {
-      @trim_queue()
+      @trim_backlog()
       fail @stuck(:refused(@upgrades.list[stage].name, refusal.reason))
     }
   }
 }
 
-// The queue and the maps keep their room as they empty, and so does each checkpoint's copy of them.
+// A queue and a map keep their room as they empty, and so does each checkpoint's copy of them.
 // Waiting until they're mostly empty saves a steady read from moving them all the time.
 fn is_mostly_empty(size: Size, room: Size) -> Bool { room > 32 and size <= room / 8 }
 
 fn most_room(size: Size) -> Size { 8 * size }
 
-fn Reader.trim_queue(edit self) {
-  if not is_mostly_empty(@backlog.queue.size, @queue_room) { return }
-  @backlog.shrink_queue()
-  @queue_room = @backlog.queue.size
+fn Reader.trim_backlog(edit self) {
+  claim @backlog.is_same_as(old @backlog) and holds_the_same(old @backlog, @backlog)
+  claim identical(self, Reader { ..old self, backlog: @backlog, backlog_room: @backlog_room })
+  claim identical(@front_line(), (old self).front_line())
+  claim @has_nothing_due() == (old self).has_nothing_due()
+  claim @is_at_front() == (old self).is_at_front()
+  claim every entity: Text, later: Stream<Event> {
+    identical(@story(entity, later), (old self).story(entity, later))
+  } by {
+    prove identical(@stations(entity), (old self).stations(entity))
+  }
+
+  if not is_mostly_empty(@backlog.entries(), @backlog_room) { return }
+  @backlog.shrink_to_fit()
+  @backlog_room = @backlog.entries()
 }
 
-// Call this after each removal from one of the maps.
-fn Reader.trim_maps(edit self) {
-  claim identical(self, Reader { ..old self, map_room: @map_room })
+// Call this each time that a value is forgotten.
+fn Reader.trim_carried(edit self) {
+  claim identical(self, Reader { ..old self, carried: @carried, carried_room: @carried_room })
+  claim carries_the_same(old @carried, @carried)
 
-  entries = @map_entries()
-  @map_room = max(@map_room, entries)
-  if not is_mostly_empty(entries, @map_room) { return }
+  entries = @carried.sum(values => values.size)
+  @carried_room = max(@carried_room, entries)
+  if not is_mostly_empty(entries, @carried_room) { return }
 
-  @backlog.shrink_open()
   for edit values in @carried { values.shrink_to_fit() }
-  @map_room = entries
+  @carried_room = entries
 }
-
-fn Reader.map_entries(self) -> Size { @backlog.open.size + @carried.sum(values => values.size) }
 
 // Has each combination that's due fall back, until the front event, if there is one, can be worked
 // on.
@@ -624,7 +634,6 @@ fn Reader.fall_back(edit self, entity: Str) {
 fn Reader.close(edit self, take entity: Text, take combined: Event?) {
   if edit @agenda is some(agenda) { agenda.note_closing(@upgrades, @backlog, entity) }
   @backlog.close(entity, combined)
-  @trim_maps()
 }
 
 // Puts the front event through one upgrade. The user's functions are called before anything is
@@ -674,7 +683,7 @@ fn Reader.upgrade_front(edit self) fails Refusal {
       }
 
       @backlog.advance(filled)
-      if choice is :forget { @trim_maps() }
+      if choice is :forget { @trim_carried() }
     }
     :combine(starts, join, _) => {
       combination = @backlog.reached() else {
@@ -779,7 +788,7 @@ internal spec fn Reader.runs(self, upgrades: Upgrades<Event>) -> Bool {
 
 internal spec fn Reader.is_drained(self) -> Bool { @backlog.queue.size == 0 and @has_nothing_due() }
 
-// The two can only differ in how their agendas are laid out in memory, if they have any.
+// The two can only differ in when they'll shrink, and in how their agendas are laid out in memory.
 internal spec fn Reader.is_same_as(self, other: Reader<Event>) -> Bool {
   identical(@upgrades, other.upgrades)
     and identical(@backlog, other.backlog)
@@ -790,7 +799,7 @@ internal spec fn Reader.is_same_as(self, other: Reader<Event>) -> Bool {
     and if @agenda is some(mine) {
       other.agenda is some(theirs) and mine.is_same_as(theirs)
     } else {
-      identical(self, other)
+      identical(self, Reader { ..other, backlog_room: @backlog_room, carried_room: @carried_room })
     }
 }
 
@@ -822,4 +831,11 @@ spec fn is_sound<Event: Owned>(
     and if backlog.position is none {
       emitted == 0 and every values in carried { values.size == 0 }
     }
+}
+
+spec fn carries_the_same<Event: Owned>(before: Carried<Event>, after: Carried<Event>) -> Bool {
+  before.size == after.size and every stage, values in after {
+    values.size == before[stage].size
+      and every entity: Text { identical(values.get(entity), before[stage].get(entity)) }
+  }
 }
