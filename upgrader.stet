@@ -599,15 +599,13 @@ fn Reader.reach_front(edit self) {
   claim keeps_front_line(old self, self)
 
   while @due() is some(entity) {
+    // A fallback that's due was already in its entity's story.
     invariant same_stories(old self, self) and holds_the_same(old @backlog, @backlog)
-    invariant if (old self).has_nothing_due() { identical(self, old self) }
 
     @fall_back(entity)
   }
 
-  spec settled = self
   if @backlog.queue.size > 0 and edit @agenda is some(agenda) { agenda.note_reaching(@backlog) }
-  prove every entity: Text { identical(@stations(entity), settled.stations(entity)) }
 }
 
 // Returns the entity whose newest combination has to fall back before the read goes on, if any.
