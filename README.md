@@ -237,9 +237,10 @@ As JSON, that's so wherever you put the checkpoint. As bytes, it's so for one th
 Stet's store, or in a record of yours that says `is_saved = true`. **Bytes have no versions in a
 record that doesn't say that,** so `stet check` stops a release that raises one there.
 
-If you use `stet accept`, check may ask you to vouch for `Versioned` when you move to this version of
-the package, and whenever your event type changes. That's only the wrapper that writes a
-checkpoint's versions in JSON, so give it the `Versioned:same` that it prints.
+If you use `stet accept`, check may ask you to vouch for `Versioned`, `Combination` and `Checkpoint`
+when you move to this version of the package, and for `Versioned` whenever your event type changes.
+That's only the wrapper that writes a checkpoint's versions in JSON, and a combination is saved as
+it always was. So give it each `:same` that it prints.
 
 ### Checkpoints from before they had versions
 

@@ -10,12 +10,16 @@ pub type Pool {
 }
   claim @merged.size == 0 or every source in @latest { @merged.has(source) }
 
-// It's saved as a plain list.
+// It's saved as a plain list. If that were a Sources, check would say that old data can't be read.
 pub Pool is StandIn {
   is_lossless = true
+  rejection = "must have a source"
 
-  fn stand_in(self) -> Frozen<Sources> { (copy self).into_shared() }
-  fn from_stand_in(take sources: Frozen<Sources>) -> Pool? { Pool { latest: sources } }
+  fn stand_in(self) -> List<Int> { @list() }
+
+  fn from_stand_in(take sources: List<Int>) -> Pool? {
+    if sources.is_empty() { none } else { Pool { latest: Frozen.of(sources) } }
+  }
 }
 
 pub fn Pool.list(self) -> [Int] {

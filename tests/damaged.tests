@@ -126,3 +126,7 @@ test "a checkpoint is refused if it lacks the carried values of one of its own u
 test "a checkpoint that has an event with no sources can't be read" {
   expect resume(Saved { queue: [queued([])] }) fails json.Error { .. }
 }
+
+test "nor can one that has a combination with no sources" {
+  expect resume(Saved { stack: [combination(0, [])] }) fails json.Error { .. }
+}
