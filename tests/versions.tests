@@ -36,6 +36,30 @@ test "a part, a waiting event and a carried value are converted too" {
     == ["#1 ann [2, 4] order 800", "#2 ann [3] payment 400", "#3 ann [5] refund 400"]
 }
 
+test "saved samples of that checkpoint are still read and converted" {
+  as_json = [
+    `{"upgrades":["carry last","combine orders"],"backlog":{"versioned":{"position":3,"queue":[],`,
+    `"open":{"ann":[{"stage":1,"parts":[{"kind":"deposit","money":{"amount":3}}],"sources":[2],`,
+    `"waiting":[{"sources":[3],"event":{"kind":"payment","money":{"amount":4}}}]}]}}},`,
+    `"carried":{"versioned":[{"ann":{"kind":"payment","money":{"amount":4}}},{}]},"emitted":1}`,
+  ]
+  as_hex = [
+    "8800008c67d967ba6c41a6b0b4a9c825d6020000624a6361727279206c6173744e636f6d62696e65206f726465",
+    "727301e0839717674c45dd6243616e6ea104771272e82fea18fc01a102af2e2fea821f28503b81cc3904c0d392",
+    "41034102a1021f28503b81cc3903c0149f6003626243616e6e821f28503b81cc3904c0d39260",
+  ]
+  checkpoint = each(
+    json.decode<Checkpoint<Event<Cents>>>(as_json.join("")),
+    try from_hex<Checkpoint<Event<Cents>>>(as_hex),
+  )
+
+  var reader = Reader.resume(upgrades<Cents>(), checkpoint)
+  store(edit reader, :balance, 500)
+  store(edit reader, :refund, 0)
+  expect lines(edit reader)
+    == ["#1 ann [2, 4] order 800", "#2 ann [3] payment 400", "#3 ann [5] refund 400"]
+}
+
 type Entity = ann | bob
 type Step = push(Entity, Kind, dollars: u8) | next | restart(Place)
 
