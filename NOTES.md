@@ -1,35 +1,22 @@
 # Notes
 
-## Open questions
-- **Should skipping an event in an old format count as its having come out?** It doesn't, as the ticket says, so a carry or a combine can still be added, and never sees that event. Say ann's currency is stuck and is skipped, and a carry of currencies is then added. A read that had the carry all along remembers the currency before it gets stuck, and the resumed one doesn't. So here the ticket clashes with rule 1. The alternative is to refuse after such a skip too, which the ticket's case 5 rules out.
-
 ## Rules that must always hold
-1. Resuming from a checkpoint gives me the same remaining events as an uninterrupted read, even from the middle of a split or a combination. After added upgrades, only the numbers may differ, or else the checkpoint is refused.
+1. Resuming from a checkpoint gives me the rest of an uninterrupted read, even from the middle of a split or a combination. The events, their order and their numbers don't depend on how I mix pushes, reads and restarts, and a restart changes no answer of `skip` or `abandon`. After added upgrades, either the checkpoint is refused or only the numbers may differ, and no event that it holds misses an upgrade or meets one twice. The exception is an event that I skipped: it hasn't come out, so a carry or a combine can still be added, and an upgrade that's added later never sees it.
 2. Each entity's events keep their order.
 3. An unfinished combination at the end of the stream is reported, along with the events that wait behind it.
-4. No event disappears unless I said so, and each event tells me which stored events it came from.
+4. No event disappears unless I said so, and each event tells me which stored events it came from. `skip` only ever removes the event that its report describes. `abandon` never gives up on a combination while an event is unread or a fallback is due, unless the read is stuck on that entity.
 5. I'm never handed an event in an old format.
 6. One entity's combinations and carried values never change, join or hold up another's events. Its events can bring another's fallback sooner, but never change its parts.
-7. `abandon` never gives up on a combination while events are unread, unless the read is stuck on that entity. A fallback that's due counts as unread.
-8. `skip` only ever removes the event that its report describes.
-9. A resumed reader answers `skip` and `abandon` as an uninterrupted one does.
-10. No two upgrades have the same name, so a checkpoint never gives one of them another's values.
-11. The events, their order and their numbers don't depend on how I mix pushes, reads and restarts. After added upgrades, only the numbers may differ.
-12. A combination never falls back while a part that's in time could still reach it, and is never offered an event whose first source is beyond its deadline.
-13. Adding upgrades never makes an event that a checkpoint holds miss an upgrade, or meet one twice.
-14. Each event in a checkpoint is converted to a record's new version exactly as a stored one would be, and never twice. A version that wasn't saved is never guessed.
+7. No two upgrades have the same name, so a checkpoint never gives one of them another's values.
+8. A combination never falls back while a part that's in time could still reach it, and is never offered an event whose first source is beyond its deadline.
+9. Each event in a checkpoint is converted to a record's new version exactly as a stored one would be, and never twice. A version that wasn't saved is never guessed.
 
 ## Other rules
-- A combined event takes its first part's place. With parts A and B and another event X, stored as A X B, X comes out after the combined event, so its value wins over B's. An upgrade for which that's wrong can end the combination at X, or refuse X.
-- Nothing is carried between entities.
+- With parts A and B and another event X, stored as A X B, X comes out after the combined event, so its value wins over B's. An upgrade for which that's wrong can end the combination at X, or refuse X.
 - A checkpoint that's both damaged and for other upgrades is refused with both lists.
-- A stuck event stops every entity, so that it can't be overlooked.
-- A checkpoint has no checksum, so `resume` accepts one whose damage leaves it consistent.
-- A checkpoint repeats a split's sources for each piece.
-- Ending the stream only completes a combination that has a fallback. One without, that only waits for `:ended`, is reported as unfinished, and `abandon` returns its parts without the later upgrades.
+- Ending the stream doesn't count as `:ended`. A combination that only waits for that, and has no fallback, is reported as unfinished, and `abandon` returns its parts without the later upgrades.
 - A combination that has a fallback stays open after the end, if its entity has a newer one that has none. It falls back once that's abandoned.
 - After the end, a push fails as ended even if it's also out of order.
-- A read counts 2^56 events at most.
 - Positions are shared by the whole stream, and may be any Ints, with gaps. A resumed reader refuses one that it had already taken.
 - An upgrade can't move an event to another entity, so the pieces of a split keep theirs.
 - An event that was carried forward isn't listed in the sources of the events that it helped to fill in.
@@ -38,10 +25,10 @@
 - `abandon` also works just before `next` fails, if the first unread event is that entity's and its very next step would fail. To find out, it calls that one function of mine.
 - Once `abandon` has let events out, the read isn't stuck until `next` fails again, so a second `abandon` fails as unread.
 - `skip` runs the upgrades as far as `next` would, even if it then returns none. That emits and loses nothing, but can change the checkpoint, and what `finish` and `unfinished` say.
-- A checkpoint knows its upgrades only by their kinds, names and order. So a function can be mended before resuming, and renaming an upgrade makes old checkpoints invalid. One whose upgrades shared a name can't be resumed at all.
+- A checkpoint whose upgrades shared a name can't be resumed at all.
 - A mended function is tried on the event that it had refused. An event that was stuck in an old format is already past every upgrade, so it takes an added upgrade, or an earlier checkpoint.
 - If upgrades are added to a read that's stuck on an old format, `resume` runs them as far as `next` would. Otherwise it calls none of my functions, so an event that a checkpoint holds is unread until it has been through the added ones. That includes one that `skip` had only made ready, and a stuck one in a checkpoint from before those had versions.
 - A combination that's due doesn't wait for a newer one that a late event would open. Say a first name at 1 has the deadline 3, and waits for a street at 2, which holds up a second street at 5. Once the first street has closed, the name falls back before the second opens.
 - After a limit is added or lowered, what a fallback held up goes before another entity's earlier deadline, even if that includes a second fallback.
 - A fallback or a limit that's added before resuming doesn't interrupt an event that the read has already reached, even one that's stuck. Other entities' fallbacks come after it. A checkpoint that was saved with no fallbacks only shows an event as reached once it's past the first upgrade.
-- An earlier version of the package can't read a checkpoint that's saved now.
+- A version of the package from before checkpoints had versions can't read one that's saved now.
