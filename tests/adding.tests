@@ -3,8 +3,8 @@ import bytes
 import codec
 import json
 import upgrader { Checkpoint, EarlierCheckpoint, Reader, StreamEnded }
-import ./growing { Event, lines, reloaded, resumed_with, store, upgrades }
-import ./shop { Format, report_from }
+import ./growing { Event, resumed_with, upgrades }
+import ./reads { Format, lines, reloaded, report_from, store }
 
 fn reader_of(entity: Str, events: [Event], words: Str = "baskets addresses") -> Reader<Event> {
   var reader = Reader.new(upgrades(words))

@@ -1,7 +1,8 @@
 // A shop whose record of an amount goes from version 1, in dollars, to version 2, in cents.
 import bytes { Anywhere, Bytes }
 import json { Json }
-import upgrader { Checkpoint, Join, Memory, Reader, Stored, Upgraded, Upgrades }
+import upgrader { Checkpoint, Join, Memory, Reader, Upgrades }
+import ./reads { reloaded_as, store }
 
 pub trait Amount: Owned + Copy {
   of(units: Int) -> Self uses nothing
@@ -36,6 +37,10 @@ pub data Event<A: Owned> { kind: Kind, money: A }
 pub Event<A: Json + Owned> is Json { is_saved = true }
 pub Event<A: Bytes<For> + Owned> is Bytes { is_saved = true }
 
+pub Event<A: Amount> is Shown {
+  fn text(self) -> Text { "{@kind} {@money.units()}" }
+}
+
 fn is_current<A: Amount>(_event: Event<A>) -> Bool { true }
 
 fn remember_payments<A: Amount>(event: Event<A>) -> Memory {
@@ -63,24 +68,13 @@ pub fn upgrades<A: Amount>() -> Upgrades<Event<A>> {
 }
 
 // Pushes an event at the next position. Those start from 1.
-pub fn store<A: Amount>(
+pub fn store_amount<A: Amount>(
   edit reader: Reader<Event<A>>,
   kind: Kind,
   units: Int,
   entity: Str = "ann",
 ) {
-  event = Event { kind, money: A.of(units) }
-  reader.push(Stored { position: (reader.position() else 0) + 1, entity, event })
-}
-
-// Reads until there's nothing more. A line is like "#0 ann [1] payment 200".
-pub fn lines<A: Amount>(edit reader: Reader<Event<A>>) -> List<Text> {
-  var all = List<Text>()
-  while reader.next() is some(Upgraded { number, entity, sources, event }) {
-    all.push("#{number} {entity} {sources} {event.kind} {event.money.units()}")
-  }
-
-  all
+  store(edit reader, entity, [Event { kind, money: A.of(units) }])
 }
 
 // A user's own record, which they save.
@@ -94,6 +88,8 @@ pub data Unmarked<A: Owned> { before: Cents, checkpoint: Checkpoint<Event<A>>, a
 
 pub Unmarked<A: Json + Owned + Copy> is Json
 
+type Checkpoints<A: Owned> = List<Checkpoint<Event<A>>>
+
 pub type Place =
   | json
   | bytes
@@ -104,18 +100,19 @@ pub type Place =
   | unmarked_json_record
 
 // Saves a checkpoint in a release whose amounts are A, and loads it in one whose amounts are B.
-pub fn reloaded<A: Amount + Json + Bytes<Anywhere>, B: Amount + Json + Bytes<Anywhere>>(
+pub fn migrated<A: Amount + Json + Bytes<Anywhere>, B: Amount + Json + Bytes<Anywhere>>(
   checkpoint: Checkpoint<Event<A>>,
   place: Place,
 ) -> Checkpoint<Event<B>> {
   list = List.filled(2, checkpoint)
   match place {
-    :json => json.decode(json.encode(checkpoint))
-    :bytes => via_bytes(checkpoint)
+    :json => reloaded_as(checkpoint, :json)
+    :bytes => reloaded_as(checkpoint, :bytes)
     :json_record => json.decode_saved<Progress<B>>(json.encode(Progress { checkpoint })).checkpoint
-    :bytes_record => via_bytes<Progress<A>, Progress<B>>(Progress { checkpoint }).checkpoint
-    :json_list => json.decode<List<Checkpoint<Event<B>>>>(json.encode(list))[1]
-    :bytes_list => via_bytes<List<Checkpoint<Event<A>>>, List<Checkpoint<Event<B>>>>(list)[1]
+    :bytes_record =>
+      reloaded_as<Progress<A>, Progress<B>>(Progress { checkpoint }, :bytes).checkpoint
+    :json_list => reloaded_as<Checkpoints<A>, Checkpoints<B>>(list, :json)[1]
+    :bytes_list => reloaded_as<Checkpoints<A>, Checkpoints<B>>(list, :bytes)[1]
     :unmarked_json_record => {
       cent = Cents { amount: 1 }
       saved = json.encode(Unmarked { before: cent, checkpoint, after: cent })
@@ -124,8 +121,4 @@ pub fn reloaded<A: Amount + Json + Bytes<Anywhere>, B: Amount + Json + Bytes<Any
       record.checkpoint
     }
   }
-}
-
-fn via_bytes<From: Bytes<Anywhere>, To: Bytes<Anywhere> + Owned>(value: From) -> To {
-  bytes.try_decode<To>(bytes.encode(value)) else panic("it reads back")
 }

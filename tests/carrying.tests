@@ -1,10 +1,12 @@
+import bytes { Bytes }
 import json { Json }
-import upgrader { Cause, Join, Memory, Reader, Refusal, Stored, Stuck, Upgrades }
+import upgrader { Cause, Join, Memory, Reader, Refusal, Stuck, Upgrades }
+import ./reads { drain, reloaded, store }
 
 // A deposit used to be in the currency that its account was opened with.
 type Event = opened(Text) | closed | old_deposit(Int) | deposit(Int, currency: Text) | balance(Int)
 
-Event is Json
+Event is Json, Bytes
 
 fn is_current(event: Event) -> Bool { event is not :old_deposit(_) }
 
@@ -32,8 +34,8 @@ fn currencies() -> Upgrades<Event> {
 fn feed(edit reader: Reader<Event>, events: [(Str, Event)]) -> List<Event> {
   var upgraded = List<Event>()
   for (entity, event) in events {
-    reader.push(Stored { position: (reader.position() else 0) + 1, entity, event })
-    while reader.next() is some(next) { upgraded.push(next.event) }
+    store(edit reader, entity, [event])
+    upgraded += drain(edit reader).map(each => each.event)
   }
 
   upgraded
@@ -61,7 +63,7 @@ test "nothing is carried from another entity, or once it's forgotten" {
 test "a carried value survives a checkpoint" {
   var reader = Reader.new(currencies())
   _ = feed(edit reader, [("ann", :opened("GBP"))])
-  var resumed = Reader<Event>.resume(currencies(), json.decode(json.encode(reader.checkpoint())))
+  var resumed = Reader.resume(currencies(), reloaded(reader.checkpoint()))
   expect feed(edit resumed, [("ann", :old_deposit(1))]) == [:deposit(1, "GBP")]
 }
 

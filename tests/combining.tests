@@ -1,9 +1,7 @@
 import json
-import upgrader { Checkpoint, Join, Reader, Stored, Stuck, Upgrades }
-import ./shop {
-  Event, Format, address_upgrades, drain, is_current, is_street, join_address, lines, reader_of,
-  reloaded, report_from, shop_upgrades,
-}
+import upgrader { Checkpoint, Join, Reader, Stored, Stuck }
+import ./reads { Format, drain, lines, reloaded, report_from }
+import ./shop { Event, address_upgrades, reader_of, shop_upgrades }
 
 test "each entity has its own combination, which holds up no other" {
   events: List<(Str, Event)> = [
@@ -14,22 +12,28 @@ test "each entity has its own combination, which holds up no other" {
     ("ann", :town("York")),
   ]
   var reader = reader_of(events, address_upgrades())
-  expect lines(edit reader)
-    == ["cy [3] paid(1)", `bob [2, 4] addressed("Oak, Bath")`, `ann [1, 5] addressed("Elm, York")`]
+  expect lines(edit reader) == [
+    "#0 cy [3] paid(1)",
+    `#1 bob [2, 4] addressed("Oak, Bath")`,
+    `#2 ann [1, 5] addressed("Elm, York")`,
+  ]
 }
 
 test "an event between the parts waits, and comes out after the combined event" {
   var reader = reader_of([("ann", :street("Elm")), ("ann", :paid(1))], address_upgrades())
   expect reader.next() is none
   reader.push(Stored { position: 3, entity: "ann", event: :town("York") })
-  expect lines(edit reader) == [`ann [1, 3] addressed("Elm, York")`, "ann [2] paid(1)"]
+  expect lines(edit reader) == [`#0 ann [1, 3] addressed("Elm, York")`, "#1 ann [2] paid(1)"]
 }
 
 test "combinations of one entity may overlap" {
   events: List<Event> = [:street("Elm"), :street("Oak"), :town("York"), :paid(1), :town("Bath")]
   var reader = reader_of(events.map(event => ("ann", event)), address_upgrades())
-  expect lines(edit reader)
-    == [`ann [1, 3] addressed("Elm, York")`, `ann [2, 5] addressed("Oak, Bath")`, "ann [4] paid(1)"]
+  expect lines(edit reader) == [
+    `#0 ann [1, 3] addressed("Elm, York")`,
+    `#1 ann [2, 5] addressed("Oak, Bath")`,
+    "#2 ann [4] paid(1)",
+  ]
 }
 
 fn is_added(event: Event) -> Bool { event is :added(_) }
@@ -46,7 +50,7 @@ test "an event can end a combination without being a part of it" {
     [("ann", :basket(["tea", "jam"])), ("ann", :added("egg")), ("ann", :paid(1))],
     upgrades,
   )
-  expect lines(edit reader) == [`ann [1, 2] added("3 items")`, "ann [3] paid(1)"]
+  expect lines(edit reader) == [`#0 ann [1, 2] added("3 items")`, "#1 ann [3] paid(1)"]
 }
 
 fn is_addressed(event: Event) -> Bool { event is :addressed(_) }
@@ -62,7 +66,7 @@ test "combined events can be combined again" {
   events: List<Event> = [:street("Elm"), :street("Oak"), :town("York"), :paid(1), :town("Bath")]
   var reader = reader_of(events.map(event => ("ann", event)), upgrades)
   expect lines(edit reader)
-    == [`ann [1, 2, 3, 5] addressed("Elm, York to Oak, Bath")`, "ann [4] paid(1)"]
+    == [`#0 ann [1, 2, 3, 5] addressed("Elm, York to Oak, Bath")`, "#1 ann [4] paid(1)"]
 }
 
 test "a combination stays open if an event that it refuses is skipped" {
@@ -71,7 +75,7 @@ test "a combination stays open if an event that it refuses is skipped" {
   stuck = report_from(edit reader)
   expect stuck is Stuck { sources: [2], cause: :refused("addresses", _), .. }
   expect reader.skip(stuck) == :town("")
-  expect lines(edit reader) == [`ann [1, 3] addressed("Elm, York")`]
+  expect lines(edit reader) == [`#0 ann [1, 3] addressed("Elm, York")`]
 }
 
 fn mid_address() -> Reader<Event> {
@@ -81,9 +85,10 @@ fn mid_address() -> Reader<Event> {
 }
 
 test "a read resumes from the middle of a combination" {
-  var resumed = Reader.resume(address_upgrades(), reloaded(mid_address(), each(Format.all)))
+  var resumed =
+    Reader.resume(address_upgrades(), reloaded(mid_address().checkpoint(), each(Format.all)))
   resumed.push(Stored { position: 3, entity: "ann", event: :town("York") })
-  expect lines(edit resumed) == [`ann [1, 3] addressed("Elm, York")`, "ann [2] paid(1)"]
+  expect lines(edit resumed) == [`#0 ann [1, 3] addressed("Elm, York")`, "#1 ann [2] paid(1)"]
 }
 
 test "a checkpoint whose combination is damaged is refused" {

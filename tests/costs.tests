@@ -6,6 +6,7 @@ import upgrader { Join, Reader, Stored, Unfinished, Upgraded, Upgrades }
 import ./generated {
   Recipe, Rule, Rules, always_current, busy_history, busy_rules, restarted, stored_at, upgrades_of,
 }
+import ./reads { drain }
 import ./shop
 
 type Event =
@@ -162,7 +163,7 @@ test "a checkpoint is cheap again once a long wait is over" {
   }
 
   reader.push(Stored { position: 10_001, entity: "ann", event: :town("York") })
-  expect shop.drain(edit reader).size == 10_001
+  expect drain(edit reader).size == 10_001
 
   expect sim.bytes_allocated(() => { _ = json.encode(reader.checkpoint()) }) < 5_000
 }

@@ -2,10 +2,8 @@
 // share.
 import bytes { Bytes }
 import json { Json }
-import upgrader {
-  Checkpoint, Fallback, Join, Limit, Reader, Refusal, Stored, Stuck, Unfinished, Upgraded, Upgrades,
-}
-import ./shop { Format }
+import upgrader { Fallback, Join, Limit, Reader, Refusal, Stored, Stuck, Unfinished, Upgrades }
+import ./reads { Format, collect_lines, next_line, reloaded }
 
 // Nothing upgrades a voucher, which is in an old format.
 pub type Event =
@@ -74,13 +72,7 @@ pub fn Read.new(addresses: Patience = :limit(3), names: Patience = :limit(3)) ->
 }
 
 fn Read.restart(edit self) {
-  saved = @reader.checkpoint()
-  checkpoint = match @format else return {
-    :json => json.decode<Checkpoint<Event>>(json.encode(saved))
-    :bytes => bytes.try_decode<Checkpoint<Event>>(bytes.encode(saved)) else panic("it reads back")
-  }
-
-  @reader = Reader.resume(@upgrades, checkpoint)
+  @reader = Reader.resume(@upgrades, reloaded(@reader.checkpoint(), @format else return))
 }
 
 // Restarts with other fallbacks.
@@ -102,27 +94,12 @@ pub fn Read.end(edit self) {
   @reader.end()
 }
 
-// Takes the next event as a line such as "#0 ann [1] payment", or says what the read is stuck on.
 pub fn Read.next(edit self) -> Text? {
   @restart()
-  answer = @reader.next() catch stuck {
-    return "stuck {stuck.entity} {stuck.sources} {stuck.cause}"
-  }
-
-  Upgraded { number, entity, sources, event } = try answer
-  "#{number} {entity} {sources} {event}"
+  next_line(edit @reader)
 }
 
-// Reads until there's nothing more, or the read is stuck.
-pub fn Read.lines(edit self) -> List<Text> {
-  var lines = List<Text>()
-  while @next() is some(line) {
-    lines.push(line)
-    if line.starts_with("stuck") { break }
-  }
-
-  lines
-}
+pub fn Read.lines(edit self) -> List<Text> { collect_lines(() => @next()) }
 
 pub fn Read.skip(edit self, report: Stuck) -> Event? {
   @restart()

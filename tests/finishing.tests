@@ -1,6 +1,7 @@
 import json
 import upgrader { Reader, Stored, StreamEnded, Unfinished, Waiting }
-import ./shop { Event, Format, address_upgrades, drain, lines, reader_of, reloaded }
+import ./reads { Format, drain, lines, reloaded }
+import ./shop { Event, address_upgrades, reader_of }
 
 test "a read finishes once every event is out, and not before" {
   var reader = reader_of([("ann", :street("Elm")), ("ann", :town("York"))], address_upgrades())
@@ -23,7 +24,8 @@ fn without_towns() -> Reader<Event> {
 }
 
 test "unfinished combinations are reported, oldest first, with the events that they hold up" {
-  reader = each(without_towns(), Reader.resume(address_upgrades(), reloaded(without_towns())))
+  reader =
+    each(without_towns(), Reader.resume(address_upgrades(), reloaded(without_towns().checkpoint())))
   bob = Unfinished<Event> {
     upgrade: "addresses",
     entity: "bob",
@@ -57,7 +59,7 @@ test "a read that couldn't finish goes on when the stream grows" {
   expect reader.finish() fails :unfinished(_)
   reader.push(Stored { position: 6, entity: "ann", event: :town("York") })
   reader.push(Stored { position: 7, entity: "bob", event: :town("Bath") })
-  expect lines(edit reader).size == 3
+  expect drain(edit reader).size == 3
   reader.finish()
 }
 
@@ -65,7 +67,7 @@ test "abandoning a combination returns its parts, and lets the events behind it 
   var reader = without_towns()
   expect reader.abandon("cy") is none
   expect reader.abandon("ann")?.parts == [:street("Elm")]
-  expect lines(edit reader) == ["ann [5] paid(100)"]
+  expect lines(edit reader) == ["#1 ann [5] paid(100)"]
   expect reader.unfinished().map(each => each.entity) == ["bob"]
 }
 
@@ -84,7 +86,8 @@ test "a push after the end fails and changes nothing, even after a restart" {
   reader.end()
   saved = json.encode(reader.checkpoint())
   if each(false, true) { reader.end() }
-  reader = each(reader, Reader.resume(address_upgrades(), reloaded(reader, each(Format.all))))
+  reader =
+    each(reader, Reader.resume(address_upgrades(), reloaded(reader.checkpoint(), each(Format.all))))
   position = each(1, 6)
   expect reader.push(Stored { position, entity: "ann", event: :town("York") }) fails StreamEnded(
     ended
@@ -97,6 +100,6 @@ test "what was pushed before the end is still read, and what stays open is repor
   reader.push(Stored { position: 6, entity: "ann", event: :town("York") })
   reader.end()
   expect reader.finish() fails :unread
-  expect lines(edit reader) == [`ann [3, 6] addressed("Elm, York")`, "ann [5] paid(100)"]
+  expect lines(edit reader) == [`#1 ann [3, 6] addressed("Elm, York")`, "#2 ann [5] paid(100)"]
   expect reader.finish() fails :unfinished([bob]) and bob.sources == [2]
 }

@@ -3,7 +3,8 @@
 import bytes { Bytes }
 import json { Json }
 import random { Rng }
-import upgrader { Checkpoint, Fallback, Join, Memory, Reader, Refusal, Stored, Upgrades }
+import upgrader { Fallback, Join, Memory, Reader, Refusal, Stored, Upgrades }
+import ./reads { reloaded }
 
 pub type Kind = a | b | c
 
@@ -152,13 +153,7 @@ pub fn restarted(
   as_json: Bool,
   take is_current: fn(Event) -> Bool,
 ) -> Reader<Event> {
-  checkpoint = if as_json {
-    json.decode<Checkpoint<Event>>(json.encode(reader.checkpoint()))
-  } else {
-    bytes.try_decode<Checkpoint<Event>>(bytes.encode(reader.checkpoint()))
-      else panic("it reads back")
-  }
-
+  checkpoint = reloaded(reader.checkpoint(), if as_json { :json } else { :bytes })
   Reader.resume(upgrades_of(rules, is_current), checkpoint)
 }
 

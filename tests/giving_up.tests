@@ -1,8 +1,8 @@
 // Calls `abandon` and `skip` at the wrong moment, which mustn't lose any history.
 import bytes { Bytes }
 import json { Json }
-import upgrader { Checkpoint, Join, Reader, Refusal, Stored, Stuck, Upgrades }
-import ./shop { Format, report_from }
+import upgrader { Join, Reader, Refusal, Stored, Stuck, Upgrades }
+import ./reads { Format, next_line, reloaded, report_from }
 
 // Nothing upgrades a voucher, which is in an old format.
 type Event =
@@ -53,19 +53,7 @@ fn reader_of(events: [(Str, Event)]) -> Reader<Event> {
 
 // Restarts from a checkpoint that's saved in this format, if there is one.
 fn restart(edit reader: Reader<Event>, format: Format?) {
-  saved_as = format else return
-  checkpoint = match saved_as {
-    :json => json.decode<Checkpoint<Event>>(json.encode(reader.checkpoint()))
-    :bytes => bytes.try_decode<Checkpoint<Event>>(bytes.encode(reader.checkpoint()))
-      else panic("it reads back")
-  }
-
-  reader = Reader.resume(upgrades(), checkpoint)
-}
-
-fn next_line(edit reader: Reader<Event>) -> Text? {
-  upgraded = try reader.next()
-  "{upgraded.entity} {upgraded.sources} {upgraded.event}"
+  reader = Reader.resume(upgrades(), reloaded(reader.checkpoint(), format else return))
 }
 
 fn expect_unread(edit reader: Reader<Event>, entity: Str) {
@@ -82,7 +70,7 @@ test "abandon keeps a combination whose last part another abandon has just let o
     and address.upgrade == "addresses"
     and address.sources == [2]
   expect_unread(edit reader, "ann")
-  expect next_line(edit reader) == `ann [1, 3] named("Ann Lee")`
+  expect next_line(edit reader) == `#0 ann [1, 3] named("Ann Lee")`
   expect reader.abandon("ann") is none
   reader.finish()
 }
@@ -93,7 +81,7 @@ test "abandon fails while an event is unread, even for an entity that has nothin
   reader.push(Stored { position: 2, entity: "ann", event: :town("York") })
   expect_unread(edit reader, "ann")
   expect_unread(edit reader, "cy")
-  expect next_line(edit reader) == `ann [1, 2] addressed("Elm, York")`
+  expect next_line(edit reader) == `#0 ann [1, 2] addressed("Elm, York")`
 }
 
 test "abandon fails while the read is stuck on another entity" {
@@ -102,7 +90,7 @@ test "abandon fails while the read is stuck on another entity" {
   expect stuck.entity == "bob" and stuck.sources == [2]
   expect_unread(edit reader, "ann")
   expect reader.skip(stuck) == :voucher(1)
-  expect next_line(edit reader) == `ann [1, 3] addressed("Elm, York")`
+  expect next_line(edit reader) == `#0 ann [1, 3] addressed("Elm, York")`
 }
 
 test "abandon gets past a refused part, and then waits for what it let out to be read" {

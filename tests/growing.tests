@@ -1,8 +1,8 @@
 // A shop whose list of upgrades grows, which the tests of added upgrades share.
 import bytes { Bytes }
 import json { Json }
-import upgrader { Checkpoint, Fallback, Join, Memory, Reader, Stored, Upgraded, Upgrades }
-import ./shop { Format }
+import upgrader { Fallback, Join, Memory, Reader, Upgrades }
+import ./reads { Format, reloaded }
 
 pub type Event =
   | basket(List<Text>)
@@ -106,35 +106,7 @@ pub fn upgrades(words: Str) -> Upgrades<Event> {
   all
 }
 
-// Pushes one entity's events at the next positions, which start from 1.
-pub fn store(edit reader: Reader<Event>, entity: Str, events: [Event]) {
-  for event in events {
-    reader.push(Stored { position: (reader.position() else 0) + 1, entity, event })
-  }
-}
-
-pub fn reloaded(checkpoint: Checkpoint<Event>, format: Format) -> Checkpoint<Event> {
-  match format {
-    :json => json.decode<Checkpoint<Event>>(json.encode(checkpoint))
-    :bytes =>
-      bytes.try_decode<Checkpoint<Event>>(bytes.encode(checkpoint)) else panic("it reads back")
-  }
-}
-
 // Saves a checkpoint in this format, and resumes from it with the upgrades that the words name.
 pub fn resumed_with(reader: Reader<Event>, words: Str, format: Format) -> Reader<Event> {
   Reader.resume(upgrades(words), reloaded(reader.checkpoint(), format))
-}
-
-// Reads until there's nothing more, or the read is stuck. A line is like "#0 ann [1] cents(200)".
-pub fn lines(edit reader: Reader<Event>) -> List<Text> {
-  var all = List<Text>()
-  loop {
-    answer = reader.next() catch stuck {
-      return all + ["stuck {stuck.entity} {stuck.sources} {stuck.cause}"]
-    }
-
-    Upgraded { number, entity, sources, event } = answer else return all
-    all.push("#{number} {entity} {sources} {event}")
-  }
 }

@@ -1,5 +1,6 @@
 import upgrader { OutOfOrder, Reader, Stored, Stuck, Upgrades }
-import ./shop { Event, drain, is_current, lines, reader_of, report_from, shop_upgrades, to_cents }
+import ./reads { drain, lines, report_from }
+import ./shop { Event, is_current, reader_of, shop_upgrades, to_cents }
 
 test "events are rewritten, split, dropped or left alone" {
   var reader = reader_of([
@@ -10,8 +11,12 @@ test "events are rewritten, split, dropped or left alone" {
     ("ann", :basket([])),
   ])
 
-  expect lines(edit reader)
-    == ["ann [1] paid(300)", `bob [3] added("tea")`, `bob [3] added("jam")`, "ann [4] paid(7)"]
+  expect lines(edit reader) == [
+    "#0 ann [1] paid(300)",
+    `#1 bob [3] added("tea")`,
+    `#2 bob [3] added("jam")`,
+    "#3 ann [4] paid(7)",
+  ]
   expect reader.position() == 5
 }
 
@@ -30,7 +35,7 @@ test "an upgrade sees what earlier ones made, but not what it made itself" {
   upgrades.split("deposits", in_two_payments)
   upgrades.rewrite("cents", to_cents)
   var reader = reader_of([("ann", :paid_dollars(3))], upgrades)
-  expect lines(edit reader) == ["ann [1] paid(100)", "ann [1] paid(200)"]
+  expect lines(edit reader) == ["#0 ann [1] paid(100)", "#1 ann [1] paid(200)"]
 }
 
 test "positions may start anywhere and have gaps, but have to rise" {
@@ -69,6 +74,6 @@ test "an event that's stuck can be skipped, and no other can" {
   stuck = report_from(edit reader)
   expect reader.skip(stuck) == :paid_dollars(Int.max_value())
   expect reader.skip(stuck) is none
-  expect lines(edit reader) == ["ann [2] paid(200)"]
+  expect lines(edit reader) == ["#0 ann [2] paid(200)"]
   expect reader.skip(stuck) is none
 }

@@ -2,28 +2,30 @@ import bytes
 import codec
 import json
 import upgrader {
-  BadCheckpoint, Checkpoint, EarlierCheckpoint, Memory, OutOfOrder, Reader, Stored, Stuck, Upgrades,
+  Checkpoint, EarlierCheckpoint, Memory, OutOfOrder, Reader, Stored, Stuck, Upgrades,
 }
+import ./reads { Format, drain, lines, reloaded }
 import ./shop {
-  Event, Format, drain, is_current, is_ping, is_street, join_address, lines, reader_of, reloaded,
-  shop_upgrades, to_cents, unpack, with_versions,
+  Event, is_current, is_ping, is_street, join_address, reader_of, shop_upgrades, to_cents, unpack,
+  with_versions,
 }
 
 test "a read resumes after any event, even between the pieces of a split" {
   var reader = reader_of([("ann", :basket(["tea", "jam", "egg"])), ("bob", :paid_dollars(2))])
   for _ in 0..each(0..=4) { _ = reader.next() }
-  var resumed = Reader.resume(shop_upgrades(), reloaded(reader, each(Format.all)))
+  var resumed = Reader.resume(shop_upgrades(), reloaded(reader.checkpoint(), each(Format.all)))
   expect resumed.position() == 2
   expect drain(edit resumed) == drain(edit reader)
 }
 
 test "a checkpoint from before the first event resumes at the start" {
-  resumed = Reader.resume(shop_upgrades(), reloaded(Reader.new(shop_upgrades())))
+  resumed = Reader.resume(shop_upgrades(), reloaded(Reader.new(shop_upgrades()).checkpoint()))
   expect resumed.position() is none
 }
 
 test "a resumed reader refuses an event that it had already taken" {
-  var resumed = Reader.resume(shop_upgrades(), reloaded(reader_of([("ann", :paid(1))])))
+  var resumed =
+    Reader.resume(shop_upgrades(), reloaded(reader_of([("ann", :paid(1))]).checkpoint()))
   expect resumed.push(Stored { position: 1, entity: "ann", event: :paid(1) }) fails OutOfOrder {
     position: 1,
     previous: 1,
@@ -42,7 +44,7 @@ test "a checkpoint is refused if upgrades were inserted, removed, renamed or reo
     }
   }
 
-  expect Reader.resume(upgrades, reloaded(reader_of([]))) fails :other_upgrades(_, _)
+  expect Reader.resume(upgrades, reloaded(reader_of([]).checkpoint())) fails :other_upgrades(_, _)
 }
 
 fn remember(_event: Event) -> Memory { :remember }
@@ -101,7 +103,7 @@ test "a checkpoint that an earlier version saved is resumed, from JSON or from b
   expect json.encode(resumed.checkpoint()) == with_versions(as_json)
   resumed.push(Stored { position: 5, entity: "ann", event: :town("York") })
   expect lines(edit resumed)
-    == ["bob [4] paid(3)", `ann [1, 5] addressed("Elm, York")`, "ann [2] paid(1)"]
+    == ["#1 bob [4] paid(3)", `#2 ann [1, 5] addressed("Elm, York")`, "#3 ann [2] paid(1)"]
 }
 
 fn too_much_is_nothing(event: Event) -> Event? {
@@ -116,8 +118,8 @@ test "a read that was stuck resumes once the upgrade's function is mended" {
   mended.drop("pings", is_ping)
   mended.split("baskets", unpack)
   mended.rewrite("cents", too_much_is_nothing)
-  var resumed = Reader.resume(mended, reloaded(reader))
-  expect lines(edit resumed) == ["ann [1] paid(0)"]
+  var resumed = Reader.resume(mended, reloaded(reader.checkpoint()))
+  expect lines(edit resumed) == ["#0 ann [1] paid(0)"]
 }
 
 test "a checkpoint whose event is past the last upgrade is refused" {

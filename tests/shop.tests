@@ -1,7 +1,8 @@
 // The history of a small shop's orders, which the other tests share.
 import bytes { Bytes }
 import json { Json }
-import upgrader { Checkpoint, Join, Reader, Refusal, Stored, Stuck, Upgraded, Upgrades }
+import upgrader { Join, Reader, Refusal, Upgrades }
+import ./reads { store }
 
 pub type Event =
   | paid_dollars(Int)
@@ -56,49 +57,13 @@ pub fn shop_upgrades() -> Upgrades<Event> {
 }
 
 // Gives the events the positions 1, 2, 3 and so on.
-pub fn stream(events: [(Str, Event)]) -> List<Stored<Event>> {
-  List.filled_by(events.size, i => Stored {
-    position: i + 1,
-    entity: events[i].0,
-    event: events[i].1,
-  })
-}
-
 pub fn reader_of(
   events: [(Str, Event)],
   upgrades: Upgrades<Event> = shop_upgrades(),
 ) -> Reader<Event> {
   var reader = Reader.new(upgrades)
-  for stored in stream(events) { reader.push(stored) }
+  for (entity, event) in events { store(edit reader, entity, [event]) }
   reader
-}
-
-pub fn drain(edit reader: Reader<Event>) -> List<Upgraded<Event>> {
-  var events = List<Upgraded<Event>>()
-  while reader.next() is some(event) { events.push(event) }
-  events
-}
-
-// Takes the events that are ready, each as a line such as "ann [1] paid(5)".
-pub fn lines(edit reader: Reader<Event>) -> List<Text> {
-  drain(edit reader).map(each => "{each.entity} {each.sources} {each.event}")
-}
-
-// Returns what `next` fails with.
-pub fn report_from<Any: Owned + Copy>(edit reader: Reader<Any>) -> Stuck {
-  _ = reader.next() catch stuck { return stuck }
-  panic("the read isn't stuck")
-}
-
-pub type Format = json | bytes
-
-// Saves a checkpoint and loads it again, as a program that restarts would.
-pub fn reloaded(reader: Reader<Event>, format: Format = :json) -> Checkpoint<Event> {
-  match format {
-    :json => json.decode<Checkpoint<Event>>(json.encode(reader.checkpoint()))
-    :bytes => bytes.try_decode<Checkpoint<Event>>(bytes.encode(reader.checkpoint()))
-      else panic("it reads back")
-  }
 }
 
 // Turns the JSON of a checkpoint from before those had versions into what's saved for it now.

@@ -4,17 +4,18 @@ import codec
 import json
 import upgrader { Checkpoint, EarlierCheckpoint, Reader }
 import ./amounts {
-  Cents, Dollars, Event, Kind, Place, Progress, lines, no_upgrades, reloaded, store, upgrades,
+  Cents, Dollars, Event, Kind, Place, Progress, migrated, no_upgrades, store_amount, upgrades,
 }
+import ./reads { lines }
 
 test "an unread payment in dollars is resumed in cents, and is only converted once" {
   var old_read = Reader.new(no_upgrades<Dollars>())
-  store(edit old_read, :payment, 2)
+  store_amount(edit old_read, :payment, 2)
 
-  checkpoint = reloaded<Dollars, Cents>(old_read.checkpoint(), each(Place.all))
+  checkpoint = migrated<Dollars, Cents>(old_read.checkpoint(), each(Place.all))
   var reader = Reader.resume(no_upgrades<Cents>(), checkpoint)
   if each(false, true) {
-    again = reloaded<Cents, Cents>(reader.checkpoint(), each(Place.all))
+    again = migrated<Cents, Cents>(reader.checkpoint(), each(Place.all))
     reader = Reader.resume(no_upgrades<Cents>(), again)
   }
 
@@ -23,15 +24,15 @@ test "an unread payment in dollars is resumed in cents, and is only converted on
 
 test "a part, a waiting event and a carried value are converted too" {
   var old_read = Reader.new(upgrades<Dollars>())
-  store(edit old_read, :payment, 2)
-  store(edit old_read, :deposit, 3)
-  store(edit old_read, :payment, 4)
+  store_amount(edit old_read, :payment, 2)
+  store_amount(edit old_read, :deposit, 3)
+  store_amount(edit old_read, :payment, 4)
   expect lines(edit old_read) == ["#0 ann [1] payment 2"]
 
-  checkpoint = reloaded<Dollars, Cents>(old_read.checkpoint(), each(Place.all))
+  checkpoint = migrated<Dollars, Cents>(old_read.checkpoint(), each(Place.all))
   var reader = Reader.resume(upgrades<Cents>(), checkpoint)
-  store(edit reader, :balance, 500)
-  store(edit reader, :refund, 0)
+  store_amount(edit reader, :balance, 500)
+  store_amount(edit reader, :refund, 0)
   expect lines(edit reader)
     == ["#1 ann [2, 4] order 800", "#2 ann [3] payment 400", "#3 ann [5] refund 400"]
 }
@@ -54,8 +55,8 @@ test "saved samples of that checkpoint are still read and converted" {
   )
 
   var reader = Reader.resume(upgrades<Cents>(), checkpoint)
-  store(edit reader, :balance, 500)
-  store(edit reader, :refund, 0)
+  store_amount(edit reader, :balance, 500)
+  store_amount(edit reader, :refund, 0)
   expect lines(edit reader)
     == ["#1 ann [2, 4] order 800", "#2 ann [3] payment 400", "#3 ann [5] refund 400"]
 }
@@ -68,11 +69,11 @@ fn step_in_cents(edit reader: Reader<Event<Cents>>, step: Step) {
   match step {
     :push(entity, kind, dollars) => {
       stored = json.encode(Event { kind, money: Dollars { amount: dollars } })
-      store(edit reader, kind, json.decode<Event<Cents>>(stored).money.amount, entity.name)
+      store_amount(edit reader, kind, json.decode<Event<Cents>>(stored).money.amount, entity.name)
     }
     :next => _ = reader.next()
     :restart(place) => {
-      reader = Reader.resume(upgrades<Cents>(), reloaded<Cents, Cents>(reader.checkpoint(), place))
+      reader = Reader.resume(upgrades<Cents>(), migrated<Cents, Cents>(reader.checkpoint(), place))
     }
   }
 }
@@ -85,7 +86,7 @@ test "wherever and whenever a checkpoint is saved, a new version gives what it w
   var old_read = Reader.new(upgrades<Dollars>()), steady = Reader.new(upgrades<Cents>())
   for step in before {
     match step {
-      :push(entity, kind, dollars) => store(edit old_read, kind, dollars, entity.name)
+      :push(entity, kind, dollars) => store_amount(edit old_read, kind, dollars, entity.name)
       :next => _ = old_read.next()
       :restart(_) => continue
     }
@@ -93,7 +94,7 @@ test "wherever and whenever a checkpoint is saved, a new version gives what it w
     step_in_cents(edit steady, step)
   }
 
-  checkpoint = reloaded<Dollars, Cents>(old_read.checkpoint(), place)
+  checkpoint = migrated<Dollars, Cents>(old_read.checkpoint(), place)
   var resumed = Reader.resume(upgrades<Cents>(), checkpoint)
   for step in after {
     step_in_cents(edit resumed, step)
@@ -112,7 +113,7 @@ fn from_hex<T: Bytes<bytes.Anywhere> + Owned>(hex: [Str]) -> T? {
 
 fn lines_from(take checkpoint: Checkpoint<Event<Cents>>) -> List<Text> {
   if each(false, true) {
-    checkpoint = reloaded<Cents, Cents>(checkpoint, each(Place.all))
+    checkpoint = migrated<Cents, Cents>(checkpoint, each(Place.all))
   }
 
   var reader = Reader.resume(no_upgrades<Cents>(), checkpoint)
@@ -159,7 +160,7 @@ test "nor is a value that it carries" {
   )
 
   var reader = Reader.resume(upgrades<Cents>(), checkpoint)
-  store(edit reader, :refund, 0)
+  store_amount(edit reader, :refund, 0)
   expect lines(edit reader) == ["#1 ann [2] refund 300"]
 }
 
