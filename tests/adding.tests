@@ -3,24 +3,22 @@ import bytes
 import codec
 import json
 import upgrader { Checkpoint, EarlierCheckpoint, Reader, StreamEnded }
-import ./growing { Event, resumed_with, upgrades }
 import ./reads { Format, lines, reloaded, report_from, store }
+import ./shop { Event, reader_of, resumed_with, upgrades_named }
 
-fn reader_of(entity: Str, events: [Event], words: Str = "baskets addresses") -> Reader<Event> {
-  var reader = Reader.new(upgrades(words))
-  store(edit reader, entity, events)
-  reader
+fn reader_for(entity: Str, events: [Event], words: Str = "baskets addresses") -> Reader<Event> {
+  reader_of(events.map(event => (entity, event)), upgrades_named(words))
 }
 
 test "a read goes on with an added upgrade, and its checkpoints then belong to the longer list" {
   format = each(Format.all)
-  var reader = reader_of("ann", [:dollars(2)])
+  var reader = reader_for("ann", [:dollars(2)])
   expect lines(edit reader) == ["#0 ann [1] dollars(2)"]
 
   reader = resumed_with(reader, "baskets addresses cents", format)
   expect reader.position() == 1
   store(edit reader, "ann", [:dollars(3)])
-  expect lines(edit reader) == ["#1 ann [2] cents(300)"]
+  expect lines(edit reader) == ["#1 ann [2] paid(300)"]
   expect reader.finish() succeeds
 
   expect resumed_with(reader, "baskets addresses cents", format) succeeds
@@ -30,27 +28,27 @@ test "a read goes on with an added upgrade, and its checkpoints then belong to t
 }
 
 test "a combination stays open, and the events behind it meet the added upgrade" {
-  var reader = reader_of("ann", [:street("Elm"), :dollars(2)])
+  var reader = reader_for("ann", [:street("Elm"), :dollars(2)])
   expect lines(edit reader) == []
 
   reader = resumed_with(reader, "baskets addresses cents", each(Format.all))
   expect reader.finish() fails :unfinished([open])
     and (open.upgrade, open.entity, open.sources) == ("addresses", "ann", [1])
   store(edit reader, "ann", [:town("York")])
-  expect lines(edit reader) == [`#0 ann [1, 3] addressed("Elm, York")`, "#1 ann [2] cents(200)"]
+  expect lines(edit reader) == [`#0 ann [1, 3] addressed("Elm, York")`, "#1 ann [2] paid(200)"]
 }
 
 test "the remaining pieces of a split meet the added upgrades in order" {
-  var reader = reader_of("bob", [:basket(["tea", "jam"])])
-  expect reader.next() is some(first) and first.number == 0 and first.event == :item("tea")
+  var reader = reader_for("bob", [:basket(["tea", "jam"])])
+  expect reader.next() is some(first) and first.number == 0 and first.event == :added("tea")
 
   reader = resumed_with(reader, "baskets addresses honey capitals", each(Format.all))
-  expect lines(edit reader) == [`#1 bob [1] item("HONEY")`]
+  expect lines(edit reader) == [`#1 bob [1] added("HONEY")`]
 }
 
 test "an event that's stuck in an old format meets the added upgrade" {
   format = each(Format.all)
-  var reader = reader_of("ann", [:dollars(2), :voucher, :dollars(3)])
+  var reader = reader_for("ann", [:dollars(2), :voucher, :dollars(3)])
   expect lines(edit reader) == ["#0 ann [1] dollars(2)", "stuck ann [2] not_current"]
 
   var dropping = resumed_with(reader, "baskets addresses vouchers", format)
@@ -62,25 +60,25 @@ test "an event that's stuck in an old format meets the added upgrade" {
 }
 
 test "carried values and the end of the stream are kept" {
-  events: List<Event> = [:named("Ann"), :street("Elm"), :dollars(2)]
-  var reader = reader_of("ann", events, "baskets addresses? payers")
+  var reader = Reader.new(upgrades_named("baskets addresses payers", addresses: :until_the_end))
+  store(edit reader, "ann", [:named("Ann"), :street("Elm"), :dollars(2)])
   expect lines(edit reader) == [`#0 ann [1] named("Ann")`]
   reader.end()
 
-  reader = resumed_with(reader, "baskets addresses? payers cents", each(Format.all))
+  longer = upgrades_named("baskets addresses payers cents", addresses: :until_the_end)
+  reader = Reader.resume(longer, reloaded(reader.checkpoint(), each(Format.all)))
   expect store(edit reader, "ann", [:town("York")]) fails StreamEnded { position: 4 }
-  expect lines(edit reader)
-    == [`#1 ann [2] addressed("Elm, ?")`, `#2 ann [3] cents_from(200, "Ann")`]
+  expect lines(edit reader) == [`#1 ann [2] addressed("Elm, ?")`, `#2 ann [3] paid_by(200, "Ann")`]
 }
 
 test "an added combine joins events that were pushed and not read" {
-  var reader = reader_of("ann", [:first_name("Ann"), :last_name("Lee")])
+  var reader = reader_for("ann", [:first_name("Ann"), :last_name("Lee")])
   reader = resumed_with(reader, "baskets addresses names", each(Format.all))
   expect lines(edit reader) == [`#0 ann [1, 2] named("Ann Lee")`]
 }
 
 test "a list that doesn't begin with the checkpoint's upgrades is refused, with both lists" {
-  var reader = reader_of("ann", [:dollars(2)])
+  var reader = reader_for("ann", [:dollars(2)])
   expect lines(edit reader) == ["#0 ann [1] dollars(2)"]
   (words, labels) = each(
     ("cents baskets addresses", "rewrite cents, split baskets, combine addresses"),
@@ -95,12 +93,12 @@ test "a list that doesn't begin with the checkpoint's upgrades is refused, with 
 }
 
 test "an event that's past more upgrades than its checkpoint names is damage, whatever is added" {
-  saved = json.encode(reader_of("ann", [:dollars(2)]).checkpoint())
+  saved = json.encode(reader_for("ann", [:dollars(2)]).checkpoint())
   altered = json.decode<Checkpoint<Event>>(saved.replace(`"stage":0`, `"stage":3`))
   checkpoint = reloaded(altered, each(Format.all))
   words = each("baskets addresses", "baskets addresses cents")
-  expect Reader.resume(upgrades(words), checkpoint) fails :damaged
-  expect Reader.resume(upgrades("baskets cents"), checkpoint) fails :other_upgrades(_, _)
+  expect Reader.resume(upgrades_named(words), checkpoint) fails :damaged
+  expect Reader.resume(upgrades_named("baskets cents"), checkpoint) fails :other_upgrades(_, _)
 }
 
 test "a checkpoint from before upgrades could be added resumes with more, from JSON or from bytes" {
@@ -123,19 +121,17 @@ test "a checkpoint from before upgrades could be added resumes with more, from J
     (try bytes.try_decode<EarlierCheckpoint<Event>>(try codec.from_hex(as_hex))).into_checkpoint(),
   )
 
-  var reader = Reader.resume(upgrades("baskets addresses? payers vouchers cents"), checkpoint)
-  expect lines(edit reader) == [
-    "#1 bob [5] cents(300)",
-    `#2 ann [2] addressed("Elm, ?")`,
-    `#3 ann [3] cents_from(200, "Ann")`,
-  ]
+  longer = upgrades_named("baskets addresses payers vouchers cents", addresses: :until_the_end)
+  var reader = Reader.resume(longer, checkpoint)
+  expect lines(edit reader)
+    == ["#1 bob [5] paid(300)", `#2 ann [2] addressed("Elm, ?")`, `#3 ann [3] paid_by(200, "Ann")`]
   expect reader.finish() succeeds
 }
 
 test "a read that's stuck with the added upgrades too answers as if it had had them all along" {
-  var steady = reader_of("ann", [:voucher], "baskets addresses cents")
+  var steady = reader_for("ann", [:voucher], "baskets addresses cents")
   report = report_from(edit steady)
-  var shorter = reader_of("ann", [:voucher])
+  var shorter = reader_for("ann", [:voucher])
   expect report_from(edit shorter) == report
 
   var reader = each(steady, resumed_with(shorter, "baskets addresses cents", each(Format.all)))
@@ -146,7 +142,7 @@ test "a read that's stuck with the added upgrades too answers as if it had had t
 }
 
 test "an added carry or combine is refused once an event has come out" {
-  var reader = reader_of("ann", [:named("Ann")], "")
+  var reader = reader_for("ann", [:named("Ann")], "")
   expect lines(edit reader) == [`#0 ann [1] named("Ann")`]
 
   format = each(Format.all)
@@ -156,25 +152,25 @@ test "an added carry or combine is refused once an event has come out" {
 }
 
 test "a checkpoint that's damaged or for other upgrades says so, even if a carry is added" {
-  var reader = reader_of("ann", [:named("Ann")], "baskets")
+  var reader = reader_for("ann", [:named("Ann")], "baskets")
   _ = lines(edit reader)
   saved = json.encode(reader.checkpoint()).replace(`"position":1,`, "")
   damaged = reloaded(json.decode<Checkpoint<Event>>(saved), each(Format.all))
 
   added = each("payers", "cents payers names", "names", "cents")
-  expect Reader.resume(upgrades("baskets {added}"), damaged) fails :damaged
+  expect Reader.resume(upgrades_named("baskets {added}"), damaged) fails :damaged
   expect resumed_with(reader, "{added} baskets", :json) fails :other_upgrades(_, _)
 }
 
 test "an added carry is accepted if all that has gone was dropped or abandoned" {
-  var reader = reader_of("ann", [:voucher, :street("Elm")], "vouchers addresses")
+  var reader = reader_for("ann", [:voucher, :street("Elm")], "vouchers addresses")
   expect lines(edit reader) == []
   expect reader.abandon("ann") is not none
   expect resumed_with(reader, "vouchers addresses payers", each(Format.all)) succeeds
 }
 
 test "an added combine never sees a first part that was skipped" {
-  var reader = reader_of("ann", [:first_name("Ann"), :last_name("Lee")], "")
+  var reader = reader_for("ann", [:first_name("Ann"), :last_name("Lee")], "")
   expect reader.skip(report_from(edit reader)) == :first_name("Ann")
 
   reader = resumed_with(reader, "names", each(Format.all))
@@ -182,7 +178,7 @@ test "an added combine never sees a first part that was skipped" {
 }
 
 test "an added carry is accepted if all that has gone was skipped" {
-  var reader = reader_of("ann", [:voucher], "")
+  var reader = reader_for("ann", [:voucher], "")
   expect reader.skip(report_from(edit reader)) == :voucher
   store(edit reader, "ann", [:named("Ann"), :dollars(10)])
 

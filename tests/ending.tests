@@ -1,7 +1,7 @@
 // Combinations that fall back because the stream has ended.
 import json
 import upgrader { StreamEnded }
-import ./customers { Read }
+import ./restarting { Read }
 
 test "the end completes the combinations that have a fallback, and the others are reported" {
   var read = Read.new(addresses: :until_the_end, names: :no_fallback)

@@ -16,7 +16,7 @@ fn without_towns() -> Reader<Event> {
     ("bob", :street("Oak")),
     ("ann", :street("Elm")),
     ("cy", :town("Hull")),
-    ("ann", :paid_dollars(1)),
+    ("ann", :dollars(1)),
   ]
   var reader = reader_of(events, address_upgrades())
   expect drain(edit reader).size == 1

@@ -1,59 +1,18 @@
 // Calls `abandon` and `skip` at the wrong moment, which mustn't lose any history.
-import bytes { Bytes }
-import json { Json }
-import upgrader { Join, Reader, Refusal, Stored, Stuck, Upgrades }
-import ./reads { Format, next_line, reloaded, report_from }
+import json
+import upgrader { Reader, Stored, Stuck }
+import ./reads { Format, next_line, report_from }
+import ./shop { Event, reader_of, resumed_with, upgrades_named }
 
-// Nothing upgrades a voucher, which is in an old format.
-type Event =
-  | street(Text)
-  | town(Text)
-  | first_name(Text)
-  | last_name(Text)
-  | basket
-  | voucher(Int)
-  | addressed(Text)
-  | named(Text)
+const declared = "booklets addresses names"
 
-Event is Json, Bytes
-
-fn is_current(event: Event) -> Bool { event is :addressed(_) | :named(_) }
-fn is_street(event: Event) -> Bool { event is :street(_) }
-fn is_first_name(event: Event) -> Bool { event is :first_name(_) }
-
-fn join_address(parts: [Event], next: Event) -> Join<Event> {
-  (:street(street), :town(town)) = (parts[0], next) else return :unrelated
-  if town == "" { fail Refusal { reason: "the town is blank" } }
-  :complete(:addressed("{street}, {town}"))
-}
-
-fn join_name(parts: [Event], next: Event) -> Join<Event> {
-  (:first_name(first), :last_name(last)) = (parts[0], next) else return :unrelated
-  :complete(:named("{first} {last}"))
-}
-
-fn to_vouchers(event: Event) -> List<Event>? {
-  if event is :basket { [:voucher(1), :voucher(2)] } else { none }
-}
-
-fn upgrades() -> Upgrades<Event> {
-  var all = Upgrades<Event>.new(is_current)
-  all.split("baskets", to_vouchers)
-  all.combine("addresses", is_street, join_address)
-  all.combine("names", is_first_name, join_name)
-  all
-}
-
-// Gives the events the positions 1, 2, 3 and so on.
-fn reader_of(events: [(Str, Event)]) -> Reader<Event> {
-  var reader = Reader.new(upgrades())
-  for i, (entity, event) in events { reader.push(Stored { position: i + 1, entity, event }) }
-  reader
+fn reader_for(events: [(Str, Event)]) -> Reader<Event> {
+  reader_of(events, upgrades_named(declared))
 }
 
 // Restarts from a checkpoint that's saved in this format, if there is one.
 fn restart(edit reader: Reader<Event>, format: Format?) {
-  reader = Reader.resume(upgrades(), reloaded(reader.checkpoint(), format else return))
+  reader = resumed_with(reader, declared, format else return)
 }
 
 fn expect_unread(edit reader: Reader<Event>, entity: Str) {
@@ -64,7 +23,7 @@ fn expect_unread(edit reader: Reader<Event>, entity: Str) {
 
 test "abandon keeps a combination whose last part another abandon has just let out" {
   var reader =
-    reader_of([("ann", :first_name("Ann")), ("ann", :street("Elm")), ("ann", :last_name("Lee"))])
+    reader_for([("ann", :first_name("Ann")), ("ann", :street("Elm")), ("ann", :last_name("Lee"))])
   expect reader.next() is none
   expect reader.abandon("ann") is some(address)
     and address.upgrade == "addresses"
@@ -76,7 +35,7 @@ test "abandon keeps a combination whose last part another abandon has just let o
 }
 
 test "abandon fails while an event is unread, even for an entity that has nothing open" {
-  var reader = reader_of([("ann", :street("Elm"))])
+  var reader = reader_for([("ann", :street("Elm"))])
   expect reader.next() is none
   reader.push(Stored { position: 2, entity: "ann", event: :town("York") })
   expect_unread(edit reader, "ann")
@@ -85,16 +44,16 @@ test "abandon fails while an event is unread, even for an entity that has nothin
 }
 
 test "abandon fails while the read is stuck on another entity" {
-  var reader = reader_of([("ann", :street("Elm")), ("bob", :voucher(1)), ("ann", :town("York"))])
+  var reader = reader_for([("ann", :street("Elm")), ("bob", :coupon(1)), ("ann", :town("York"))])
   stuck = report_from(edit reader)
   expect stuck.entity == "bob" and stuck.sources == [2]
   expect_unread(edit reader, "ann")
-  expect reader.skip(stuck) == :voucher(1)
+  expect reader.skip(stuck) == :coupon(1)
   expect next_line(edit reader) == `#0 ann [1, 3] addressed("Elm, York")`
 }
 
 test "abandon gets past a refused part, and then waits for what it let out to be read" {
-  var reader = reader_of([
+  var reader = reader_for([
     ("ann", :first_name("Ann")),
     ("ann", :street("Elm")),
     ("ann", :street("Oak")),
@@ -110,13 +69,13 @@ test "abandon gets past a refused part, and then waits for what it let out to be
 
 test "skip keeps an event that an abandon has put ahead of the reported one, across restarts" {
   formats: List<Format?> = [none, :json, :bytes]
-  var reader = reader_of([("ann", :street("Elm")), ("ann", :voucher(1)), ("ann", :town(""))])
+  var reader = reader_for([("ann", :street("Elm")), ("ann", :coupon(1)), ("ann", :town(""))])
   stuck = report_from(edit reader)
   expect stuck is Stuck { sources: [3], cause: :refused("addresses", _), .. }
   restart(edit reader, each(formats))
   expect reader.abandon("ann") is some(address)
     and address.sources == [1]
-    and address.waiting.map(held => held.event) == [:voucher(1)]
+    and address.waiting.map(held => held.event) == [:coupon(1)]
   restart(edit reader, each(formats))
   expect reader.skip(stuck) is none
   restart(edit reader, each(formats))
@@ -124,26 +83,26 @@ test "skip keeps an event that an abandon has put ahead of the reported one, acr
 }
 
 test "skipping twice doesn't take the next event that's stuck" {
-  var reader = reader_of([("ann", :voucher(1)), ("bob", :voucher(2))])
+  var reader = reader_for([("ann", :coupon(1)), ("bob", :coupon(2))])
   stuck = report_from(edit reader)
   expect stuck.entity == "ann" and stuck.sources == [1]
-  expect reader.skip(stuck) == :voucher(1)
+  expect reader.skip(stuck) == :coupon(1)
   expect reader.skip(stuck) is none
   expect reader.next() fails Stuck { entity: "bob", sources: [2], .. }
 }
 
 test "one report serves for each piece of a split that's stuck in the same way" {
-  var reader = reader_of([("ann", :basket)])
+  var reader = reader_for([("ann", :booklet)])
   stuck = report_from(edit reader)
   expect stuck.sources == [1]
-  expect reader.skip(stuck) == :voucher(1)
-  expect reader.skip(stuck) == :voucher(2)
+  expect reader.skip(stuck) == :coupon(1)
+  expect reader.skip(stuck) == :coupon(2)
   expect reader.skip(stuck) is none
   reader.finish()
 }
 
 test "skip does nothing if any part of its report is wrong" {
-  var reader = reader_of([("ann", :street("Elm")), ("ann", :town(""))])
+  var reader = reader_for([("ann", :street("Elm")), ("ann", :town(""))])
   stuck = report_from(edit reader)
   wrong = each(
     Stuck { ..stuck, entity: "bob" },

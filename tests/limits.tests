@@ -1,6 +1,6 @@
 // Combinations that fall back because the read has passed their deadlines.
 import upgrader { Limit, Stuck }
-import ./customers { Read }
+import ./restarting { Read }
 
 test "a combination falls back when the read reaches anyone's event beyond its deadline" {
   var read = Read.new()

@@ -3,8 +3,8 @@ import bytes
 import codec
 import json
 import upgrader { Checkpoint, EarlierCheckpoint, Reader, Stuck }
-import ./customers { Event, Read }
-import ./shop { with_versions }
+import ./restarting { Read }
+import ./shop { Event, with_versions }
 
 test "a checkpoint from before there were fallbacks falls back, with no push" {
   as_json = [

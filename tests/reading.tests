@@ -4,7 +4,7 @@ import ./shop { Event, is_current, reader_of, shop_upgrades, to_cents }
 
 test "events are rewritten, split, dropped or left alone" {
   var reader = reader_of([
-    ("ann", :paid_dollars(3)),
+    ("ann", :dollars(3)),
     ("bob", :ping),
     ("bob", :basket(["tea", "jam"])),
     ("ann", :paid(7)),
@@ -26,15 +26,15 @@ test "the pieces of a split share a position, but not a number" {
 }
 
 fn in_two_payments(event: Event) -> List<Event>? {
-  :paid_dollars(dollars) = event else return none
-  [:paid_dollars(1), :paid_dollars(dollars - 1)]
+  :dollars(dollars) = event else return none
+  [:dollars(1), :dollars(dollars - 1)]
 }
 
 test "an upgrade sees what earlier ones made, but not what it made itself" {
   var upgrades = Upgrades<Event>.new(is_current)
   upgrades.split("deposits", in_two_payments)
   upgrades.rewrite("cents", to_cents)
-  var reader = reader_of([("ann", :paid_dollars(3))], upgrades)
+  var reader = reader_of([("ann", :dollars(3))], upgrades)
   expect lines(edit reader) == ["#0 ann [1] paid(100)", "#1 ann [1] paid(200)"]
 }
 
@@ -61,7 +61,7 @@ test "an event that no upgrade brings up to date stops the read" {
 }
 
 test "a refusal names the upgrade and the event, after the events before it are out" {
-  var reader = reader_of([("ann", :paid(1)), ("bob", :paid_dollars(Int.max_value()))])
+  var reader = reader_of([("ann", :paid(1)), ("bob", :dollars(Int.max_value()))])
   expect reader.next()?.event == :paid(1)
   for _ in 0..2 {
     message = "{reader.next()?.number else 0}" catch stuck { "{stuck}" }
@@ -70,9 +70,9 @@ test "a refusal names the upgrade and the event, after the events before it are 
 }
 
 test "an event that's stuck can be skipped, and no other can" {
-  var reader = reader_of([("ann", :paid_dollars(Int.max_value())), ("ann", :paid_dollars(2))])
+  var reader = reader_of([("ann", :dollars(Int.max_value())), ("ann", :dollars(2))])
   stuck = report_from(edit reader)
-  expect reader.skip(stuck) == :paid_dollars(Int.max_value())
+  expect reader.skip(stuck) == :dollars(Int.max_value())
   expect reader.skip(stuck) is none
   expect lines(edit reader) == ["#0 ann [2] paid(200)"]
   expect reader.skip(stuck) is none

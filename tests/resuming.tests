@@ -6,12 +6,12 @@ import upgrader {
 }
 import ./reads { Format, drain, lines, reloaded }
 import ./shop {
-  Event, is_current, is_ping, is_street, join_address, reader_of, shop_upgrades, to_cents, unpack,
+  Event, is_current, is_street, join_address, reader_of, shop_upgrades, to_cents, upgrades_named,
   with_versions,
 }
 
 test "a read resumes after any event, even between the pieces of a split" {
-  var reader = reader_of([("ann", :basket(["tea", "jam", "egg"])), ("bob", :paid_dollars(2))])
+  var reader = reader_of([("ann", :basket(["tea", "jam", "egg"])), ("bob", :dollars(2))])
   for _ in 0..each(0..=4) { _ = reader.next() }
   var resumed = Reader.resume(shop_upgrades(), reloaded(reader.checkpoint(), each(Format.all)))
   expect resumed.position() == 2
@@ -34,19 +34,12 @@ test "a resumed reader refuses an event that it had already taken" {
 
 test "a checkpoint is refused if upgrades were inserted, removed, renamed or reordered" {
   names =
-    each("pings baskets more cents", "pings baskets", "pings baskets pence", "baskets pings cents")
-  var upgrades = Upgrades<Event>.new(is_current)
-  for name in names.words() {
-    match name {
-      "pings" => upgrades.drop(name, is_ping)
-      "baskets" => upgrades.split(name, unpack)
-      else => upgrades.rewrite(name, to_cents)
-    }
-  }
-
+    each("pings baskets honey cents", "pings baskets", "pings baskets pence", "baskets pings cents")
+  upgrades = upgrades_named(names)
   expect Reader.resume(upgrades, reloaded(reader_of([]).checkpoint())) fails :other_upgrades(_, _)
 }
 
+fn split_nothing(_event: Event) -> List<Event>? { none }
 fn remember(_event: Event) -> Memory { :remember }
 fn fill_nothing(_earlier: Event?, _event: Event) -> Event? { none }
 
@@ -58,8 +51,8 @@ fn upgrades_of(kinds: [Kind]) -> Upgrades<Event> {
     name = ["x", "y"][at]
     match kind {
       :rewrite => upgrades.rewrite(name, to_cents)
-      :split => upgrades.split(name, unpack)
-      :drop => upgrades.drop(name, is_ping)
+      :split => upgrades.split(name, split_nothing)
+      :drop => upgrades.drop(name, is_street)
       :carry => upgrades.carry(name, remember, fill_nothing)
       :combine => upgrades.combine(name, is_street, join_address)
     }
@@ -111,12 +104,10 @@ fn too_much_is_nothing(event: Event) -> Event? {
 }
 
 test "a read that was stuck resumes once the upgrade's function is mended" {
-  var reader = reader_of([("ann", :paid_dollars(Int.max_value()))])
+  var reader = reader_of([("ann", :dollars(Int.max_value()))])
   expect reader.next() fails Stuck { .. }
 
-  var mended = Upgrades<Event>.new(is_current)
-  mended.drop("pings", is_ping)
-  mended.split("baskets", unpack)
+  var mended = upgrades_named("pings baskets")
   mended.rewrite("cents", too_much_is_nothing)
   var resumed = Reader.resume(mended, reloaded(reader.checkpoint()))
   expect lines(edit resumed) == ["#0 ann [1] paid(0)"]
