@@ -1,6 +1,7 @@
 import bytes { Bytes }
 import json { Json }
-import upgrader { Cause, Join, Memory, Reader, Refusal, Stuck, Upgrades }
+import upgrader { Cause, Memory, Reader, Refusal, Stuck, Upgrades }
+import ./kinds { declare_idle, never_joins }
 import ./reads { drain, reloaded, store }
 
 // A deposit used to be in the currency that its account was opened with.
@@ -67,20 +68,9 @@ test "a carried value survives a checkpoint" {
   expect feed(edit resumed, [("ann", :old_deposit(1))]) == [:deposit(1, "GBP")]
 }
 
-fn rewrite_nothing(_event: Event) -> Event? { none }
-fn split_nothing(_event: Event) -> List<Event>? { none }
-
-type Kind = rewrite | split | drop | combine
-
 test "a checkpoint is refused if a carried value has moved to an upgrade of another kind" {
   var upgrades = Upgrades<Event>.new(is_current)
-  match each(Kind.all) {
-    :rewrite => upgrades.rewrite("other", rewrite_nothing)
-    :split => upgrades.split("other", split_nothing)
-    :drop => upgrades.drop("other", is_closed)
-    :combine => upgrades.combine("other", is_closed, never_joins)
-  }
-
+  declare_idle(edit upgrades, each(:rewrite, :split, :drop, :combine), "other")
   upgrades.carry("currency", while_open, with_currency)
   var reader = Reader.new(upgrades)
   _ = feed(edit reader, [("ann", :opened("GBP"))])
@@ -110,11 +100,9 @@ test "a running total can be carried, apart from what another upgrade carries" {
 
 fn is_closed(event: Event) -> Bool { event is :closed }
 
-fn never_joins(_parts: [Event], _next: Event) -> Join<Event> { :unrelated }
-
 test "abandoning a combination leaves every entity's carried value alone" {
   var upgrades = Upgrades<Event>.new(is_current)
-  upgrades.combine("closures", is_closed, never_joins)
+  upgrades.combine("closures", is_closed, never_joins<Event>)
   upgrades.carry("currency", while_open, with_currency)
   var reader = Reader.new(upgrades)
   _ = feed(edit reader, [("ann", :opened("GBP")), ("bob", :opened("JPY")), ("ann", :closed)])

@@ -6,6 +6,7 @@ import upgrader { Join, Reader, Stored, Unfinished, Upgraded, Upgrades }
 import ./generated {
   Recipe, Rule, Rules, always_current, busy_history, busy_rules, restarted, stored_at, upgrades_of,
 }
+import ./kinds { never_joins }
 import ./reads { drain }
 import ./shop
 
@@ -50,14 +51,13 @@ test "a transaction that's gathered and split again takes memory in proportion t
 }
 
 fn is_street(event: Event) -> Bool { event is :street }
-fn wait_for_town(_parts: [Event], _next: Event) -> Join<Event> { :unrelated }
 
 test "reporting the pieces that wait behind a combination takes memory in proportion to them" {
   rows = 2_000
   var upgrades = Upgrades<Event>.new(is_entry)
   upgrades.combine("batches", is_begin, join_rows)
   upgrades.split("rows", to_entries)
-  upgrades.combine("addresses", is_street, wait_for_town)
+  upgrades.combine("addresses", is_street, never_joins<Event>)
   var reader = Reader.new(upgrades)
   for at, event in [Event.street, :begin] + List.filled(rows, Event.row) + [Event.commit] {
     reader.push(Stored { position: at + 1, entity: "ann", event })
@@ -111,10 +111,6 @@ test "gathering a batch's pieces again takes work in proportion to them" {
   expect reader.finish() succeeds
 }
 
-fn never_joins(_parts: [generated.Event], _next: generated.Event) -> Join<generated.Event> {
-  :unrelated
-}
-
 // Returns the bytes that it takes to combine some rows, split the result into 63 pieces, put those
 // through the rules, hold them all behind a combination, and make each call that hands them over.
 fn bytes_to_hold_pieces(rules: [Rule], rows: Int, has_event_before: Bool) -> Int {
@@ -122,7 +118,7 @@ fn bytes_to_hold_pieces(rules: [Rule], rows: Int, has_event_before: Bool) -> Int
   gather = Rule { action: :combine(recipe), is_picky: false }
   scatter = List.filled(5, Rule { action: :split(:a, [:a, :a, :b]), is_picky: false })
   var upgrades = upgrades_of([gather] + scatter + rules, always_current)
-  upgrades.combine("last", always_current, never_joins)
+  upgrades.combine("last", always_current, never_joins<generated.Event>)
 
   var reader = Reader.new(upgrades)
   if has_event_before { reader.push(stored_at(0, :ann, :b)) }

@@ -1,11 +1,7 @@
 // Tries checkpoints that no reader could have made.
 import json
-import upgrader { Checkpoint, Join, Memory, Reader, Upgrades }
-
-fn is_anything(_event: Int) -> Bool { true }
-fn never_joins(_parts: [Int], _next: Int) -> Join<Int> { :unrelated }
-fn remember(_event: Int) -> Memory { :remember }
-fn fill_nothing(_earlier: Int?, _event: Int) -> Int? { none }
+import upgrader { Checkpoint, Reader, Upgrades }
+import ./kinds { any_event, declare_idle }
 
 // The parts of a checkpoint, for two combines and then a carry.
 data Saved {
@@ -27,13 +23,13 @@ fn combination(stage: Int, sources: [Int], waiting: [List<Int>] = []) -> Text {
 
 // A test that calls this is run with the checkpoint's own list, and with two upgrades added.
 fn resume(saved: Saved) {
-  var upgrades = Upgrades<Int>.new(is_anything)
-  upgrades.combine("a", is_anything, never_joins)
-  upgrades.combine("b", is_anything, never_joins)
-  upgrades.carry("c", remember, fill_nothing)
+  var upgrades = Upgrades<Int>.new(any_event<Int>)
+  declare_idle(edit upgrades, :combine, "a")
+  declare_idle(edit upgrades, :combine, "b")
+  declare_idle(edit upgrades, :carry, "c")
   if each(false, true) {
-    upgrades.combine("d", is_anything, never_joins)
-    upgrades.carry("e", remember, fill_nothing)
+    declare_idle(edit upgrades, :combine, "d")
+    declare_idle(edit upgrades, :carry, "e")
   }
 
   open = if saved.stack.is_empty() { "" } else { "\"ann\":[{saved.stack.join(",")}]" }

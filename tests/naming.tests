@@ -1,9 +1,9 @@
 // A checkpoint knows an upgrade by its name, so no two may share one.
-import upgrader { Join, Memory, NameTaken, Reader, Stored, Upgrades }
+import upgrader { Memory, NameTaken, Reader, Stored, Upgrades }
+import ./kinds { Kind, any_event, declare_idle }
 
 type Event = currency(Text) | region(Text)
 
-fn any_format(_event: Event) -> Bool { true }
 fn fill_nothing(_earlier: Event?, _event: Event) -> Event? { none }
 
 fn currencies(event: Event) -> Memory {
@@ -16,7 +16,7 @@ fn regions(event: Event) -> Memory {
 
 // Carries a currency and a region, and resumes with the two carries swapped.
 fn resume_swapped(for_currency: Str, for_region: Str) {
-  var upgrades = Upgrades<Event>.new(any_format), swapped = copy upgrades
+  var upgrades = Upgrades<Event>.new(any_event<Event>), swapped = copy upgrades
   upgrades.carry(for_currency, currencies, fill_nothing)
   upgrades.carry(for_region, regions, fill_nothing)
   swapped.carry(for_region, regions, fill_nothing)
@@ -34,36 +34,21 @@ test "two carries that are swapped never get each other's values" {
   expect resume_swapped("fill", "fill") fails NameTaken { name: "fill" }
 }
 
-fn rewrite_nothing(_event: Event) -> Event? { none }
-fn split_nothing(_event: Event) -> List<Event>? { none }
-fn never_joins(_parts: [Event], _next: Event) -> Join<Event> { :unrelated }
-
-type Kind = rewrite | split | drop | carry | combine
-
-fn declare(edit upgrades: Upgrades<Event>, kind: Kind, name: Str) {
-  match kind {
-    :rewrite => upgrades.rewrite(name, rewrite_nothing)
-    :split => upgrades.split(name, split_nothing)
-    :drop => upgrades.drop(name, any_format)
-    :carry => upgrades.carry(name, currencies, fill_nothing)
-    :combine => upgrades.combine(name, any_format, never_joins)
-  }
-}
-
 test "a name that an upgrade of any kind has taken is refused, and nothing is added" {
   name = each("fill", "")
-  var upgrades = Upgrades<Event>.new(any_format)
-  declare(edit upgrades, each(Kind.all), name)
-  if each(false, true) { declare(edit upgrades, :drop, "another") }
+  var upgrades = Upgrades<Event>.new(any_event<Event>)
+  declare_idle(edit upgrades, each(Kind.all), name)
+  if each(false, true) { declare_idle(edit upgrades, :drop, "another") }
   before = copy upgrades
-  expect declare(edit upgrades, each(Kind.all), name) fails taken and taken == NameTaken { name }
+  expect declare_idle(edit upgrades, each(Kind.all), name) fails taken
+    and taken == NameTaken { name }
   expect Reader.resume(upgrades, Reader.new(before).checkpoint()) succeeds
   expect Reader.resume(before, Reader.new(upgrades).checkpoint()) succeeds
 }
 
 test "names are compared exactly" {
-  var upgrades = Upgrades<Event>.new(any_format)
+  var upgrades = Upgrades<Event>.new(any_event<Event>)
   for name in ["fill", "Fill", "fill ", "fil", "carry fill"] {
-    expect declare(edit upgrades, :carry, name) succeeds
+    expect declare_idle(edit upgrades, :carry, name) succeeds
   }
 }

@@ -1,53 +1,23 @@
-import upgrader { Join, Memory, Reader, Refusal, Stored, Stuck, Upgrades }
+import upgrader { Join, Reader, Refusal, Stored, Stuck, Upgrades }
+import ./kinds { Kind, any_event, declare_picky }
 
 type Event = first | good | bad | joined
 
-fn any_format(_event: Event) -> Bool { true }
-
-fn inspect(event: Event) {
-  if event is :bad { fail Refusal { reason: "it's bad" } }
-}
-
-fn rewrite_nothing(event: Event) -> Event? {
-  inspect(event)
-  none
-}
-
-fn split_nothing(event: Event) -> List<Event>? {
-  inspect(event)
-  none
-}
-
-fn drop_nothing(event: Event) -> Bool {
-  inspect(event)
-  false
-}
-
-fn remember(_event: Event) -> Memory { :remember }
-
-fn fill_nothing(earlier: Event?, event: Event) -> Event? {
-  inspect(event)
-  if earlier == :bad { panic("a refused event was carried") }
-  none
-}
-
+fn is_bad(event: Event) -> Bool { event is :bad }
 fn is_first(event: Event) -> Bool { event is :first }
 
 fn join(_parts: [Event], next: Event) -> Join<Event> {
-  inspect(next)
+  if is_bad(next) { fail Refusal { reason: "it's bad" } }
   :ended(:joined)
 }
 
-type Kind = rewrite | split | drop | carry | combine
-
+// A combine can only refuse an event while it has a combination open.
 fn picky(kind: Kind) -> Upgrades<Event> {
-  var upgrades = Upgrades<Event>.new(any_format)
-  match kind {
-    :rewrite => upgrades.rewrite("picky", rewrite_nothing)
-    :split => upgrades.split("picky", split_nothing)
-    :drop => upgrades.drop("picky", drop_nothing)
-    :carry => upgrades.carry("picky", remember, fill_nothing)
-    :combine => upgrades.combine("picky", is_first, join)
+  var upgrades = Upgrades<Event>.new(any_event<Event>)
+  if kind is :combine {
+    upgrades.combine("picky", is_first, join)
+  } else {
+    declare_picky(edit upgrades, kind, "picky", is_bad)
   }
 
   upgrades

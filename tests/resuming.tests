@@ -1,9 +1,8 @@
 import bytes
 import codec
 import json
-import upgrader {
-  Checkpoint, EarlierCheckpoint, Memory, OutOfOrder, Reader, Stored, Stuck, Upgrades,
-}
+import upgrader { Checkpoint, EarlierCheckpoint, OutOfOrder, Reader, Stored, Stuck, Upgrades }
+import ./kinds { Kind, declare_idle }
 import ./reads { Format, drain, lines, reloaded }
 import ./shop {
   Event, is_current, is_street, join_address, reader_of, shop_upgrades, to_cents, upgrades_named,
@@ -39,35 +38,19 @@ test "a checkpoint is refused if upgrades were inserted, removed, renamed or reo
   expect Reader.resume(upgrades, reloaded(reader_of([]).checkpoint())) fails :other_upgrades(_, _)
 }
 
-fn split_nothing(_event: Event) -> List<Event>? { none }
-fn remember(_event: Event) -> Memory { :remember }
-fn fill_nothing(_earlier: Event?, _event: Event) -> Event? { none }
-
-type Kind = rewrite | split | drop | carry | combine
-
-fn upgrades_of(kinds: [Kind]) -> Upgrades<Event> {
+fn only(kind: Kind) -> Upgrades<Event> {
   var upgrades = Upgrades<Event>.new(is_current)
-  for at, kind in kinds {
-    name = ["x", "y"][at]
-    match kind {
-      :rewrite => upgrades.rewrite(name, to_cents)
-      :split => upgrades.split(name, split_nothing)
-      :drop => upgrades.drop(name, is_street)
-      :carry => upgrades.carry(name, remember, fill_nothing)
-      :combine => upgrades.combine(name, is_street, join_address)
-    }
-  }
-
+  declare_idle(edit upgrades, kind, "x")
   upgrades
 }
 
 test "a checkpoint is refused if an upgrade keeps its name and changes its kind" {
   (before, after) = (each(Kind.all), each(Kind.all))
-  checkpoint = Reader.new(upgrades_of([before])).checkpoint()
+  checkpoint = Reader.new(only(before)).checkpoint()
   if before == after {
-    expect Reader.resume(upgrades_of([after]), checkpoint) succeeds
+    expect Reader.resume(only(after), checkpoint) succeeds
   } else {
-    expect Reader.resume(upgrades_of([after]), checkpoint) fails :other_upgrades(saved, declared)
+    expect Reader.resume(only(after), checkpoint) fails :other_upgrades(saved, declared)
       and saved == ["{before} x"]
       and declared == ["{after} x"]
   }
@@ -92,7 +75,9 @@ test "a checkpoint that an earlier version saved is resumed, from JSON or from b
     (try bytes.try_decode<EarlierCheckpoint<Event>>(try codec.from_hex(as_hex))).into_checkpoint(),
   )
 
-  var resumed = Reader.resume(upgrades_of([:carry, :combine]), checkpoint)
+  var upgrades = only(:carry)
+  upgrades.combine("y", is_street, join_address)
+  var resumed = Reader.resume(upgrades, checkpoint)
   expect json.encode(resumed.checkpoint()) == with_versions(as_json)
   resumed.push(Stored { position: 5, entity: "ann", event: :town("York") })
   expect lines(edit resumed)
