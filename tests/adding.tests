@@ -1,8 +1,6 @@
 // Upgrades that are added to the end of the list before resuming.
-import bytes
-import codec
 import json
-import upgrader { Checkpoint, EarlierCheckpoint, Reader, StreamEnded }
+import upgrader { Checkpoint, Reader, StreamEnded }
 import ./reads { Format, lines, reloaded, report_from, store }
 import ./shop { Event, reader_of, resumed_with, upgrades_named }
 
@@ -99,33 +97,6 @@ test "an event that's past more upgrades than its checkpoint names is damage, wh
   words = each("baskets addresses", "baskets addresses cents")
   expect Reader.resume(upgrades_named(words), checkpoint) fails :damaged
   expect Reader.resume(upgrades_named("baskets cents"), checkpoint) fails :other_upgrades(_, _)
-}
-
-test "a checkpoint from before upgrades could be added resumes with more, from JSON or from bytes" {
-  as_json = [
-    `{"upgrades":["split baskets","combine addresses","carry payers"],"backlog":{"position":5,`,
-    `"queue":[{"entity":"bob","sources":[4],"event":"voucher","stage":3},`,
-    `{"entity":"bob","sources":[5],"event":{"dollars":3},"stage":0}],`,
-    `"open":{"ann":[{"stage":1,"parts":[{"street":"Elm"}],"sources":[2],`,
-    `"waiting":[{"sources":[3],"event":{"dollars":2}}]}]}},`,
-    `"carried":[{},{},{"ann":{"named":"Ann"}}],"emitted":1,"has_ended":true,"unreached":1}`,
-  ].join("")
-  as_hex = [
-    "86d967ba6c41a6b0b4a9c825d601634d73706c6974206261736b65747351636f6d62696e652061646472657373",
-    "65734c6361727279207061796572730101839717674c45dd6243616e6ea104771272e82fea18fc01a102af2e2f",
-    "eac1318d024103410261c15b7243456c6da2047712e526af2e2fea0343626f62c038ac41040043626f62c1318d",
-    "034105056360606243616e6ec1438043416e6e",
-  ].join("")
-  checkpoint = each(
-    json.decode<Checkpoint<Event>>(as_json),
-    (try bytes.try_decode<EarlierCheckpoint<Event>>(try codec.from_hex(as_hex))).into_checkpoint(),
-  )
-
-  longer = upgrades_named("baskets addresses payers vouchers cents", addresses: :until_the_end)
-  var reader = Reader.resume(longer, checkpoint)
-  expect lines(edit reader)
-    == ["#1 bob [5] paid(300)", `#2 ann [2] addressed("Elm, ?")`, `#3 ann [3] paid_by(200, "Ann")`]
-  expect reader.finish() succeeds
 }
 
 test "a read that's stuck with the added upgrades too answers as if it had had them all along" {

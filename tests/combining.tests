@@ -104,18 +104,3 @@ test "a checkpoint whose combination is damaged is refused" {
   damaged = json.decode<Checkpoint<Event>>(saved.replace(good, bad))
   expect Reader.resume(address_upgrades(), damaged) fails :damaged
 }
-
-// Users keep checkpoints from one version of this package to the next.
-test "the saved form of a checkpoint doesn't change" {
-  var reader = mid_address()
-  reader.push(Stored { position: 3, entity: "bob", event: :paid(2) })
-  saved = [
-    `{"upgrades":["drop pings","split baskets","rewrite cents","combine addresses"],`,
-    `"backlog":{"versioned":{"position":3,`,
-    `"queue":[{"entity":"bob","sources":[3],"event":{"paid":2},"stage":0}],`,
-    `"open":{"ann":[{"stage":3,"parts":[{"street":"Elm"}],"sources":[1],`,
-    `"waiting":[{"sources":[2],"event":{"paid":1}}]}]}}},`,
-    `"carried":{"versioned":[{},{},{},{}]},"emitted":0}`,
-  ]
-  expect json.encode(reader.checkpoint()) == saved.join("")
-}

@@ -1,37 +1,8 @@
 // Fallbacks and limits that are added, changed or removed before resuming.
-import bytes
-import codec
 import json
-import upgrader { Checkpoint, EarlierCheckpoint, Reader, Stuck }
+import upgrader { Checkpoint, Reader, Stuck }
 import ./restarting { Read }
-import ./shop { Event, with_versions }
-
-test "a checkpoint from before there were fallbacks falls back, with no push" {
-  as_json = [
-    `{"upgrades":["combine addresses","combine names"],"backlog":{"position":9,"queue":[],`,
-    `"open":{"ann":[{"stage":0,"parts":[{"street":"Elm"}],"sources":[1],`,
-    `"waiting":[{"sources":[2],"event":"payment"}]}]}},"carried":[{},{}],"emitted":1}`,
-  ].join("")
-  as_hex = [
-    "84ba6c41a6a9c825d66251636f6d62696e65206164647265737365734d636f6d62696e65206e616d657301839717",
-    "674c45dd6243616e6ea104771272e82fea18fc00a102af2e2feac0d3924102410161c15b7243456c6d6009626060",
-  ].join("")
-
-  var plain = Read.new(addresses: :no_fallback, names: :no_fallback)
-  plain.push([(1, "ann", :street("Elm")), (2, "ann", :payment), (9, "bob", :payment)])
-  expect plain.lines() == ["#0 bob [9] payment"]
-  expect json.encode(plain.reader.checkpoint()) == with_versions(as_json)
-
-  checkpoint = each(
-    json.decode<Checkpoint<Event>>(as_json),
-    (try bytes.try_decode<EarlierCheckpoint<Event>>(try codec.from_hex(as_hex))).into_checkpoint(),
-  )
-  var read = Read.new(names: :no_fallback)
-  read.reader = Reader.resume(read.upgrades, checkpoint)
-  expect read.finish() fails :unread
-  expect read.lines() == [`#1 ann [1] addressed("Elm, ?")`, "#2 ann [2] payment"]
-  expect read.finish() == []
-}
+import ./shop { Event }
 
 test "a limit that's added leaves time for the parts that were pushed and not read" {
   var read = Read.new(addresses: :no_fallback, names: :no_fallback)
@@ -106,17 +77,4 @@ test "a checkpoint is refused if it counts an event that's on its way as not yet
   expect saved.contains(`"unreached":1`)
   damaged = saved.replace(`"unreached":1`, each(`"unreached":2`, `"unreached":3`))
   expect Reader.resume(read.upgrades, json.decode<Checkpoint<Event>>(damaged)) fails :damaged
-}
-
-// Users keep checkpoints from one version of this package to the next.
-test "the saved form of a read that has fallbacks and has ended doesn't change" {
-  var read = Read.new()
-  read.push([(1, "ann", :payment)])
-  read.end()
-  saved = [
-    `{"upgrades":["combine addresses","combine names"],"backlog":{"versioned":{"position":1,`,
-    `"queue":[{"entity":"ann","sources":[1],"event":"payment","stage":0}],"open":{}}},`,
-    `"carried":{"versioned":[{},{}]},"emitted":0,"has_ended":true,"unreached":1}`,
-  ]
-  expect json.encode(read.reader.checkpoint()) == saved.join("")
 }

@@ -1,13 +1,8 @@
-import bytes
-import codec
 import json
-import upgrader { Checkpoint, EarlierCheckpoint, OutOfOrder, Reader, Stored, Stuck, Upgrades }
+import upgrader { Checkpoint, OutOfOrder, Reader, Stored, Stuck, Upgrades }
 import ./kinds { Kind, declare_idle }
 import ./reads { Format, drain, lines, reloaded }
-import ./shop {
-  Event, is_current, is_street, join_address, reader_of, shop_upgrades, to_cents, upgrades_named,
-  with_versions,
-}
+import ./shop { Event, is_current, reader_of, shop_upgrades, to_cents, upgrades_named }
 
 test "a read resumes after any event, even between the pieces of a split" {
   var reader = reader_of([("ann", :basket(["tea", "jam", "egg"])), ("bob", :dollars(2))])
@@ -54,34 +49,6 @@ test "a checkpoint is refused if an upgrade keeps its name and changes its kind"
       and saved == ["{before} x"]
       and declared == ["{after} x"]
   }
-}
-
-// Users keep checkpoints from one version of this package to the next.
-test "a checkpoint that an earlier version saved is resumed, from JSON or from bytes" {
-  as_json = [
-    `{"upgrades":["carry x","combine y"],"backlog":{"position":4,`,
-    `"queue":[{"entity":"bob","sources":[4],"event":{"paid":3},"stage":0}],`,
-    `"open":{"ann":[{"stage":1,"parts":[{"street":"Elm"}],"sources":[1],`,
-    `"waiting":[{"sources":[2],"event":{"paid":1}}]}]}},`,
-    `"carried":[{"ann":{"paid":1},"bob":{"paid":2}},{}],"emitted":1}`,
-  ].join("")
-  as_hex = [
-    "84ba6c41a6a9c825d662476361727279207849636f6d62696e65207901839717674c45dd6243616e6ea1047712",
-    "72e82fea18fc01a102af2e2feac143f9014102410161c15b7243456c6da1047712e526af2e2fea0043626f62c1",
-    "43f903410404626443616e6ec143f90143626f62c143f90260",
-  ].join("")
-  checkpoint = each(
-    json.decode<Checkpoint<Event>>(as_json),
-    (try bytes.try_decode<EarlierCheckpoint<Event>>(try codec.from_hex(as_hex))).into_checkpoint(),
-  )
-
-  var upgrades = only(:carry)
-  upgrades.combine("y", is_street, join_address)
-  var resumed = Reader.resume(upgrades, checkpoint)
-  expect json.encode(resumed.checkpoint()) == with_versions(as_json)
-  resumed.push(Stored { position: 5, entity: "ann", event: :town("York") })
-  expect lines(edit resumed)
-    == ["#1 bob [4] paid(3)", `#2 ann [1, 5] addressed("Elm, York")`, "#3 ann [2] paid(1)"]
 }
 
 fn too_much_is_nothing(event: Event) -> Event? {

@@ -85,14 +85,6 @@ pub fn resumed_with(reader: Reader<Event>, words: Str, format: Format) -> Reader
   Reader.resume(upgrades_named(words), reloaded(reader.checkpoint(), format))
 }
 
-// Turns the JSON of a checkpoint from before those had versions into what's saved for it now.
-pub fn with_versions(earlier: Str) -> Text {
-  earlier
-    .replace(`"backlog":`, `"backlog":{"versioned":`)
-    .replace(`,"carried":`, `},"carried":{"versioned":`)
-    .replace(`,"emitted":`, `},"emitted":`)
-}
-
 pub fn to_cents(event: Event) -> Event? {
   match event {
     :dollars(amount) => :paid(cents_in(amount))
