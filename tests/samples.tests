@@ -5,6 +5,7 @@
 // |-----------------------|-------------------------------------------|-------------|---------|
 // | Now                   | A combination and a queued event          | JSON        | written |
 // |                       | Fallbacks, and the end                    | JSON        | written |
+// |                       | A read that is stuck on an old format     | JSON, bytes | written |
 // |                       | Events in an old version                  | JSON, bytes | read    |
 // | Before versions       | A queued event in the current version     | JSON, bytes | read    |
 // |                       | A carried value in the current version    | JSON, bytes | read    |
@@ -76,6 +77,33 @@ test "the saved form of a read that has fallbacks and has ended doesn't change" 
     `"carried":{"versioned":[{},{}]},"emitted":0,"has_ended":true,"unreached":1}`,
   ]
   expect json.encode(read.reader.checkpoint()) == saved.join("")
+}
+
+test "the saved forms of a read that's stuck on an old format don't change" {
+  var read = Read.new()
+  read.push([
+    (1, "ann", :street("Elm")),
+    (2, "ann", :payment),
+    (3, "bob", :voucher),
+    (4, "bob", :payment),
+  ])
+  expect read.lines() == ["stuck bob [3] not_current"]
+  read.end()
+  as_json = [
+    `{"upgrades":["combine addresses","combine names"],"backlog":{"versioned":{"position":4,`,
+    `"queue":[{"entity":"bob","sources":[3],"event":"voucher","stage":2},`,
+    `{"entity":"bob","sources":[4],"event":"payment","stage":0}],`,
+    `"open":{"ann":[{"stage":0,"parts":[{"street":"Elm"}],"sources":[1],`,
+    `"waiting":[{"sources":[2],"event":"payment"}]}]}}},"carried":{"versioned":[{},{}]},`,
+    `"emitted":0,"has_ended":true,"unreached":1,"is_outdated":true}`,
+  ]
+  as_hex = [
+    "8800008c67d967ba6c41a6b0b4a9c825d60201016251636f6d62696e65206164647265737365734d636f6d6269",
+    "6e65206e616d65730001839717674c45dd6243616e6ea104771272e82fea18fc00a102af2e2feac0d392410241",
+    "0161c15b7243456c6da2047712e526af2e2fea0243626f62c038ac41030043626f62c0d392410404626060",
+  ]
+  expect json.encode(read.reader.checkpoint()) == as_json.join("")
+  expect codec.hex(bytes.encode(read.reader.checkpoint())) == as_hex.join("")
 }
 
 test "a saved part, waiting event and carried value are read and converted" {

@@ -8,9 +8,11 @@ import ./reads { Format, reloaded, store }
 pub type Event =
   | added(Text)
   | addressed(Text)
+  | currency(Text)
   | named(Text)
   | paid(cents: Int)
   | paid_by(cents: Int, payer: Text)
+  | paid_in(cents: Int, currency: Text)
   | payment  // This is for tests in which the amount doesn't matter.
   // These two are current until the shop declares "cents".
   | dollars(Int)
@@ -18,6 +20,7 @@ pub type Event =
   // The rest are old formats.
   | basket(List<Text>)
   | booklet
+  | city(Text)
   | coupon(Int)
   | first_name(Text)
   | last_name(Text)
@@ -29,7 +32,8 @@ pub type Event =
 pub Event is Json, Bytes
 
 pub fn is_current(event: Event) -> Bool {
-  event is :added(_) | :addressed(_) | :named(_) | :paid(_) | :paid_by(_, _) | :payment
+  event is :added(_) | :addressed(_) | :currency(_) | :named(_)
+    or event is :paid(_) | :paid_by(_, _) | :paid_in(_, _) | :payment
 }
 
 fn is_current_before_cents(event: Event) -> Bool {
@@ -55,10 +59,12 @@ pub fn upgrades_named(
       "booklets" => all.split(word, to_coupons)
       "capitals" => all.rewrite(word, in_capitals)
       "cents" | "pence" => all.rewrite(word, to_cents)
+      "currency" => all.carry(word, remember_currencies, with_currency)
       "honey" => all.rewrite(word, jam_to_honey)
       "names" => all.combine(word, is_first_name, join_name, fallback(names, without_last_name))
       "payers" => all.carry(word, remember_names, with_payer)
       "pings" => all.drop(word, is_ping)
+      "strict" => all.rewrite(word, refuse_vouchers)
       "vouchers" => all.drop(word, is_voucher)
       else => panic("there's no such upgrade")
     }
@@ -106,6 +112,11 @@ fn in_capitals(event: Event) -> Event? {
   :added(item.upper_ascii())
 }
 
+fn refuse_vouchers(event: Event) -> Event? {
+  if is_voucher(event) { fail Refusal { reason: "vouchers aren't taken" } }
+  none
+}
+
 fn to_items(event: Event) -> List<Event>? {
   :basket(items) = event else return none
   items.map(item => Event.added(item))
@@ -125,6 +136,15 @@ fn remember_names(event: Event) -> Memory {
 fn with_payer(earlier: Event?, event: Event) -> Event? {
   (some(:named(payer)), :dollars(amount)) = (earlier, event) else return none
   :dollars_from(amount, payer)
+}
+
+pub fn remember_currencies(event: Event) -> Memory {
+  if event is :currency(_) { :remember } else { :keep }
+}
+
+pub fn with_currency(earlier: Event?, event: Event) -> Event? {
+  (some(:currency(currency)), :paid(cents)) = (earlier, event) else return none
+  :paid_in(cents, currency)
 }
 
 pub fn is_street(event: Event) -> Bool { event is :street(_) }
