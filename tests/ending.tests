@@ -75,7 +75,7 @@ test "a fallback can be added or removed after the end" {
   read.push([(1, "ann", :street("Elm")), (2, "bob", :first_name("Bob"))])
   expect read.lines() == []
   read.end()
-  read.mend(addresses: :no_fallback, names: :until_the_end)
+  read.change_fallbacks(addresses: :no_fallback, names: :until_the_end)
   expect read.lines() == [`#0 bob [2] named("Bob ?")`]
   expect read.finish() == ["addresses ann [1]"]
 }

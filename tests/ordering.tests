@@ -111,7 +111,7 @@ test "the events, their order and their numbers don't depend on how the calls ar
   seed: u64,
 ) {
   var rng = random.new(seed)
-  is_mended = each(false, true)
+  changes_fallbacks = each(false, true)
   for _ in 0..5 {
     rules = modeled_rules(edit rng, has_fallbacks: true)
     var model = Model { rules }, reader = Reader.new(upgrades_of(rules, always_current))
@@ -127,7 +127,7 @@ test "the events, their order and their numbers don't depend on how the calls ar
         }
       }
 
-      if is_mended and rng.below(8) == 0 {
+      if changes_fallbacks and rng.below(8) == 0 {
         read(edit reader, edit out)
         expect out == model.out
         model.rules = with_fallbacks(rules, edit rng)

@@ -17,8 +17,12 @@ fn Read.restart(edit self) {
   @reader = Reader.resume(@upgrades, reloaded(@reader.checkpoint(), @format else return))
 }
 
-// Restarts with other fallbacks.
-pub fn Read.mend(edit self, addresses: Patience = :limit(3), names: Patience = :limit(3)) {
+// Restarts with these fallbacks.
+pub fn Read.change_fallbacks(
+  edit self,
+  addresses: Patience = :limit(3),
+  names: Patience = :limit(3),
+) {
   @restart()
   @upgrades = upgrades_named("addresses names", addresses, names)
   @reader = Reader.resume(@upgrades, @reader.checkpoint())

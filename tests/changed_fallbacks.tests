@@ -9,7 +9,7 @@ test "a limit that's added leaves time for the parts that were pushed and not re
   read.push([(1, "ann", :street("Elm")), (2, "bob", :street("Oak"))])
   expect read.lines() == []
   read.push([(4, "ann", :town("York")), (9, "cy", :payment)])
-  read.mend()
+  read.change_fallbacks()
   expect read.lines() == [
     `#0 ann [1, 4] addressed("Elm, York")`,
     `#1 bob [2] addressed("Oak, ?")`,
@@ -21,7 +21,7 @@ test "a limit that's raised or removed keeps a combination open, even one that w
   var read = Read.new()
   read.push([(1, "ann", :street("Elm")), (2, "bob", :street("Oak")), (9, "bob", :town("Bath"))])
   expect read.next() == `#0 ann [1] addressed("Elm, ?")`
-  read.mend(addresses: each(:limit(7), :until_the_end, :no_fallback))
+  read.change_fallbacks(addresses: each(:limit(7), :until_the_end, :no_fallback))
   expect read.lines() == [`#1 bob [2, 9] addressed("Oak, Bath")`]
 }
 
@@ -32,7 +32,7 @@ test "what a fallback held up follows it, though it's beyond another's deadline"
   if has_second_street { read.push([(3, "ann", :street("Ash"))]) }
   read.push([(8, "ann", :payment)])
   expect read.lines() == []
-  read.mend()
+  read.change_fallbacks()
   expect read.next() == `#0 ann [1] addressed("Elm, ?")`
   if has_second_street { expect read.next() == `#1 ann [3] addressed("Ash, ?")` }
   expect read.lines().map(line => line[3..]) == ["ann [8] payment", `bob [2] addressed("Oak, ?")`]
@@ -50,7 +50,7 @@ test "nor does it cut short another entity's part that's on its way" {
   ])
   expect read.lines() == [`stuck ann [9] refused("addresses", "the town is blank")`]
   expect read.abandon("ann")?.sources == [3]
-  read.mend()
+  read.change_fallbacks()
   expect read.lines() == [
     `#0 bob [1] addressed("Oak, ?")`,
     "#1 bob [8] payment",
@@ -63,7 +63,7 @@ test "a limit that's added doesn't get ahead of another entity's event that's st
   var read = Read.new(addresses: :no_fallback, names: :no_fallback)
   read.push([(1, "ann", :street("Elm")), (9, "bob", :voucher)])
   expect read.lines() == ["stuck bob [9] not_current"]
-  read.mend()
+  read.change_fallbacks()
   expect read.lines() == ["stuck bob [9] not_current"]
   expect read.skip(Stuck { entity: "bob", sources: [9], cause: :not_current }) == :voucher
   expect read.lines() == [`#0 ann [1] addressed("Elm, ?")`]
