@@ -23,7 +23,8 @@ pub data Combination<Event: Owned> {
   waiting: List<Held<Event>>,
 }
 
-// An event that's held up by a combination, as the upgrades before that one have left it.
+// How a checkpoint saves an event that's held up. A report gives it as a `Waiting`. The two can't
+// be one type, since users' saved data knows each by its name.
 pub data Held<Event: Owned> { sources: Frozen<Sources>, event: Event }
 
 // Only the event at the front of the queue is worked on, so nothing overtakes it. Nor does any

@@ -11,7 +11,7 @@ import bytes { Bytes }
 import format { Format }
 import json { Json }
 import ./agenda { Agenda, agenda_for, is_agenda_of, is_due, is_overdue, last_mark }
-import ./backlog as held {
+import ./backlog {
   Backlog, Combination, Pending, holds_all_but, holds_the_same, is_ascending, keeps_heads,
   keeps_order, keeps_unreached, puts_back, regathers, replaces_front,
 }
@@ -30,7 +30,7 @@ pub type Memory = declared.Memory
 pub type Join<Event: Owned> = declared.Join<Event>
 pub type Fallback<Event: Owned> = declared.Fallback<Event>
 pub type Limit = declared.Limit
-pub type Sources = held.Sources
+pub type Sources = backlog.Sources
 
 // An event as the store has it. Positions rise through the whole stream, and may have gaps.
 pub data Stored<Event: Owned> { position: Int, entity: Text, event: Event }
@@ -111,18 +111,20 @@ pub type Checkpoint<Event: Owned> {
   carried: Versioned<Carried<Event>>,
   emitted: Size,
   has_ended: Bool = false,
-  unreached: Size? = none,    // See Agenda.
-  is_outdated: Bool = false,  // See Reader.
+  unreached: Size? = none,           // See Agenda.
+  is_stuck_on_format: Bool = false,  // See Reader.
 }
 
 pub Checkpoint<Event: Json + Copy> is Json {
   carries = Event.unlined
   omits_defaults = true
+  is_stuck_on_format as "is_outdated"
 }
 
 pub Checkpoint<Event: Bytes<For> + Copy> is Bytes {
   carries = Event.unlined
   is_saved = true
+  is_stuck_on_format as "is_outdated"
 
   // Version 1 has no `upgrade`, so it isn't read. It may have been saved by itself, and then its
   // events would all be taken for version 1 too. But a store has always saved their versions.
@@ -179,9 +181,9 @@ pub type Reader<Event: Owned + Copy> {
   emitted: Size,
   has_ended: Bool,
   agenda: Agenda?,
-  is_outdated: Bool = false,  // The read has failed on the front event, for its old format.
-  backlog_room: Size = 0,     // The most entries that the backlog has had since it last shrank.
-  carried_room: Size = 0,     // The same for the carried values.
+  is_stuck_on_format: Bool = false,  // The read has failed on the front event, for its old format.
+  backlog_room: Size = 0,  // The most entries that the backlog has had since it last shrank.
+  carried_room: Size = 0,  // The same for the carried values.
 }
   claim is_sound(@upgrades, @backlog, @carried, @emitted)
   claim is_agenda_of(@agenda, @upgrades, @backlog)
@@ -243,7 +245,7 @@ pub fn Reader.resume(
     }
   }
 
-  spec is_retried = given.is_outdated and (old upgrades).list.size > given.upgrades.size
+  spec is_retried = given.is_stuck_on_format and (old upgrades).list.size > given.upgrades.size
   claim if succeeds {
     result.runs(old upgrades)
       and result.position() == given.backlog.value.position
@@ -264,7 +266,7 @@ pub fn Reader.resume(
     }
   }
 
-  Checkpoint { upgrades: saved, emitted, has_ended, unreached, is_outdated, .. } = checkpoint
+  Checkpoint { upgrades: saved, emitted, has_ended, unreached, is_stuck_on_format, .. } = checkpoint
   backlog = (take checkpoint.backlog).value
   var carried = (take checkpoint.carried).value
   labels = upgrades.labels()
@@ -282,12 +284,13 @@ pub fn Reader.resume(
   if has_begun and backlog.position is none { fail :damaged }
 
   if emitted > 0
-      and upgrades.list[saved.size..].first_where(each => each.remembers()) is some(added) {
+      and upgrades.list[saved.size..].first_where(each => each.needs_earlier_events())
+        is some(added) {
     fail :missed_events(added.name)
   }
 
   agenda = agenda_for(upgrades, backlog, unreached)
-  var reader = Reader { upgrades, backlog, carried, emitted, has_ended, agenda, is_outdated }
+  var reader = Reader { upgrades, backlog, carried, emitted, has_ended, agenda, is_stuck_on_format }
 
   // A checkpoint that was never saved has the room of the reader that it came from.
   reader.backlog_room = most_room(reader.backlog.entries())
@@ -295,8 +298,8 @@ pub fn Reader.resume(
   proof added_upgrades_come_last(given, reader)
 
   // With the longer list, the call that failed would have gone on, and `abandon` can tell.
-  if is_outdated and labels.size > saved.size {
-    reader.is_outdated = false
+  if is_stuck_on_format and labels.size > saved.size {
+    reader.is_stuck_on_format = false
     _ = reader.prepare_front() catch _ { false }
   }
 
@@ -313,7 +316,7 @@ pub fn Reader.checkpoint(self) -> Checkpoint<Event> {
     emitted: @emitted,
     has_ended: @has_ended,
     unreached: @agenda?.unreached,
-    is_outdated: @is_outdated,
+    is_stuck_on_format: @is_stuck_on_format,
   }
 }
 
@@ -417,7 +420,7 @@ pub fn Reader.skip(edit self, report: Stuck) -> Event? {
     if stuck != report { return none }
     spec ready = self
     event = @backlog.remove_front().event
-    @is_outdated = false
+    @is_stuck_on_format = false
     proof removal_tells(ready, self, stuck.line(event))
     return event
   }
@@ -543,8 +546,8 @@ fn Reader.prepare_front(edit self) -> Bool fails Stuck {
     stage = @backlog.queue[0].stage
     if stage == @upgrades.list.size {
       @trim_backlog()
-      @is_outdated = not @upgrades.is_current(@backlog.queue[0].event)
-      if @is_outdated { fail @stuck(:not_current) }
+      @is_stuck_on_format = not @upgrades.is_current(@backlog.queue[0].event)
+      if @is_stuck_on_format { fail @stuck(:not_current) }
       return true
     }
 
@@ -793,7 +796,7 @@ internal spec fn Reader.is_same_as(self, other: Reader<Event>) -> Bool {
     and identical(@carried, other.carried)
     and @emitted == other.emitted
     and @has_ended == other.has_ended
-    and @is_outdated == other.is_outdated
+    and @is_stuck_on_format == other.is_stuck_on_format
     and if @agenda is some(mine) {
       other.agenda is some(theirs) and mine.is_same_as(theirs)
     } else {
@@ -808,7 +811,7 @@ internal spec fn Reader.goes_on_from(self, checkpoint: Checkpoint<Event>) -> Boo
     and (every stage in checkpoint.carried.value.size..@carried.size { @carried[stage].size == 0 })
     and @emitted == checkpoint.emitted
     and @has_ended == checkpoint.has_ended
-    and @is_outdated == checkpoint.is_outdated
+    and @is_stuck_on_format == checkpoint.is_stuck_on_format
 }
 
 internal spec fn Reader.has_passed(self, entity: Str, place: Int) -> Bool {

@@ -143,7 +143,9 @@ internal fn Upgrades.labels(self) -> List<Text> {
 }
 
 // Whether what it makes of an event can depend on the ones before.
-internal fn Upgrade.remembers(self) -> Bool { @action is :carry(_, _) | :combine(_, _, _) }
+internal fn Upgrade.needs_earlier_events(self) -> Bool {
+  @action is :carry(_, _) | :combine(_, _, _)
+}
 
 fn Action.kind(self) -> Str {
   match self {
