@@ -1,0 +1,247 @@
+// Takes the event at the front of a reader's queue through the upgrades, one step at a time.
+
+part of upgrader
+
+// Runs upgrades until the front event is ready to be emitted. Returns false if the queue runs out.
+fn Reader.prepare_front(edit self) -> Bool fails Stuck {
+  claim same_stories(old self, self)
+  claim if fails stuck { @is_stuck(stuck) and @is_at_front() }
+  claim if succeeds {
+    if result { @front_line() is some(:event(_)) and @is_at_front() } else { @is_drained() }
+  }
+
+  claim keeps_front_line(old self, self)
+  claim if @upgrades.discards_nothing() { holds_the_same(old @backlog, @backlog) }
+
+  loop {
+    // Running an upgrade only works out what was already in the stories.
+    invariant same_stories(old self, self)
+
+    if @agenda is not none { @reach_front() }
+    if @backlog.queue.size == 0 {
+      @trim_backlog()
+      return false
+    }
+
+    @backlog_room = max(@backlog_room, @backlog.entries())
+    stage = @backlog.queue[0].stage
+    if stage == @upgrades.list.size {
+      @trim_backlog()
+      @is_stuck_on_format = not @upgrades.is_current(@backlog.queue[0].event)
+      if @is_stuck_on_format { fail @stuck(:not_current) }
+      return true
+    }
+
+    @upgrade_front() catch refusal {
+      @trim_backlog()
+      fail @stuck(:refused(@upgrades.list[stage].name, refusal.reason))
+    }
+  }
+}
+
+// A queue and a map keep their room as they empty, and so does each checkpoint's copy of them.
+// Waiting until they're mostly empty saves a steady read from moving them all the time.
+fn is_mostly_empty(size: Size, room: Size) -> Bool { room > 32 and size <= room / 8 }
+
+fn most_room(size: Size) -> Size { 8 * size }
+
+fn Reader.trim_backlog(edit self) {
+  claim @backlog.is_same_as(old @backlog) and holds_the_same(old @backlog, @backlog)
+  claim identical(self, Reader { ..old self, backlog: @backlog, backlog_room: @backlog_room })
+  claim identical(@front_line(), (old self).front_line())
+  claim @has_nothing_due() == (old self).has_nothing_due()
+  claim @is_at_front() == (old self).is_at_front()
+  claim every entity: Text, later: Stream<Event> {
+    identical(@story(entity, later), (old self).story(entity, later))
+  } by {
+    prove identical(@stations(entity), (old self).stations(entity))
+  }
+
+  if not is_mostly_empty(@backlog.entries(), @backlog_room) { return }
+  @backlog.shrink_to_fit()
+  @backlog_room = @backlog.entries()
+}
+
+// Call this each time that a value is forgotten.
+fn Reader.trim_carried(edit self) {
+  claim identical(self, Reader { ..old self, carried: @carried, carried_room: @carried_room })
+  claim carries_the_same(old @carried, @carried)
+
+  entries = @carried.sum(values => values.size)
+  @carried_room = max(@carried_room, entries)
+  if not is_mostly_empty(entries, @carried_room) { return }
+
+  for edit values in @carried { values.shrink_to_fit() }
+  @carried_room = entries
+}
+
+// Has each combination that's due fall back, until the front event, if there is one, can be worked
+// on.
+fn Reader.reach_front(edit self) {
+  claim same_stories(old self, self) and holds_the_same(old @backlog, @backlog)
+  claim @is_drained() or @is_at_front()
+  claim keeps_front_line(old self, self)
+
+  while @due() is some(entity) {
+    // A fallback that's due was already in its entity's story.
+    invariant same_stories(old self, self) and holds_the_same(old @backlog, @backlog)
+
+    @fall_back(entity)
+  }
+
+  if @backlog.queue.size > 0 and edit @agenda is some(agenda) { agenda.note_reaching(@backlog) }
+}
+
+// Returns the entity whose newest combination has to fall back before the read goes on, if any.
+internal fn Reader.due(self) -> Text? {
+  claim if result is some(entity) { @is_due(entity) } else { @has_nothing_due() }
+
+  @agenda?.due(@upgrades, @backlog, @has_ended)
+}
+
+// Closes an entity's newest combination with the event that its fallback makes.
+fn Reader.fall_back(edit self, entity: Str) {
+  claim holds_the_same(old @backlog, @backlog)
+  claim if (old self).is_due(entity) { same_stories(old self, self) } by {
+    fallback_keeps_stories(old self, self, entity)
+  }
+
+  newest = @backlog.open[entity].last() else panic("only an open combination is due")
+  fallback = @upgrades.fallback_at(newest.stage) else panic("only one with a fallback is due")
+  event = fallback.make(newest.parts)
+  @close(entity, event)
+}
+
+// Closes an entity's newest combination, as `Backlog.close` does, and keeps the agenda up to date.
+fn Reader.close(edit self, take entity: Text, take combined: Event?) {
+  if edit @agenda is some(agenda) { agenda.note_closing(@upgrades, @backlog, entity) }
+  @backlog.close(entity, combined)
+}
+
+// Puts the front event through one upgrade. The user's functions are called before anything is
+// changed, so a refusal leaves the reader as it was.
+fn Reader.upgrade_front(edit self) fails Refusal {
+  require @backlog.queue.size > (@agenda?.unreached else 0)
+
+  spec first = (old @backlog).queue[0]
+  spec answer = (old self).front_turn() catch _ { Turn<Event> { kept: Kept<Event> {} } }
+  claim if succeeds and (old self).is_at_front() { same_stories(old self, self) } by {
+    answer_keeps_stories(old self, self, answer)
+  }
+
+  claim if fails refusal {
+    identical(self, old self)
+      and identical(
+        @front_line(),
+        Line<Event>.refused(first.item(), @upgrades.list[first.stage].name, refusal.reason),
+      )
+  } else {
+    (old self).front_line() is none
+  }
+
+  claim holds_the_same(old @backlog, @backlog)
+    or (@upgrades.list[first.stage].action.discards(first.event)
+      and holds_all_but(old @backlog, @backlog, first.entity, first.sources))
+
+  front = @backlog.queue[0]
+  match @upgrades.list[front.stage].action {
+    :rewrite(rewrite) => @backlog.advance(rewrite(front.event))
+    :split(split) => match split(front.event) {
+      some(pieces) => @backlog.split(pieces)
+      none => @backlog.advance(none)
+    }
+    :drop(is_obsolete) => {
+      if is_obsolete(front.event) { _ = @backlog.remove_front() } else { @backlog.advance(none) }
+    }
+    :carry(memory, fill) => {
+      edit carried = @carried[front.stage]
+      filled = fill(carried.get(front.entity), front.event)
+      outcome = filled else front.event
+      choice = memory(outcome)
+      match choice {
+        :keep => {}
+        :remember => carried[front.entity] = outcome
+        :forget => _ = carried.swap_remove(front.entity)
+      }
+
+      @backlog.advance(filled)
+      if choice is :forget { @trim_carried() }
+    }
+    :combine(starts, join, _) => {
+      combination = @backlog.reached() else {
+        if starts(front.event) {
+          if edit @agenda is some(agenda) { agenda.note_opening(@upgrades, @backlog) }
+          @backlog.begin()
+
+          // These steps keep the proof quick.
+          prove is_sound(@upgrades, @backlog, @carried, @emitted)
+          prove is_agenda_of(@agenda, @upgrades, @backlog)
+        } else {
+          @backlog.advance(none)
+        }
+
+        return
+      }
+
+      proof @backlog.front_is_foremost()
+      match join(combination.parts, front.event) {
+        :unrelated => {
+          @backlog.hold()
+
+          // This step keeps the proof quick.
+          prove is_sound(@upgrades, @backlog, @carried, @emitted)
+          proof agenda_stands(old self, @backlog)
+          prove is_answered(old self, self, answer)
+        }
+        :part => {
+          @backlog.add_part()
+          proof agenda_stands(old self, @backlog)
+          prove is_answered(old self, self, answer)
+        }
+        :complete(event) => {
+          entity = copy front.entity
+          @backlog.add_part()
+          proof agenda_stands(old self, @backlog)
+
+          // This step keeps the proof quick.
+          prove is_sound(@upgrades, @backlog, @carried, @emitted)
+          prove @backlog.open.get(entity)?.last() is some(last)
+            and last.stage == first.stage
+            and identical(@backlog.gathered(entity, first.stage), last.gathered())
+          @close(entity, event)
+          prove is_answered(old self, self, answer)
+        }
+        :ended(event) => {
+          @close(front.entity, event)
+          prove is_answered(old self, self, answer)
+        }
+      }
+    }
+  }
+}
+
+// Whether the front event can go no further. A checkpoint doesn't record a refusal, so this
+// asks the user's function again, and changes nothing. Only call it when no fallback is due,
+// or `join` could be offered an event that's too late.
+fn Reader.is_front_stuck(self) -> Bool {
+  require @backlog.queue.size > 0
+  claim if @has_nothing_due() { result == @is_stuck_on(@backlog.queue[0].entity) }
+
+  front = @backlog.queue[0]
+  upgrade = @upgrades.list.get(front.stage) else return not @upgrades.is_current(front.event)
+  {
+    match upgrade.action {
+      :rewrite(rewrite) => _ = rewrite(front.event)
+      :split(split) => _ = split(front.event)
+      :drop(is_obsolete) => _ = is_obsolete(front.event)
+      :carry(_, fill) => _ = fill(@carried[front.stage].get(front.entity), front.event)
+      :combine(_, join, _) => if @backlog.reached() is some(open) {
+        _ = join(open.parts, front.event)
+      }
+    }
+  } catch _ {
+    return true
+  }
+
+  false
+}
