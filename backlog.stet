@@ -4,8 +4,10 @@
 part checks, holdings, order, pools, stages, proofs/backlog
 
 import bytes { Bytes }
+import hint
 import json { Json }
 import ./meaning { Gathered, Item, union }
+import ./rooms { Room }
 
 // The positions of the stored events that an event was made from, in ascending order.
 pub type Sources = List<Int> where it.size > 0
@@ -44,11 +46,17 @@ pub fn Backlog.new() -> Backlog<Event> { Backlog { position: none, queue: Deque(
 // How many events are queued, and entities have combinations open.
 pub fn Backlog.entries(self) -> Size { @queue.size + @open.size }
 
-pub fn Backlog.shrink_to_fit(edit self) {
+// Shrinks the queue and the map if they're mostly empty.
+pub fn Backlog.trim(edit self, edit room: Room) {
   claim @is_same_as(old self)
   claim keeps_order(old self, self) and holds_the_same(old self, self)
   claim keeps_unreached(old self, self, @queue.size)
 
+  if room.trim_to(@entries()) { @shrink_to_fit() }
+}
+
+fn Backlog.shrink_to_fit(edit self) {
+  hint.no_inline()  // This keeps `trim` small enough to be inlined.
   @queue.shrink_to_fit()
   @open.shrink_to_fit()
 }
@@ -74,7 +82,13 @@ pub fn Backlog.reached(self) -> read Combination<Event>? {
   if newest.stage == front.stage { newest } else { none }
 }
 
-pub fn Backlog.add(edit self, position: Int, take entity: Text, take event: Event) {
+pub fn Backlog.add(
+  edit self,
+  position: Int,
+  take entity: Text,
+  take event: Event,
+  edit room: Room,
+) {
   require if @position is some(last) { last < position } else { true }
   claim identical(@open, old @open) and every owner: Text, stage: Int {
     was = (old self).queued(owner, stage)
@@ -99,6 +113,7 @@ pub fn Backlog.add(edit self, position: Int, take entity: Text, take event: Even
 
   @position = position
   @queue.push_back(Pending { entity, sources: Frozen.of([position]), event, stage: 0 })
+  room.grow_to(@entries())
 }
 
 pub fn Backlog.remove_front(edit self) -> Pending<Event> {
@@ -108,7 +123,8 @@ pub fn Backlog.remove_front(edit self) -> Pending<Event> {
   claim keeps_order(old self, self)
   claim keeps_unreached(old self, self, old @queue.size - 1)
 
-  front = @queue.remove(0)
+  // This is quicker than `remove(0)`, and every event comes this way.
+  front = @queue.pop_front() else panic("the queue isn't empty")
 
   // This step keeps the proof of the order quick.
   prove every i, pending in @queue { identical(pending, (old @queue)[i + 1]) }
@@ -137,7 +153,7 @@ pub fn Backlog.advance(edit self, take replacement: Event?) {
 }
 
 // Puts pieces in the place of the front event, and moves them on to its next upgrade.
-pub fn Backlog.split(edit self, take pieces: List<Event>) {
+pub fn Backlog.split(edit self, take pieces: List<Event>, edit room: Room) {
   require @queue.size > 0
   spec first = old @queue[0]
   claim replaces_front(old self, self, (old pieces).map(piece => Item {
@@ -178,6 +194,7 @@ pub fn Backlog.split(edit self, take pieces: List<Event>) {
     @queue.push_front(Pending { entity, sources, event, stage: stage + 1 })
   }
 
+  room.grow_to(@entries())
   proof leading_items(
     @queue.items(),
     entity,
@@ -259,7 +276,7 @@ pub fn Backlog.hold(edit self) {
 // Removes an entity's newest combination, and puts the combined event, if there is one, at the
 // front of the queue. The events that waited follow it, and meet the same upgrade again, since they
 // may combine too.
-pub fn Backlog.close(edit self, take entity: Text, take combined: Event?) {
+pub fn Backlog.close(edit self, take entity: Text, take combined: Event?, edit room: Room) {
   claim if (old self).is_in_order() and (old @open).get(old entity)?.last() is some(closed) {
     out: [Item<Event>] = if old combined is some(event) {
       [Item { sources: closed.sources.list(), event }]
@@ -302,12 +319,17 @@ pub fn Backlog.close(edit self, take entity: Text, take combined: Event?) {
     @queue.push_front(Pending { entity, sources: sources.into_shared(), event, stage: stage + 1 })
     proof leading_items(@queue.items(), old entity, stage + 1, [@queue[0].item()], released)
   }
+
+  room.grow_to(@entries())
+  @trim(edit room)
 }
 
 // Puts events back at the front of the queue, in their order.
 fn Backlog.release(edit self, entity: Str, stage: Size, take waiting: List<Held<Event>>) {
   claim is_led_by(@queue, old waiting, entity, stage, old @queue)
 
+  // The queue may have shrunk while these waited, and growing it bit by bit would be slow.
+  @queue.reserve(waiting.size + 1)
   while waiting.pop() is some(Held { sources, event }) {
     @queue.push_front(Pending { entity, sources, event, stage })
   }

@@ -90,11 +90,18 @@ pub fn Reader.resume(
   }
 
   agenda = agenda_for(upgrades, backlog, unreached)
-  var reader = Reader { upgrades, backlog, carried, emitted, has_ended, agenda, is_stuck_on_format }
+  var reader = Reader {
+    backlog_room: Room.around(backlog.entries()),
+    carried_room: Room.around(count_carried(carried)),
+    upgrades,
+    backlog,
+    carried,
+    emitted,
+    has_ended,
+    agenda,
+    is_stuck_on_format,
+  }
 
-  // A checkpoint that was never saved has the room of the reader that it came from.
-  reader.backlog_room = most_room(reader.backlog.entries())
-  reader.carried_room = most_room(reader.carried.sum(values => values.size))
   proof added_upgrades_come_last(given, reader)
 
   // With the longer list, the call that failed would have gone on, and `abandon` can tell.

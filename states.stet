@@ -63,10 +63,3 @@ spec fn is_sound<Event: Owned>(
       emitted == 0 and every values in carried { values.size == 0 }
     }
 }
-
-spec fn carries_the_same<Event: Owned>(before: Carried<Event>, after: Carried<Event>) -> Bool {
-  before.size == after.size and every stage, values in after {
-    values.size == before[stage].size
-      and every entity: Text { identical(values.get(entity), before[stage].get(entity)) }
-  }
-}

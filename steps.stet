@@ -13,37 +13,30 @@ fn Reader.prepare_front(edit self) -> Bool fails Stuck {
   claim keeps_front_line(old self, self)
   claim if @upgrades.discards_nothing() { holds_the_same(old @backlog, @backlog) }
 
+  var cause: Cause? = none
   loop {
     // Running an upgrade only works out what was already in the stories.
     invariant same_stories(old self, self)
 
     if @agenda is not none { @reach_front() }
-    if @backlog.queue.size == 0 {
-      @trim_backlog()
-      return false
-    }
-
-    @backlog_room = max(@backlog_room, @backlog.entries())
+    if @backlog.queue.size == 0 { break }
     stage = @backlog.queue[0].stage
     if stage == @upgrades.list.size {
-      @trim_backlog()
       @is_stuck_on_format = not @upgrades.is_current(@backlog.queue[0].event)
-      if @is_stuck_on_format { fail @stuck(:not_current) }
-      return true
+      if @is_stuck_on_format { cause = :not_current }
+      break
     }
 
     @upgrade_front() catch refusal {
-      @trim_backlog()
-      fail @stuck(:refused(@upgrades.list[stage].name, refusal.reason))
+      cause = :refused(@upgrades.list[stage].name, refusal.reason)
+      break
     }
   }
+
+  @trim_backlog()
+  if take cause is some(why) { fail @stuck(why) }
+  @backlog.queue.size > 0
 }
-
-// A queue and a map keep their room as they empty, and so does each checkpoint's copy of them.
-// Waiting until they're mostly empty saves a steady read from moving them all the time.
-fn is_mostly_empty(size: Size, room: Size) -> Bool { room > 32 and size <= room / 8 }
-
-fn most_room(size: Size) -> Size { 8 * size }
 
 fn Reader.trim_backlog(edit self) {
   claim @backlog.is_same_as(old @backlog) and holds_the_same(old @backlog, @backlog)
@@ -57,22 +50,7 @@ fn Reader.trim_backlog(edit self) {
     prove identical(@stations(entity), (old self).stations(entity))
   }
 
-  if not is_mostly_empty(@backlog.entries(), @backlog_room) { return }
-  @backlog.shrink_to_fit()
-  @backlog_room = @backlog.entries()
-}
-
-// Call this each time that a value is forgotten.
-fn Reader.trim_carried(edit self) {
-  claim identical(self, Reader { ..old self, carried: @carried, carried_room: @carried_room })
-  claim carries_the_same(old @carried, @carried)
-
-  entries = @carried.sum(values => values.size)
-  @carried_room = max(@carried_room, entries)
-  if not is_mostly_empty(entries, @carried_room) { return }
-
-  for edit values in @carried { values.shrink_to_fit() }
-  @carried_room = entries
+  @backlog.trim(edit @backlog_room)
 }
 
 // Has each combination that's due fall back, until the front event, if there is one, can be worked
@@ -115,12 +93,13 @@ fn Reader.fall_back(edit self, entity: Str) {
 // Closes an entity's newest combination, as `Backlog.close` does, and keeps the agenda up to date.
 fn Reader.close(edit self, take entity: Text, take combined: Event?) {
   if edit @agenda is some(agenda) { agenda.note_closing(@upgrades, @backlog, entity) }
-  @backlog.close(entity, combined)
+  @backlog.close(entity, combined, edit @backlog_room)
 }
 
 // Puts the front event through one upgrade. The user's functions are called before anything is
-// changed, so a refusal leaves the reader as it was.
-fn Reader.upgrade_front(edit self) fails Refusal {
+// changed, so a refusal leaves the reader as it was. Without `inline`, a plain read is a tenth
+// slower.
+inline fn Reader.upgrade_front(edit self) fails Refusal {
   require @backlog.queue.size > (@agenda?.unreached else 0)
 
   spec first = (old @backlog).queue[0]
@@ -147,25 +126,22 @@ fn Reader.upgrade_front(edit self) fails Refusal {
   match @upgrades.list[front.stage].action {
     :rewrite(rewrite) => @backlog.advance(rewrite(front.event))
     :split(split) => match split(front.event) {
-      some(pieces) => @backlog.split(pieces)
+      some(pieces) => @backlog.split(pieces, edit @backlog_room)
       none => @backlog.advance(none)
     }
     :drop(is_obsolete) => {
       if is_obsolete(front.event) { _ = @backlog.remove_front() } else { @backlog.advance(none) }
     }
     :carry(memory, fill) => {
-      edit carried = @carried[front.stage]
-      filled = fill(carried.get(front.entity), front.event)
+      filled = fill(@carried[front.stage].get(front.entity), front.event)
       outcome = filled else front.event
-      choice = memory(outcome)
-      match choice {
+      match memory(outcome) {
         :keep => {}
-        :remember => carried[front.entity] = outcome
-        :forget => _ = carried.swap_remove(front.entity)
+        :remember => @carried[front.stage][front.entity] = outcome
+        :forget => forget(edit @carried, front.stage, front.entity, edit @carried_room)
       }
 
       @backlog.advance(filled)
-      if choice is :forget { @trim_carried() }
     }
     :combine(starts, join, _) => {
       combination = @backlog.reached() else {

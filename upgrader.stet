@@ -15,10 +15,12 @@ import ./backlog {
   Backlog, Combination, Pending, holds_all_but, holds_the_same, is_ascending, keeps_heads,
   keeps_order, keeps_unreached, puts_back, regathers, replaces_front,
 }
+import ./carried { Carried, count_carried, forget }
 import ./meaning {
   Gathered, Item, Kept, Line, Mark, Station, Stream, Turn, judged, story_from, story_of,
   story_with_added, turn,
 }
+import ./rooms { Room }
 import ./upgrades as declared
 import ./versions { Versioned }
 
@@ -43,9 +45,6 @@ pub data Upgraded<Event: Owned> {
   event: Event,
 }
 
-// For each upgrade in the list, the event that it's carrying forward for each entity.
-type Carried<Event: Owned> = List<Map<Text, Event>>
-
 // One read of one stream.
 pub type Reader<Event: Owned + Copy> {
   upgrades: Upgrades<Event>,
@@ -55,8 +54,8 @@ pub type Reader<Event: Owned + Copy> {
   has_ended: Bool,
   agenda: Agenda?,
   is_stuck_on_format: Bool = false,  // The read has failed on the front event, for its old format.
-  backlog_room: Size = 0,  // The most entries that the backlog has had since it last shrank.
-  carried_room: Size = 0,  // The same for the carried values.
+  backlog_room: Room,
+  carried_room: Room,
 }
   claim is_sound(@upgrades, @backlog, @carried, @emitted)
   claim is_agenda_of(@agenda, @upgrades, @backlog)
@@ -86,7 +85,16 @@ pub fn Reader.new(take upgrades: Upgrades<Event>) -> Reader<Event> {
   carried = List.filled(upgrades.list.size, Map<Text, Event>())
   backlog = Backlog<Event>.new()
   agenda = agenda_for(upgrades, backlog, 0)
-  Reader { upgrades, backlog, carried, emitted: 0, has_ended: false, agenda }
+  Reader {
+    upgrades,
+    backlog,
+    carried,
+    emitted: 0,
+    has_ended: false,
+    agenda,
+    backlog_room: Room.around(0),
+    carried_room: Room.around(0),
+  }
 }
 
 // Returns the position of the last event that was pushed. The next one has to come after it.
@@ -112,7 +120,7 @@ pub fn Reader.push(edit self, take stored: Stored<Event>) fails OutOfOrder | Str
     fail OutOfOrder { position, previous }
   }
 
-  @backlog.add(position, entity, event)
+  @backlog.add(position, entity, event, edit @backlog_room)
   if edit @agenda is some(agenda) { agenda.note_arrival() }
 }
 
@@ -276,6 +284,5 @@ pub fn Reader.abandon(edit self, entity: Str) -> Unfinished<Event>? fails Incomp
 
   abandoned = @report(entity, try @backlog.open.get(entity)?.last())
   @close(entity, none)
-  @trim_backlog()
   abandoned
 }
