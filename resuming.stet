@@ -38,7 +38,7 @@ pub fn Reader.resume(
   claim succeeds == (is_intact and not has_missed)
   claim (fails :missed_events(_)) == (is_intact and has_missed)
 
-  // `is_sound` shares `could_carry` with the code, so this says what that has to rule out.
+  // Only a carry is ever given carried values.
   claim if succeeds {
     every stage, upgrade in own.list {
       upgrade.action is :carry(_, _) or given.carried.value[stage].size == 0
@@ -66,31 +66,21 @@ pub fn Reader.resume(
     }
   }
 
-  Checkpoint { upgrades: saved, emitted, has_ended, unreached, is_stuck_on_format, .. } = checkpoint
-  backlog = (take checkpoint.backlog).value
-  var carried = (take checkpoint.carried).value
   labels = upgrades.labels()
-  if not labels.starts_with(saved) { fail :other_upgrades(saved, labels) }
-
-  // It has to fit its own upgrades, or an event could start beyond an added one and miss it.
-  if not backlog.fits(upgrades.combines()[..saved.size]) { fail :damaged }
-  if not backlog.is_orderly() or carried.size != saved.size { fail :damaged }
-  carried.grow_to(labels.size, Map<Text, Event>())
-  if not upgrades.could_carry(carried) { fail :damaged }
-  if unreached is some(count) and count > backlog.most_unreached() { fail :damaged }
-
-  // Without a position, the user would push the whole stream again.
-  has_begun = emitted > 0 or carried.any(values => values.size > 0)
-  if has_begun and backlog.position is none { fail :damaged }
-
-  if emitted > 0
-      and upgrades.list[saved.size..].first_where(each => each.needs_earlier_events())
-        is some(added) {
-    fail :missed_events(added.name)
+  if not labels.starts_with(checkpoint.upgrades) {
+    fail :other_upgrades(checkpoint.upgrades, labels)
   }
 
-  agenda = agenda_for(upgrades, backlog, unreached)
+  if not checkpoint.is_intact(upgrades) { fail :damaged }
+  if checkpoint.added_too_late(upgrades) is some(name) { fail :missed_events(name) }
+
+  has_added = labels.size > checkpoint.upgrades.size
+  Checkpoint { emitted, has_ended, unreached, is_stuck_on_format, .. } = checkpoint
+  backlog = (take checkpoint.backlog).value
+  var carried = (take checkpoint.carried).value
+  carried.grow_to(labels.size, Map<Text, Event>())
   var reader = Reader {
+    agenda: agenda_for(upgrades, backlog, unreached),
     backlog_room: Room.around(backlog.entries()),
     carried_room: Room.around(count_carried(carried)),
     upgrades,
@@ -98,17 +88,43 @@ pub fn Reader.resume(
     carried,
     emitted,
     has_ended,
-    agenda,
     is_stuck_on_format,
   }
 
   proof added_upgrades_come_last(given, reader)
-
-  // With the longer list, the call that failed would have gone on, and `abandon` can tell.
-  if is_stuck_on_format and labels.size > saved.size {
-    reader.is_stuck_on_format = false
-    _ = reader.prepare_front() catch _ { false }
-  }
-
+  if is_stuck_on_format and has_added { reader.retry_front() }
   reader
+}
+
+// Whether a reader could have made the checkpoint. It has to fit its own upgrades and not just the
+// longer list, or an event could start beyond an added one and miss it.
+fn Checkpoint.is_intact(self, upgrades: Upgrades<Event>) -> Bool {
+  require @upgrades.size <= upgrades.list.size
+
+  backlog = @backlog.value
+  carried = @carried.value
+
+  // Without a position, the user would push the whole stream again.
+  has_begun = @emitted > 0 or carried.any(values => values.size > 0)
+  (backlog.position is not none or not has_begun)
+    and backlog.fits(upgrades.combines()[..@upgrades.size])
+    and backlog.is_orderly()
+    and not (@unreached is some(count) and count > backlog.most_unreached())
+    and carried.size == @upgrades.size
+    and every stage, values in carried {
+      values.size == 0 or upgrades.list[stage].action is :carry(_, _)
+    }
+}
+
+// Names the first added upgrade that would need events which have already come out, if any.
+fn Checkpoint.added_too_late(self, upgrades: Upgrades<Event>) -> Text? {
+  if @emitted == 0 { return none }
+  upgrades.list[@upgrades.size..].first_where(added => added.needs_earlier_events())?.name
+}
+
+// Takes an event that was stuck in an old format through the added upgrades. With those, the call
+// that failed would have gone on, and `abandon` can tell.
+fn Reader.retry_front(edit self) {
+  @is_stuck_on_format = false
+  _ = @prepare_front() catch _ { false }  // If it's still stuck, `next` will say so.
 }

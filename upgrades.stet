@@ -131,12 +131,6 @@ internal fn Upgrades.has_fallbacks(self) -> Bool {
   @list.any(upgrade => upgrade.action is :combine(_, _, some(_)))
 }
 
-// Whether there's a map of carried values for each upgrade, and only a carry's has any.
-internal fn Upgrades.could_carry(self, carried: [Map<Text, Event>]) -> Bool {
-  carried.size == @list.size
-    and every stage, values in carried { values.size == 0 or @list[stage].action is :carry(_, _) }
-}
-
 // Describes each upgrade by its kind and its name, which is how a checkpoint recognizes the list.
 internal fn Upgrades.labels(self) -> List<Text> {
   @list.map(upgrade => "{upgrade.action.kind()} {upgrade.name}")
@@ -155,6 +149,12 @@ fn Action.kind(self) -> Str {
     :carry(_, _) => "carry"
     :combine(_, _, _) => "combine"
   }
+}
+
+// Whether there's a map of carried values for each upgrade, and only a carry's has any.
+internal spec fn Upgrades.could_carry(self, carried: [Map<Text, Event>]) -> Bool {
+  carried.size == @list.size
+    and every stage, values in carried { values.size == 0 or @list[stage].action is :carry(_, _) }
 }
 
 // The upgrade drops this event, or splits it into nothing.
