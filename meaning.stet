@@ -120,7 +120,7 @@ spec fn carry_turn<Event: Owned>(
   Turn { out: [outcome], kept: Kept { ..kept, carried } }
 }
 
-spec fn join_turn<Event: Owned>(
+pub spec fn join_turn<Event: Owned>(
   kept: Kept<Event>,
   open: Gathered<Event>,
   item: Item<Event>,

@@ -90,12 +90,6 @@ fn Reader.fall_back(edit self, entity: Str) {
   @close(entity, event)
 }
 
-// Closes an entity's newest combination, as `Backlog.close` does, and keeps the agenda up to date.
-fn Reader.close(edit self, take entity: Text, take combined: Event?) {
-  if edit @agenda is some(agenda) { agenda.note_closing(@upgrades, @backlog, entity) }
-  @backlog.close(entity, combined, edit @backlog_room)
-}
-
 // Puts the front event through one upgrade. The user's functions are called before anything is
 // changed, so a refusal leaves the reader as it was. Without `inline`, a plain read is a tenth
 // slower.
@@ -143,57 +137,66 @@ inline fn Reader.upgrade_front(edit self) fails Refusal {
 
       @backlog.advance(filled)
     }
-    :combine(starts, join, _) => {
-      combination = @backlog.reached() else {
-        if starts(front.event) {
-          if edit @agenda is some(agenda) { agenda.note_opening(@upgrades, @backlog) }
-          @backlog.begin()
-
-          // These steps keep the proof quick.
-          prove is_sound(@upgrades, @backlog, @carried, @emitted)
-          prove is_agenda_of(@agenda, @upgrades, @backlog)
-        } else {
-          @backlog.advance(none)
-        }
-
-        return
-      }
-
-      proof @backlog.front_is_foremost()
-      match join(combination.parts, front.event) {
-        :unrelated => {
-          @backlog.hold()
-
-          // This step keeps the proof quick.
-          prove is_sound(@upgrades, @backlog, @carried, @emitted)
-          proof agenda_stands(old self, @backlog)
-          prove is_answered(old self, self, answer)
-        }
-        :part => {
-          @backlog.add_part()
-          proof agenda_stands(old self, @backlog)
-          prove is_answered(old self, self, answer)
-        }
-        :complete(event) => {
-          entity = copy front.entity
-          @backlog.add_part()
-          proof agenda_stands(old self, @backlog)
-
-          // This step keeps the proof quick.
-          prove is_sound(@upgrades, @backlog, @carried, @emitted)
-          prove @backlog.open.get(entity)?.last() is some(last)
-            and last.stage == first.stage
-            and identical(@backlog.gathered(entity, first.stage), last.gathered())
-          @close(entity, event)
-          prove is_answered(old self, self, answer)
-        }
-        :ended(event) => {
-          @close(front.entity, event)
-          prove is_answered(old self, self, answer)
-        }
-      }
+    :combine(starts, join, _) => if @backlog.reached() is some(combination) {
+      @follow_join(join(combination.parts, front.event))
+    } else if starts(front.event) {
+      @begin()
+    } else {
+      @backlog.advance(none)
     }
   }
+}
+
+// Does what `join` has chosen for the front event, and the combination that it has reached.
+inline fn Reader.follow_join(edit self, take choice: Join<Event>) {
+  require @backlog.queue.size > (@agenda?.unreached else 0), @backlog.reached() is not none
+
+  spec first = (old @backlog).queue[0]
+  spec kept = (old self).kept(first.entity, first.stage)
+  claim kept.open is some(open)
+    and is_answered(old self, self, meaning.join_turn(kept, open, first.item(), old choice))
+  claim holds_the_same(old @backlog, @backlog)
+
+  proof @backlog.front_is_foremost()
+  match take choice {
+    :unrelated => @hold()
+    :part => @add_part()
+    :complete(event) => {
+      entity = copy @backlog.queue[0].entity
+      @add_part()
+      @close(entity, event)
+    }
+    :ended(event) => @close(@backlog.queue[0].entity, event)
+  }
+}
+
+// The next four do what the backlog's methods of the same names do, and keep the agenda up to date.
+
+inline fn Reader.begin(edit self) {
+  require @backlog.queue.size > (@agenda?.unreached else 0), @backlog.reached() is none
+  require @upgrades.list[@backlog.queue[0].stage].action is :combine(_, _, _)
+
+  if edit @agenda is some(agenda) { agenda.note_opening(@upgrades, @backlog) }
+  @backlog.begin()
+}
+
+inline fn Reader.hold(edit self) {
+  require @backlog.queue.size > (@agenda?.unreached else 0), @backlog.reached() is not none
+
+  @backlog.hold()
+  proof agenda_stands(old self, @backlog)
+}
+
+inline fn Reader.add_part(edit self) {
+  require @backlog.queue.size > (@agenda?.unreached else 0)
+
+  @backlog.add_part()
+  proof agenda_stands(old self, @backlog)
+}
+
+fn Reader.close(edit self, take entity: Text, take combined: Event?) {
+  if edit @agenda is some(agenda) { agenda.note_closing(@upgrades, @backlog, entity) }
+  @backlog.close(entity, combined, edit @backlog_room)
 }
 
 // Whether the front event can go no further. A checkpoint doesn't record a refusal, so this
