@@ -320,6 +320,8 @@ pub fn Backlog.close(edit self, take entity: Text, take combined: Event?, edit r
     proof leading_items(@queue.items(), old entity, stage + 1, [@queue[0].item()], released)
   }
 
+  // This step keeps the proof quick.
+  prove keeps_unreached(old self, self, old @queue.size)
   room.grow_to(@entries())
   @trim(edit room)
 }
