@@ -26,7 +26,7 @@ pub data Combination<Event: Owned> {
 }
 
 // How a checkpoint saves an event that's held up. A report gives it as a `Waiting`. The two can't
-// be one type, since users' saved data knows each by its name.
+// be one type, since users' saved data knows each by its name (checkpoints.stet).
 pub data Held<Event: Owned> { sources: Frozen<Sources>, event: Event }
 
 // Only the event at the front of the queue is worked on, so nothing overtakes it. Nor does any

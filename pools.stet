@@ -10,7 +10,8 @@ pub type Pool {
 }
   claim @merged.size == 0 or every source in @latest { @merged.has(source) }
 
-// It's saved as a plain list. If that were a Sources, check would say that old data can't be read.
+// It's saved as a plain list, as a combination's sources always were. If the stand-in were a
+// Sources, an importer's `stet check` would stop, saying that an old list might be empty.
 pub Pool is StandIn {
   is_lossless = true
   rejection = "must have a source"

@@ -1,14 +1,9 @@
 // Writes a value's JSON with the versions of the records in it, whatever type it's inside.
-//
-// `is_saved` can't do that, since it only counts on the outermost type, which may be the user's. It
-// would also take every record in an earlier checkpoint for version 1, and convert it again.
+// checkpoints.stet says why, and why this code has to stay as it is.
 
 import format { Coded, Features, Format, Levels, Reader }
 import json { Json }
 
-// This is written as {"versioned": VALUE}. A bare value is read too, with or without versions as
-// the type around it says. In bytes it's just the value, since a store can't hold a type that's
-// written by hand.
 pub type Versioned<T: Owned> = distinct T
 
 pub Versioned<T: Json + Owned> is Json {
@@ -34,17 +29,21 @@ pub Versioned<T: Json + Owned> is Json {
   }
 }
 
-// `json.get` reads the versions in a Map that has these keys.
+// A key whose only job is to turn versions on for reading. `json.get` does that for a type that
+// says `is_saved`, and a Map says so if its keys do.
 type SavedName = distinct Text
 
 pub SavedName is Json { is_saved = true }
 
 fn read_json<T: Json + Owned>(edit input: json.In, depth: Levels) -> T? {
-  var ahead = copy input
-  is_versioned =
-    ahead.begin_map() is not none and ahead.more_entries(0) == true and ahead.key() == "versioned"
+  // A copy looks at the first key, so that the input is still at the start for either form.
+  var lookahead = copy input
+  is_versioned = lookahead.begin_map() is not none
+    and lookahead.more_entries(0) == true
+    and lookahead.key() == "versioned"
   if not is_versioned { return get<T, json.Format, json.In>(edit input, depth) }
 
+  // Reading the wrapper as a map, with its one key, gets the value read with its versions.
   var members = try json.get<Map<SavedName, T>>(edit input)
   members.swap_remove(SavedName("versioned"))
 }
