@@ -1,29 +1,24 @@
 // Keeps the events that the carries are carrying forward.
 
-import ./rooms { Room }
+part of upgrader
 
 // For each upgrade in the list, the event that it's carrying forward for each entity.
-pub type Carried<Event: Owned> = List<Map<Text, Event>>
+type Carried<Event: Owned> = List<Map<Text, Event>>
 
-pub fn count_carried<Event: Owned>(carried: Carried<Event>) -> Size {
+fn count_carried<Event: Owned>(carried: Carried<Event>) -> Size {
   carried.sum(values => values.size)
 }
 
 // Stops the upgrade at `stage` from carrying anything for an entity.
-pub fn forget<Event: Owned>(
-  edit carried: Carried<Event>,
-  stage: Size,
-  entity: Str,
-  edit room: Room,
-) {
+fn forget<Event: Owned>(edit carried: Carried<Event>, stage: Size, entity: Str, edit room: Room) {
   // Nothing else removes a value, so the room needn't be told of each one that's remembered.
   _ = carried[stage].swap_remove(entity)
   entries = count_carried(carried)
   room.grow_to(entries)
-  if room.trim_to(entries) { shrink_to_fit(edit carried) }
+  if room.trim_to(entries) { shrink_carried(edit carried) }
 }
 
-fn shrink_to_fit<Event: Owned>(edit carried: Carried<Event>) {
+fn shrink_carried<Event: Owned>(edit carried: Carried<Event>) {
   claim carries_the_same(old carried, carried)
 
   for edit values in carried { values.shrink_to_fit() }

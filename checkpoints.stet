@@ -20,18 +20,19 @@
 //
 // JSON can't use `is_saved`, which only counts on the outermost type, and would take earlier events
 // for version 1. So the two fields that hold events are each wrapped in a Versioned
-// (versions.stet).
-// That's written as {"versioned": VALUE}, with the versions turned on inside. It reads a bare value
-// too, with or without versions as the type around it says. In bytes it's just the value.
+// (versions.stet). That's written as {"versioned": VALUE}, with the versions turned on inside. It
+// reads a bare value too, with or without versions as the type around it says. In bytes it's just
+// the value.
 //
 // These mustn't change:
 // - The saved names, types and defaults of the fields here, and of those in Backlog, Pending,
 //   Combination and Held. A Pool is saved as a plain list. To rename a field, keep its saved name
 //   with `as`.
 // - The fields of an EarlierCheckpoint, which gains none. It shares the types inside it.
-// - The names and modules of all those types, and of Unfinished and Waiting, which users may save
-//   too. Nor may the code in versions.stet, apart from its comments and local names. After such a
-//   change, an importer's `stet check` stops until they vouch for their old data.
+// - The names and modules of all those types, of the alias Carried, and of Unfinished and Waiting,
+//   which users may save too. After such a change, an importer's `stet check` stops until they
+//   vouch for their old data.
+// - The code in versions.stet, apart from its comments and local names, for the same reason.
 // - No type in a checkpoint may write its own Bytes by hand, or a store can't hold it.
 //
 // tests/samples.tests has the saved samples, but no test here sees what an importer is asked. So

@@ -5,7 +5,7 @@
 
 pub module
 
-part checkpoints, reports, resuming, states, steps, stories, proofs/upgrader
+part carried, checkpoints, reports, resuming, states, steps, stories, proofs/upgrader
 
 import bytes { Bytes }
 import format { Format }
@@ -15,7 +15,6 @@ import ./backlog {
   Backlog, Combination, Pending, holds_all_but, holds_the_same, is_ascending, keeps_heads,
   keeps_order, keeps_unreached, puts_back, regathers, replaces_front,
 }
-import ./carried { Carried, count_carried, forget }
 import ./meaning {
   Gathered, Item, Kept, Line, Mark, Station, Stream, Turn, judged, story_from, story_of,
   story_with_added, turn,
