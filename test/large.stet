@@ -31,40 +31,39 @@ fn check_time(name: Str, start: MonotonicTime, limit: Duration? = none) -> ignor
   taken
 }
 
-// A reader, and how many events have come out of it.
-type Read { upgrades: Upgrades<Event>, reader: Reader<Event>, emitted: Int = 0, fallbacks: Int = 0 }
-
-fn Read.new(take upgrades: Upgrades<Event>) -> Read {
-  Read { reader: Reader.new(upgrades), upgrades }
-}
+// How many events have come out of a reader, and how many of those had fallen back.
+type Counts { emitted: Int = 0, fallbacks: Int = 0 }
 
 // Pushes `size` events, and takes those that are ready after each, from the one at `first_read` on.
 // `event_at` gives each one's entity and contents.
-fn Read.feed(
-  edit self,
+fn read(
+  upgrades: Upgrades<Event>,
   size: Int,
   event_at: fn(Int) -> (Int, Event),
   first_read: Int = 0,
   restart_at: Int? = none,
-) {
+) -> (Reader<Event>, Counts) {
+  var reader = Reader.new(upgrades), counts = Counts {}
   for position in 0..size {
     (entity, event) = event_at(position)
-    @reader.push(Stored { position, entity: "entity-{entity}", event })
-    if position >= first_read { @drain() }
-    if position == restart_at { @restart() }
+    reader.push(Stored { position, entity: "entity-{entity}", event })
+    if position >= first_read { drain(edit reader, edit counts) }
+    if position == restart_at { reader = restarted(reader, upgrades) }
+  }
+
+  (reader, counts)
+}
+
+inline fn drain(edit reader: Reader<Event>, edit counts: Counts) {
+  while reader.next() is some(each) {
+    counts.emitted += 1
+    if each.event == fallen_back { counts.fallbacks += 1 }
   }
 }
 
-fn Read.drain(edit self) {
-  while @reader.next() is some(each) {
-    @emitted += 1
-    if each.event == fallen_back { @fallbacks += 1 }
-  }
-}
-
-fn Read.restart(edit self) {
-  saved = json.encode(@reader.checkpoint())
-  @reader = Reader.resume(@upgrades, json.decode<Checkpoint<Event>>(saved))
+fn restarted(take reader: Reader<Event>, upgrades: Upgrades<Event>) -> Reader<Event> {
+  saved = json.encode(reader.checkpoint())
+  Reader.resume(upgrades, json.decode<Checkpoint<Event>>(saved))
 }
 
 // Returns an event of a stream that's one long combination.
@@ -110,12 +109,11 @@ fn read_plainly(
   event_at: fn(Int) -> (Int, Event),
   first_read: Int = 0,
 ) {
-  var read = Read.new(every_kind())
   start = Clock.monotonic()
-  read.feed(size, event_at, first_read, restart_at: size / 2)
-  read.reader.finish()
-  if read.emitted != expected {
-    panic("{name}: {read.emitted} events came out, and not {expected}")
+  (reader, counts) = read(every_kind(), size, event_at, first_read, restart_at: size / 2)
+  reader.finish()
+  if counts.emitted != expected {
+    panic("{name}: {counts.emitted} events came out, and not {expected}")
   }
 
   check_time("{name}: {size} events", start)
@@ -206,15 +204,14 @@ fn read_to_end(
   expected: (Int, Int),
   event_at: fn(Int) -> (Int, Event),
 ) {
-  var read = Read.new(with_limits(limit))
   start = Clock.monotonic()
-  read.feed(size, event_at, restart_at: size / 2)
-  before_end = read.fallbacks
-  read.reader.end()
-  read.drain()
-  counts = (before_end, read.fallbacks - before_end)
-  if counts != expected { panic("{name}: {counts} fell back, and not {expected}") }
-  read.reader.finish()
+  var (reader, counts) = read(with_limits(limit), size, event_at, restart_at: size / 2)
+  before_end = counts.fallbacks
+  reader.end()
+  drain(edit reader, edit counts)
+  fallen = (before_end, counts.fallbacks - before_end)
+  if fallen != expected { panic("{name}: {fallen} fell back, and not {expected}") }
+  reader.finish()
 
   // This leaves room for a slow machine, but not for searching the combinations at each event.
   check_time("{name}: {size} events", start, limit: Duration.from_ms(size / 50) + 2s)
@@ -235,23 +232,23 @@ fn with_limits(limit: Limit) -> Upgrades<Event> {
 fn time_added_upgrades(size: Int) {
   var upgrades = Upgrades<Event>.new(is_new)
   upgrades.combine("runs", is_first, join)
-  var read = Read.new(upgrades)
+  var reader = Reader.new(upgrades), counts = Counts {}
   start = Clock.monotonic()
   quarter = size / 4
   for position in 0..size {
     event = [Event.first, :old(1), :last, :noise][position / quarter]
-    read.reader.push(Stored { position, entity: "entity-{position % quarter}", event })
-    if position < size / 2 { read.drain() }
+    reader.push(Stored { position, entity: "entity-{position % quarter}", event })
+    if position < size / 2 { drain(edit reader, edit counts) }
   }
 
-  if read.emitted > 0 { panic("an event wasn't held up") }
-  read.upgrades.drop("noise", is_noise)
-  read.upgrades.rewrite("renewal", renewed)
-  read.restart()
-  read.drain()
-  read.reader.finish()
-  if read.emitted != size / 2 {
-    panic("{read.emitted} events came out after upgrades were added")
+  if counts.emitted > 0 { panic("an event wasn't held up") }
+  upgrades.drop("noise", is_noise)
+  upgrades.rewrite("renewal", renewed)
+  reader = restarted(reader, upgrades)
+  drain(edit reader, edit counts)
+  reader.finish()
+  if counts.emitted != size / 2 {
+    panic("{counts.emitted} events came out after upgrades were added")
   }
 
   check_time("upgrades are added: {size} events", start)
@@ -280,10 +277,8 @@ fn save_after(name: Str, size: Int, event_at: fn(Int) -> (Int, Event), first_rea
   upgrades.carry("latest", forget_at_zero, fill_nothing)
   upgrades.combine("runs", is_first, join)
   upgrades.rewrite("renewal", renewed)
-  var read = Read.new(upgrades)
-  read.feed(size, event_at, first_read)
+  var (reader, _) = read(upgrades, size, event_at, first_read)
 
-  edit reader = read.reader
   start = Clock.monotonic()
   for position in size..size + 2_000 {
     reader.push(Stored { position, entity: "entity-0", event: :new(1) })
