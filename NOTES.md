@@ -12,12 +12,14 @@
 9. Each event in a checkpoint is converted to a record's new version exactly as a stored one would be, and never twice. A version that wasn't saved is never guessed.
 
 ## Other rules
+README.md and its manual, MANUAL.md, give the rest.
+
 - With parts A and B and another event X, stored as A X B, X comes out after the combined event, so its value wins over B's. An upgrade for which that's wrong can end the combination at X, or refuse X.
 - A checkpoint that's both damaged and for other upgrades is refused with both lists.
 - Ending the stream doesn't count as `:ended`. A combination that only waits for that, and has no fallback, is reported as unfinished, and `abandon` returns its parts without the later upgrades.
 - A combination that has a fallback stays open after the end, if its entity has a newer one that has none. It falls back once that's abandoned.
 - After the end, a push fails as ended even if it's also out of order.
-- Positions are shared by the whole stream, and may be any Ints, with gaps. A resumed reader refuses one that it had already taken.
+- Positions may be any Ints. A resumed reader refuses one that it had already taken.
 - An upgrade can't move an event to another entity, so the pieces of a split keep theirs.
 - An event that was carried forward isn't listed in the sources of the events that it helped to fill in.
 - An entity has one combination open in each upgrade at a time. A second first part waits, and opens its own once the first is done, so the older one gets first choice of the later events.

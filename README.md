@@ -1,11 +1,15 @@
 # upgrader
 
-A Stet package that upgrades an old event stream as it's read. You declare upgrades that rewrite,
-split, drop or combine events, or carry a value forward from an earlier one. You get back events in
-the current format, each with the positions that it came from, and you can take a checkpoint after
-any of them. The package does no input or output, so it works with any event store.
+A system that keeps every past event eventually has to read formats that it no longer writes. This
+Stet package upgrades such a stream as it's read. You declare upgrades that rewrite, split, drop or
+combine events, or carry a value forward from an earlier one. You get back events in the current
+format, each with the positions that it came from, and you can take a checkpoint after any of them.
+The package does no input or output, so it works with any event store.
 
-Add it with `stet add DIR scope/upgrader`, where DIR is this folder.
+## How to use it
+
+Add it with `stet add DIR scope/upgrader`, where DIR is this folder. This program splits baskets
+into items, combines a street with a later town, and restarts in the middle.
 
 ```stet
 import json { Json }
@@ -62,339 +66,106 @@ It prints:
     bob added("jam") [2]
     ann addressed("Elm St, York") [1, 3]
 
-[demo/main.stet](demo/main.stet) uses all five kinds of upgrade and a fallback, and reads a store a
-page at a time. Build it with `stet build demo/main.stet -o tmp/demo`, and run `tmp/demo`.
+Every event passes through each upgrade once, in the order that you declared them. A combined event
+takes the place of its first part. That entity's other events wait behind it, and other entities'
+events go past. If a last part may never come, give the combine a *fallback*, which makes the event
+from the parts so far once a limit has passed or you've called `end`.
 
-## Upgrades
+If an upgrade refuses an event, or the event ends up in an old format, `next` fails with `Stuck`.
+That stops the read for every entity, until you `skip` the event or resume with upgrades that deal
+with it. To give up on a combination, call `abandon`.
 
-Every event passes through each upgrade once, in the order that you declared them, so a later
-upgrade sees what an earlier one made. A function rejects an event by
-`fail Refusal { reason: "…" }`, except for `is_current`, `starts`, `memory` and a fallback, which
-can't fail.
+Save a checkpoint in the same transaction as the work that you did for the events before it. Put
+each new rewrite, split or drop at the end of the list, and your saved checkpoints still work.
 
-Each upgrade needs its own name, since that's how a checkpoint knows it. A declaration fails with
-`NameTaken`, and adds nothing, if an earlier upgrade of any kind has exactly that name.
-
-| Declare | What your functions return |
-|-|-|
-| `rewrite(name, f)` | The new event, or none to leave it alone. |
-| `split(name, f)` | The pieces in order, or none to leave it alone. |
-| `drop(name, f)` | True to leave the event out. |
-| `carry(name, memory, fill)` | `fill(earlier, event)` rewrites an event, given the one that's being carried for its entity, if any. `memory(outcome)` then says whether to `:remember` the outcome, `:keep` the earlier one or `:forget` it. |
-| `combine(name, starts, join, fallback)` | `starts(event)` is true of a first part. `join(parts, next)` says of each later event of that entity that it's `:unrelated`, another `:part`, the last part (`:complete(combined)`), or a sign that there are no more (`:ended(combined)`). `fallback` is optional. |
-
-A combined event takes the place of its first part. That entity's other events wait behind it, and
-other entities' events go past.
-
-## When a last part never comes
-
-A combination that never gets its last part holds up its entity for good, unless it has a
-*fallback*. That's a function that's given the parts so far, and makes the combined event from them.
-Give it a *limit* to say how long to wait, and call `end` once nothing more will be stored. With the
-example above, and `Fallback` imported too:
-
-```stet
-fn without_town(parts: [Event]) -> Event {
-  :street(street) = parts[0] else panic("an address starts with its street")
-  :addressed("{street}, ?")
-}
-
-fn main() {
-  var upgrades = Upgrades<Event>.new(is_current)
-  upgrades.combine("addresses", is_street, join_address, Fallback { make: without_town, limit: 3 })
-
-  var reader = Reader.new(upgrades)
-  reader.push(Stored { position: 1, entity: "ann", event: :street("Elm St") })
-  reader.push(Stored { position: 2, entity: "ann", event: :added("tea") })
-  reader.push(Stored { position: 5, entity: "bob", event: :street("Oak Rd") })
-  print_ready(edit reader)  // Ann's town had until position 4, and the read has reached 5.
-
-  reader.end()
-  print_ready(edit reader)  // Bob's had until 8, but now it can't come.
-  reader.finish()
-}
-```
-
-It prints:
-
-    ann addressed("Elm St, ?") [1]
-    ann added("tea") [2]
-    bob addressed("Oak Rd, ?") [5]
-
-**A limit counts positions, gaps included, and not time.** Every entity's positions count, so a busy
-stream uses a limit up quickly, and in a quiet one nothing falls back. A limit is 0 or more. Leave
-it out to wait until the end.
-
-- A combination's *deadline* is its first source plus the limit. An event whose first source is
-  beyond that is never offered to it.
-- It falls back when `next` reaches a stored event beyond the deadline, whoever's it is, before that
-  event is upgraded. Pushing isn't reaching, so a part that's in time joins however much you've
-  pushed.
-- After `end`, once everything has been read, every combination that has a fallback is due.
-- It waits while its entity has a newer combination open, which may hold its last part. Then it's
-  offered the events that were in time, and falls back with no further push.
-- If several are due, the earliest deadline goes first, and then the older combination. Those with
-  no limit go last. Each is followed by the events that it held up, which may combine in turn.
-
-The fallback's event is like any combined event: it has all the parts' sources, meets the later
-upgrades, and can get stuck. A part that comes too late is an event by itself, so it gets stuck in
-its old format unless a later upgrade deals with it.
-
-You can add, change or remove a fallback or a limit before resuming. It then applies to the
-combinations that are already open, which keep their parts.
-
-## Reading
-
-| Call | What it does |
-|-|-|
-| `push(stored)` | Adds the next stored event. Fails with `OutOfOrder` unless its position is higher than the last, or with `StreamEnded` after `end`. |
-| `end()` | Says that the stream has ended, so that the remaining fallbacks come out of `next`. A checkpoint remembers it, and it's harmless to repeat. |
-| `next()` | Returns an event with its `entity`, `sources` and `number`, or none if it needs more of the stream. Fails with `Stuck` if an upgrade refuses an event, or it ends up in an old format. That stops the read, for every entity. |
-| `skip(report)` | Takes the `Stuck` that `next` failed with, gives up on that event, and returns it. Returns none, and removes nothing, unless `next` would now fail with an equal report. |
-| `checkpoint()` | Returns all that `Reader.resume` needs. It saves as JSON or as bytes, if your events do. |
-| `Reader.resume(upgrades, checkpoint)` | Carries on from a checkpoint, with the same upgrades or [more at the end](#changing-the-list-of-upgrades). Fails with `:other_upgrades`, `:damaged` or `:missed_events`. |
-| `finish()` | Fails with `:unfinished(list)` if combinations are open, or `:unread` if you haven't taken everything from `next`, including any fallback that's due. It completes nothing. |
-| `unfinished()` | Lists the open combinations, each with its parts and the events that wait behind it. |
-| `abandon(entity)` | Gives up on a combination without its fallback, returns it, and lets the events behind it out. Fails with `:unread` whenever `finish` would, unless the read is stuck on that entity. |
-
-A report gives an event's entity, its sources and why it's stuck, so two pieces of one split can
-have equal reports. `skip` can't tell those apart: given the same report twice, it gives up on both.
-
-An unread event may be the one that completes a combination, so read until `next` returns none
-before each `abandon`. The events that one `abandon` lets out are unread too. To get past a part
-that's refused, you can also abandon the entity whose event `next` has just failed on.
-
-Save a checkpoint in the same transaction as the work that you did for the events before it. If you
-can't, events since the last checkpoint come again after a crash, with the same `number`, as long as
-you have the same upgrades, and skip and abandon at the same points. A position won't identify them,
-since the pieces of a split share one.
-
-A read counts 2^56 events at most, across all of its restarts. `next` panics on the one after that.
-
-## Changing the list of upgrades
-
-**Put each new rewrite, split or drop at the end of the list, and your saved checkpoints still
-work.** `resume` needs a list that begins with exactly the checkpoint's upgrades, by kind, name and
-order.
-
-| Change | Does a checkpoint survive it? |
-|-|-|
-| Adding rewrites, splits or drops at the end | Yes |
-| Adding a carry or a combine at the end | Only if no event has come out |
-| Changing `is_current`, or an upgrade's functions | Yes |
-| Adding, changing or removing a fallback or a limit | Yes |
-| Inserting an upgrade before one of the checkpoint's | No |
-| Removing, renaming or moving one of them, or changing its kind | No |
-
-If it doesn't, you have to read the stream from its start. An added carry or combine would need the
-events that `next` has already returned, so `resume` fails with `:missed_events(upgrade)`, which
-names the first of them. After the other changes it fails with `:other_upgrades(saved, declared)`,
-which has both lists. A checkpoint that's damaged for its own list fails with `:damaged`, whatever
-you've added.
-
-Each event that the checkpoint holds goes on from where it was, and then meets the added upgrades in
-order. That includes the remaining pieces of a split, the events behind a combination, and an event
-that's stuck in an old format. So to get past one of those, add an upgrade that deals with it. With
-the first example:
-
-```stet
-fn is_town(event: Event) -> Bool { event is :town(_) }
-
-fn main() {
-  var reader = Reader.new(shop_upgrades())
-  reader.push(Stored { position: 1, entity: "ann", event: :town("York") })
-  reader.push(Stored { position: 2, entity: "ann", event: :added("tea") })
-  print_ready(edit reader) catch stuck { Console.print("{stuck}") }
-
-  var longer = shop_upgrades()
-  longer.drop("stray towns", is_town)
-  var resumed = Reader.resume(longer, reader.checkpoint())
-  print_ready(edit resumed)
-  resumed.finish()
-}
-```
-
-It prints:
-
-    the event of ann from [1] is still in an old format after the last upgrade
-    ann added("tea") [2]
-
-- The position, the open combinations, the carried values and the end of the stream are kept.
-- The remaining events are those of a read that had the longer list all along.
-- Events that were dropped, skipped or abandoned haven't come out, and an added upgrade never sees
-  them. So if an added carry or combine needs one that you skipped, read from the start.
-- Numbers go on from the checkpoint's. After an added split, drop or combine, a read from the start
-  or from another checkpoint may number the same events differently.
-- A checkpoint that you save afterwards belongs to the longer list, so the shorter one refuses it.
-
-## Raising a record's version
-
-A checkpoint saves the `version` of each record in your events (`stet doc HOW.migrate`). When a
-later release reads it, each event is converted once, just as a stored one is. That includes the
-parts of a combination, the events behind it and carried values.
-
-As JSON, that's so wherever you put the checkpoint. As bytes, it's so for one that's by itself, in
-Stet's store, or in a record of yours that says `is_saved = true`. **Bytes have no versions in a
-record that doesn't say that,** so `stet check` stops a release that raises one there.
-
-If you use `stet accept`, check may ask you to vouch for `Versioned`, `Combination` and `Checkpoint`
-when you move to this version of the package, and for `Versioned` whenever your event type changes.
-That's only the wrapper that writes a checkpoint's versions in JSON, and a combination is saved as
-it always was. So give it each `:same` that it prints.
-
-### Checkpoints from before they had versions
-
-**An earlier checkpoint doesn't say its versions, unless it was in a store or a saved record.** They
-aren't guessed, so its events are read as your current version, and aren't converted. Resume it and
-save a new one *before* you raise a version, or else read the stream from its start.
-
-Earlier JSON is still read as a `Checkpoint`, and so is a store's row. Other earlier bytes aren't,
-unless their record doesn't say `is_saved`. Read them as an `EarlierCheckpoint`:
-
-```stet
-checkpoint = bytes.try_decode<Checkpoint<Event>>(saved)
-  else bytes.try_decode<EarlierCheckpoint<Event>>(saved)?.into_checkpoint()
-```
-
-If they're in a saved record of yours, give that a new version:
-
-```stet
-data Progress { checkpoint: Checkpoint<Event> }
-data ProgressV1 { checkpoint: EarlierCheckpoint<Event> }
-
-Progress is Bytes {
-  is_saved = true
-  version = 2
-
-  fn upgrade(take old: ProgressV1) -> Progress {
-    Progress { checkpoint: old.checkpoint.into_checkpoint() }
-  }
-}
-
-ProgressV1 is Bytes
-```
-
-`stet check` then prints the words that `stet accept` needs. For the first it's `Checkpoint:lost`,
-though nothing is, and for the second `Checkpoint=EarlierCheckpoint` and `Progress:same`.
-
-## Costs
-
-A reader holds its open combinations, the events behind them, and one event for each entity and
-`carry` until you `:forget` it. A checkpoint copies all of that, and costs no more for what the
-reader once held.
-
-Two million events go through five upgrades in about 0.4 s. A million combinations open at once,
-with a restart, take about 2 s and 330 MB. An event is offered to each combination that it waits
-behind, so *n* overlapping ones in a single entity cost *n*² steps, or about 0.5 s for 5,000. That
-goes for those that fall back too.
-
-With limits, a million events take about 0.5 s while 100,000 combinations are open throughout.
-
-If you combine *n* events and split the result, each piece has all *n* sources. The reader keeps
-them once, and so does a report, in which a waiting event's `sources` is a `Frozen` list. Gathering
-200,000 such pieces again takes about 25 ms. But `next` and a saved checkpoint spell the sources out
-for each piece. So 100,000 pieces that all come out take about 4 s, and a checkpoint in the middle
-of 5,000 takes 120 MB as JSON.
-
-A part whose position falls among those that a combination already has moves the later ones up. That
-only shows if a long combined run goes on to gather the events between its parts, one at a time:
-100,000 events take 0.3 s that way, and 400,000 take 4 s.
+[MANUAL.md](MANUAL.md) describes each upgrade and call, fallbacks, what you can change between
+releases, and the costs. [demo/main.stet](demo/main.stet) uses all five kinds of upgrade and a
+fallback, and reads a store a page at a time. Run it with `stet run demo/main.stet`.
 
 ## What's proved
 
 These hold whatever your upgrades' functions do. They're proved with `Int` as the event type, since
-the package never looks inside an event. They all have two gaps:
+the package never looks inside an event. They're about calls that return, so they don't rule out a
+panic. They're also about a checkpoint in memory, and saving one is only tested.
 
-- They're about calls that return. It isn't proved that a call never panics, in your functions or in
-  the package.
-- They're about a checkpoint as `checkpoint()` returned it, or as `resume` is given it. Saving it
-  and reading it back is only tested, and so is converting its events to a new version.
-
-**Each entity gets what it would get alone.** [meaning.stet](meaning.stet) runs the upgrades, one
-after another, over a single entity's stored events. All that it knows of the rest of the stream is
-its last position, or that it has ended. The result is that entity's *story*: its upgraded events in
-order, with their contents and sources, the events that get stuck and why, and last its unfinished
-combinations. The story goes on as if you skip each event that gets stuck.
-
-- What `next` returns or fails with for an entity is that story, line by line. That holds however
-  you mix pushes, reads and restarts, and whatever other entities store, carry, skip or abandon. So
-  no event or piece of a split is lost, repeated or altered, and `next` passes over no refusal.
-- A combination never falls back while a part that's in time could still reach it, and one that's
-  too late never joins it. Other entities' events can bring a fallback sooner, but never change its
-  parts.
-- Once `next` has returned none, all that's left of any story is unfinished combinations. So one
-  entity's combinations never hold up another's events, and no fallback that's due is left behind.
-- The search among the combinations that are due finds the one with the earliest deadline, and the
-  oldest of those. The order in which their events then come out is only tested.
-- `skip` removes nothing, or one event that can't be upgraded. That event was next in its entity's
-  story, and has the report's entity, sources and cause. Straight after `next` has failed, `skip`
-  always takes the event that it reported.
-- `abandon` succeeds exactly when no event is unread, or the first unread event is that entity's and
-  can go no further. Otherwise it fails with `:unread`, and changes nothing. A fallback that's due
-  counts as unread.
-- When it succeeds, it returns the entity's newest combination, and puts the events behind it back
-  in order. It changes no other combination, event or carried value. That entity's story goes on
-  from there.
-- `finish` succeeds exactly when no event is unread and no combination is open. Once the rest has
-  been read, its failure lists every open combination, oldest first, with its upgrade, its parts and
-  the events behind it.
-
-**Checkpoints and order.**
-
-- No two upgrades in a list have the same name.
-- After any calls, a reader's checkpoint is accepted with the same upgrades, and gives back a reader
-  that holds just the same, with the same next number. Each entity's remaining events are the same,
-  and so is the fallback that's due now. That they keep their numbers and their order among other
-  entities' is only tested.
-- With upgrades added at the end, that checkpoint is refused exactly if an event has come out and one
-  of them is a carry or a combine. Otherwise the reader has its position, next number and end.
-  It also has just its events, combinations and carried values, unless the read was stuck on an old
-  format, in which case `resume` runs the upgrades as far as `next` would.
-- The rest of each entity's story is then what's still to come out of the checkpoint's own upgrades,
-  put through each added one in turn. So no event that it holds misses an upgrade, or meets one
-  twice.
-- Whatever upgrades have been added, `resume` refuses a checkpoint that has:
-  - an entity's events or combinations out of the order of their first sources
-  - an event from after its position
-  - no position, though something was held, carried or emitted
-  - an event or a combination that doesn't fit its own upgrades
-  - a carried value for an upgrade that isn't a carry
-- Of two events of one entity, the one that comes out later never has an earlier first source. If a
-  checkpoint was altered and is still accepted, that holds among the events that come after it, but
-  not between those and the ones that you had already read.
+- **Each entity gets what it would get alone.** [meaning.stet](meaning.stet) defines that, by
+  running the upgrades in turn over one entity's events. `next` gives exactly those events, sources
+  and refusals, if you skip each one that's stuck. It does so however you mix pushes, reads and
+  restarts, and whatever other entities store, skip or abandon. So no event is lost, repeated or
+  altered, and no entity's combination holds up another's events.
+- **Each entity's events keep their order.** A later one never has an earlier first source.
+- **Resuming changes nothing.** A reader's checkpoint is always accepted with the same upgrades. It
+  gives the same remaining events for each entity, the same next number, and the same fallback if
+  one is due.
+- **An added upgrade misses nothing that a checkpoint holds,** and no event meets an upgrade twice.
+  With upgrades added at the end, a reader's checkpoint is refused exactly if one of them is a carry
+  or a combine and an event has come out.
+- **An unfinished combination is reported.** `finish` succeeds exactly when no event is unread and
+  no combination is open. Once the rest has been read, it lists every open combination, oldest
+  first, with its parts and the events behind it.
+- **A fallback is never early.** A combination doesn't fall back while a part that's in time could
+  reach it, and a late part never joins it. Once `next` has returned none, no fallback is due. Of
+  those that are due, the earliest deadline is chosen, and then the oldest combination.
+- **`skip` only removes the event that its report describes,** and always does so straight after
+  `next` has failed with that report.
+- **`abandon` only gives up an entity's newest combination,** and puts the events behind it back in
+  order. It succeeds exactly when nothing is unread, or the first unread event is that entity's and
+  can go no further.
+- **`resume` refuses a checkpoint that contradicts itself.** That covers an entity's events that are
+  out of order, an event from after its position, a missing position, and an event, a combination or
+  a carried value that doesn't fit its own upgrades.
 - `push` fails exactly when the stream has ended or a position doesn't rise, and then changes
-  nothing.
-- Each event's `number` is one more than the last.
-- Every event from `next` passes your `is_current`, which is checked on every call.
+  nothing. Each event's `number` is one more than the last. No two upgrades have the same name.
 
-`resume` can't detect damage that leaves a checkpoint consistent, such as an event that was altered,
-removed or repeated, two pieces of a split that were swapped, or a position that was moved without
-passing a held event's. If your storage can do that, save a checksum with it.
+Every event from `next` passes your `is_current`, which is checked on every call.
 
 ## What's only tested
 
-- That the story is what you'd expect of the upgrades that you declared. Generated upgrades and
-  streams, with refusals, skips, abandons, fallbacks, restarts and added upgrades, are compared with
-  a second, slow model.
-- That `next` always returns, and that a stuck event stops the other entities too.
-- How different entities' events and fallbacks are interleaved, and that their order and numbers
-  don't depend on how you mix pushes, reads and restarts. Generated reads are compared with a third
-  model, and some have their fallbacks changed or upgrades added along the way.
-- That after other calls, `skip` takes an event exactly when `next` would fail with an equal report.
-- Saving a checkpoint as JSON or bytes. Generated reads are restarted from every point, and saved
-  samples of both forms are resumed, from before there were fallbacks and from before upgrades could
-  be added.
-- That a checkpoint's events are converted to a record's new version, once. Generated reads change
-  version at any point, with the checkpoint by itself, in a list or in a record. Saved samples from
-  before there were versions are resumed too. A checkpoint in a store was only tried by hand.
-- That each of the five declarations accepts a new name, and reports one that's taken.
-- That a read with added upgrades gives the rest of one that had them all along, and answers `skip`
-  and `abandon` as that would. Which upgrade `:missed_events` names.
-- That `resume` tells two lists of upgrades apart by their kinds, names and order.
-- That the pieces of a split share their sources in the reader and its reports, unless they're
-  resumed from a saved checkpoint, and that gathering them again is quick.
-- That a checkpoint is cheap again once a reader has caught up, that long runs combine quickly when
-  their events alternate, and that limits stay quick when many entities have combinations open. The
-  other figures under Costs were only measured.
+- A slow model checks that meaning.stet is what you'd expect of your upgrades. It's compared with
+  generated reads that have refusals, skips, abandons, fallbacks, restarts and added upgrades.
+- Another model checks how different entities' events and fallbacks are interleaved, and that their
+  order and numbers don't depend on how you mix pushes, reads and restarts.
+- Generated reads and saved samples check saving a checkpoint as JSON or bytes, and converting its
+  events once to a record's new version. A checkpoint in Stet's store was only tried by hand.
+- Generated reads check that one with added upgrades gives the rest of one that had them all along,
+  and that `skip` takes an event exactly when `next` would fail with an equal report.
+- Other tests check that `next` returns, that a stuck event stops every entity, that each kind of
+  declaration reports a name that's taken, and how `resume` tells lists of upgrades apart.
+- Large reads check that a split's pieces share their sources, that a checkpoint is cheap again once
+  a reader has caught up, and that long runs and many open combinations stay quick. The times below
+  and in the manual were only measured.
 
-Indexes and counts that aren't proved safe are checked at run time.
+## Limits
+
+These can give you a wrong event, or lose one.
+
+- **A first part takes the next last part, even another's.** In the example above, a street with no
+  town takes the next move's town, so Elm, Oak, York gives "Elm, York". To prevent that, have `join`
+  return `:ended` at a second street.
+- **A mended `join` never sees the events that already wait.** Say it called the city York
+  unrelated, and you resume with one that takes a city as a town. Elm stays open and joins the next
+  city, Bath, and York then gets stuck. Resume from a checkpoint from before York was read instead.
+- **`abandon` can lose a combination that would have completed.** It's allowed whenever the read is
+  stuck on that entity. If a refused voucher lies between a street and its town, abandoning gives up
+  the street, and the read is still stuck on the voucher, and then on the town. Skip the voucher
+  instead.
+- **An added upgrade never sees an event that was skipped, dropped or abandoned.** If you skip a
+  currency and then add a carry of currencies, `resume` may succeed, and later payments have none.
+  Read from the start instead.
+- **A checkpoint has no checksum.** `resume` accepts damage that leaves it consistent, such as an
+  event that was altered, removed or repeated, or a position that was moved. If your storage can do
+  that, save a checksum with it.
+
+These can stop you, or slow you down.
+
+- **An added upgrade doesn't get past a refused event,** since the event never reaches it. Mend the
+  function that refuses it, or skip it. Adding an upgrade only helps with an old format.
+- **`stet release` can fail for a program with few kinds of upgrade,** if the program has a claim of
+  its own or an event with a second version. Stet then proves this package's claims again, which
+  takes about a minute, and gets stuck. That happened with no upgrades, with one rewrite and with
+  one combine. The demo, which has every kind and a fallback, releases with a claim added.
+- **One busy entity with missing last parts is slow, even with a limit.** Each event is offered to
+  every combination that it waits behind. A million events with 1% of the towns missing took 7 s
+  with a limit of 1,000, and 32 s with 10,000. An ordinary million takes well under a second.
+- **A large carried value is slow under `stet run`.** Carrying 10,000 prices made a read 10 to 60
+  times slower than carrying one. A build or a release isn't affected.
