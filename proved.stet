@@ -72,10 +72,9 @@ pub fn entities_keep_their_order(
   take_steps(edit reader, before)
   earlier = reader.next() else return true
 
-  // These two steps keep the proof quick.
+  // This step keeps the proof quick.
   prove reader.has_passed(earlier.entity, earlier.sources[0])
   take_steps(edit reader, between)
-  prove reader.has_passed(earlier.entity, earlier.sources[0])
   later = reader.next() else return true
   earlier.entity != later.entity or earlier.sources[0] <= later.sources[0]
 }

@@ -191,7 +191,6 @@ inline fn Reader.add_part(edit self) {
   require @backlog.queue.size > (@agenda?.unreached else 0)
 
   @backlog.add_part()
-  proof agenda_stands(old self, @backlog)
 }
 
 fn Reader.close(edit self, take entity: Text, take combined: Event?) {
