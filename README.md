@@ -90,13 +90,13 @@ panic. They're also about a checkpoint in memory, and saving one is only tested.
 
 - **Each entity gets what it would get alone.** [meaning.stet](meaning.stet) defines that, by
   running the upgrades in turn over one entity's events. `next` gives exactly those events, sources
-  and refusals, if you skip each one that's stuck. It does so however you mix pushes, reads and
-  restarts, and whatever other entities store, skip or abandon. So no event is lost, repeated or
-  altered, and no entity's combination holds up another's events.
+  and refusals, if you skip each one that's stuck and abandon none of that entity's combinations. It
+  does so however you mix pushes, reads and restarts, and whatever other entities store, skip or
+  abandon. So no event is lost, repeated or altered, and no entity's combination holds up another's
+  events.
 - **Each entity's events keep their order.** A later one never has an earlier first source.
-- **Resuming changes nothing.** A reader's checkpoint is always accepted with the same upgrades. It
-  gives the same remaining events for each entity, the same next number, and the same fallback if
-  one is due.
+- **Resuming gives each entity the same remaining events.** A reader's checkpoint is always accepted
+  with the same upgrades. The next number is the same too, and so is any fallback that's due.
 - **An added upgrade misses nothing that a checkpoint holds,** and no event meets an upgrade twice.
   With upgrades added at the end, a reader's checkpoint is refused exactly if one of them is a carry
   or a combine and an event has come out.
@@ -104,8 +104,8 @@ panic. They're also about a checkpoint in memory, and saving one is only tested.
   no combination is open. Once the rest has been read, it lists every open combination, oldest
   first, with its parts and the events behind it.
 - **A fallback is never early.** A combination doesn't fall back while a part that's in time could
-  reach it, and a late part never joins it. Once `next` has returned none, no fallback is due. Of
-  those that are due, the earliest deadline is chosen, and then the oldest combination.
+  reach it, and a late part never joins it. Once `next` has returned none, no fallback is due. The
+  search among those that are due finds the earliest deadline, and then the oldest combination.
 - **`skip` only removes the event that its report describes,** and always does so straight after
   `next` has failed with that report.
 - **`abandon` only gives up an entity's newest combination,** and puts the events behind it back in
@@ -153,8 +153,9 @@ These can give you a wrong event, or lose one.
   currency and then add a carry of currencies, `resume` may succeed, and later payments have none.
   Read from the start instead.
 - **A checkpoint has no checksum.** `resume` accepts damage that leaves it consistent, such as an
-  event that was altered, removed or repeated, or a position that was moved. If your storage can do
-  that, save a checksum with it.
+  event that was altered, removed or repeated, or a position that was moved. The order of events
+  across that restart isn't guaranteed either. If your storage can damage a checkpoint, save a
+  checksum with it.
 
 These can stop you, or slow you down.
 
