@@ -4,7 +4,6 @@
 part checks, holdings, order, pools, stages, proofs/backlog
 
 import bytes { Bytes }
-import hint
 import json { Json }
 import ./meaning { Gathered, Item, union }
 import ./rooms { Room }
@@ -52,11 +51,7 @@ pub fn Backlog.trim(edit self, edit room: Room) {
   claim keeps_order(old self, self) and holds_the_same(old self, self)
   claim keeps_unreached(old self, self, @queue.size)
 
-  if room.trim_to(@entries()) { @shrink_to_fit() }
-}
-
-fn Backlog.shrink_to_fit(edit self) {
-  hint.no_inline()  // This keeps `trim` small enough to be inlined.
+  if not room.trim_to(@entries()) { return }
   @queue.shrink_to_fit()
   @open.shrink_to_fit()
 }
