@@ -216,11 +216,17 @@ pub fn Backlog.begin(edit self) {
 
   Pending { entity, sources, event, stage } = @remove_front()
   opened = Combination { stage, parts: [event], sources: Pool { latest: sources }, waiting: [] }
-  @open.get_or_insert(entity, []).push(opened)
+
+  // Most entities have only one, and pushing it onto an empty list would be slower.
+  if edit @open.get(entity) is some(stack) {
+    stack.push(opened)
+  } else {
+    _ = @open.put(entity, [opened])
+  }
 }
 
-// Makes the front event a part of the combination that it has reached.
-pub fn Backlog.add_part(edit self) {
+// Makes the front event a part of the combination that it has reached, and returns its entity.
+pub fn Backlog.add_part(edit self) -> Text {
   require @queue.size > 0
   spec first = old @queue[0]
   claim replaces_front(old self, self, [])
@@ -245,6 +251,7 @@ pub fn Backlog.add_part(edit self) {
   edit combination = @newest(entity)
   combination.parts.push(event)
   combination.sources.add(sources)
+  entity
 }
 
 // Has the front event wait behind the combination that it has reached.

@@ -160,10 +160,9 @@ inline fn Reader.follow_join(edit self, take choice: Join<Event>) {
   proof @backlog.front_is_foremost()
   match take choice {
     :unrelated => @hold()
-    :part => @add_part()
+    :part => _ = @add_part()
     :complete(event) => {
-      entity = copy @backlog.queue[0].entity
-      @add_part()
+      entity = @add_part()
       @close(entity, event)
     }
     :ended(event) => @close(@backlog.queue[0].entity, event)
@@ -187,7 +186,7 @@ inline fn Reader.hold(edit self) {
   proof agenda_stands(old self, @backlog)
 }
 
-inline fn Reader.add_part(edit self) {
+inline fn Reader.add_part(edit self) -> Text {
   require @backlog.queue.size > (@agenda?.unreached else 0)
 
   @backlog.add_part()
