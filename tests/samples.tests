@@ -6,6 +6,7 @@
 // | Now                   | A combination and a queued event          | JSON        | written |
 // |                       | Fallbacks, and the end                    | JSON        | written |
 // |                       | A read that is stuck on an old format     | JSON, bytes | written |
+// |                       | The same, with nothing else               | JSON, bytes | both    |
 // |                       | Events in an old version                  | JSON, bytes | read    |
 // | Before versions       | A queued event in the current version     | JSON, bytes | read    |
 // |                       | A carried value in the current version    | JSON, bytes | read    |
@@ -104,6 +105,27 @@ test "the saved forms of a read that's stuck on an old format don't change" {
   ]
   expect json.encode(read.reader.checkpoint()) == as_json.join("")
   expect codec.hex(bytes.encode(read.reader.checkpoint())) == as_hex.join("")
+}
+
+test "a saved read that's stuck on a voucher finishes at once, if vouchers are then dropped" {
+  as_json = [
+    `{"upgrades":[],"backlog":{"versioned":{"position":1,`,
+    `"queue":[{"entity":"ann","sources":[1],"event":"voucher","stage":0}],"open":{}}},`,
+    `"carried":{"versioned":[]},"emitted":0,"is_outdated":true}`,
+  ].join("")
+  as_hex = [
+    "8800008c67d967ba6c41a6b0b4a9c825d60201006000e0839717674c45dd60a1047712e526af2e2fea0043616e",
+    "6ec038ac41010160",
+  ]
+
+  var reader = reader_of([("ann", :voucher)], upgrades_named(""))
+  expect lines(edit reader) == ["stuck ann [1] not_current"]
+  expect json.encode(reader.checkpoint()) == as_json
+  expect codec.hex(bytes.encode(reader.checkpoint())) == as_hex.join("")
+
+  checkpoint =
+    each(json.decode<Checkpoint<Event>>(as_json), try from_hex<Checkpoint<Event>>(as_hex))
+  expect Reader.resume(upgrades_named("vouchers"), checkpoint).finish() succeeds
 }
 
 test "a saved part, waiting event and carried value are read and converted" {
