@@ -65,6 +65,10 @@ class Moving(unittest.TestCase):
         self.assertEqual(self.output(), saved)
         return saved
 
+    def test_all_that_must_not_change(self):
+        saved = self.move("everything", SETTLED)
+        self.assertEqual(self.output(*saved), PAYMENT + PAYMENT)
+
     def test_converting_an_earlier_checkpoint(self):
         saved = self.move("as_in_manual", SETTLED)
         self.assertEqual(self.output(*saved), PAYMENT)
