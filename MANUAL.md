@@ -203,11 +203,26 @@ only shows if a long combined run goes on to gather the events between its parts
 
 ## Moving from an earlier version of the package
 
-If you've recorded your saved types, run `stet accept` again before your next release. It needs no
-words if your checkpoints already had versions.
+If you've recorded your saved types, run `stet accept` again before your next release. Whether it
+needs any words depends on the version that you recorded them with.
 
-If they didn't, `stet check` may ask you to vouch for `Versioned`, `Combination` and `Checkpoint`. A
-combination is saved as it always was, so give `stet accept` each `:same` that check prints.
+### From 2be80c5 or later
+
+Your checkpoints already have versions, and are saved and read exactly as before. A plain
+`stet accept` is enough, except in this case:
+
+- **You recorded your types with 76326e2, and a record of yours that holds a checkpoint has an
+  `upgrade`.** That version had another name for one of a checkpoint's private fields.
+
+`stet check` then says that old data may not be read as it was. It is, so vouch for each record that
+it names, all in one command. For a record called Progress, that's:
+
+    stet accept Progress:same
+
+### From before checkpoints had versions
+
+`stet check` may ask you to vouch for `Versioned`, `Combination` and `Checkpoint`. A combination is
+saved as it always was, so give `stet accept` each `:same` that check prints.
 
 **An earlier checkpoint doesn't say its versions, unless it was in a store or a saved record.** They
 aren't guessed, so its events are read as your current version, and aren't converted. Resume it and

@@ -50,20 +50,18 @@ pub type Checkpoint<Event: Owned> {
   carried: Versioned<Carried<Event>>,
   emitted: Size,
   has_ended: Bool = false,
-  unreached: Size? = none,           // See Agenda.
-  is_stuck_on_format: Bool = false,  // See Reader.
+  unreached: Size? = none,    // See Agenda.
+  is_outdated: Bool = false,  // This is about the front event. See Reader.
 }
 
 pub Checkpoint<Event: Json + Copy> is Json {
   carries = Event.unlined
   omits_defaults = true
-  is_stuck_on_format as "is_outdated"
 }
 
 pub Checkpoint<Event: Bytes<For> + Copy> is Bytes {
   carries = Event.unlined
   is_saved = true
-  is_stuck_on_format as "is_outdated"
   version = if bytes.Format<For>.medium.is_for_stores { 1 } else { 2 }
 }
 

@@ -12,7 +12,7 @@ pub fn Reader.checkpoint(self) -> Checkpoint<Event> {
     emitted: @emitted,
     has_ended: @has_ended,
     unreached: @agenda?.unreached,
-    is_stuck_on_format: @is_stuck_on_format,
+    is_outdated: @is_outdated,
   }
 }
 
@@ -45,7 +45,7 @@ pub fn Reader.resume(
     }
   }
 
-  spec is_retried = given.is_stuck_on_format and (old upgrades).list.size > given.upgrades.size
+  spec is_retried = given.is_outdated and (old upgrades).list.size > given.upgrades.size
   claim if succeeds {
     result.runs(old upgrades)
       and result.position() == given.backlog.value.position
@@ -75,7 +75,7 @@ pub fn Reader.resume(
   if checkpoint.added_too_late(upgrades) is some(name) { fail :missed_events(name) }
 
   has_added = labels.size > checkpoint.upgrades.size
-  Checkpoint { emitted, has_ended, unreached, is_stuck_on_format, .. } = checkpoint
+  Checkpoint { emitted, has_ended, unreached, is_outdated, .. } = checkpoint
   backlog = (take checkpoint.backlog).value
   var carried = (take checkpoint.carried).value
   carried.grow_to(labels.size, Map<Text, Event>())
@@ -88,11 +88,11 @@ pub fn Reader.resume(
     carried,
     emitted,
     has_ended,
-    is_stuck_on_format,
+    is_outdated,
   }
 
   proof added_upgrades_come_last(given, reader)
-  if is_stuck_on_format and has_added { reader.retry_front() }
+  if is_outdated and has_added { reader.retry_front() }
   reader
 }
 
@@ -125,6 +125,6 @@ fn Checkpoint.added_too_late(self, upgrades: Upgrades<Event>) -> Text? {
 // Takes an event that was stuck in an old format through the added upgrades. With those, the call
 // that failed would have gone on, and `abandon` can tell.
 fn Reader.retry_front(edit self) {
-  @is_stuck_on_format = false
+  @is_outdated = false
   _ = @prepare_front() catch _ { false }  // If it's still stuck, `next` will say so.
 }

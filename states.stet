@@ -26,7 +26,7 @@ internal spec fn Reader.is_same_as(self, other: Reader<Event>) -> Bool {
     and identical(@carried, other.carried)
     and @emitted == other.emitted
     and @has_ended == other.has_ended
-    and @is_stuck_on_format == other.is_stuck_on_format
+    and @is_outdated == other.is_outdated
     and if @agenda is some(mine) {
       other.agenda is some(theirs) and mine.is_same_as(theirs)
     } else {
@@ -41,7 +41,7 @@ internal spec fn Reader.goes_on_from(self, checkpoint: Checkpoint<Event>) -> Boo
     and (every stage in checkpoint.carried.value.size..@carried.size { @carried[stage].size == 0 })
     and @emitted == checkpoint.emitted
     and @has_ended == checkpoint.has_ended
-    and @is_stuck_on_format == checkpoint.is_stuck_on_format
+    and @is_outdated == checkpoint.is_outdated
 }
 
 internal spec fn Reader.has_passed(self, entity: Str, place: Int) -> Bool {

@@ -22,8 +22,8 @@ fn Reader.prepare_front(edit self) -> Bool fails Stuck {
     if @backlog.queue.size == 0 { break }
     stage = @backlog.queue[0].stage
     if stage == @upgrades.list.size {
-      @is_stuck_on_format = not @upgrades.is_current(@backlog.queue[0].event)
-      if @is_stuck_on_format { cause = :not_current }
+      @is_outdated = not @upgrades.is_current(@backlog.queue[0].event)
+      if @is_outdated { cause = :not_current }
       break
     }
 

@@ -52,7 +52,7 @@ pub type Reader<Event: Owned + Copy> {
   emitted: Size,
   has_ended: Bool,
   agenda: Agenda?,
-  is_stuck_on_format: Bool = false,  // The read has failed on the front event, for its old format.
+  is_outdated: Bool = false,  // The read has failed on the front event, for its old format.
   backlog_room: Room,
   carried_room: Room,
 }
@@ -196,7 +196,7 @@ pub fn Reader.skip(edit self, report: Stuck) -> Event? {
     if stuck != report { return none }
     spec ready = self
     event = @backlog.remove_front().event
-    @is_stuck_on_format = false
+    @is_outdated = false
     proof removal_tells(ready, self, stuck.line(event))
     return event
   }

@@ -45,7 +45,7 @@ class Moving(unittest.TestCase):
     def output(self, *args):
         return run(self.importer, self.importer / "tmp" / "main", *args)
 
-    def move(self, program, version):
+    def move(self, program, version, words=()):
         """Returns the lines that the program saved with the earlier version."""
         shutil.copy(PROGRAMS / "package.stet", self.importer)
         shutil.copy(PROGRAMS / "payments.stet", self.importer / "src")
@@ -59,6 +59,8 @@ class Moving(unittest.TestCase):
         saved = self.output()
 
         self.stet("add", PACKAGE, "scope/upgrader")
+        if words:
+            self.stet("accept", *words)
         self.stet("check")
         self.stet("build")
         self.stet("accept")
@@ -94,6 +96,11 @@ class Moving(unittest.TestCase):
     def test_a_bare_checkpoint_from_the_renamed_version(self):
         saved = self.move("bare", RENAMED)
         self.assertEqual(self.output(*saved), ["finished", "finished"])
+
+    def test_the_manuals_words_for_the_renamed_version(self):
+        self.assertIn("stet accept Progress:same", (PACKAGE / "MANUAL.md").read_text("utf-8"))
+        saved = self.move("as_in_manual", RENAMED, words=["Progress:same"])
+        self.assertEqual(self.output(*saved), PAYMENT)
 
 
 def has_history():
