@@ -51,7 +51,7 @@ pub fn Backlog.trim(edit self, edit room: Room) {
   claim keeps_order(old self, self) and holds_the_same(old self, self)
   claim keeps_unreached(old self, self, @queue.size)
 
-  if not room.trim_to(@entries()) { return }
+  if not rooms.trim_to(edit room, @entries()) { return }
   @queue.shrink_to_fit()
   @open.shrink_to_fit()
 }
@@ -108,7 +108,7 @@ pub fn Backlog.add(
 
   @position = position
   @queue.push_back(Pending { entity, sources: Frozen.of([position]), event, stage: 0 })
-  room.grow_to(@entries())
+  rooms.grow_to(edit room, @entries())
 }
 
 pub fn Backlog.remove_front(edit self) -> Pending<Event> {
@@ -189,7 +189,7 @@ pub fn Backlog.split(edit self, take pieces: List<Event>, edit room: Room) {
     @queue.push_front(Pending { entity, sources, event, stage: stage + 1 })
   }
 
-  room.grow_to(@entries())
+  rooms.grow_to(edit room, @entries())
   proof leading_items(
     @queue.items(),
     entity,
@@ -324,7 +324,7 @@ pub fn Backlog.close(edit self, take entity: Text, take combined: Event?, edit r
 
   // This step keeps the proof quick.
   prove keeps_unreached(old self, self, old @queue.size)
-  room.grow_to(@entries())
+  rooms.grow_to(edit room, @entries())
   @trim(edit room)
 }
 

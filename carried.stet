@@ -14,8 +14,8 @@ fn forget<Event: Owned>(edit carried: Carried<Event>, stage: Size, entity: Str, 
   // Nothing else removes a value, so the room needn't be told of each one that's remembered.
   _ = carried[stage].swap_remove(entity)
   entries = count_carried(carried)
-  room.grow_to(entries)
-  if room.trim_to(entries) { shrink_carried(edit carried) }
+  rooms.grow_to(edit room, entries)
+  if rooms.trim_to(edit room, entries) { shrink_carried(edit carried) }
 }
 
 fn shrink_carried<Event: Owned>(edit carried: Carried<Event>) {

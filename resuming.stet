@@ -81,8 +81,8 @@ pub fn Reader.resume(
   carried.grow_to(labels.size, Map<Text, Event>())
   var reader = Reader {
     agenda: agenda_for(upgrades, backlog, unreached),
-    backlog_room: Room.around(backlog.entries()),
-    carried_room: Room.around(count_carried(carried)),
+    backlog_room: rooms.around(backlog.entries()),
+    carried_room: rooms.around(count_carried(carried)),
     upgrades,
     backlog,
     carried,

@@ -11,17 +11,17 @@ const slack = 8
 const small = 32
 
 // Stands for the most entries that there have been since the last shrinking.
-pub type Room { most: Size }
+pub type Room = Size
 
 // Returns the largest room that could have been left with this many entries. A checkpoint that was
 // never saved has the room of the reader that it came from, but doesn't say how much that is.
-pub fn Room.around(entries: Size) -> Room { Room { most: slack * entries } }
+pub fn around(entries: Size) -> Room { slack * entries }
 
-pub fn Room.grow_to(edit self, entries: Size) { @most = max(@most, entries) }
+pub fn grow_to(edit room: Room, entries: Size) { room = max(room, entries) }
 
 // Returns true if the room is mostly empty, and then counts on the caller to shrink to fit.
-pub fn Room.trim_to(edit self, entries: Size) -> Bool {
-  if @most <= small or entries > @most / slack { return false }
-  @most = entries
+pub fn trim_to(edit room: Room, entries: Size) -> Bool {
+  if room <= small or entries > room / slack { return false }
+  room = entries
   true
 }

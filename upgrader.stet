@@ -53,8 +53,10 @@ pub type Reader<Event: Owned + Copy> {
   has_ended: Bool,
   agenda: Agenda?,
   is_outdated: Bool = false,  // The read has failed on the front event, for its old format.
-  backlog_room: Room,
-  carried_room: Room,
+
+  // Each is a Room, but importers' saved types have them declared like this (checkpoints.stet).
+  backlog_room: Size = 0,
+  carried_room: Size = 0,
 }
   claim is_sound(@upgrades, @backlog, @carried, @emitted)
   claim is_agenda_of(@agenda, @upgrades, @backlog)
@@ -84,16 +86,7 @@ pub fn Reader.new(take upgrades: Upgrades<Event>) -> Reader<Event> {
   carried = List.filled(upgrades.list.size, Map<Text, Event>())
   backlog = Backlog<Event>.new()
   agenda = agenda_for(upgrades, backlog, 0)
-  Reader {
-    upgrades,
-    backlog,
-    carried,
-    emitted: 0,
-    has_ended: false,
-    agenda,
-    backlog_room: Room.around(0),
-    carried_room: Room.around(0),
-  }
+  Reader { upgrades, backlog, carried, emitted: 0, has_ended: false, agenda }
 }
 
 // Returns the position of the last event that was pushed. The next one has to come after it.
