@@ -24,20 +24,30 @@
 // reads a bare value too, with or without versions as the type around it says. In bytes it's just
 // the value.
 //
-// These mustn't change:
-// - The saved names, types and defaults of the fields here, and of those in Backlog, Pending,
-//   Combination and Held. A Pool is saved as a plain list. To rename a field, keep its saved name
-//   with `as`.
-// - The fields of an EarlierCheckpoint, which gains none. It shares the types inside it.
-// - The names and modules of all those types, of the alias Carried, and of Unfinished and Waiting,
-//   which users may save too. After such a change, an importer's `stet check` stops until they
-//   vouch for their old data.
-// - The code in versions.stet, apart from its comments and local names, for the same reason.
-// - No type in a checkpoint may write its own Bytes by hand, or a store can't hold it.
+// An importer's `stet accept` copies each declaration that its saved types, their conversions and
+// their defaults reach. If one of those then differs, its build can stop until its author vouches
+// for their old data, even though the same bytes are saved. So these mustn't change:
+// - Checkpoint, EarlierCheckpoint and its `into_checkpoint`.
+// - All that they hold: Carried, Backlog, Pending, Combination, Held, Sources, Pool with its `list`
+//   and its stand-in, and the whole of versions.stet.
+// - The other types that users can save: Stored, Upgraded, Unfinished, Waiting, Cause, Refusal,
+//   Memory, Join and Limit.
+// - What a conversion or a default needs to start a new read: Upgrades and its public methods,
+//   Reader, `Reader.new` and `Reader.checkpoint`, with every type and function that those use.
 //
-// tests/samples.tests has the saved samples, but no test here sees what an importer is asked. So
-// have a small program save a checkpoint and run `stet accept`, and then `stet add` your changed
-// package to it. Both that and its `stet check` have to pass.
+// That covers their names and modules, their code, their trait lines, and a type's `where` and
+// claims. Don't add, reorder or rename a field, even a private one, and even if `as` keeps its
+// saved name. You can edit comments, local names and a function's claims, add a method, and move a
+// declaration to another part of its module.
+//
+// test/importers.py is the trial, and `stet test --scripts` runs it. Its programs record their
+// types with an earlier version, and then have to check, build and accept with this one.
+// everything.stet reaches all of the above. A program that only saves a checkpoint shows much less,
+// since Stet is stricter once there's a conversion.
+//
+// If a ticket does call for such a change, give importers their words in MANUAL.md. Every sample in
+// tests/samples.tests still has to be read, and an EarlierCheckpoint gains no field. No type in a
+// checkpoint may write its own Bytes by hand, or a store can't hold it.
 
 part of upgrader
 
