@@ -209,13 +209,16 @@ needs any words depends on the version that you recorded them with.
 ### From 2be80c5 or later
 
 Your checkpoints already have versions, and are saved and read exactly as before. A plain
-`stet accept` is enough, except in this case:
+`stet accept` is enough, except in two cases:
 
-- **You recorded your types with 76326e2, and a record of yours that holds a checkpoint has an
-  `upgrade`.** That version had another name for one of a checkpoint's private fields.
+- **You recorded your types with 76326e2,** and a record of yours that holds a checkpoint has an
+  `upgrade`, or a default that makes one. That version declared some private fields differently.
+- **An `upgrade` or a default of yours pushes to a reader, reads from one or resumes one.** Stet has
+  then recorded the code that does that, which changes between versions. Just taking a new reader's
+  checkpoint doesn't count.
 
-`stet check` then says that old data may not be read as it was. It is, so vouch for each record that
-it names, all in one command. For a record called Progress, that's:
+In both, `stet check` stops with `old-bytes`. Your old data is still read as it was, so vouch for
+each record that it names, all in one command. For a record called Progress, that's:
 
     stet accept Progress:same
 

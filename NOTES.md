@@ -1,5 +1,8 @@
 # Notes
 
+## Open question
+Should rule 10 also cover a conversion or a default that pushes to a reader, reads from one or resumes one? That would take the reader's code exactly as 2be80c5 had it, which was slower, and it could never change again. For now such a program vouches, with the words in MANUAL.md.
+
 ## Rules that must always hold
 1. Resuming from a checkpoint gives me the rest of an uninterrupted read, even from the middle of a split or a combination. The events, their order and their numbers don't depend on how I mix pushes, reads and restarts, and a restart changes no answer of `skip` or `abandon`. After added upgrades, either the checkpoint is refused or only the numbers may differ, and no event that it holds misses an upgrade or meets one twice. The exception is an event that I skipped: it hasn't come out, so a carry or a combine can still be added, and an upgrade that's added later never sees it.
 2. Each entity's events keep their order.
@@ -10,6 +13,7 @@
 7. No two upgrades have the same name, so a checkpoint never gives one of them another's values.
 8. A combination never falls back while a part that's in time could still reach it, and is never offered an event whose first source is beyond its deadline.
 9. Each event in a checkpoint is converted to a record's new version exactly as a stored one would be, and never twice. A version that wasn't saved is never guessed.
+10. If I recorded my saved types with 2be80c5, I have nothing to edit or vouch for, and one plain `stet accept` is enough. That holds even if my own record has a conversion or a default, so long as it does no more with a reader than take a new one's checkpoint. If I recorded them with 76326e2, I may have to vouch, but never to declare my data lost.
 
 ## Other rules
 README.md and its manual, MANUAL.md, give the rest.

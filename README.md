@@ -66,6 +66,9 @@ It prints:
     bob added("jam") [2]
     ann addressed("Elm St, York") [1, 3]
 
+This program releases as it stands, but `stet release` fails once you add a claim to it. See
+[Limits](#limits).
+
 Every event passes through each upgrade once, in the order that you declared them. A combined event
 takes the place of its first part. That entity's other events wait behind it, and other entities'
 events go past. If a last part may never come, give the combine a *fallback*, which makes the event
@@ -127,6 +130,9 @@ Every event from `next` passes your `is_current`, which is checked on every call
   order and numbers don't depend on how you mix pushes, reads and restarts.
 - Generated reads and saved samples check saving a checkpoint as JSON or bytes, and converting its
   events once to a record's new version. A checkpoint in Stet's store was only tried by hand.
+- Small programs check that saved types which were recorded with 2be80c5 need no edit or vouching
+  with this version. The [manual](MANUAL.md#moving-from-an-earlier-version-of-the-package) has the
+  two cases that do need vouching.
 - Generated reads check that one with added upgrades gives the rest of one that had them all along,
   and that `skip` takes an event exactly when `next` would fail with an equal report.
 - Other tests check that `next` returns, that a stuck event stops every entity, that each kind of
@@ -164,7 +170,8 @@ These can stop you, or slow you down.
 - **`stet release` can fail for a program with few kinds of upgrade,** if the program has a claim of
   its own or an event with a second version. Stet then proves this package's claims again, which
   takes about a minute, and gets stuck. That happened with no upgrades, with one rewrite and with
-  one combine. The demo, which has every kind and a fallback, releases with a claim added.
+  one combine. It also stops the example above once a claim is added. The demo, which has every kind
+  and a fallback, releases with a claim added.
 - **One busy entity with missing last parts is slow, even with a limit.** Each event is offered to
   every combination that it waits behind. A million events with 1% of the towns missing took 7 s
   with a limit of 1,000, and 32 s with 10,000. An ordinary million takes well under a second.
