@@ -45,15 +45,17 @@ pub fn Backlog.new() -> Backlog<Event> { Backlog { position: none, queue: Deque(
 // How many events are queued, and entities have combinations open.
 pub fn Backlog.entries(self) -> Size { @queue.size + @open.size }
 
-// Shrinks the queue and the map if they're mostly empty.
-pub fn Backlog.trim(edit self, edit room: Room) {
+// Shrinks the queue and the map if they're mostly empty, and returns their room. Every event comes
+// this way and through `add`, and returning the room is quicker than editing it.
+pub fn Backlog.trim(edit self, room: Room) -> Room {
   claim @is_same_as(old self)
   claim keeps_order(old self, self) and holds_the_same(old self, self)
   claim keeps_unreached(old self, self, @queue.size)
 
-  if not rooms.trim_to(edit room, @entries()) { return }
+  if not rooms.is_mostly_empty(room, @entries()) { return room }
   @queue.shrink_to_fit()
   @open.shrink_to_fit()
+  @entries()
 }
 
 // The two can only differ in how they're laid out in memory.
@@ -82,8 +84,8 @@ pub fn Backlog.add(
   position: Int,
   take entity: Text,
   take event: Event,
-  edit room: Room,
-) {
+  room: Room,
+) -> Room {
   require if @position is some(last) { last < position } else { true }
   claim identical(@open, old @open) and every owner: Text, stage: Int {
     was = (old self).queued(owner, stage)
@@ -108,7 +110,7 @@ pub fn Backlog.add(
 
   @position = position
   @queue.push_back(Pending { entity, sources: Frozen.of([position]), event, stage: 0 })
-  rooms.grow_to(edit room, @entries())
+  rooms.grown(room, @entries())
 }
 
 pub fn Backlog.remove_front(edit self) -> Pending<Event> {
@@ -189,7 +191,7 @@ pub fn Backlog.split(edit self, take pieces: List<Event>, edit room: Room) {
     @queue.push_front(Pending { entity, sources, event, stage: stage + 1 })
   }
 
-  rooms.grow_to(edit room, @entries())
+  room = rooms.grown(room, @entries())
   proof leading_items(
     @queue.items(),
     entity,
@@ -324,8 +326,7 @@ pub fn Backlog.close(edit self, take entity: Text, take combined: Event?, edit r
 
   // This step keeps the proof quick.
   prove keeps_unreached(old self, self, old @queue.size)
-  rooms.grow_to(edit room, @entries())
-  @trim(edit room)
+  room = @trim(rooms.grown(room, @entries()))
 }
 
 // Puts events back at the front of the queue, in their order.

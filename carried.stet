@@ -14,8 +14,11 @@ fn forget<Event: Owned>(edit carried: Carried<Event>, stage: Size, entity: Str, 
   // Nothing else removes a value, so the room needn't be told of each one that's remembered.
   _ = carried[stage].swap_remove(entity)
   entries = count_carried(carried)
-  rooms.grow_to(edit room, entries)
-  if rooms.trim_to(edit room, entries) { shrink_carried(edit carried) }
+  room = rooms.grown(room, entries)
+  if rooms.is_mostly_empty(room, entries) {
+    shrink_carried(edit carried)
+    room = entries
+  }
 }
 
 fn shrink_carried<Event: Owned>(edit carried: Carried<Event>) {

@@ -17,11 +17,9 @@ pub type Room = Size
 // never saved has the room of the reader that it came from, but doesn't say how much that is.
 pub fn around(entries: Size) -> Room { slack * entries }
 
-pub fn grow_to(edit room: Room, entries: Size) { room = max(room, entries) }
+pub fn grown(room: Room, entries: Size) -> Room { max(room, entries) }
 
-// Returns true if the room is mostly empty, and then counts on the caller to shrink to fit.
-pub fn trim_to(edit room: Room, entries: Size) -> Bool {
-  if room <= small or entries > room / slack { return false }
-  room = entries
-  true
+// Whether it's time to shrink to fit, which leaves room for just the entries.
+pub fn is_mostly_empty(room: Room, entries: Size) -> Bool {
+  room > small and entries <= room / slack
 }

@@ -50,7 +50,7 @@ fn Reader.trim_backlog(edit self) {
     prove identical(@stations(entity), (old self).stations(entity))
   }
 
-  @backlog.trim(edit @backlog_room)
+  @backlog_room = @backlog.trim(@backlog_room)
 }
 
 // Has each combination that's due fall back, until the front event, if there is one, can be worked

@@ -112,7 +112,7 @@ pub fn Reader.push(edit self, take stored: Stored<Event>) fails OutOfOrder | Str
     fail OutOfOrder { position, previous }
   }
 
-  @backlog.add(position, entity, event, edit @backlog_room)
+  @backlog_room = @backlog.add(position, entity, event, @backlog_room)
   if edit @agenda is some(agenda) { agenda.note_arrival() }
 }
 
